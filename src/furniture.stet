@@ -1,0 +1,136 @@
+// The surfaces that things can be left on, and where they may stand.
+import ./plan { Cell }
+import ./routes { Routes }
+
+// From the smallest to the largest. A surface that takes one size takes those before it.
+pub type Bulk = hangs | small | large
+
+// `capacity` is none if things just pile up. People in the same room notice what's on a surface
+// from up to `sight` cells away, so a sofa or a bed hides things. Searching one takes `rummage`
+// ticks. If two are equally near, the earlier kind gets used.
+pub table SurfaceKind | title: Str | takes: Bulk | capacity: Int? | sight: Int | rummage: Int {
+  hook                | "hook"     | :hangs      | 1              | 20         | 0
+  tray                | "tray"     | :small      | 3              | 20         | 1
+  shelf               | "shelf"    | :large      | 5              | 4          | 2
+  table               | "table"    | :large      | none           | 2          | 4
+  counter             | "counter"  | :large      | none           | 1          | 4
+  washer              | "washer"   | :large      | none           | 1          | 4
+  basin               | "basin"    | :large      | none           | 1          | 4
+  sofa                | "sofa"     | :large      | none           | 0          | 12
+  bed                 | "bed"      | :large      | none           | 0          | 8
+}
+
+// Whatever is on one of these counts as put away, so tidying leaves it alone.
+pub fn SurfaceKind.is_storage(self) -> Bool { self is :hook | :tray | :shelf }
+
+pub fn SurfaceKind.is_movable(self) -> Bool { @is_storage() or self is :table }
+
+fn SurfaceKind.needs_wall(self) -> Bool { self is :hook | :shelf }
+
+pub data Surface { kind: SurfaceKind, cell: Cell }
+
+// A position in `Furniture.surfaces`. Surfaces are never removed, so an id stays good.
+pub type SurfaceId = Size
+
+pub table Obstacle | message: Str {
+  wall             | "That's a wall."
+  doorway          | "That would be in the way of a door."
+  furniture        | "There's furniture there already."
+  spot             | "People need that spot."
+  person           | "Someone is standing there."
+  no_wall          | "That has to go against a wall."
+  blocks_way       | "That would wall off part of the house."
+  built_in         | "That's too heavy to move."
+}
+
+pub type Furniture { pub readonly surfaces: List<Surface>, pub readonly routes: Routes }
+
+fn surface_at(kind: SurfaceKind, x: plan.Coordinate, y: plan.Coordinate) -> Surface {
+  Surface { kind, cell: Cell { x, y } }
+}
+
+const starting_surfaces: List<Surface> = [
+  surface_at(:bed, 2, 1),
+  surface_at(:bed, 2, 2),
+  surface_at(:bed, 8, 1),
+  surface_at(:bed, 16, 1),
+  surface_at(:table, 1, 4),
+  surface_at(:table, 11, 2),
+  surface_at(:table, 15, 4),
+  surface_at(:washer, 1, 6),
+  surface_at(:shelf, 7, 8),
+  surface_at(:basin, 17, 6),
+  surface_at(:counter, 1, 11),
+  surface_at(:counter, 1, 12),
+  surface_at(:counter, 1, 13),
+  surface_at(:table, 4, 15),
+  surface_at(:table, 15, 14),
+  surface_at(:sofa, 15, 17),
+]
+
+pub fn Furniture.new() -> Furniture {
+  Furniture { surfaces: starting_surfaces, routes: Routes.new(cells_of(starting_surfaces)) }
+}
+
+fn cells_of(surfaces: [Surface]) -> List<Cell> { surfaces.map(surface => surface.cell) }
+
+pub fn Furniture.at(self, cell: Cell) -> SurfaceId? {
+  @surfaces.find_where(surface => surface.cell == cell)
+}
+
+// Says why `surface` can't join `others`, or returns none if it can.
+fn obstacle(surface: Surface, others: [Surface]) -> Obstacle? {
+  cell = surface.cell
+  if cell.is_wall() { return :wall }
+  if others.any(other => other.cell == cell) { return :furniture }
+  if cell.spot() is not none { return :spot }
+  if cell.is_doorway() or cell.neighbors().any(next => next.is_doorway()) { return :doorway }
+  if surface.kind.needs_wall() and not cell.neighbors().any(next => next.is_wall()) {
+    return :no_wall
+  }
+
+  if not routes.is_all_reachable(cells_of(others) + [cell]) { return :blocks_way }
+  none
+}
+
+pub fn Furniture.add(edit self, surface: Surface) {
+  claim if succeeds { @surfaces == old @surfaces + [surface] } else { identical(self, old self) }
+
+  if obstacle(surface, @surfaces) is some(reason) { fail reason }
+  @surfaces.push(surface)
+  @routes = Routes.new(cells_of(@surfaces))
+}
+
+pub fn Furniture.move(edit self, id: SurfaceId, cell: Cell) {
+  require id < @surfaces.size
+  claim @surfaces.size == (old @surfaces).size
+  claim if fails { identical(self, old self) }
+
+  moved = Surface { ..@surfaces[id], cell }
+  if not moved.kind.is_movable() { fail Obstacle.built_in }
+  if obstacle(moved, @surfaces[..id] + @surfaces[id + 1..]) is some(reason) { fail reason }
+  @surfaces[id] = moved
+  @routes = Routes.new(cells_of(@surfaces))
+}
+
+// Of the surfaces that `is_suitable` accepts, returns the one that's the shortest walk away.
+pub fn Furniture.nearest(self, from: Cell, is_suitable: fn(SurfaceId) -> Bool) -> SurfaceId? {
+  var best: SurfaceId? = none
+  for id in 0..@surfaces.size {
+    if not is_suitable(id) { continue }
+    if best is some(other) and not @is_handier(from, id, other) { continue }
+    best = id
+  }
+
+  best
+}
+
+fn Furniture.is_handier(self, from: Cell, one: SurfaceId, other: SurfaceId) -> Bool {
+  rank = (@distance(from, @surfaces[one].cell), Int(@surfaces[one].kind))
+  rank < (@distance(from, @surfaces[other].cell), Int(@surfaces[other].kind))
+}
+
+// The length of the walk from an open cell to any cell of the floor.
+pub fn Furniture.distance(self, from: Cell, goal: Cell) -> Int {
+  @routes.distance(from, goal) else panic("furniture never cuts off part of the house")
+}
