@@ -1,0 +1,124 @@
+// Draws the house from above. A cell is three columns wide, which fits a person and both hands.
+import arrays
+import extra/tui { Frame, Style }
+import ./family { Who }
+import ./house { House, ThingId }
+import ./look { Rgb }
+import ./plan { Cell, Direction }
+
+// The outer walls only need the middle column of their cells.
+pub const columns = plan.span * 3 - 2
+pub const rows = plan.span
+
+// The names that are written in the walls, each with its column and row.
+const labels: List<(Text, Int, Int)> = [
+  ("Ada & Ben", 2, 0),
+  ("Cal", 20, 0),
+  ("Dot", 38, 0),
+  ("utility", 1, 5),
+  ("bath", 44, 5),
+  ("kitchen", 2, 18),
+  ("living room", 35, 18),
+]
+
+// The line that joins a cell to its neighbors in these directions.
+table junction(up: Bool, down: Bool, left: Bool, right: Bool) -> Str {
+  true  | true  | true  | true  => "─┼─"
+  true  | true  | true  | false => "─┤ "
+  true  | true  | false | true  => " ├─"
+  true  | false | true  | true  => "─┴─"
+  false | true  | true  | true  => "─┬─"
+  true  | false | true  | false => "─╯ "
+  true  | false | false | true  => " ╰─"
+  false | true  | true  | false => "─╮ "
+  false | true  | false | true  => " ╭─"
+  false | false | _     | _     => "───"
+  _     | _     | false | false => " │ "
+}
+
+fn line_through(cell: Cell, is_joined: fn(Cell) -> Bool) -> Str {
+  [up, down, left, right] =
+    arrays.map(Direction.all, way => cell.toward(way) is some(next) and is_joined(next))
+  junction(up, down, left, right)
+}
+
+// `offset` is 0, 1 or 2 for the left, middle or right of the cell.
+fn put(edit frame: Frame, cell: Cell, offset: Int, text: Str, style: Style) {
+  frame.put(cell.x * 3 - 1 + offset, cell.y, text, style)
+}
+
+fn floor_at(cell: Cell) -> Rgb {
+  if cell.room() is some(room) { look.floor_color(room) } else { look.night }
+}
+
+pub fn draw(house: House) -> Frame {
+  var frame = Frame.new((columns, rows))
+  draw_rooms(edit frame)
+  draw_furniture(edit frame, house)
+  for who in Who.all { draw_person(edit frame, house, who) }
+  frame
+}
+
+fn draw_rooms(edit frame: Frame) {
+  for cell in plan.cells {
+    shape = if cell.is_wall() { line_through(cell, next => next.is_wall()) } else { "   " }
+    put(edit frame, cell, 0, shape, look.style(look.plaster, floor_at(cell)))
+  }
+
+  for (name, column, row) in labels { frame.put(column, row, " {name} ", look.style(look.faint)) }
+}
+
+fn draw_furniture(edit frame: Frame, house: House) {
+  for spot in plan.Spot.all {
+    floor = floor_at(spot.cell())
+    put(
+      edit frame,
+      spot.cell(),
+      0,
+      look.spot_shape(spot),
+      look.style(look.fade(look.plaster, floor, 45), floor),
+    )
+  }
+
+  for id, surface in house.furniture.surfaces {
+    (shape, color) = look.surface_look(surface.kind)
+    outline = look.fade(look.ink, color, if surface.kind.is_storage() { 70 } else { 30 })
+    put(edit frame, surface.cell, 0, shape, look.style(outline, color))
+
+    pile = house.things_at(:surface(id))
+    for slot, thing in pile.first_items(3) {
+      draw_thing(edit frame, house, thing, surface.cell, [1, 0, 2][slot], color)
+    }
+
+    if pile.size > 3 {
+      put(edit frame, surface.cell, 2, "+", look.style(look.ink, color))
+    }
+  }
+}
+
+fn draw_thing(
+  edit frame: Frame,
+  house: House,
+  id: ThingId,
+  cell: Cell,
+  offset: Int,
+  background: Rgb,
+) {
+  (symbol, color) = look.item_look(house.things[id].item)
+  put(edit frame, cell, offset, symbol, look.style(color, background, bold: true))
+}
+
+fn draw_person(edit frame: Frame, house: House, who: Who) {
+  body = house.body(who)
+  (initial, color, floor) = (who.title.first_bytes(1), look.person_color(who), floor_at(body.cell))
+  match body.presence {
+    :out => {}
+    :asleep => put(edit frame, body.cell, 1, initial.lower_ascii(), look.style(color, floor))
+    :awake => {
+      put(edit frame, body.cell, 1, initial, look.style(look.night, color, bold: true))
+      for hand, thing in house.things_at(:hand(who)) {
+        draw_thing(edit frame, house, thing, body.cell, hand * 2, floor)
+      }
+    }
+  }
+}
