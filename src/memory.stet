@@ -1,0 +1,69 @@
+// What one person knows about where things are. Only looking changes it.
+import ./family { Who }
+import ./furniture { SurfaceId }
+import ./house { House, ThingId }
+import ./plan { Cell }
+
+// A sighting is of a cell and not of a surface, so moving a table tells nobody where it went.
+pub data Sighting { cell: Cell, tick: Int }
+
+pub type Attention =
+  | glancing
+  | watching(ThingId)  // which someone has just picked up or put down
+  | rummaging(SurfaceId)
+
+pub type Memory { pub readonly sightings: Map<ThingId, Sighting> }
+
+// On the first morning, everyone knows where everything is.
+pub fn Memory.new(house: House) -> Memory {
+  var sightings = Map<ThingId, Sighting>()
+  for id, thing in house.things {
+    sightings[id] = Sighting { cell: house.cell_of(thing.place), tick: 0 }
+  }
+
+  Memory { sightings }
+}
+
+pub fn can_see(house: House, who: Who, id: ThingId, attention: Attention) -> Bool {
+  require id < house.things.size
+  claim if result { is_present_for(house, who, id) }
+
+  (body, place) = (house.body(who), house.things[id].place)
+  cell = house.cell_of(place)
+  if body.presence is not :awake or cell.room() != body.cell.room() { return false }
+
+  match place {
+    :hand(holder) => house.body(holder).presence is not :out
+    :surface(surface) => body.cell.gap(cell) <= house.furniture.surfaces[surface].kind.sight
+      or attention == :watching(id)
+      or (attention == :rummaging(surface) and body.cell.can_reach(cell))
+  }
+}
+
+// This person is at home, awake and in the same room as the thing.
+spec fn is_present_for(house: House, who: Who, id: ThingId) -> Bool {
+  house.body(who).presence is :awake
+    and house.cell_of(house.things[id].place).room() == house.body(who).cell.room()
+}
+
+pub fn Memory.look(edit self, house: House, who: Who, attention: Attention, tick: Int) {
+  // They remember what they can see, where it really is, and learn nothing about anything else.
+  claim every id in 0..house.things.size {
+    if can_see(house, who, id, attention) {
+      @sightings.get(id) == Sighting { cell: house.cell_of(house.things[id].place), tick }
+    } else {
+      @sightings.get(id) == (old @sightings).get(id)
+    }
+  }
+
+  // Nobody learns anything through a wall, in their sleep or while they're out.
+  claim every id in 0..house.things.size {
+    if not is_present_for(house, who, id) { @sightings.get(id) == (old @sightings).get(id) }
+  }
+
+  for id, thing in house.things {
+    if can_see(house, who, id, attention) {
+      @sightings[id] = Sighting { cell: house.cell_of(thing.place), tick }
+    }
+  }
+}
