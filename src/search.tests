@@ -1,0 +1,48 @@
+import ./house { House }
+import ./testing { coffee_table, id_of, sofa, walk }
+
+const doormat = Cell { x: 9, y: 17 }
+
+// The nearest surface to the doormat. The kitchen table is as near, but a shelf wins a tie.
+const shelf = Cell { x: 7, y: 8 }
+
+// The stops of a search that never finds anything.
+fn stops(wanted: [ThingId], memory: Memory, furniture: Furniture) -> List<Cell> {
+  var search = Search.new(), visited = List<Cell>()
+  while search.next_stop(wanted, memory, furniture, doormat) is some(stop) {
+    visited.push(stop)
+    search.rule_out(stop, memory)
+  }
+
+  visited
+}
+
+test "the last known place comes first, however far, and then each other surface once" {
+  house = House.new()
+  visited = stops([id_of(house, :adas_phone)], Memory.new(house), house.furniture)
+  expect visited[..2] == [Cell { x: 1, y: 4 }, shelf]
+  expect Set.of(visited) == Set.of(house.furniture.surfaces.map(surface => surface.cell))
+  expect visited.size == house.furniture.surfaces.size
+}
+
+test "with two things missing, both last known places come first, the nearer one before the other" {
+  house = House.new()
+  wanted = [id_of(house, :dots_purse), id_of(house, :dots_glasses)]
+  expect stops(wanted, Memory.new(house), house.furniture)[..2] == [sofa, Cell { x: 15, y: 4 }]
+}
+
+test "a thing that was never seen is looked for on the nearest surface" {
+  house = House.new()
+  expect stops([house.things.size], Memory.new(house), house.furniture)[0] == shelf
+}
+
+test "seeing a thing in a place that was ruled out sends them back there" {
+  var house = House.new(), memory = Memory.new(house), search = Search.new()
+  wanted = [id_of(house, :bens_glasses)]
+  search.rule_out(coffee_table, memory)
+  expect search.next_stop(wanted, memory, house.furniture, doormat) == shelf
+
+  walk(edit house, :ben, coffee_table)
+  memory.look(house, :ben, :glancing, 9)
+  expect search.next_stop(wanted, memory, house.furniture, doormat) == coffee_table
+}
