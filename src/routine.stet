@@ -1,0 +1,91 @@
+// What people do all day: their timetables, their pastimes, and the steps of each errand.
+import random { Rng }
+import ./calendar { Weekday }
+import ./family { Item, Who }
+import ./plan { Spot }
+
+// `doing` says what someone is up to, and `purpose` why they needed a hand.
+pub table Errand | doing: Str       | purpose: Str {
+  sleep          | "going to bed"   | "to go to bed"
+  wash           | "washing"        | "to wash"
+  tea            | "having tea"     | "to make tea"
+  read           | "reading"        | "to read"
+  call           | "on the phone"   | "to make a call"
+  cook           | "cooking"        | "to cook"
+  eat            | "at dinner"      | "to eat"
+  laundry        | "doing laundry"  | "to carry the laundry"
+  bins           | "doing the bins" | "to take out the bins"
+  rest           | "resting"        | "to rest"
+}
+
+pub type Step =
+  | go(Spot)
+  | stay(Int)          // for this many ticks
+  | free_hands(Int)    // put things down until this many hands are empty
+  | fetch(List<Item>)  // get hold of any one of these, or else drop the errand
+  | sleep              // until the next appointment
+
+fn minutes(count: Int) -> Step { :stay(count * calendar.ticks_per_minute) }
+
+const any_glasses: List<Item> = [:bens_glasses, :dots_glasses]
+const any_phone: List<Item> = [:adas_phone, :cals_phone]
+const any_keys: List<Item> = [:adas_keys, :bens_keys]
+const seats: List<Spot> = [:sofa_left, :sofa_right, :armchair, :north_chair, :east_chair]
+
+// No errand says where to leave a thing or to return it. People carry it until they need the hand.
+pub fn steps(errand: Errand, who: Who, edit rng: Rng) -> List<Step> {
+  seat = if rng.chance(0.5) { who.favorite_seat } else { seats[rng.below(seats.size)] }
+  a_while = minutes(rng.between(12, 35))
+  match errand {
+    :sleep => [:go(who.pillow), :free_hands(2), :go(who.pillow), :sleep]
+    :wash => [:go(:bath), :free_hands(2), :go(:bath), minutes(6)]
+    :tea => [:fetch([:mug]), :go(:kettle), :free_hands(1), minutes(3), :go(seat), a_while]
+    :read => [:fetch(any_glasses), :go(seat), :free_hands(1), :go(seat), a_while]
+    :call => [:fetch(any_phone), :go(seat), a_while]
+    :cook => [:go(:stove), :free_hands(2), :go(:stove), minutes(40)]
+    :eat => [:go(who.dinner_chair), :free_hands(2), :go(who.dinner_chair), minutes(30)]
+    :laundry => [
+      :free_hands(2),
+      :fetch([:laundry]),
+      :go(:washing),
+      minutes(10),
+      :go(Who.all[rng.below(Who.all.size)].pillow),
+      :free_hands(2),
+    ]
+    :bins => [:fetch(any_keys), :go(:bins), minutes(4)]  // The back door is kept locked.
+    :rest => [:go(seat), a_while]
+  }
+}
+
+// What each person does with free time. One that's listed twice is twice as likely.
+table pastimes(who: Who) -> List<Errand> {
+  :ada => [:tea, :tea, :call, :call, :laundry, :wash, :rest, :rest]
+  :ben => [:tea, :tea, :read, :read, :bins, :laundry, :wash, :rest]
+  :cal => [:call, :call, :call, :tea, :bins, :wash, :rest, :rest]
+  :dot => [:read, :read, :read, :tea, :tea, :call, :wash, :rest]
+}
+
+pub fn pastime(who: Who, edit rng: Rng) -> Errand {
+  rng.choice(pastimes(who)) else panic("everyone has a pastime")
+}
+
+table timetable(who: Who, is_weekend: Bool, time: Int) -> Errand? {
+  :ada         | false | 645  => :wash
+  :ben         | false | 700  => :wash
+  :cal         | false | 715  => :wash
+  :dot         | _     | 650  => :tea
+  :ada or :ben | true  | 800  => :tea
+  :cal         | true  | 930  => :call
+  :ben         | _     | 1815 => :cook
+  _            | _     | 1900 => :eat
+  :dot         | _     | 2130 => :sleep
+  :cal         | _     | 2200 => :sleep
+  :ada or :ben | _     | 2220 => :sleep
+  _            | _     | _    => none
+}
+
+// The errand that someone drops everything for at this tick, if there is one.
+pub fn appointment(who: Who, tick: Size) -> Errand? {
+  if tick % calendar.ticks_per_minute != 0 { return none }
+  timetable(who, calendar.weekday(tick) is :saturday | :sunday, calendar.time_of_day(tick))
+}
