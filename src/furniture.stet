@@ -29,6 +29,10 @@ fn SurfaceKind.needs_wall(self) -> Bool { self is :hook | :shelf }
 
 pub data Surface { kind: SurfaceKind, cell: Cell }
 
+pub fn Surface.is_in_view_from(self, cell: Cell) -> Bool {
+  cell.room() == @cell.room() and cell.gap(@cell) <= @kind.sight
+}
+
 // A position in `Furniture.surfaces`. Surfaces are never removed, so an id stays good.
 pub type SurfaceId = Size
 

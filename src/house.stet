@@ -62,9 +62,17 @@ pub fn House.new() -> House {
 pub fn House.body(self, who: Who) -> Body { @bodies[Int(who)] }
 
 pub fn House.things_at(self, place: Place) -> List<ThingId> {
+  @things_where(thing => thing.place == place)
+}
+
+pub fn House.things_like(self, items: [Item]) -> List<ThingId> {
+  @things_where(thing => items.has(thing.item))
+}
+
+fn House.things_where(self, is_wanted: fn(Thing) -> Bool) -> List<ThingId> {
   var found = List<ThingId>()
   for id, thing in @things {
-    if thing.place == place { found.push(id) }
+    if is_wanted(thing) { found.push(id) }
   }
 
   found
@@ -83,6 +91,12 @@ pub fn House.has_room(self, surface: SurfaceId, item: Item) -> Bool {
   kind = @furniture.surfaces[surface].kind
   is_full = kind.capacity is some(capacity) and @count_at(:surface(surface)) >= capacity
   Int(item.bulk) <= Int(kind.takes) and not is_full
+}
+
+// Where this person would leave a thing, if they needed the hand now.
+pub fn House.nearest_surface(self, who: Who, item: Item) -> SurfaceId {
+  nearest = @furniture.nearest(@body(who).cell, surface => @has_room(surface, item))
+  nearest else panic("a bed always has room")
 }
 
 pub fn House.can_reach(self, who: Who, place: Place) -> Bool {

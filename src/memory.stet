@@ -34,7 +34,7 @@ pub fn can_see(house: House, who: Who, id: ThingId, attention: Attention) -> Boo
 
   match place {
     :hand(holder) => house.body(holder).presence is not :out
-    :surface(surface) => body.cell.gap(cell) <= house.furniture.surfaces[surface].kind.sight
+    :surface(surface) => house.furniture.surfaces[surface].is_in_view_from(body.cell)
       or attention == :watching(id)
       or (attention == :rummaging(surface) and body.cell.can_reach(cell))
   }

@@ -1,0 +1,91 @@
+// How people look for things: the legwork of the searches that search.stet plans.
+part of world
+
+// A search that's under way.
+pub data Hunt {
+  search: Search,
+  rummaged: Int = 0,           // the ticks spent at this stop
+  in_use: List<ThingId> = [],  // things that turned out to be in someone else's hand
+}
+
+// Nobody turns the house upside down for a cup of tea.
+const patience_at_home = 20 * calendar.ticks_per_minute
+
+fn World.fetch(edit self, who: Who, items: [Item]) -> Progress {
+  if items.any(item => @is_holding(who, item)) { return :done }
+  if @free_hands(who, 1) is :busy { return :busy }
+  if @person(who).step_ticks >= patience_at_home { return :abandoned }
+  @look_for(who, items)
+}
+
+// Spends one tick looking for any of these items, which needs a free hand. It's abandoned once
+// there's nowhere left to look.
+fn World.look_for(edit self, who: Who, items: [Item]) -> Progress {
+  var hunt = @people[Int(who)].hunt.take() else Hunt { search: Search.new() }
+  progress = @hunt_on(who, items, edit hunt)
+  @people[Int(who)].hunt = hunt
+  progress
+}
+
+fn World.hunt_on(edit self, who: Who, items: [Item], edit hunt: Hunt) -> Progress {
+  wanted = @house.things_like(items).filter(id => not hunt.in_use.has(id))
+  if wanted.is_empty() { return :abandoned }
+  if @reach_for(who, wanted, :glancing, edit hunt) { return :busy }
+
+  here = @house.body(who).cell
+  for surface in @house.furniture.surfaces {
+    if surface.kind.is_storage() and surface.is_in_view_from(here) {
+      hunt.search.skip(surface.cell)
+    }
+  }
+
+  next = hunt.search.next_stop(wanted, @person(who).memory, @house.furniture, here)
+  stop = next else return :abandoned
+  if here.can_reach(stop) {
+    @rummage(who, wanted, stop, edit hunt)
+  } else {
+    @house.step_toward(who, stop)
+    hunt.rummaged = 0
+  }
+
+  :busy
+}
+
+// Each thing on a surface makes it a tick slower to go through.
+fn World.rummage(edit self, who: Who, wanted: [ThingId], stop: Cell, edit hunt: Hunt) {
+  if @house.furniture.at(stop) is some(surface) {
+    effort = @house.furniture.surfaces[surface].kind.rummage + @house.count_at(:surface(surface))
+    hunt.rummaged += 1
+    if hunt.rummaged < effort { return }
+
+    @people[Int(who)].memory.look(@house, who, :rummaging(surface), @tick)
+    if @reach_for(who, wanted, :rummaging(surface), edit hunt) { return }
+  }
+
+  hunt.search.rule_out(stop, @person(who).memory)
+  hunt.rummaged = 0
+}
+
+// Takes a wanted thing that's in sight and in reach, and returns false if there isn't one. Only its
+// owner takes a thing out of someone's hand.
+fn World.reach_for(
+  edit self,
+  who: Who,
+  wanted: [ThingId],
+  attention: Attention,
+  edit hunt: Hunt,
+) -> Bool {
+  found = wanted.first_where(id => {
+    memory.can_see(@house, who, id, attention) and @house.can_reach(who, @house.things[id].place)
+  })
+
+  id = found else return false
+  thing = @house.things[id]
+  if thing.place is :hand(_) and thing.item.owner != who {
+    hunt.in_use.push(id)
+  } else {
+    @pick_up(who, id)
+  }
+
+  true
+}

@@ -1,0 +1,124 @@
+// The family going about its day, one tick at a time.
+part looking
+
+import arrays
+import random { Rng }
+import ./calendar
+import ./family { Item, Who }
+import ./furniture { SurfaceId }
+import ./house { House, ThingId }
+import ./memory { Attention, Memory }
+import ./plan { Cell }
+import ./routine { Errand, Step }
+import ./search { Search }
+
+pub data Person {
+  memory: Memory,
+  errand: Errand = :sleep,
+  steps: List<Step> = [:sleep],  // what's left of the errand
+  step_ticks: Int = 0,           // how long the first of those has taken so far
+  hunt: Hunt? = none,
+  newest: ThingId? = none,  // what they picked up last, and so will put down last
+}
+
+pub type World {
+  pub readonly house: House,
+  pub readonly tick: Size = 0,
+  people: [Person; 4],
+  rng: Rng,
+}
+
+pub fn World.new(seed: Int) -> World {
+  house = House.new()
+  people = arrays.map(Who.all, _ => Person { memory: Memory.new(house) })
+  World { house, people, rng: random.new(seed) }
+}
+
+pub fn World.person(self, who: Who) -> read Person { @people[Int(who)] }
+
+pub fn World.advance(edit self) {
+  for who in Who.all {
+    if routine.appointment(who, @tick) is some(errand) { @begin(who, errand) }
+    if @person(who).steps.is_empty() { @begin(who, routine.pastime(who, edit @rng)) }
+    @act(who)
+  }
+
+  @everyone_looks(:glancing)
+  @tick += 1
+}
+
+// Drops whatever this person was doing.
+fn World.begin(edit self, who: Who, errand: Errand) {
+  steps = routine.steps(errand, who, edit @rng)
+  edit person = @people[Int(who)]
+  (person.errand, person.steps, person.step_ticks, person.hunt) = (errand, steps, 0, none)
+  @house.set_presence(who, :awake)
+}
+
+type Progress = busy | done | abandoned
+
+// Spends one tick on the first step of this person's errand.
+fn World.act(edit self, who: Who) {
+  step = @person(who).steps[0]
+  progress: Progress = match step {
+    :go(spot) => {
+      @house.step_toward(who, spot.cell())
+      done_if(@house.body(who).cell == spot.cell())
+    }
+    :stay(ticks) => done_if(@person(who).step_ticks >= ticks)
+    :free_hands(count) => @free_hands(who, count)
+    :fetch(items) => @fetch(who, items)
+    :sleep => {
+      @house.set_presence(who, :asleep)
+      :busy
+    }
+  }
+
+  edit person = @people[Int(who)]
+  match progress {
+    :busy => person.step_ticks += 1
+    :done => _ = person.steps.remove(0)
+    :abandoned => person.steps.clear()
+  }
+
+  if progress is not :busy { (person.step_ticks, person.hunt) = (0, none) }
+}
+
+fn done_if(is_done: Bool) -> Progress {
+  if is_done { :done } else { :busy }
+}
+
+fn World.free_hands(edit self, who: Who, count: Int) -> Progress {
+  held = @house.things_at(:hand(who))
+  if house.hands - held.size >= count { return :done }
+  @set_aside(who, held.first_where(id => id != @person(who).newest) else held[0])
+  :busy
+}
+
+// Spends one tick on leaving a thing on the nearest surface that has room.
+fn World.set_aside(edit self, who: Who, id: ThingId) {
+  @carry_to(who, id, @house.nearest_surface(who, @house.things[id].item))
+}
+
+fn World.carry_to(edit self, who: Who, id: ThingId, surface: SurfaceId) {
+  if @house.put_down(who, id, surface) {
+    @everyone_looks(:watching(id))
+  } else {
+    @house.step_toward(who, @house.cell_of(:surface(surface)))
+  }
+}
+
+fn World.pick_up(edit self, who: Who, id: ThingId) {
+  if not @house.pick_up(who, id) { panic("they reached for a thing that they couldn't take") }
+  @people[Int(who)].newest = id
+  @everyone_looks(:watching(id))
+}
+
+// Memory decides who is really in a position to see anything.
+fn World.everyone_looks(edit self, attention: Attention) {
+  for who in Who.all { @people[Int(who)].memory.look(@house, who, attention, @tick) }
+}
+
+fn World.is_holding(self, who: Who, item: Item) -> Bool {
+  @house.things.any(thing => thing.item == item and thing.place == :hand(who))
+}
