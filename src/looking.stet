@@ -10,12 +10,30 @@ pub data Hunt {
 
 // Nobody turns the house upside down for a cup of tea.
 const patience_at_home = 20 * calendar.ticks_per_minute
+const patience_at_door = 60 * calendar.ticks_per_minute
 
 fn World.fetch(edit self, who: Who, items: [Item]) -> Progress {
   if items.any(item => @is_holding(who, item)) { return :done }
   if @free_hands(who, 1) is :busy { return :busy }
   if @person(who).step_ticks >= patience_at_home { return :abandoned }
   @look_for(who, items)
+}
+
+// The essentials that this person isn't holding.
+pub fn World.missing(self, who: Who) -> List<Item> {
+  who.essentials().filter(item => not @is_holding(who, item))
+}
+
+// The search before leaving, which is the only one that's scored. Someone who runs out of patience,
+// or of places to look, leaves without.
+fn World.gather(edit self, who: Who) -> Progress {
+  missing = @missing(who)
+  ticks = @person(who).step_ticks
+  if missing.is_empty() or ticks >= patience_at_door { return :done }
+
+  // Two missing things take turns to get the blame.
+  @score.charge(calendar.week(@tick), missing[ticks % missing.size])
+  done_if(@look_for(who, missing) is :abandoned)
 }
 
 // Spends one tick looking for any of these items, which needs a free hand. It's abandoned once

@@ -16,6 +16,8 @@ pub table Errand | doing: Str       | purpose: Str {
   laundry        | "doing laundry"  | "to carry the laundry"
   bins           | "doing the bins" | "to take out the bins"
   rest           | "resting"        | "to rest"
+  leave          | "leaving"        | "to go out"
+  come_home      | "coming home"    | "to shut the door"
 }
 
 pub type Step =
@@ -23,6 +25,9 @@ pub type Step =
   | stay(Int)          // for this many ticks
   | free_hands(Int)    // put things down until this many hands are empty
   | fetch(List<Item>)  // get hold of any one of these, or else drop the errand
+  | travel_light       // put down all but their own essentials
+  | gather             // search for any essentials that they lack
+  | stay_out           // until the next appointment
   | sleep              // until the next appointment
 
 fn minutes(count: Int) -> Step { :stay(count * calendar.ticks_per_minute) }
@@ -54,6 +59,8 @@ pub fn steps(errand: Errand, who: Who, edit rng: Rng) -> List<Step> {
     ]
     :bins => [:fetch(any_keys), :go(:bins), minutes(4)]  // The back door is kept locked.
     :rest => [:go(seat), a_while]
+    :leave => [:travel_light, :go(:doormat), :gather, :go(:front_door), :stay_out]
+    :come_home => [:go(:doormat), :free_hands(1), :go(seat), minutes(10)]
   }
 }
 
@@ -76,6 +83,22 @@ table timetable(who: Who, is_weekend: Bool, time: Int) -> Errand? {
   :dot         | _     | 650  => :tea
   :ada or :ben | true  | 800  => :tea
   :cal         | true  | 930  => :call
+  :ada         | false | 730  => :leave
+  :ada         | false | 1630 => :come_home
+  :ben         | false | 815  => :leave
+  :ben         | false | 1300 => :come_home
+  :cal         | false | 750  => :leave
+  :cal         | false | 1500 => :come_home
+  :dot         | _     | 1030 => :leave
+  :dot         | _     | 1230 => :come_home
+  :dot         | false | 1530 => :leave
+  :dot         | false | 1745 => :come_home
+  :ada         | true  | 1000 => :leave
+  :ada         | true  | 1300 => :come_home
+  :ben         | true  | 1330 => :leave
+  :ben         | true  | 1600 => :come_home
+  :cal         | true  | 1400 => :leave
+  :cal         | true  | 1730 => :come_home
   :ben         | _     | 1815 => :cook
   _            | _     | 1900 => :eat
   :dot         | _     | 2130 => :sleep

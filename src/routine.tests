@@ -17,3 +17,9 @@ test "someone who goes to sleep has emptied both hands first" {
   var rng = random.new(1)
   expect steps(:sleep, each(Who.all), edit rng) is [.., :free_hands(2), :go(_), :sleep]
 }
+
+test "everyone goes out every day, and comes home before doing anything else" {
+  day = appointments(each(Who.all), each(0..7))
+  expect day.has(:leave)
+  for at in 1..day.size { expect (day[at - 1] is :leave) == (day[at] is :come_home) }
+}

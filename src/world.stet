@@ -10,6 +10,7 @@ import ./house { House, ThingId }
 import ./memory { Attention, Memory }
 import ./plan { Cell }
 import ./routine { Errand, Step }
+import ./score { Score }
 import ./search { Search }
 
 pub data Person {
@@ -24,6 +25,7 @@ pub data Person {
 pub type World {
   pub readonly house: House,
   pub readonly tick: Size = 0,
+  pub readonly score: Score,
   people: [Person; 4],
   rng: Rng,
 }
@@ -31,7 +33,7 @@ pub type World {
 pub fn World.new(seed: Int) -> World {
   house = House.new()
   people = arrays.map(Who.all, _ => Person { memory: Memory.new(house) })
-  World { house, people, rng: random.new(seed) }
+  World { house, score: Score.new(), people, rng: random.new(seed) }
 }
 
 pub fn World.person(self, who: Who) -> read Person { @people[Int(who)] }
@@ -68,6 +70,12 @@ fn World.act(edit self, who: Who) {
     :stay(ticks) => done_if(@person(who).step_ticks >= ticks)
     :free_hands(count) => @free_hands(who, count)
     :fetch(items) => @fetch(who, items)
+    :travel_light => @travel_light(who)
+    :gather => @gather(who)
+    :stay_out => {
+      @house.set_presence(who, :out)
+      :busy
+    }
     :sleep => {
       @house.set_presence(who, :asleep)
       :busy
@@ -93,6 +101,22 @@ fn World.free_hands(edit self, who: Who, count: Int) -> Progress {
   if house.hands - held.size >= count { return :done }
   @set_aside(who, held.first_where(id => id != @person(who).newest) else held[0])
   :busy
+}
+
+// Nobody goes out with someone else's things, or with two of their own that are alike.
+fn World.travel_light(edit self, who: Who) -> Progress {
+  var kept = List<Item>()
+  for id in @house.things_at(:hand(who)) {
+    item = @house.things[id].item
+    if item.owner != who or kept.has(item) {
+      @set_aside(who, id)
+      return :busy
+    }
+
+    kept.push(item)
+  }
+
+  :done
 }
 
 // Spends one tick on leaving a thing on the nearest surface that has room.

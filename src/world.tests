@@ -1,5 +1,5 @@
 import ./furniture { Surface }
-import ./testing { grab, id_of, kitchen_table, sofa, walk }
+import ./testing { carry, grab, id_of, kitchen_table, sofa, walk }
 
 // Gives one person these steps, and runs them with everyone else standing still. Returns the cells
 // that they pass through.
@@ -76,5 +76,52 @@ test "every day ends with everyone asleep and empty-handed" {
     for _ in 0..calendar.ticks_per_day { world.advance() }
     expect Who.all.all(who => world.house.body(who).presence is :asleep)
     expect world.house.things.all(thing => thing.place is :surface(_))
+  }
+}
+
+const leaving: List<Step> = [:travel_light, :go(:doormat), :gather, :go(:front_door)]
+
+test "leaving with everything in hand costs nothing, and nor does a search at home" {
+  var world = World.new(1)
+  _ = world.perform(:dot, [:fetch([:dots_purse]), :fetch([:dots_glasses])])
+  _ = world.perform(:dot, leaving)
+  expect world.score.total == 0 and world.house.body(:dot).cell == plan.Spot.front_door.cell()
+}
+
+test "a search costs the walk from the doormat and the rummaging, but not the walk back" {
+  var world = World.new(1)
+  _ = world.perform(:dot, [:fetch([:dots_purse])])
+  _ = world.perform(:dot, leaving)
+
+  // It's 13 steps to the sofa's side, and the sofa and the one thing in it take 13 ticks to search.
+  expect world.score.total == 26 and world.score.spent_on(:dots_glasses) == 26
+  expect world.missing(:dot).is_empty()
+}
+
+test "a thing that someone else has moved is still found, but it takes longer" {
+  var calm = World.new(1), muddled = World.new(1)
+  carry(edit muddled.house, :cal, :bens_keys, Cell { x: 8, y: 1 })
+  _ = calm.perform(:ben, leaving)
+  _ = muddled.perform(:ben, leaving)
+  expect muddled.missing(:ben).is_empty() and muddled.score.total > calm.score.total + 40
+}
+
+test "someone leaves without a thing that isn't to be found, within the hour" {
+  var world = World.new(1)
+  grab(edit world.house, :cal, :bens_keys)
+  world.house.set_presence(:cal, :out)
+  _ = world.perform(:ben, leaving)
+  expect world.missing(:ben) == [:bens_keys] and 120 < world.score.total <= 240
+}
+
+test "borrowed things and duplicates stay at home" {
+  var world = World.new(1)
+  expect world.house.add_thing(:bens_keys, testing.surface_at(world.house, kitchen_table))
+  grab(edit world.house, :ben, :bens_keys)
+  expect world.house.pick_up(:ben, world.house.things.size - 1)
+  grab(edit world.house, :ada, :dots_glasses)
+  for who in [Who.ada, Who.ben] {
+    _ = world.perform(who, leaving)
+    expect world.missing(who).is_empty()
   }
 }
