@@ -2,6 +2,7 @@
 import random { Rng }
 import ./calendar { Weekday }
 import ./family { Item, Who }
+import ./furniture { Furniture, SurfaceId }
 import ./plan { Spot }
 
 // `doing` says what someone is up to, and `purpose` why they needed a hand.
@@ -18,17 +19,21 @@ pub table Errand | doing: Str       | purpose: Str {
   rest           | "resting"        | "to rest"
   leave          | "leaving"        | "to go out"
   come_home      | "coming home"    | "to shut the door"
+  tidy           | "tidying"        | "to tidy up"
+  answer         | "at the door"    | "to answer the door"
 }
 
 pub type Step =
   | go(Spot)
-  | stay(Int)          // for this many ticks
-  | free_hands(Int)    // put things down until this many hands are empty
-  | fetch(List<Item>)  // get hold of any one of these, or else drop the errand
-  | travel_light       // put down all but their own essentials
-  | gather             // search for any essentials that they lack
-  | stay_out           // until the next appointment
-  | sleep              // until the next appointment
+  | stay(Int)             // for this many ticks
+  | free_hands(Int)       // put things down until this many hands are empty
+  | fetch(List<Item>)     // get hold of any one of these, or else drop the errand
+  | clear_off(SurfaceId)  // pick up what's lying there
+  | put_away              // carry what they hold to a hook, a tray or a shelf
+  | travel_light          // put down all but their own essentials
+  | gather                // search for any essentials that they lack
+  | stay_out              // until the next appointment
+  | sleep                 // until the next appointment
 
 fn minutes(count: Int) -> Step { :stay(count * calendar.ticks_per_minute) }
 
@@ -38,7 +43,7 @@ const any_keys: List<Item> = [:adas_keys, :bens_keys]
 const seats: List<Spot> = [:sofa_left, :sofa_right, :armchair, :north_chair, :east_chair]
 
 // No errand says where to leave a thing or to return it. People carry it until they need the hand.
-pub fn steps(errand: Errand, who: Who, edit rng: Rng) -> List<Step> {
+pub fn steps(errand: Errand, who: Who, furniture: Furniture, edit rng: Rng) -> List<Step> {
   seat = if rng.chance(0.5) { who.favorite_seat } else { seats[rng.below(seats.size)] }
   a_while = minutes(rng.between(12, 35))
   match errand {
@@ -59,17 +64,31 @@ pub fn steps(errand: Errand, who: Who, edit rng: Rng) -> List<Step> {
     ]
     :bins => [:fetch(any_keys), :go(:bins), minutes(4)]  // The back door is kept locked.
     :rest => [:go(seat), a_while]
+    :tidy => [
+      :free_hands(2),
+      :clear_off(untidy_surface(furniture, edit rng)),
+      :put_away,
+      minutes(5),
+    ]
+    :answer => [:free_hands(2), :go(:doormat), minutes(3)]
     :leave => [:travel_light, :go(:doormat), :gather, :go(:front_door), :stay_out]
     :come_home => [:go(:doormat), :free_hands(1), :go(seat), minutes(10)]
   }
 }
 
+fn untidy_surface(furniture: Furniture, edit rng: Rng) -> SurfaceId {
+  loop {
+    id = rng.below(furniture.surfaces.size)
+    if not furniture.surfaces[id].kind.is_storage() { return id }
+  }
+}
+
 // What each person does with free time. One that's listed twice is twice as likely.
 table pastimes(who: Who) -> List<Errand> {
-  :ada => [:tea, :tea, :call, :call, :laundry, :wash, :rest, :rest]
-  :ben => [:tea, :tea, :read, :read, :bins, :laundry, :wash, :rest]
+  :ada => [:tea, :tea, :call, :call, :laundry, :tidy, :tidy, :tidy, :wash, :rest]
+  :ben => [:tea, :tea, :read, :read, :bins, :laundry, :tidy, :wash, :rest]
   :cal => [:call, :call, :call, :tea, :bins, :wash, :rest, :rest]
-  :dot => [:read, :read, :read, :tea, :tea, :call, :wash, :rest]
+  :dot => [:read, :read, :read, :tea, :tea, :call, :tidy, :wash, :rest]
 }
 
 pub fn pastime(who: Who, edit rng: Rng) -> Errand {
@@ -112,3 +131,10 @@ pub fn appointment(who: Who, tick: Size) -> Errand? {
   if tick % calendar.ticks_per_minute != 0 { return none }
   timetable(who, calendar.weekday(tick) is :saturday | :sunday, calendar.time_of_day(tick))
 }
+
+// Someone calls about five times a day, between 08:00 and 20:00.
+pub fn doorbell_rings(tick: Size, edit rng: Rng) -> Bool {
+  800 <= calendar.time_of_day(tick) < 2000 and rng.below(12 * 60 * calendar.ticks_per_minute) < 5
+}
+
+pub fn Errand.can_be_interrupted(self) -> Bool { self is not :sleep | :leave | :answer }

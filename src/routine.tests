@@ -15,7 +15,8 @@ test "every day, everyone gets up, eats dinner once and goes to bed" {
 
 test "someone who goes to sleep has emptied both hands first" {
   var rng = random.new(1)
-  expect steps(:sleep, each(Who.all), edit rng) is [.., :free_hands(2), :go(_), :sleep]
+  expect steps(:sleep, each(Who.all), Furniture.new(), edit rng)
+    is [.., :free_hands(2), :go(_), :sleep]
 }
 
 test "everyone goes out every day, and comes home before doing anything else" {

@@ -39,6 +39,7 @@ pub fn World.new(seed: Int) -> World {
 pub fn World.person(self, who: Who) -> read Person { @people[Int(who)] }
 
 pub fn World.advance(edit self) {
+  if routine.doorbell_rings(@tick, edit @rng) { @answer_door() }
   for who in Who.all {
     if routine.appointment(who, @tick) is some(errand) { @begin(who, errand) }
     if @person(who).steps.is_empty() { @begin(who, routine.pastime(who, edit @rng)) }
@@ -49,9 +50,18 @@ pub fn World.advance(edit self) {
   @tick += 1
 }
 
+// The nearest person who can be spared goes to the door.
+fn World.answer_door(edit self) {
+  free = Who.all.filter(who => @person(who).errand.can_be_interrupted())
+  door = plan.Spot.front_door.cell()
+  if free.min_by(who => @house.furniture.distance(@house.body(who).cell, door)) is some(who) {
+    @begin(who, :answer)
+  }
+}
+
 // Drops whatever this person was doing.
 fn World.begin(edit self, who: Who, errand: Errand) {
-  steps = routine.steps(errand, who, edit @rng)
+  steps = routine.steps(errand, who, @house.furniture, edit @rng)
   edit person = @people[Int(who)]
   (person.errand, person.steps, person.step_ticks, person.hunt) = (errand, steps, 0, none)
   @house.set_presence(who, :awake)
@@ -70,6 +80,8 @@ fn World.act(edit self, who: Who) {
     :stay(ticks) => done_if(@person(who).step_ticks >= ticks)
     :free_hands(count) => @free_hands(who, count)
     :fetch(items) => @fetch(who, items)
+    :clear_off(surface) => @clear_off(who, surface)
+    :put_away => @put_away(who)
     :travel_light => @travel_light(who)
     :gather => @gather(who)
     :stay_out => {
@@ -101,6 +113,38 @@ fn World.free_hands(edit self, who: Who, count: Int) -> Progress {
   if house.hands - held.size >= count { return :done }
   @set_aside(who, held.first_where(id => id != @person(who).newest) else held[0])
   :busy
+}
+
+// Tidying takes small things, whoever they belong to.
+fn World.clear_off(edit self, who: Who, surface: SurfaceId) -> Progress {
+  if not @house.can_reach(who, :surface(surface)) {
+    @house.step_toward(who, @house.cell_of(:surface(surface)))
+    return :busy
+  }
+
+  @people[Int(who)].memory.look(@house, who, :rummaging(surface), @tick)
+  clutter =
+    @house.things_at(:surface(surface)).filter(id => @house.things[id].item.bulk is not :large)
+  if clutter.is_empty() or @house.count_at(:hand(who)) == house.hands { return :done }
+  @pick_up(who, clutter[0])
+  :busy
+}
+
+// If there's nowhere to put a thing away, they go on carrying it.
+fn World.put_away(edit self, who: Who) -> Progress {
+  for id in @house.things_at(:hand(who)) {
+    storage = @house.furniture.nearest(@house.body(who).cell, surface => {
+      @house.furniture.surfaces[surface].kind.is_storage()
+        and @house.has_room(surface, @house.things[id].item)
+    })
+
+    if storage is some(surface) {
+      @carry_to(who, id, surface)
+      return :busy
+    }
+  }
+
+  :done
 }
 
 // Nobody goes out with someone else's things, or with two of their own that are alike.

@@ -125,3 +125,31 @@ test "borrowed things and duplicates stay at home" {
     expect world.missing(who).is_empty()
   }
 }
+
+test "the doorbell makes the nearest person leave what they hold, right where they are" {
+  var world = World.new(1)
+  for who in [Who.cal, Who.dot] { world.begin(who, :rest) }
+  _ = world.perform(:dot, [:fetch([:dots_glasses]), :fetch([:mug]), :go(:north_chair)])
+  world.answer_door()
+  expect world.person(:dot).errand is :answer and world.person(:cal).errand is :rest
+
+  _ = world.perform(:dot, copy world.person(:dot).steps)
+  expect world.cell_of(:dots_glasses) == kitchen_table and world.house.count_at(:hand(:dot)) == 0
+  expect world.house.body(:dot).cell == plan.Spot.doormat.cell()
+}
+
+test "nobody gets out of bed or turns back from leaving to answer the door" {
+  var world = World.new(1)
+  world.begin(:ada, :leave)
+  world.answer_door()
+  expect Who.all.all(who => world.person(who).errand is not :answer)
+}
+
+test "tidying takes other people's things to the nearest storage, and they aren't told" {
+  var world = World.new(1)
+  tray = Cell { x: 10, y: 15 }
+  world.house.add_surface(Surface { kind: :tray, cell: tray })
+  _ = world.perform(:ada, [:clear_off(testing.surface_at(world.house, sofa)), :put_away])
+  expect world.cell_of(:dots_glasses) == tray
+  expect world.person(:dot).memory.sightings.get(id_of(world.house, :dots_glasses))?.cell == sofa
+}
