@@ -5,22 +5,22 @@ import ./routes { Routes }
 // From the smallest to the largest. A surface that takes one size takes those before it.
 pub type Bulk = hangs | small | large
 
-// `capacity` is none if things just pile up. People in the same room notice what's on a surface
-// from up to `sight` cells away, so a sofa or a bed hides things. Searching one takes `rummage`
+// `capacity` is none if things just pile up. Searching one takes `rummage`
 // ticks. If two are equally near, the earlier kind gets used.
-pub table SurfaceKind | title: Str | takes: Bulk | capacity: Int? | sight: Int | rummage: Int {
-  hook                | "hook"     | :hangs      | 1              | 20         | 0
-  tray                | "tray"     | :small      | 3              | 20         | 1
-  shelf               | "shelf"    | :large      | 5              | 4          | 2
-  table               | "table"    | :large      | none           | 2          | 4
-  counter             | "counter"  | :large      | none           | 1          | 4
-  washer              | "washer"   | :large      | none           | 1          | 4
-  basin               | "basin"    | :large      | none           | 1          | 4
-  sofa                | "sofa"     | :large      | none           | 0          | 12
-  bed                 | "bed"      | :large      | none           | 0          | 8
+pub table SurfaceKind | title: Str | takes: Bulk | capacity: Int? | rummage: Int {
+  hook                | "hook"     | :hangs      | 1              | 0
+  tray                | "tray"     | :small      | 3              | 1
+  shelf               | "shelf"    | :large      | 5              | 2
+  table               | "table"    | :large      | none           | 12
+  counter             | "counter"  | :large      | none           | 10
+  washer              | "washer"   | :large      | none           | 10
+  basin               | "basin"    | :large      | none           | 8
+  sofa                | "sofa"     | :large      | none           | 28
+  bed                 | "bed"      | :large      | none           | 20
 }
 
-// Whatever is on one of these counts as put away, so tidying leaves it alone.
+// Whatever is on one of these counts as put away, and can be seen from anywhere in the room.
+// Anywhere else, it gets lost among the clutter.
 pub fn SurfaceKind.is_storage(self) -> Bool { self is :hook | :tray | :shelf }
 
 pub fn SurfaceKind.is_movable(self) -> Bool { @is_storage() or self is :table }
@@ -30,7 +30,7 @@ fn SurfaceKind.needs_wall(self) -> Bool { self is :hook | :shelf }
 pub data Surface { kind: SurfaceKind, cell: Cell }
 
 pub fn Surface.is_in_view_from(self, cell: Cell) -> Bool {
-  cell.room() == @cell.room() and cell.gap(@cell) <= @kind.sight
+  @kind.is_storage() and cell.room() == @cell.room()
 }
 
 // A position in `Furniture.surfaces`. Surfaces are never removed, so an id stays good.
@@ -54,10 +54,10 @@ fn surface_at(kind: SurfaceKind, x: plan.Coordinate, y: plan.Coordinate) -> Surf
 }
 
 const starting_surfaces: List<Surface> = [
-  surface_at(:bed, 2, 1),
-  surface_at(:bed, 2, 2),
-  surface_at(:bed, 8, 1),
-  surface_at(:bed, 16, 1),
+  surface_at(:bed, 3, 2),
+  surface_at(:bed, 3, 3),
+  surface_at(:bed, 8, 2),
+  surface_at(:bed, 16, 2),
   surface_at(:table, 1, 4),
   surface_at(:table, 11, 2),
   surface_at(:table, 15, 4),

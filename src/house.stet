@@ -37,7 +37,7 @@ const starting_things: List<(Item, Cell)> = [
   (:bens_keys, Cell { x: 4, y: 15 }),
   (:bens_glasses, Cell { x: 15, y: 14 }),
   (:cals_bag, Cell { x: 11, y: 2 }),
-  (:cals_phone, Cell { x: 8, y: 1 }),
+  (:cals_phone, Cell { x: 8, y: 2 }),
   (:dots_purse, Cell { x: 15, y: 4 }),
   (:dots_glasses, Cell { x: 15, y: 17 }),
   (:mug, Cell { x: 1, y: 11 }),

@@ -52,9 +52,7 @@ fn World.hunt_on(edit self, who: Who, items: [Item], edit hunt: Hunt) -> Progres
 
   here = @house.body(who).cell
   for surface in @house.furniture.surfaces {
-    if surface.kind.is_storage() and surface.is_in_view_from(here) {
-      hunt.search.skip(surface.cell)
-    }
+    if surface.is_in_view_from(here) { hunt.search.skip(surface.cell) }
   }
 
   next = hunt.search.next_stop(wanted, @person(who).memory, @house.furniture, here)

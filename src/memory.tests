@@ -42,7 +42,7 @@ test "the sofa hides a thing from anyone who isn't rummaging in it" {
   expect belief_after(house, :rummaging(surface_at(house, sofa))) == sofa
 }
 
-test "a tray can be seen from across the room, and a table only from close by" {
+test "a tray can be seen from across the room, but a table has to be searched" {
   var house = House.new()
   tray = Cell { x: 17, y: 16 }
   house.add_surface(Surface { kind: :tray, cell: tray })
@@ -50,9 +50,9 @@ test "a tray can be seen from across the room, and a table only from close by" {
   carry(edit house, :ben, :adas_keys, tray)
   expect belief_after(house, :glancing) == tray
   carry(edit house, :ben, :adas_keys, coffee_table)
+  walk(edit house, :ada, coffee_table)
   expect belief_after(house, :glancing) == where_they_were
-  walk(edit house, :ada, Cell { x: 15, y: 12 })
-  expect belief_after(house, :glancing) == coffee_table
+  expect belief_after(house, :rummaging(surface_at(house, coffee_table))) == coffee_table
 }
 
 test "a thing in someone's hand is seen, until they take it out of the house" {

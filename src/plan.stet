@@ -52,10 +52,10 @@ const drawing = [
 pub table Spot | x: Coordinate | y: Coordinate | title: Str {
   front_door   | 9             | 18            | "the front door"
   doormat      | 9             | 17            | "the doormat"
-  adas_pillow  | 1             | 1             | "Ada's pillow"
-  bens_pillow  | 1             | 2             | "Ben's pillow"
-  cals_pillow  | 7             | 1             | "Cal's pillow"
-  dots_pillow  | 17            | 1             | "Dot's pillow"
+  adas_pillow  | 2             | 2             | "Ada's pillow"
+  bens_pillow  | 2             | 3             | "Ben's pillow"
+  cals_pillow  | 7             | 2             | "Cal's pillow"
+  dots_pillow  | 17            | 2             | "Dot's pillow"
   desk_chair   | 11            | 3             | "Cal's chair"
   rocker       | 17            | 4             | "Dot's rocking chair"
   washing      | 2             | 6             | "the mat by the washer"

@@ -29,7 +29,7 @@ pub type Step =
   | free_hands(Int)       // put things down until this many hands are empty
   | fetch(List<Item>)     // get hold of any one of these, or else drop the errand
   | clear_off(SurfaceId)  // pick up what's lying there
-  | put_away              // carry what they hold to a hook, a tray or a shelf
+  | put_away              // take any essentials in hand to the storage nearest the door
   | travel_light          // put down all but their own essentials
   | gather                // search for any essentials that they lack
   | stay_out              // until the next appointment
@@ -42,16 +42,18 @@ const any_phone: List<Item> = [:adas_phone, :cals_phone]
 const any_keys: List<Item> = [:adas_keys, :bens_keys]
 const seats: List<Spot> = [:sofa_left, :sofa_right, :armchair, :north_chair, :east_chair]
 
-// No errand says where to leave a thing or to return it. People carry it until they need the hand.
+// People sometimes put a thing away when they've finished with it. Otherwise they carry it around
+// until they need the hand.
 pub fn steps(errand: Errand, who: Who, furniture: Furniture, edit rng: Rng) -> List<Step> {
-  seat = if rng.chance(0.5) { who.favorite_seat } else { seats[rng.below(seats.size)] }
+  seat = if rng.chance(0.75) { who.favorite_seat } else { seats[rng.below(seats.size)] }
   a_while = minutes(rng.between(12, 35))
+  afterward: List<Step> = if rng.chance(0.6) { [:put_away] } else { [] }
   match errand {
     :sleep => [:go(who.pillow), :free_hands(2), :go(who.pillow), :sleep]
     :wash => [:go(:bath), :free_hands(2), :go(:bath), minutes(6)]
     :tea => [:fetch([:mug]), :go(:kettle), :free_hands(1), minutes(3), :go(seat), a_while]
-    :read => [:fetch(any_glasses), :go(seat), :free_hands(1), :go(seat), a_while]
-    :call => [:fetch(any_phone), :go(seat), a_while]
+    :read => [:fetch(any_glasses), :go(seat), :free_hands(1), :go(seat), a_while] + afterward
+    :call => [:fetch(any_phone), :go(seat), a_while] + afterward
     :cook => [:go(:stove), :free_hands(2), :go(:stove), minutes(40)]
     :eat => [:go(who.dinner_chair), :free_hands(2), :go(who.dinner_chair), minutes(30)]
     :laundry => [
@@ -62,7 +64,7 @@ pub fn steps(errand: Errand, who: Who, furniture: Furniture, edit rng: Rng) -> L
       :go(Who.all[rng.below(Who.all.size)].pillow),
       :free_hands(2),
     ]
-    :bins => [:fetch(any_keys), :go(:bins), minutes(4)]  // The back door is kept locked.
+    :bins => [:fetch(any_keys), :go(:bins), minutes(4), :put_away]  // The back door is kept locked.
     :rest => [:go(seat), a_while]
     :tidy => [
       :free_hands(2),
@@ -72,7 +74,7 @@ pub fn steps(errand: Errand, who: Who, furniture: Furniture, edit rng: Rng) -> L
     ]
     :answer => [:free_hands(2), :go(:doormat), minutes(3)]
     :leave => [:travel_light, :go(:doormat), :gather, :go(:front_door), :stay_out]
-    :come_home => [:go(:doormat), :free_hands(1), :go(seat), minutes(10)]
+    :come_home => [:go(:doormat), :free_hands(2), :go(seat), minutes(10)]
   }
 }
 

@@ -20,7 +20,7 @@ spec fn is_lead(search: Search, memory: Memory, id: ThingId, cell: Cell) -> Bool
 }
 
 // Returns the nearest place where a wanted thing was last seen, or after all of those, the nearest
-// surface that hasn't been searched. Returns none when there's nowhere left.
+// storage and then the nearest other surface. Returns none when there's nowhere left.
 pub fn Search.next_stop(
   self,
   wanted: [ThingId],
@@ -38,8 +38,10 @@ pub fn Search.next_stop(
   leads = wanted.filter_map(id => memory.sightings.get(id)).filter(seen => not @tried.has(seen))
   if leads.min_by(seen => furniture.distance(from, seen.cell)) is some(lead) { return lead.cell }
 
-  surface = try furniture.nearest(from, id => not @swept.has(furniture.surfaces[id].cell))
-  furniture.surfaces[surface].cell
+  unswept = furniture.surfaces.filter(surface => not @swept.has(surface.cell))
+  unswept.min_by(
+    surface => (not surface.kind.is_storage(), furniture.distance(from, surface.cell))
+  )?.cell
 }
 
 // Records that a cell has been searched. If a thing is seen there later, that's a new lead.

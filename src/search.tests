@@ -3,7 +3,7 @@ import ./testing { coffee_table, id_of, sofa, walk }
 
 const doormat = Cell { x: 9, y: 17 }
 
-// The nearest surface to the doormat. The kitchen table is as near, but a shelf wins a tie.
+// The only storage in the house at the start.
 const shelf = Cell { x: 7, y: 8 }
 
 // The stops of a search that never finds anything.
@@ -31,9 +31,10 @@ test "with two things missing, both last known places come first, the nearer one
   expect stops(wanted, Memory.new(house), house.furniture)[..2] == [sofa, Cell { x: 15, y: 4 }]
 }
 
-test "a thing that was never seen is looked for on the nearest surface" {
+test "a thing that was never seen is looked for in storage, and then on the nearest surface" {
   house = House.new()
-  expect stops([house.things.size], Memory.new(house), house.furniture)[0] == shelf
+  expect stops([house.things.size], Memory.new(house), house.furniture)[..2]
+    == [shelf, testing.kitchen_table]
 }
 
 test "seeing a thing in a place that was ruled out sends them back there" {
@@ -43,6 +44,6 @@ test "seeing a thing in a place that was ruled out sends them back there" {
   expect search.next_stop(wanted, memory, house.furniture, doormat) == shelf
 
   walk(edit house, :ben, coffee_table)
-  memory.look(house, :ben, :glancing, 9)
+  memory.look(house, :ben, :rummaging(testing.surface_at(house, coffee_table)), 9)
   expect search.next_stop(wanted, memory, house.furniture, doormat) == coffee_table
 }

@@ -6,7 +6,7 @@ import random { Rng }
 import ./calendar
 import ./family { Item, Who }
 import ./furniture { SurfaceId }
-import ./house { House, ThingId }
+import ./house { House, Place, ThingId }
 import ./memory { Attention, Memory }
 import ./plan { Cell }
 import ./routine { Errand, Step }
@@ -115,7 +115,11 @@ fn World.free_hands(edit self, who: Who, count: Int) -> Progress {
   :busy
 }
 
-// Tidying takes small things, whoever they belong to.
+fn World.essentials_at(self, place: Place) -> List<ThingId> {
+  @house.things_at(place).filter(id => @house.things[id].item.owner is not none)
+}
+
+// Tidying takes things whoever they belong to.
 fn World.clear_off(edit self, who: Who, surface: SurfaceId) -> Progress {
   if not @house.can_reach(who, :surface(surface)) {
     @house.step_toward(who, @house.cell_of(:surface(surface)))
@@ -124,7 +128,7 @@ fn World.clear_off(edit self, who: Who, surface: SurfaceId) -> Progress {
 
   @people[Int(who)].memory.look(@house, who, :rummaging(surface), @tick)
   clutter =
-    @house.things_at(:surface(surface)).filter(id => @house.things[id].item.bulk is not :large)
+    @house.things_at(:surface(surface)).filter(id => @house.things[id].item.owner is not none)
   if clutter.is_empty() or @house.count_at(:hand(who)) == house.hands { return :done }
   @pick_up(who, clutter[0])
   :busy
@@ -132,8 +136,8 @@ fn World.clear_off(edit self, who: Who, surface: SurfaceId) -> Progress {
 
 // If there's nowhere to put a thing away, they go on carrying it.
 fn World.put_away(edit self, who: Who) -> Progress {
-  for id in @house.things_at(:hand(who)) {
-    storage = @house.furniture.nearest(@house.body(who).cell, surface => {
+  for id in @essentials_at(:hand(who)) {
+    storage = @house.furniture.nearest(plan.Spot.doormat.cell(), surface => {
       @house.furniture.surfaces[surface].kind.is_storage()
         and @house.has_room(surface, @house.things[id].item)
     })

@@ -93,17 +93,19 @@ test "a search costs the walk from the doormat and the rummaging, but not the wa
   _ = world.perform(:dot, [:fetch([:dots_purse])])
   _ = world.perform(:dot, leaving)
 
-  // It's 13 steps to the sofa's side, and the sofa and the one thing in it take 13 ticks to search.
-  expect world.score.total == 26 and world.score.spent_on(:dots_glasses) == 26
+  // It's 13 steps to the sofa's side, and the sofa and the one thing in it take 29 ticks to search.
+  expect world.score.total == 42 and world.score.spent_on(:dots_glasses) == 42
   expect world.missing(:dot).is_empty()
 }
 
 test "a thing that someone else has moved is still found, but it takes longer" {
   var calm = World.new(1), muddled = World.new(1)
-  carry(edit muddled.house, :cal, :bens_keys, Cell { x: 8, y: 1 })
+  carry(edit muddled.house, :cal, :bens_keys, Cell { x: 8, y: 2 })
   _ = calm.perform(:ben, leaving)
   _ = muddled.perform(:ben, leaving)
-  expect muddled.missing(:ben).is_empty() and muddled.score.total > calm.score.total + 40
+
+  // After the kitchen table he glances at the landing's shelf, and from there Cal's bed is nearest.
+  expect muddled.missing(:ben).is_empty() and (calm.score.total, muddled.score.total) == (49, 87)
 }
 
 test "someone leaves without a thing that isn't to be found, within the hour" {
@@ -145,11 +147,40 @@ test "nobody gets out of bed or turns back from leaving to answer the door" {
   expect Who.all.all(who => world.person(who).errand is not :answer)
 }
 
-test "tidying takes other people's things to the nearest storage, and they aren't told" {
+test "tidying takes other people's things to the storage nearest the door, and they aren't told" {
   var world = World.new(1)
   tray = Cell { x: 10, y: 15 }
-  world.house.add_surface(Surface { kind: :tray, cell: tray })
+  for cell in [Cell { x: 13, y: 17 }, tray] {
+    world.house.add_surface(Surface { kind: :tray, cell })
+  }
+
   _ = world.perform(:ada, [:clear_off(testing.surface_at(world.house, sofa)), :put_away])
   expect world.cell_of(:dots_glasses) == tray
   expect world.person(:dot).memory.sightings.get(id_of(world.house, :dots_glasses))?.cell == sofa
+}
+
+test "trays by the door, seats and beds save the family a quarter of its searching" {
+  var bare = World.new(7), furnished = World.new(7)
+  cells: List<(plan.Coordinate, plan.Coordinate)> = [
+    (8, 17),
+    (10, 17),
+    (10, 16),
+    (13, 17),
+    (17, 10),
+    (17, 3),
+    (17, 8),
+    (7, 3),
+    (2, 1),
+    (3, 14),
+  ]
+  for (x, y) in cells {
+    furnished.house.add_surface(Surface { kind: :tray, cell: Cell { x, y } })
+  }
+
+  for _ in 0..4 * calendar.ticks_per_week {
+    bare.advance()
+    furnished.advance()
+  }
+
+  expect furnished.score.total < bare.score.total * 3 / 4
 }
