@@ -2,11 +2,12 @@
 import ./furniture { Bulk }
 import ./plan { Spot }
 
-pub table Who | title: Str | pillow: Spot | dinner_chair: Spot | favorite_seat: Spot {
-  ada         | "Ada"      | :adas_pillow | :north_chair       | :sofa_left
-  ben         | "Ben"      | :bens_pillow | :west_chair        | :armchair
-  cal         | "Cal"      | :cals_pillow | :south_chair       | :desk_chair
-  dot         | "Dot"      | :dots_pillow | :east_chair        | :rocker
+pub table Who | title: Str | possessive: Str | pillow: Spot | dinner_chair: Spot
+    | favorite_seat: Spot {
+  ada | "Ada" | "her" | :adas_pillow | :north_chair | :sofa_left
+  ben | "Ben" | "his" | :bens_pillow | :west_chair  | :armchair
+  cal | "Cal" | "his" | :cals_pillow | :south_chair | :desk_chair
+  dot | "Dot" | "her" | :dots_pillow | :east_chair  | :rocker
 }
 
 // A sort of object. There can be several of one, such as a pair of glasses and its spare.

@@ -29,6 +29,11 @@ fn SurfaceKind.needs_wall(self) -> Bool { self is :hook | :shelf }
 
 pub data Surface { kind: SurfaceKind, cell: Cell }
 
+pub fn Surface.title(self) -> Text {
+  room = @cell.room() else panic("furniture stands on the floor")
+  if @kind is :washer | :basin | :sofa { @kind.title } else { "{room.title} {@kind.title}" }
+}
+
 pub fn Surface.is_in_view_from(self, cell: Cell) -> Bool {
   @kind.is_storage() and cell.room() == @cell.room()
 }

@@ -29,11 +29,14 @@ pub fn World.missing(self, who: Who) -> List<Item> {
 fn World.gather(edit self, who: Who) -> Progress {
   missing = @missing(who)
   ticks = @person(who).step_ticks
-  if missing.is_empty() or ticks >= patience_at_door { return :done }
+  if missing.is_empty() { return :done }
 
   // Two missing things take turns to get the blame.
   @score.charge(calendar.week(@tick), missing[ticks % missing.size])
-  done_if(@look_for(who, missing) is :abandoned)
+  if @look_for(who, missing) is :busy and ticks + 1 < patience_at_door { return :busy }
+
+  for item in @missing(who) { @note(who, :went_without(item)) }
+  :done
 }
 
 // Spends one tick looking for any of these items, which needs a free hand. It's abandoned once

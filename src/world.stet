@@ -4,9 +4,10 @@ part looking
 import arrays
 import random { Rng }
 import ./calendar
+import ./diary { Diary, Event }
 import ./family { Item, Who }
 import ./furniture { SurfaceId }
-import ./house { House, Place, ThingId }
+import ./house { House, Place, Thing, ThingId }
 import ./memory { Attention, Memory }
 import ./plan { Cell }
 import ./routine { Errand, Step }
@@ -26,6 +27,7 @@ pub type World {
   pub readonly house: House,
   pub readonly tick: Size = 0,
   pub readonly score: Score,
+  pub readonly diary: Diary,
   people: [Person; 4],
   rng: Rng,
 }
@@ -33,7 +35,7 @@ pub type World {
 pub fn World.new(seed: Int) -> World {
   house = House.new()
   people = arrays.map(Who.all, _ => Person { memory: Memory.new(house) })
-  World { house, score: Score.new(), people, rng: random.new(seed) }
+  World { house, score: Score.new(), diary: Diary.new(), people, rng: random.new(seed) }
 }
 
 pub fn World.person(self, who: Who) -> read Person { @people[Int(who)] }
@@ -56,6 +58,7 @@ fn World.answer_door(edit self) {
   door = plan.Spot.front_door.cell()
   if free.min_by(who => @house.furniture.distance(@house.body(who).cell, door)) is some(who) {
     @begin(who, :answer)
+    @note(who, :doorbell)
   }
 }
 
@@ -175,15 +178,34 @@ fn World.set_aside(edit self, who: Who, id: ThingId) {
 fn World.carry_to(edit self, who: Who, id: ThingId, surface: SurfaceId) {
   if @house.put_down(who, id, surface) {
     @everyone_looks(:watching(id))
+    item = @house.things[id].item
+    if item.owner is not none and @person(who).steps[0] is not :put_away {
+      @note(who, :left(item, @house.furniture.surfaces[surface], @person(who).errand))
+    }
   } else {
     @house.step_toward(who, @house.cell_of(:surface(surface)))
   }
 }
 
 fn World.pick_up(edit self, who: Who, id: ThingId) {
+  if @story_of_taking(who, @house.things[id]) is some(event) { @note(who, event) }
   if not @house.pick_up(who, id) { panic("they reached for a thing that they couldn't take") }
   @people[Int(who)].newest = id
   @everyone_looks(:watching(id))
+}
+
+fn World.story_of_taking(self, who: Who, thing: Thing) -> Event? {
+  person = @person(who)
+  if person.errand is :tidy { return :tidied(thing.item) }
+  if person.errand is :leave and thing.place is :surface(id) {
+    return :found(thing.item, @house.furniture.surfaces[id], person.step_ticks + 1)
+  }
+
+  if thing.item.owner is some(owner) and owner != who { :borrowed(thing.item) } else { none }
+}
+
+fn World.note(edit self, who: Who, event: Event) {
+  @diary.write(diary.Entry { tick: @tick, who, event })
 }
 
 // Memory decides who is really in a position to see anything.

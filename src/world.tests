@@ -114,6 +114,7 @@ test "someone leaves without a thing that isn't to be found, within the hour" {
   world.house.set_presence(:cal, :out)
   _ = world.perform(:ben, leaving)
   expect world.missing(:ben) == [:bens_keys] and 120 < world.score.total <= 240
+  expect world.diary.entries.last()?.event == :went_without(:bens_keys)
 }
 
 test "borrowed things and duplicates stay at home" {
@@ -183,4 +184,19 @@ test "trays by the door, seats and beds save the family a quarter of its searchi
   }
 
   expect furnished.score.total < bare.score.total * 3 / 4
+}
+
+test "the diary tells how a thing went astray, and how it was found" {
+  var world = World.new(1)
+  world.begin(:ben, :cook)
+  _ = world.perform(:ben, [:fetch([:dots_glasses]), :go(:stove), :free_hands(2)])
+  grab(edit world.house, :dot, :dots_purse)
+  world.begin(:dot, :leave)
+  _ = world.perform(:dot, leaving)
+  expect world.diary.entries.map(entry => entry.text()) == [
+    "Ben borrows Dot's glasses.",
+    "Ben leaves Dot's glasses on the kitchen counter to cook.",
+    // She tried the sofa, and then the bedrooms.
+    "Dot finds her glasses on the kitchen counter after 57m.",
+  ]
 }
