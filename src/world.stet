@@ -6,7 +6,7 @@ import random { Rng }
 import ./calendar
 import ./diary { Diary, Event }
 import ./family { Item, Who }
-import ./furniture { SurfaceId }
+import ./furniture { Surface, SurfaceId }
 import ./house { House, Place, Thing, ThingId }
 import ./memory { Attention, Memory }
 import ./plan { Cell }
@@ -39,6 +39,14 @@ pub fn World.new(seed: Int) -> World {
 }
 
 pub fn World.person(self, who: Who) -> read Person { @people[Int(who)] }
+
+pub fn World.add_surface(edit self, surface: Surface) { @house.add_surface(surface) }
+
+pub fn World.move_surface(edit self, id: SurfaceId, cell: Cell) { @house.move_surface(id, cell) }
+
+pub fn World.add_thing(edit self, item: Item, surface: SurfaceId) -> Bool {
+  @house.add_thing(item, surface)
+}
 
 pub fn World.advance(edit self) {
   if routine.doorbell_rings(@tick, edit @rng) { @answer_door() }
