@@ -29,10 +29,12 @@ pub fn time_of_day(tick: Size) -> Int {
   minutes / 60 * 100 + minutes % 60
 }
 
-pub fn clock_text(tick: Size) -> Text {
+pub fn time_text(tick: Size) -> Text {
   time = time_of_day(tick)
-  "{weekday(tick).title} {(time / 100).zero_pad(2)}:{(time % 100).zero_pad(2)}"
+  "{(time / 100).zero_pad(2)}:{(time % 100).zero_pad(2)}"
 }
+
+pub fn clock_text(tick: Size) -> Text { "{weekday(tick).title} {time_text(tick)}" }
 
 // A length of time, in whole minutes.
 pub fn duration_text(ticks: Int) -> Text {

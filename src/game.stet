@@ -41,6 +41,9 @@ pub fn Game.new(seed: Int) -> Game {
 
 pub fn Game.is_over(self) -> Bool { @world.tick >= weeks * calendar.ticks_per_week }
 
+// The week that's being played, from 0, or the last one once it's over.
+pub fn Game.week(self) -> Size { min(calendar.week(@world.tick), weeks - 1) }
+
 // Runs one tick, unless the game is over.
 pub fn Game.advance(edit self) {
   if @is_over() { return }

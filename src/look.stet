@@ -1,5 +1,5 @@
 // The colors and symbols that everything is drawn with.
-import extra/tui { Style }
+import extra/tui { Frame, Style }
 import ./family { Item, Who }
 import ./furniture { SurfaceKind }
 import ./plan { Room, Spot }
@@ -11,6 +11,8 @@ pub type Rgb = Int where 0 <= it <= 0xffffff
 pub const night: Rgb = 0x121218
 pub const ink: Rgb = 0xdcd7cd
 pub const faint: Rgb = 0x8a8794
+pub const shadow: Rgb = 0x5c5a68
+pub const alarm: Rgb = 0xffc83d
 pub const plaster: Rgb = 0x9a8f80
 
 fn channel(color: Rgb, shift: Int) -> u8 {
@@ -25,6 +27,12 @@ fn to_color(color: Rgb) -> tui.Color {
 
 pub fn style(color: Rgb, background: Rgb = night, bold: Bool = false) -> Style {
   Style { color: to_color(color), background: to_color(background), bold }
+}
+
+pub fn blank_frame(columns: Int, rows: Int) -> Frame {
+  var frame = Frame.new((columns, rows))
+  for row in 0..rows { frame.put(0, row, " ".repeat(columns), style(ink)) }
+  frame
 }
 
 pub table person_color(who: Who) -> Rgb {

@@ -10,7 +10,11 @@ import ./app { App }
 import ./view
 
 // Where the Glasses Went: furnish a busy house so that its family can find things.
-data Options is cli.Cli {}
+data Options {
+  seed: u32?,  // replay the same eight weeks
+}
+
+Options is cli.Cli { seed as "--seed N" }
 
 // How long the program has to finish after a signal such as SIGTERM.
 const time_to_stop = 5s
@@ -29,8 +33,8 @@ fn run_on_screen(edit app: App) -> ui.Ending {
 }
 
 fn main() -> u8 {
-  _ = cli.read<Options>("glasses") catch e { return cli.report(e) }
-  var app = App.new()
+  options = cli.read<Options>("glasses") catch e { return cli.report(e) }
+  var app = App.new(if options.seed is some(seed) { seed } else { Random.below(100_000) })
   ending = run_on_screen(edit app) catch e {
     return io.report(1, "glasses: can't use the terminal: {e}")
   }

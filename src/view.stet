@@ -1,11 +1,102 @@
 // What the screen shows, and what each key does.
 import extra/term_ui as ui
-import ./app { App }
+import extra/tui { Frame }
+import ./app { App, Speed }
+import ./calendar
+import ./game
+import ./look
 import ./map
+import ./sidebar
+
+const columns = map.columns + 1 + sidebar.columns
+const min_rows = 24
+const max_rows = 30
 
 // This runs again after every key or timer, so change the state only inside a handler, such as
 // `if ui.is_pressed(…)` or `if ui.every(…)`.
 pub fn show(edit app: App) {
-  ui.canvas((edit frame) => frame.put_frame(0, 0, map.draw(app.house)))
+  ui.with_size((width, height) => {
+    if width < columns or height < min_rows {
+      ui.text(
+        "The game waits until the terminal is at least {columns} by {min_rows}. Press q to quit."
+      )
+    } else {
+      ui.canvas((edit frame) => draw_centered(edit frame, app))
+      handle_keys(edit app)
+      if app.is_running() and ui.every("clock", app.speed.period) { app.run_period() }
+    }
+  })
+
   if ui.is_pressed(:char('q')) { ui.quit() }
+}
+
+fn handle_keys(edit app: App) {
+  if ui.is_pressed(:char(' ')) { app.is_paused = not app.is_paused }
+  if ui.is_pressed(:char('+')) or ui.is_pressed(:char('=')) { app.change_speed(1) }
+  if ui.is_pressed(:char('-')) { app.change_speed(-1) }
+}
+
+fn draw_centered(edit frame: Frame, app: App) {
+  frame = look.blank_frame(frame.columns, frame.rows)
+  screen = draw(app, frame.rows.clamp(min_rows, max_rows))
+  frame.put_frame(max(frame.columns - columns, 0) / 2, max(frame.rows - screen.rows, 0) / 2, screen)
+}
+
+fn draw(app: App, rows: Int) -> Frame {
+  var frame = look.blank_frame(columns, rows)
+  draw_header(edit frame, app)
+  frame.put_frame(0, 1, map.draw(app.game.world.house))
+  frame.put_frame(map.columns + 1, 1, sidebar.draw(app.game))
+  draw_diary(edit frame, app, map.rows + 2, rows - 2)
+  draw_keys(edit frame, rows - 1, [("space", "pause"), ("- +", "speed"), ("q", "quit")])
+  frame
+}
+
+fn draw_header(edit frame: Frame, app: App) {
+  clock = if app.game.is_over() { "The end" } else { calendar.clock_text(app.game.world.tick) }
+  frame.put(
+    0,
+    0,
+    "Week {app.game.week() + 1}/{game.weeks}  {clock}",
+    look.style(look.ink, bold: true),
+  )
+  for speed in Speed.all {
+    frame.put(
+      21 + Int(speed),
+      0,
+      "▸",
+      look.style(if Int(speed) <= Int(app.speed) { look.ink } else { look.shadow }),
+    )
+  }
+
+  if app.is_paused {
+    frame.put(27, 0, " paused ", look.style(look.night, look.ink))
+  }
+
+  frame.put(map.columns - 14, 0, "${app.game.money} to spend".pad_start(13), look.style(look.ink))
+  time = calendar.duration_text(app.game.world.score.total)
+  frame.put(
+    map.columns + 1,
+    0,
+    "Time lost" + time.pad_start(sidebar.columns - 9),
+    look.style(look.alarm, bold: true),
+  )
+}
+
+// Fills the rows from `top` up to `end` with the latest entries.
+fn draw_diary(edit frame: Frame, app: App, top: Int, end: Int) {
+  for offset, entry in app.game.world.diary.entries.last_items(end - top) {
+    frame.put(0, top + offset, calendar.time_text(entry.tick), look.style(look.shadow))
+    frame.put(6, top + offset, entry.text(), look.style(look.person_color(entry.who)))
+  }
+}
+
+fn draw_keys(edit frame: Frame, row: Int, keys: [(Str, Str)]) {
+  var column = 0
+  for (key, meaning) in keys {
+    frame.put(column, row, key, look.style(look.ink, bold: true))
+    column += key.char_count() + 1
+    frame.put(column, row, meaning, look.style(look.faint))
+    column += meaning.char_count() + 2
+  }
 }

@@ -1,11 +1,59 @@
 // A Session runs the view with no terminal.
 
-// Returns the text on the screen after these keys are typed.
-fn screen_after(keys: Str) -> Text {
-  var app = App.new(), session = ui.Session.new((80, 24))
-  session.send_keys(keys)
-  frame = session.render((edit provider) => with ui.View = edit provider { show(edit app) })
-  frame.text()
+type Player { app: App, session: ui.Session, screen: Text = "" }
+
+fn Player.new(size: (Int, Int) = (80, 24)) -> Player {
+  var player = Player { app: App.new(1), session: ui.Session.new(size) }
+  player.press("")
+  player
 }
 
-test "the screen shows the house" { expect screen_after("").contains("kitchen") }
+fn Player.press(edit self, keys: Str) {
+  @session.send_keys(keys)
+  @screen =
+    @session.render((edit provider) => with ui.View = edit provider { show(edit @app) }).text()
+}
+
+fn Player.wait(edit self, time: Duration) {
+  for _ in 0..time.ms() / 40 {
+    @session.advance(40ms)
+    @press("")
+  }
+}
+
+test "the first screen has the house, the clock, the money and the family" {
+  screen = Player.new().screen
+  for text in ["kitchen", "Week 1/8  Mon 06:45", "$30 to spend", "Dot asleep", "∞ glasses"] {
+    expect screen.contains(text)
+  }
+}
+
+test "time runs at the chosen speed, and stops for a pause" {
+  var player = Player.new()
+  player.wait(1s)
+  expect player.app.game.world.tick == 25
+  player.press(" ")
+  player.wait(1s)
+  expect player.app.game.world.tick == 25 and player.screen.contains("paused")
+  player.press(" +++++")
+  player.wait(200ms)
+  expect player.app.game.world.tick == 25 + 5 * 96
+  player.press("------")
+  expect player.app.speed is :stroll
+}
+
+test "a search shows in the sidebar, and in the score" {
+  var player = Player.new()
+  while player.app.game.world.score.total < 8 { player.wait(40ms) }
+  expect player.screen.contains("Ada  SEARCHING 2m")
+  expect player.screen.lines()[0].ends_with("Time lost             2m")
+}
+
+test "the game waits while the terminal is too small" {
+  var player = Player.new(each((79, 24), (80, 23), (1, 1)))
+  player.wait(1s)
+  expect player.app.game.world.tick == 0 and not player.screen.contains("kitchen")
+  player.session.resize((200, 60))
+  player.wait(1s)
+  expect player.app.game.world.tick > 0 and player.screen.contains("kitchen")
+}

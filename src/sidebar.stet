@@ -1,0 +1,121 @@
+// The panel beside the house: what each person is doing, and what each thing has cost.
+import extra/tui { Frame }
+import ./calendar
+import ./family { Item, Who }
+import ./game { Game, weeks }
+import ./look
+import ./map
+import ./world { World }
+
+pub const columns = 24
+
+pub fn draw(game: Game) -> Frame {
+  var frame = look.blank_frame(columns, map.rows), row = 0
+  for who in Who.all {
+    draw_person(edit frame, row, game.world, who)
+    for offset, item in who.essentials() {
+      draw_item(edit frame, row + 1 + offset, game.world, item)
+    }
+
+    row += 3
+  }
+
+  draw_weeks(edit frame, row + 1, game)
+  frame
+}
+
+fn put_right(edit frame: Frame, row: Int, text: Str, style: tui.Style) {
+  frame.put(columns - text.char_count(), row, text, style)
+}
+
+fn draw_person(edit frame: Frame, row: Int, world: World, who: Who) {
+  frame.put(0, row, who.title, look.style(look.person_color(who), bold: true))
+  person = world.person(who)
+  if person.is_searching_to_leave() {
+    frame.put(
+      4,
+      row,
+      " SEARCHING {calendar.duration_text(person.step_ticks)} ",
+      look.style(look.night, look.alarm, bold: true),
+    )
+    return
+  }
+
+  doing: Text = match world.house.body(who).presence {
+    :asleep => "asleep"
+    :out => "out"
+    :awake => if person.steps.first() is some(:fetch(items)) {
+      "fetching {items[0].noun}"
+    } else {
+      person.errand.doing
+    }
+  }
+
+  frame.put(4, row, doing, look.style(look.faint))
+}
+
+fn draw_item(edit frame: Frame, row: Int, world: World, item: Item) {
+  (symbol, color) = look.item_look(item)
+  count = world.house.things_like([item]).size
+  frame.put(3, row, symbol, look.style(color, bold: true))
+  frame.put(
+    5,
+    row,
+    if count > 1 { "{item.noun} ×{count}" } else { item.noun },
+    look.style(look.ink),
+  )
+  put_right(edit frame, row, calendar.duration_text(world.score.spent_on(item)), look.style(color))
+}
+
+const chart_rows = 4
+const bar_tops = [" ", "▁", "▂", "▃", "▄", "▅", "▆", "▇", "█"]
+
+// Two bars for each week: the player's house, and beside it the untouched one.
+fn draw_weeks(edit frame: Frame, top: Int, game: Game) {
+  frame.put(0, top, "█ yours", look.style(look.alarm))
+  frame.put(9, top, "█ left alone", look.style(look.shadow))
+
+  // The scale starts at four hours, so that the first search doesn't fill the chart.
+  var tallest = 4 * 60 * calendar.ticks_per_minute
+  for week in 0..weeks {
+    tallest = max(tallest, max(game.world.score.in_week(week), game.untouched.score.in_week(week)))
+  }
+
+  bottom = top + chart_rows
+  for week in 0..weeks {
+    draw_bar(edit frame, week * 3, bottom, game.world.score.in_week(week), tallest, look.alarm)
+    draw_bar(
+      edit frame,
+      week * 3 + 1,
+      bottom,
+      game.untouched.score.in_week(week),
+      tallest,
+      look.shadow,
+    )
+    frame.put(
+      week * 3,
+      bottom + 1,
+      "w{week + 1}",
+      look.style(if week == game.week() { look.ink } else { look.shadow }),
+    )
+  }
+}
+
+fn draw_bar(
+  edit frame: Frame,
+  column: Int,
+  bottom: Int,
+  value: Int,
+  tallest: Int,
+  color: look.Rgb,
+) {
+  eighths = (value * chart_rows * 8).ceil_div(tallest)
+  for level in 0..chart_rows {
+    frame.put(
+      column,
+      bottom - level,
+      bar_tops[(eighths - level * 8).clamp(0, 8)],
+      look.style(color),
+    )
+  }
+}
