@@ -1,5 +1,7 @@
 // The state of the interface, and what the player can do to it.
-import ./game { Game }
+import ./furniture { Obstacle, SurfaceId }
+import ./game { Game, Refusal, Ware }
+import ./plan { Cell, Direction }
 
 // Every `period`, the game runs this many ticks.
 pub table Speed | period: Duration | ticks: Int {
@@ -10,7 +12,14 @@ pub table Speed | period: Duration | ticks: Int {
   weeks         | 40ms             | 96
 }
 
-pub data App { game: Game, speed: Speed = :walk, is_paused: Bool = false }
+pub data App {
+  game: Game,
+  speed: Speed = :walk,
+  is_paused: Bool = false,
+  cursor: Cell = Cell { x: 8, y: 17 },
+  lifted: SurfaceId? = none,  // It stays where it is, and in use, until it's set down.
+  complaint: Text = "",       // why the last thing that the player tried was refused
+}
 
 pub fn App.new(seed: Int) -> App { App { game: Game.new(seed) } }
 
@@ -23,4 +32,58 @@ pub fn App.run_period(edit self) {
 // `change` is 1 for faster and -1 for slower. There's nothing past either end.
 pub fn App.change_speed(edit self, change: Int) {
   if Speed.all.get(Int(@speed) + change) is some(speed) { @speed = speed }
+}
+
+pub fn App.move_cursor(edit self, direction: Direction) {
+  if @cursor.toward(direction) is some(next) { @cursor = next }
+}
+
+pub fn App.buy_surface(edit self, ware: Ware) {
+  @game.buy_surface(ware, @cursor) catch e {
+    @complaint = match e {
+      Obstacle(obstacle) => obstacle.message
+      Refusal(refusal) => refusal.message
+    }
+  }
+}
+
+// Lifts the furniture under the cursor, or sets down what was lifted.
+pub fn App.lift_or_set_down(edit self) {
+  if @lifted is some(id) {
+    @game.move_surface(id, @cursor) catch obstacle {
+      @complaint = obstacle.message
+      return
+    }
+
+    @lifted = none
+  } else if @game.world.house.furniture.at(@cursor) is some(id) {
+    if @game.world.house.furniture.surfaces[id].kind.is_movable() {
+      @lifted = id
+    } else {
+      @complaint = Obstacle.built_in.message
+    }
+  } else {
+    @complaint = "Put the cursor on a table, shelf, tray or hook to move it."
+  }
+}
+
+// Says what's under the cursor.
+pub fn App.status(self) -> Text {
+  house = @game.world.house
+  if @lifted is some(id) {
+    return "Moving the {house.furniture.surfaces[id].title()}: m sets it down, and Esc leaves it."
+  }
+
+  room = @cursor.room() else return "A wall."
+  if house.furniture.at(@cursor) is some(id) {
+    contents = house.things_at(:surface(id)).map(thing => house.things[thing].item.title())
+    listed: Text = if contents.is_empty() { "nothing" } else { contents.join(", ") }
+    return "On the {house.furniture.surfaces[id].title()}: {listed}."
+  }
+
+  if @cursor.spot() is some(spot) {
+    "In the {room.title}: {spot.title}."
+  } else {
+    "The {room.title} floor."
+  }
 }

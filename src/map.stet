@@ -2,6 +2,7 @@
 import arrays
 import extra/tui { Frame, Style }
 import ./family { Who }
+import ./furniture { SurfaceKind }
 import ./house { House, ThingId }
 import ./look { Rgb }
 import ./plan { Cell, Direction }
@@ -57,6 +58,17 @@ pub fn draw(house: House) -> Frame {
   draw_furniture(edit frame, house)
   for who in Who.all { draw_person(edit frame, house, who) }
   frame
+}
+
+// The cursor shows the shape of any furniture that's being moved.
+pub fn draw_cursor(edit frame: Frame, cell: Cell, lifted: SurfaceKind?) {
+  style = look.style(look.night, look.ink, bold: true)
+  if lifted is some(kind) {
+    return put(edit frame, cell, 0, look.surface_look(kind).0, style)
+  }
+
+  put(edit frame, cell, 0, "[", style)
+  put(edit frame, cell, 2, "]", style)
 }
 
 fn draw_rooms(edit frame: Frame) {

@@ -3,9 +3,10 @@ import extra/term_ui as ui
 import extra/tui { Frame }
 import ./app { App, Speed }
 import ./calendar
-import ./game
+import ./game { Ware }
 import ./look
 import ./map
+import ./plan { Direction }
 import ./sidebar
 
 const columns = map.columns + 1 + sidebar.columns
@@ -30,7 +31,36 @@ pub fn show(edit app: App) {
   if ui.is_pressed(:char('q')) { ui.quit() }
 }
 
+table arrow(direction: Direction) -> tui.Key {
+  :up    => :up
+  :down  => :down
+  :left  => :left
+  :right => :right
+}
+
+table ware_key(ware: Ware) -> Char {
+  :hook  => 'h'
+  :tray  => 't'
+  :shelf => 's'
+}
+
 fn handle_keys(edit app: App) {
+  // A complaint stays until the next key.
+  ui.intercept_keys(_ => {
+    app.complaint.clear()
+    false
+  })
+
+  for direction in Direction.all {
+    if ui.is_pressed(arrow(direction)) { app.move_cursor(direction) }
+  }
+
+  for ware in Ware.all {
+    if ui.is_pressed(:char(ware_key(ware))) { app.buy_surface(ware) }
+  }
+
+  if ui.is_pressed(:char('m')) or ui.is_pressed(:enter) { app.lift_or_set_down() }
+  if ui.is_pressed(:escape) { app.lifted = none }
   if ui.is_pressed(:char(' ')) { app.is_paused = not app.is_paused }
   if ui.is_pressed(:char('+')) or ui.is_pressed(:char('=')) { app.change_speed(1) }
   if ui.is_pressed(:char('-')) { app.change_speed(-1) }
@@ -45,11 +75,29 @@ fn draw_centered(edit frame: Frame, app: App) {
 fn draw(app: App, rows: Int) -> Frame {
   var frame = look.blank_frame(columns, rows)
   draw_header(edit frame, app)
-  frame.put_frame(0, 1, map.draw(app.game.world.house))
+  frame.put_frame(0, 1, draw_house(app))
   frame.put_frame(map.columns + 1, 1, sidebar.draw(app.game))
+  draw_status(edit frame, app, map.rows + 1)
   draw_diary(edit frame, app, map.rows + 2, rows - 2)
+  wares = Ware.all.map(ware => ("{ware_key(ware)}", "{ware.kind.title} ${ware.price}"))
+  draw_keys(edit frame, rows - 2, [("←↑↓→", "cursor")] + wares + [("m", "move")])
   draw_keys(edit frame, rows - 1, [("space", "pause"), ("- +", "speed"), ("q", "quit")])
   frame
+}
+
+fn draw_house(app: App) -> Frame {
+  house = app.game.world.house
+  var frame = map.draw(house)
+  map.draw_cursor(edit frame, app.cursor, app.lifted.map(id => house.furniture.surfaces[id].kind))
+  frame
+}
+
+fn draw_status(edit frame: Frame, app: App, row: Int) {
+  if app.complaint.is_empty() {
+    frame.put(0, row, tui.truncate(app.status(), columns), look.style(look.ink))
+  } else {
+    frame.put(0, row, " {app.complaint} ", look.style(look.night, look.alarm))
+  }
 }
 
 fn draw_header(edit frame: Frame, app: App) {
@@ -91,7 +139,7 @@ fn draw_diary(edit frame: Frame, app: App, top: Int, end: Int) {
   }
 }
 
-fn draw_keys(edit frame: Frame, row: Int, keys: [(Str, Str)]) {
+fn draw_keys(edit frame: Frame, row: Int, keys: List<(Text, Text)>) {
   var column = 0
   for (key, meaning) in keys {
     frame.put(column, row, key, look.style(look.ink, bold: true))

@@ -57,3 +57,42 @@ test "the game waits while the terminal is too small" {
   player.wait(1s)
   expect player.app.game.world.tick > 0 and player.screen.contains("kitchen")
 }
+
+const up = "\x1b[A"
+const right = "\x1b[C"
+const left = "\x1b[D"
+const escape = "\x1b"
+
+test "furniture is bought at the cursor, and a refusal says why until the next key" {
+  var player = Player.new()
+  player.press("h")
+  expect player.screen.contains("$27 to spend")
+    and player.screen.contains("On the hall hook: nothing.")
+  player.press(right + "t")
+  expect player.screen.contains("$27 to spend") and player.screen.contains("People need that spot.")
+  player.press(right)
+  expect player.screen.contains("The hall floor.")
+  player.press("s" + up + "s" + up + "s" + up + "t")
+  expect player.screen.contains("$0 to spend") and player.screen.contains("can't afford")
+}
+
+test "a table is lifted, carried with what's on it, and set down" {
+  var player = Player.new()
+  to_the_table = up.repeat(2) + left.repeat(4)
+  player.press(to_the_table)
+  expect player.screen.contains("On the kitchen table: Ben's keys, the mug.")
+  player.press("m" + right.repeat(3) + "m")
+  expect player.screen.contains("That's a wall.") and player.app.lifted is not none
+  player.press(right + "m")
+  expect player.screen.contains("On the hall table: Ben's keys, the mug.")
+    and player.app.game.money == 30
+}
+
+test "Esc leaves lifted furniture where it was, and the sofa can't be lifted" {
+  var player = Player.new()
+  player.press("tm" + up)
+  player.press(escape)
+  expect player.app.lifted is none and player.screen.contains("The hall floor.")
+  player.press("\x1b[B" + right.repeat(7) + "m")
+  expect player.screen.contains("too heavy")
+}
