@@ -1,4 +1,5 @@
 // The state of the interface, and what the player can do to it.
+import ./family { Item }
 import ./furniture { Obstacle, SurfaceId }
 import ./game { Game, Refusal, Ware }
 import ./plan { Cell, Direction }
@@ -17,6 +18,7 @@ pub data App {
   speed: Speed = :walk,
   is_paused: Bool = false,
   cursor: Cell = Cell { x: 8, y: 17 },
+  followed: Item? = none,
   lifted: SurfaceId? = none,  // It stays where it is, and in use, until it's set down.
   complaint: Text = "",       // why the last thing that the player tried was refused
 }
@@ -45,6 +47,25 @@ pub fn App.buy_surface(edit self, ware: Ware) {
       Refusal(refusal) => refusal.message
     }
   }
+}
+
+// Choosing the same item again goes back to showing every trail.
+pub fn App.follow(edit self, item: Item) {
+  @followed = if @followed == item { none } else { item }
+}
+
+pub fn App.buy_spare(edit self) {
+  item = @followed else {
+    @complaint = "First press a number, to choose what to buy a spare of."
+    return
+  }
+
+  @game.buy_spare(item, @cursor) catch refusal { @complaint = refusal.message }
+}
+
+// Esc undoes one thing at a time.
+pub fn App.cancel(edit self) {
+  if @lifted is not none { @lifted = none } else { @followed = none }
 }
 
 // Lifts the furniture under the cursor, or sets down what was lifted.

@@ -3,6 +3,7 @@ import ./calendar
 import ./family { Item }
 import ./furniture { Surface, SurfaceId, SurfaceKind }
 import ./plan { Cell }
+import ./trails { Trails }
 import ./world { World }
 
 pub const weeks = 8
@@ -30,13 +31,18 @@ pub table Refusal | message: Str {
 }
 
 // `untouched` is the same family in a house where the player did nothing, to measure them against.
-pub type Game { pub readonly world: World, pub readonly untouched: World, pub readonly money: Int }
+pub type Game {
+  pub readonly world: World,
+  pub readonly untouched: World,
+  pub readonly trails: Trails,
+  pub readonly money: Int,
+}
   // The player is never in debt.
   claim @money >= 0
 
 pub fn Game.new(seed: Int) -> Game {
   world = World.new(seed)
-  Game { world, untouched: world, money: starting_money }
+  Game { world, untouched: world, trails: Trails.new(), money: starting_money }
 }
 
 pub fn Game.is_over(self) -> Bool { @world.tick >= weeks * calendar.ticks_per_week }
@@ -49,6 +55,7 @@ pub fn Game.advance(edit self) {
   if @is_over() { return }
   @world.advance()
   @untouched.advance()
+  @trails.record(@world.house)
   if @world.tick % calendar.ticks_per_week == 0 and not @is_over() { @money += allowance }
 }
 

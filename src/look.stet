@@ -56,6 +56,9 @@ pub table item_look(item: Item) -> (Str, Rgb) {
   :laundry      => ("≈", 0xb8c4d0)
 }
 
+// The digit that follows an item.
+pub fn item_key(item: Item) -> Char { "1234567890".char_list()[Int(item)] }
+
 // The shape of an empty surface, and the color behind it.
 pub table surface_look(kind: SurfaceKind) -> (Str, Rgb) {
   :hook    => ("╶J╴", 0x4a4020)

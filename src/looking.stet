@@ -19,6 +19,18 @@ fn World.fetch(edit self, who: Who, items: [Item]) -> Progress {
   @look_for(who, items)
 }
 
+// Where a thing's owner last saw it, if it isn't there now.
+pub fn World.false_belief(self, id: ThingId) -> Cell? {
+  thing = @house.things[id]
+  owner = try thing.item.owner
+  seen = try @person(owner).memory.sightings.get(id)
+  if seen.cell == @house.cell_of(thing.place) or thing.place == :hand(owner) {
+    none
+  } else {
+    seen.cell
+  }
+}
+
 // The essentials that this person isn't holding.
 pub fn World.missing(self, who: Who) -> List<Item> {
   who.essentials().filter(item => not @is_holding(who, item))

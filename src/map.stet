@@ -1,11 +1,12 @@
 // Draws the house from above. A cell is three columns wide, which fits a person and both hands.
 import arrays
 import extra/tui { Frame, Style }
-import ./family { Who }
+import ./family { Item, Who }
 import ./furniture { SurfaceKind }
-import ./house { House, ThingId }
+import ./house { House, Thing, ThingId }
 import ./look { Rgb }
 import ./plan { Cell, Direction }
+import ./trails { Trails }
 
 // The outer walls only need the middle column of their cells.
 pub const columns = plan.span * 3 - 2
@@ -52,9 +53,16 @@ fn floor_at(cell: Cell) -> Rgb {
   if cell.room() is some(room) { look.floor_color(room) } else { look.night }
 }
 
-pub fn draw(house: House) -> Frame {
+// If an item is `followed`, only its trails are drawn, in full.
+pub fn draw(house: House, paths: Trails, followed: Item?) -> Frame {
   var frame = Frame.new((columns, rows))
   draw_rooms(edit frame)
+  if followed is some(item) {
+    for id in house.things_like([item]) { draw_thread(edit frame, paths.path(id), item) }
+  } else {
+    draw_footprints(edit frame, house, paths)
+  }
+
   draw_furniture(edit frame, house)
   for who in Who.all { draw_person(edit frame, house, who) }
   frame
@@ -71,6 +79,24 @@ pub fn draw_cursor(edit frame: Frame, cell: Cell, lifted: SurfaceKind?) {
   put(edit frame, cell, 2, "]", style)
 }
 
+// Lights up a thing, even if it's at the bottom of a pile.
+pub fn highlight(edit frame: Frame, house: House, id: ThingId) {
+  Thing { item, place } = house.things[id]
+  offset = match place {
+    :hand(who) if house.body(who).presence is :out => return
+    :hand(_) => if house.things_at(place)[0] == id { 0 } else { 2 }
+    :surface(_) => 1
+  }
+
+  (symbol, color) = look.item_look(item)
+  put(edit frame, house.cell_of(place), offset, symbol, look.style(look.night, color, bold: true))
+}
+
+// Marks where a thing's owner wrongly believes it to be.
+pub fn draw_belief(edit frame: Frame, cell: Cell) {
+  put(edit frame, cell, 1, "?", look.style(look.night, look.alarm, bold: true))
+}
+
 fn draw_rooms(edit frame: Frame) {
   for cell in plan.cells {
     shape = if cell.is_wall() { line_through(cell, next => next.is_wall()) } else { "   " }
@@ -78,6 +104,43 @@ fn draw_rooms(edit frame: Frame) {
   }
 
   for (name, column, row) in labels { frame.put(column, row, " {name} ", look.style(look.faint)) }
+}
+
+const footprints = 48
+
+// A trail fades from its newest cell, whose `age` is 0, to the end of its `length`.
+fn trail_style(item: Item, cell: Cell, age: Int, length: Int) -> Style {
+  floor = floor_at(cell)
+  look.style(look.fade(look.item_look(item).1, floor, 95 - 70 * age / length), floor)
+}
+
+// The end of every trail, as dots. Each item keeps to one of a cell's three columns, so that
+// trails can run side by side, and newer dots cover older ones.
+fn draw_footprints(edit frame: Frame, house: House, paths: Trails) {
+  for age in reverse 0..footprints {
+    for id, thing in house.things {
+      path = paths.path(id)
+      length = if thing.item.owner is none { footprints / 4 } else { footprints }
+      if age >= min(length, path.size) { continue }
+
+      cell = path[path.size - 1 - age]
+      dot = if age < length / 2 { "•" } else { "·" }
+      put(edit frame, cell, Int(thing.item) % 3, dot, trail_style(thing.item, cell, age, length))
+    }
+  }
+}
+
+// One whole trail, as a line that joins up wherever the thing went from cell to cell.
+fn draw_thread(edit frame: Frame, path: [Cell], item: Item) {
+  var links = Set<(Cell, Cell)>()
+  for at in 1..max(path.size, 1) {
+    links.extend([(path[at - 1], path[at]), (path[at], path[at - 1])])
+  }
+
+  for at, cell in path {
+    shape = line_through(cell, next => links.has((cell, next)))
+    put(edit frame, cell, 0, shape, trail_style(item, cell, path.size - 1 - at, trails.longest))
+  }
 }
 
 fn draw_furniture(edit frame: Frame, house: House) {

@@ -9,17 +9,21 @@ import ./world { World }
 
 pub const columns = 24
 
-pub fn draw(game: Game) -> Frame {
+pub fn draw(game: Game, followed: Item?) -> Frame {
   var frame = look.blank_frame(columns, map.rows), row = 0
   for who in Who.all {
     draw_person(edit frame, row, game.world, who)
     for offset, item in who.essentials() {
-      draw_item(edit frame, row + 1 + offset, game.world, item)
+      draw_item(edit frame, row + 1 + offset, game.world, item, followed)
     }
 
     row += 3
   }
 
+  draw_key(edit frame, 1, row, :mug, followed)
+  frame.put(5, row, "mugs", look.style(look.ink))
+  draw_key(edit frame, 12, row, :laundry, followed)
+  frame.put(16, row, "laundry", look.style(look.ink))
   draw_weeks(edit frame, row + 1, game)
   frame
 }
@@ -54,10 +58,26 @@ fn draw_person(edit frame: Frame, row: Int, world: World, who: Who) {
   frame.put(4, row, doing, look.style(look.faint))
 }
 
-fn draw_item(edit frame: Frame, row: Int, world: World, item: Item) {
+// The key that follows an item, and its symbol.
+fn draw_key(edit frame: Frame, column: Int, row: Int, item: Item, followed: Item?) {
   (symbol, color) = look.item_look(item)
+  if followed == item {
+    frame.put(
+      column,
+      row,
+      "{look.item_key(item)} {symbol}",
+      look.style(look.night, color, bold: true),
+    )
+  } else {
+    frame.put(column, row, "{look.item_key(item)}", look.style(look.faint))
+    frame.put(column + 2, row, symbol, look.style(color, bold: true))
+  }
+}
+
+fn draw_item(edit frame: Frame, row: Int, world: World, item: Item, followed: Item?) {
+  color = look.item_look(item).1
   count = world.house.things_like([item]).size
-  frame.put(3, row, symbol, look.style(color, bold: true))
+  draw_key(edit frame, 1, row, item, followed)
   frame.put(
     5,
     row,

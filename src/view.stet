@@ -3,6 +3,7 @@ import extra/term_ui as ui
 import extra/tui { Frame }
 import ./app { App, Speed }
 import ./calendar
+import ./family { Item }
 import ./game { Ware }
 import ./look
 import ./map
@@ -55,12 +56,17 @@ fn handle_keys(edit app: App) {
     if ui.is_pressed(arrow(direction)) { app.move_cursor(direction) }
   }
 
+  for item in Item.all {
+    if ui.is_pressed(:char(look.item_key(item))) { app.follow(item) }
+  }
+
   for ware in Ware.all {
     if ui.is_pressed(:char(ware_key(ware))) { app.buy_surface(ware) }
   }
 
   if ui.is_pressed(:char('m')) or ui.is_pressed(:enter) { app.lift_or_set_down() }
-  if ui.is_pressed(:escape) { app.lifted = none }
+  if ui.is_pressed(:escape) { app.cancel() }
+  if ui.is_pressed(:char('b')) { app.buy_spare() }
   if ui.is_pressed(:char(' ')) { app.is_paused = not app.is_paused }
   if ui.is_pressed(:char('+')) or ui.is_pressed(:char('=')) { app.change_speed(1) }
   if ui.is_pressed(:char('-')) { app.change_speed(-1) }
@@ -76,18 +82,38 @@ fn draw(app: App, rows: Int) -> Frame {
   var frame = look.blank_frame(columns, rows)
   draw_header(edit frame, app)
   frame.put_frame(0, 1, draw_house(app))
-  frame.put_frame(map.columns + 1, 1, sidebar.draw(app.game))
+  frame.put_frame(map.columns + 1, 1, sidebar.draw(app.game, app.followed))
   draw_status(edit frame, app, map.rows + 1)
   draw_diary(edit frame, app, map.rows + 2, rows - 2)
   wares = Ware.all.map(ware => ("{ware_key(ware)}", "{ware.kind.title} ${ware.price}"))
-  draw_keys(edit frame, rows - 2, [("←↑↓→", "cursor")] + wares + [("m", "move")])
-  draw_keys(edit frame, rows - 1, [("space", "pause"), ("- +", "speed"), ("q", "quit")])
+  spare: Text = if app.followed is some(item) {
+    "spare {item.noun} ${game.spare_price(item)}"
+  } else {
+    "buy a spare"
+  }
+
+  draw_keys(edit frame, rows - 2, [("←↑↓→", "cursor")] + wares + [("m", "move"), ("b", spare)])
+  draw_keys(edit frame, rows - 1, [
+    ("0-9", "follow a thing"),
+    ("space", "pause"),
+    ("- +", "speed"),
+    ("q", "quit"),
+  ])
   frame
 }
 
 fn draw_house(app: App) -> Frame {
   house = app.game.world.house
-  var frame = map.draw(house)
+  var frame = map.draw(house, app.game.trails, app.followed)
+  if app.followed is some(item) {
+    ids = house.things_like([item])
+    for cell in ids.filter_map(id => app.game.world.false_belief(id)) {
+      map.draw_belief(edit frame, cell)
+    }
+
+    for id in ids { map.highlight(edit frame, house, id) }
+  }
+
   map.draw_cursor(edit frame, app.cursor, app.lifted.map(id => house.furniture.surfaces[id].kind))
   frame
 }

@@ -96,3 +96,26 @@ test "Esc leaves lifted furniture where it was, and the sofa can't be lifted" {
   player.press("\x1b[B" + right.repeat(7) + "m")
   expect player.screen.contains("too heavy")
 }
+
+test "a spare of the followed item goes on the surface under the cursor" {
+  var player = Player.new()
+  player.press("tb")
+  expect player.screen.contains("First press a number")
+  player.press("8")
+  expect player.screen.contains("b spare glasses $20")
+  player.press("b")
+  for text in ["$4 to spend", "8 ∞ glasses ×2", "On the hall tray: Dot's glasses."] {
+    expect player.screen.contains(text)
+  }
+
+  player.press(each("8", escape))
+  expect player.app.followed is none
+}
+
+test "following a thing marks where its owner wrongly believes it to be" {
+  var player = Player.new()
+  player.press("3" + up.repeat(2) + left.repeat(4))
+  expect not player.screen.lines()[16].contains("?")
+  player.press("m" + right.repeat(4) + "m")
+  expect player.screen.lines()[16].contains("□  ?  □")
+}
