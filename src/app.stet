@@ -13,8 +13,12 @@ pub table Speed | period: Duration | ticks: Int {
   weeks         | 40ms             | 96
 }
 
+pub type Card = help | report
+
 pub data App {
+  seed: Int,
   game: Game,
+  card: Card? = :help,  // The clock stops while one is showing.
   speed: Speed = :walk,
   is_paused: Bool = false,
   cursor: Cell = Cell { x: 8, y: 17 },
@@ -23,13 +27,16 @@ pub data App {
   complaint: Text = "",       // why the last thing that the player tried was refused
 }
 
-pub fn App.new(seed: Int) -> App { App { game: Game.new(seed) } }
+pub fn App.new(seed: Int) -> App { App { seed, game: Game.new(seed) } }
 
-pub fn App.is_running(self) -> Bool { not @is_paused and not @game.is_over() }
+pub fn App.is_running(self) -> Bool { @card is none and not @is_paused and not @game.is_over() }
 
 pub fn App.run_period(edit self) {
   for _ in 0..@speed.ticks { @game.advance() }
+  if @game.is_over() { (@card, @lifted) = (:report, none) }
 }
+
+pub fn App.play_again(edit self) { self = App { ..App.new(@seed + 1), card: none } }
 
 // `change` is 1 for faster and -1 for slower. There's nothing past either end.
 pub fn App.change_speed(edit self, change: Int) {

@@ -11,7 +11,7 @@ import ./view
 
 // Where the Glasses Went: furnish a busy house so that its family can find things.
 data Options {
-  seed: u32?,  // replay the same eight weeks
+  seed: u32?,  // make the game repeatable
 }
 
 Options is cli.Cli { seed as "--seed N" }

@@ -97,6 +97,12 @@ pub fn draw_belief(edit frame: Frame, cell: Cell) {
   put(edit frame, cell, 1, "?", look.style(look.night, look.alarm, bold: true))
 }
 
+// Someone who's searching has a question mark in their right hand, which is always free.
+pub fn draw_worry(edit frame: Frame, house: House, who: Who) {
+  cell = house.body(who).cell
+  put(edit frame, cell, 2, "?", look.style(look.alarm, floor_at(cell), bold: true))
+}
+
 fn draw_rooms(edit frame: Frame) {
   for cell in plan.cells {
     shape = if cell.is_wall() { line_through(cell, next => next.is_wall()) } else { "   " }

@@ -3,7 +3,8 @@ import extra/term_ui as ui
 import extra/tui { Frame }
 import ./app { App, Speed }
 import ./calendar
-import ./family { Item }
+import ./cards
+import ./family { Item, Who }
 import ./game { Ware }
 import ./look
 import ./map
@@ -24,7 +25,8 @@ pub fn show(edit app: App) {
       )
     } else {
       ui.canvas((edit frame) => draw_centered(edit frame, app))
-      handle_keys(edit app)
+      if app.card is none { handle_keys(edit app) } else { dismiss_card(edit app) }
+      if app.game.is_over() and ui.is_pressed(:char('r')) { app.play_again() }
       if app.is_running() and ui.every("clock", app.speed.period) { app.run_period() }
     }
   })
@@ -45,6 +47,15 @@ table ware_key(ware: Ware) -> Char {
   :shelf => 's'
 }
 
+// Any key closes a card, and does nothing else, apart from those that the card offers.
+fn dismiss_card(edit app: App) {
+  ui.intercept_keys(event => {
+    if event is not :key(_, :plain) or event is :key(:char('q'), _) { return false }
+    app.card = none
+    event is not :key(:char('r'), _)
+  })
+}
+
 fn handle_keys(edit app: App) {
   // A complaint stays until the next key.
   ui.intercept_keys(_ => {
@@ -60,16 +71,21 @@ fn handle_keys(edit app: App) {
     if ui.is_pressed(:char(look.item_key(item))) { app.follow(item) }
   }
 
+  if not app.game.is_over() { handle_furnishing_keys(edit app) }
+  if ui.is_pressed(:escape) { app.cancel() }
+  if ui.is_pressed(:char('?')) { app.card = :help }
+  if ui.is_pressed(:char(' ')) { app.is_paused = not app.is_paused }
+  if ui.is_pressed(:char('+')) or ui.is_pressed(:char('=')) { app.change_speed(1) }
+  if ui.is_pressed(:char('-')) { app.change_speed(-1) }
+}
+
+fn handle_furnishing_keys(edit app: App) {
   for ware in Ware.all {
     if ui.is_pressed(:char(ware_key(ware))) { app.buy_surface(ware) }
   }
 
-  if ui.is_pressed(:char('m')) or ui.is_pressed(:enter) { app.lift_or_set_down() }
-  if ui.is_pressed(:escape) { app.cancel() }
   if ui.is_pressed(:char('b')) { app.buy_spare() }
-  if ui.is_pressed(:char(' ')) { app.is_paused = not app.is_paused }
-  if ui.is_pressed(:char('+')) or ui.is_pressed(:char('=')) { app.change_speed(1) }
-  if ui.is_pressed(:char('-')) { app.change_speed(-1) }
+  if ui.is_pressed(:char('m')) or ui.is_pressed(:enter) { app.lift_or_set_down() }
 }
 
 fn draw_centered(edit frame: Frame, app: App) {
@@ -85,6 +101,28 @@ fn draw(app: App, rows: Int) -> Frame {
   frame.put_frame(map.columns + 1, 1, sidebar.draw(app.game, app.followed))
   draw_status(edit frame, app, map.rows + 1)
   draw_diary(edit frame, app, map.rows + 2, rows - 2)
+  draw_keys(edit frame, rows - 2, furnishing_help(app))
+  draw_keys(edit frame, rows - 1, [
+    ("0-9", "follow a thing"),
+    ("space", "pause"),
+    ("- +", "speed"),
+    ("?", "help"),
+    ("q", "quit"),
+  ])
+  if app.card is some(showing) {
+    card = match showing {
+      :help => cards.help()
+      :report => cards.report(app.game)
+    }
+
+    frame.put_frame((columns - card.columns) / 2, (rows - card.rows) / 2, card)
+  }
+
+  frame
+}
+
+fn furnishing_help(app: App) -> List<(Text, Text)> {
+  if app.game.is_over() { return [("←↑↓→", "cursor"), ("r", "play again")] }
   wares = Ware.all.map(ware => ("{ware_key(ware)}", "{ware.kind.title} ${ware.price}"))
   spare: Text = if app.followed is some(item) {
     "spare {item.noun} ${game.spare_price(item)}"
@@ -92,14 +130,7 @@ fn draw(app: App, rows: Int) -> Frame {
     "buy a spare"
   }
 
-  draw_keys(edit frame, rows - 2, [("←↑↓→", "cursor")] + wares + [("m", "move"), ("b", spare)])
-  draw_keys(edit frame, rows - 1, [
-    ("0-9", "follow a thing"),
-    ("space", "pause"),
-    ("- +", "speed"),
-    ("q", "quit"),
-  ])
-  frame
+  [("←↑↓→", "cursor")] + wares + [("m", "move"), ("b", spare)]
 }
 
 fn draw_house(app: App) -> Frame {
@@ -112,6 +143,10 @@ fn draw_house(app: App) -> Frame {
     }
 
     for id in ids { map.highlight(edit frame, house, id) }
+  }
+
+  for who in Who.all {
+    if app.game.world.person(who).is_searching_to_leave() { map.draw_worry(edit frame, house, who) }
   }
 
   map.draw_cursor(edit frame, app.cursor, app.lifted.map(id => house.furniture.surfaces[id].kind))

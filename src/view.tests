@@ -2,8 +2,9 @@
 
 type Player { app: App, session: ui.Session, screen: Text = "" }
 
+// A game whose opening help has been closed.
 fn Player.new(size: (Int, Int) = (80, 24)) -> Player {
-  var player = Player { app: App.new(1), session: ui.Session.new(size) }
+  var player = Player { app: App { ..App.new(1), card: none }, session: ui.Session.new(size) }
   player.press("")
   player
 }
@@ -45,7 +46,7 @@ test "time runs at the chosen speed, and stops for a pause" {
 test "a search shows in the sidebar, and in the score" {
   var player = Player.new()
   while player.app.game.world.score.total < 8 { player.wait(40ms) }
-  expect player.screen.contains("Ada  SEARCHING 2m")
+  expect player.screen.contains("Ada  SEARCHING 2m") and player.screen.contains("A?")
   expect player.screen.lines()[0].ends_with("Time lost             2m")
 }
 
@@ -118,4 +119,45 @@ test "following a thing marks where its owner wrongly believes it to be" {
   expect not player.screen.lines()[16].contains("?")
   player.press("m" + right.repeat(4) + "m")
   expect player.screen.lines()[16].contains("□  ?  □")
+}
+
+test "the game opens on its help, which stops the clock and swallows the key that closes it" {
+  var player = Player { app: App.new(1), session: ui.Session.new((80, 24)) }
+  player.wait(1s)
+  expect player.screen.contains("Where the Glasses Went") and player.app.game.world.tick == 0
+  player.press("t")
+  expect not player.screen.contains("two hands") and player.app.game.money == 30
+  player.press("?")
+  expect player.screen.contains("two hands")
+  player.press("q")
+  expect player.session.has_quit()
+}
+
+test "the game ends with a report, and then it can be looked over or played again" {
+  var player = Player.new()
+  while player.app.game.world.tick < game.weeks * calendar.ticks_per_week - 5 {
+    player.app.game.advance()
+  }
+
+  player.wait(1s)
+  total = calendar.duration_text(player.app.game.world.score.total)
+  expect player.screen.contains("The family spent {total}")
+    and player.screen.contains("You saved them 0m.")
+  if each(false, true) {
+    player.press("xt")
+    expect not player.screen.contains("The family") and player.screen.contains("$170 to spend")
+  }
+
+  player.press("r")
+  expect player.screen.contains("Week 1/8  Mon 06:45") and player.app.seed == 2
+}
+
+test "no keys at any size break the screen" (choices: List<u8>, width: u8, height: u8) {
+  var player = Player.new((80 + width / 4, 24 + height / 8))
+  for choice in choices.first_items(60) {
+    events = player.session.active_events()
+    player.session.send_event(events[choice % events.size])
+    player.wait(40ms)
+    expect player.screen.contains("Time lost")
+  }
 }
