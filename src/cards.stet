@@ -56,7 +56,10 @@ table verdict(percent_saved: Int) -> Str {
 pub fn report(finished: Game) -> Frame {
   (score, untouched) = (finished.world.score, finished.untouched.score)
   worst = Item.all.max_by(item => score.spent_on(item)) else panic("there are items")
-  saved = untouched.total - score.total
+
+  // In whole minutes, so that the three times on the card add up.
+  minute = calendar.ticks_per_minute
+  saved = (untouched.total / minute - score.total / minute) * minute
   difference = calendar.duration_text(saved.abs())
   lines: List<Text> = [
     "The family spent {calendar.duration_text(score.total)} searching before they could go out.",

@@ -33,6 +33,8 @@ pub fn Entry.text(self) -> Text {
     :borrowed(item) => "borrows {item.title()}"
     :tidied(item) => "tidies away {@name(item)}"
     :left(item, surface, errand) => "leaves {@name(item)} on the {surface.title()} {errand.purpose}"
+    :found(item, surface, ticks) if ticks < calendar.ticks_per_minute =>
+      "takes {@name(item)} straight from the {surface.title()}"
     :found(item, surface, ticks) =>
       "finds {@name(item)} on the {surface.title()} after {calendar.duration_text(ticks)}"
     :went_without(item) => "gives up, and goes out without {@name(item)}"
@@ -51,6 +53,8 @@ test "an entry reads as a sentence" {
     == "Ben leaves Dot's glasses on the kitchen table to answer the door."
   expect Entry { tick: 0, who: :dot, event: :found(:dots_glasses, table, 48) }.text()
     == "Dot finds her glasses on the kitchen table after 12m."
+  expect Entry { tick: 0, who: :dot, event: :found(:dots_glasses, table, 3) }.text()
+    == "Dot takes her glasses straight from the kitchen table."
 }
 
 test "the oldest entries are dropped" {

@@ -25,7 +25,8 @@ pub table Item | owner: Who? | noun: Str | bulk: Bulk {
 }
 
 pub fn Item.title(self) -> Text {
-  if @owner is some(who) { "{who.title}'s {@noun}" } else { "the {@noun}" }
+  if @owner is some(who) { return "{who.title}'s {@noun}" }
+  if self is :mug { "a mug" } else { @noun }
 }
 
 // What this person needs in hand to leave the house.

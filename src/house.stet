@@ -188,4 +188,6 @@ pub fn House.move_surface(edit self, id: SurfaceId, cell: Cell) {
   @furniture.move(id, cell)
 }
 
-fn House.is_occupied(self, cell: Cell) -> Bool { @bodies.any(body => body.cell == cell) }
+fn House.is_occupied(self, cell: Cell) -> Bool {
+  @bodies.any(body => body.cell == cell and body.presence is not :out)
+}

@@ -18,7 +18,7 @@ pub table Errand | doing: Str       | purpose: Str {
   bins           | "doing the bins" | "to take out the bins"
   rest           | "resting"        | "to rest"
   leave          | "leaving"        | "to go out"
-  come_home      | "coming home"    | "to shut the door"
+  come_home      | "coming home"    | "to take off a coat"
   tidy           | "tidying"        | "to tidy up"
   answer         | "at the door"    | "to answer the door"
 }

@@ -71,12 +71,16 @@ fn handle_keys(edit app: App) {
     if ui.is_pressed(:char(look.item_key(item))) { app.follow(item) }
   }
 
-  if not app.game.is_over() { handle_furnishing_keys(edit app) }
   if ui.is_pressed(:escape) { app.cancel() }
   if ui.is_pressed(:char('?')) { app.card = :help }
   if ui.is_pressed(:char(' ')) { app.is_paused = not app.is_paused }
   if ui.is_pressed(:char('+')) or ui.is_pressed(:char('=')) { app.change_speed(1) }
   if ui.is_pressed(:char('-')) { app.change_speed(-1) }
+  if not app.game.is_over() {
+    handle_furnishing_keys(edit app)
+  } else if ui.is_pressed(:enter) {
+    app.card = :report
+  }
 }
 
 fn handle_furnishing_keys(edit app: App) {
@@ -122,7 +126,10 @@ fn draw(app: App, rows: Int) -> Frame {
 }
 
 fn furnishing_help(app: App) -> List<(Text, Text)> {
-  if app.game.is_over() { return [("←↑↓→", "cursor"), ("r", "play again")] }
+  if app.game.is_over() {
+    return [("←↑↓→", "cursor"), ("enter", "report"), ("r", "play again")]
+  }
+
   wares = Ware.all.map(ware => ("{ware_key(ware)}", "{ware.kind.title} ${ware.price}"))
   spare: Text = if app.followed is some(item) {
     "spare {item.noun} ${game.spare_price(item)}"

@@ -81,11 +81,11 @@ test "a table is lifted, carried with what's on it, and set down" {
   var player = Player.new()
   to_the_table = up.repeat(2) + left.repeat(4)
   player.press(to_the_table)
-  expect player.screen.contains("On the kitchen table: Ben's keys, the mug.")
+  expect player.screen.contains("On the kitchen table: Ben's keys, a mug.")
   player.press("m" + right.repeat(3) + "m")
   expect player.screen.contains("That's a wall.") and player.app.lifted is not none
   player.press(right + "m")
-  expect player.screen.contains("On the hall table: Ben's keys, the mug.")
+  expect player.screen.contains("On the hall table: Ben's keys, a mug.")
     and player.app.game.money == 30
 }
 
@@ -146,6 +146,8 @@ test "the game ends with a report, and then it can be looked over or played agai
   if each(false, true) {
     player.press("xt")
     expect not player.screen.contains("The family") and player.screen.contains("$170 to spend")
+    player.press("\r")
+    expect player.screen.contains("The family spent {total}")
   }
 
   player.press("r")
