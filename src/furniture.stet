@@ -126,6 +126,14 @@ pub fn Furniture.move(edit self, id: SurfaceId, cell: Cell) {
 pub fn Furniture.nearest(self, from: Cell, is_suitable: fn(SurfaceId) -> Bool) -> SurfaceId? {
   var best: SurfaceId? = none
   for id in 0..@surfaces.size {
+    invariant if best is some(chosen) { chosen < id and is_suitable(chosen) }
+    invariant every other in 0..id {
+      if is_suitable(other) {
+        best is some(chosen)
+          and @distance(from, @surfaces[chosen].cell) <= @distance(from, @surfaces[other].cell)
+      }
+    }
+
     if not is_suitable(id) { continue }
     if best is some(other) and not @is_handier(from, id, other) { continue }
     best = id

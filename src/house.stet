@@ -95,6 +95,15 @@ pub fn House.has_room(self, surface: SurfaceId, item: Item) -> Bool {
 
 // Where this person would leave a thing, if they needed the hand now.
 pub fn House.nearest_surface(self, who: Who, item: Item) -> SurfaceId {
+  // It has room, and no surface with room is a shorter walk away.
+  claim result < @furniture.surfaces.size and @has_room(result, item)
+  claim every other in 0..@furniture.surfaces.size {
+    if @has_room(other, item) {
+      @furniture.distance(@body(who).cell, @furniture.surfaces[result].cell)
+        <= @furniture.distance(@body(who).cell, @furniture.surfaces[other].cell)
+    }
+  }
+
   nearest = @furniture.nearest(@body(who).cell, surface => @has_room(surface, item))
   nearest else panic("a bed always has room")
 }

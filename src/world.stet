@@ -53,6 +53,9 @@ pub fn World.add_thing(edit self, item: Item, surface: SurfaceId) -> Bool {
 }
 
 pub fn World.advance(edit self) {
+  // Nothing vanishes, appears or turns into something else as time passes.
+  claim has_same_things(@house, old @house)
+
   if routine.doorbell_rings(@tick, edit @rng) { @answer_door() }
   for who in Who.all {
     if routine.appointment(who, @tick) is some(errand) { @begin(who, errand) }
@@ -62,6 +65,11 @@ pub fn World.advance(edit self) {
 
   @everyone_looks(:glancing)
   @tick += 1
+}
+
+spec fn has_same_things(one: House, other: House) -> Bool {
+  one.things.size == other.things.size
+    and every id in 0..one.things.size { one.things[id].item == other.things[id].item }
 }
 
 // The nearest person who can be spared goes to the door.
@@ -86,6 +94,15 @@ type Progress = busy | done | abandoned
 
 // Spends one tick on the first step of this person's errand.
 fn World.act(edit self, who: Who) {
+  // The score goes up by one if this is a search before leaving, and otherwise stays as it was.
+  claim @score.total
+    == old @score.total
+      + if (old self).person(who).steps[0] is :gather and not (old self).missing(who).is_empty() {
+        1
+      } else {
+        0
+      }
+
   step = @person(who).steps[0]
   progress: Progress = match step {
     :go(spot) => {
