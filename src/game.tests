@@ -55,6 +55,8 @@ fn expect_lawful(before: World, after: World) {
       expect now.things_at(:hand(who)).all(id => now.things[id].item.owner == who)
     }
 
+    if after.is_searching_to_leave(who) { expect now.count_at(:hand(who)) < 2 }
+
     // A belief only changes in the room that it's about.
     for id, seen in after.person(who).memory.sightings {
       if before.person(who).memory.sightings.get(id) != seen {

@@ -36,6 +36,10 @@ pub fn World.missing(self, who: Who) -> List<Item> {
   who.essentials().filter(item => not @is_holding(who, item))
 }
 
+pub fn World.is_searching_to_leave(self, who: Who) -> Bool {
+  @person(who).steps.first() == :gather and not @missing(who).is_empty()
+}
+
 // The search before leaving, which is the only one that's scored. Someone who runs out of patience,
 // or of places to look, leaves without.
 fn World.gather(edit self, who: Who) -> Progress {

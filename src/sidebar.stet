@@ -35,7 +35,7 @@ fn put_right(edit frame: Frame, row: Int, text: Str, style: tui.Style) {
 fn draw_person(edit frame: Frame, row: Int, world: World, who: Who) {
   frame.put(0, row, who.title, look.style(look.person_color(who), bold: true))
   person = world.person(who)
-  if person.is_searching_to_leave() {
+  if world.is_searching_to_leave(who) {
     frame.put(
       4,
       row,

@@ -153,7 +153,7 @@ fn draw_house(app: App) -> Frame {
   }
 
   for who in Who.all {
-    if app.game.world.person(who).is_searching_to_leave() { map.draw_worry(edit frame, house, who) }
+    if app.game.world.is_searching_to_leave(who) { map.draw_worry(edit frame, house, who) }
   }
 
   map.draw_cursor(edit frame, app.cursor, app.lifted.map(id => house.furniture.surfaces[id].kind))

@@ -23,10 +23,6 @@ pub data Person {
   newest: ThingId? = none,  // what they picked up last, and so will put down last
 }
 
-pub fn Person.is_searching_to_leave(self) -> Bool {
-  @steps.first() == :gather and @hunt is not none
-}
-
 pub type World {
   pub readonly house: House,
   pub readonly tick: Size = 0,
