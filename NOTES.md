@@ -11,3 +11,20 @@
 5. Someone who needs a free hand uses the nearest surface that has room.
 6. My score is the time spent searching before leaving the house, and nothing else.
 7. I can't wall anyone or anything in, and I never pay for something that I didn't get.
+
+## Other rules that a player would notice
+- A step takes 15 seconds. A day runs from 06:45 to 22:45, and the night is skipped.
+- You start with $30, and get $20 at the start of each later week. Nothing can be sold back.
+- Each person needs their own two things to go out, and leaves anything else at home.
+- The scored search starts on the doormat, and ends when both things are in hand. The walk back isn't counted, and nor is a search for something to use at home. Two missing things share the blame evenly.
+- After the places where they last saw a thing, people check hooks, trays and shelves, and then the other surfaces, nearest first.
+- Someone who's leaving goes without after an hour, or once they've looked everywhere. A search at home is dropped after 20 minutes.
+- People watch a thing being moved if they're awake in the same room. Doorways belong to one of their two rooms.
+- People know where the furniture is and whether it has room, but remember a thing by where it lay. So moving a table behind their backs misleads them, and a spare is unknown until it's seen.
+- At home, people use whichever glasses, phone or keys they last saw nearest. Only its owner takes a thing out of someone's hand.
+- To free one hand, people put down what they've held longer. Of two surfaces that are equally near, a hook comes first, then a tray, then a shelf.
+- Putting away is different from freeing a hand. Someone who tidies, and sometimes someone who has finished with a thing, takes it to the free hook, tray or shelf nearest the front door.
+- The nearest person answers the door, unless they're leaving, out, in bed or on the way there.
+- Hooks and shelves need a wall. Nothing may stand in or beside a doorway, on a seat or a mat, or on a person.
+- The house that's left alone has the same timetable and seed. Its chance events part from yours once you change something, so one week's comparison is partly luck.
+- The clock stops while the help is showing, or the terminal is too small. Playing again uses the next seed.
