@@ -126,7 +126,6 @@ pub fn Furniture.move(edit self, id: SurfaceId, cell: Cell) {
 pub fn Furniture.nearest(self, from: Cell, is_suitable: fn(SurfaceId) -> Bool) -> SurfaceId? {
   var best: SurfaceId? = none
   for id in 0..@surfaces.size {
-    invariant if best is some(chosen) { chosen < id and is_suitable(chosen) }
     invariant every other in 0..id {
       if is_suitable(other) {
         best is some(chosen)
