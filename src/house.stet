@@ -1,6 +1,5 @@
 // The physical facts: where each person is, and where each thing is. Things only move by the
 // methods here.
-import arrays
 import ./family { Item, Who }
 import ./furniture { Furniture, Obstacle, Surface, SurfaceId }
 import ./plan { Cell }
@@ -47,9 +46,10 @@ const starting_things: List<(Item, Cell)> = [
   (:laundry, Cell { x: 1, y: 6 }),
 ]
 
-// Everyone starts asleep in bed.
+fn in_bed(who: Who) -> Body { Body { cell: who.pillow.cell(), presence: :asleep } }
+
 pub fn House.new() -> House {
-  bodies = arrays.map(Who.all, who => Body { cell: who.pillow.cell(), presence: :asleep })
+  bodies = [in_bed(:ada), in_bed(:ben), in_bed(:cal), in_bed(:dot)]
   var house = House { furniture: Furniture.new(), things: [], bodies }
   for (item, cell) in starting_things {
     surface = house.furniture.at(cell) else panic("a starting thing has no surface")

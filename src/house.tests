@@ -48,3 +48,8 @@ test "what's on a table moves with it, and it can't be set down on a person" {
   house.move_surface(table, Cell { x: 9, y: 15 })
   expect house.cell_of(house.things[id_of(house, :bens_keys)].place) == Cell { x: 9, y: 15 }
 }
+
+test "everyone starts asleep on their own pillow" {
+  who = each(Who.all)
+  expect House.new().body(who) == Body { cell: who.pillow.cell(), presence: :asleep }
+}

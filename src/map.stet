@@ -1,5 +1,4 @@
 // Draws the house from above. A cell is three columns wide, which fits a person and both hands.
-import arrays
 import extra/tui { Frame, Style }
 import ./family { Item, Who }
 import ./furniture { SurfaceKind }
@@ -39,9 +38,8 @@ table junction(up: Bool, down: Bool, left: Bool, right: Bool) -> Str {
 }
 
 fn line_through(cell: Cell, is_joined: fn(Cell) -> Bool) -> Str {
-  [up, down, left, right] =
-    arrays.map(Direction.all, way => cell.toward(way) is some(next) and is_joined(next))
-  junction(up, down, left, right)
+  joins = Direction.all.filter(way => cell.toward(way) is some(next) and is_joined(next))
+  junction(joins.has(:up), joins.has(:down), joins.has(:left), joins.has(:right))
 }
 
 // `offset` is 0, 1 or 2 for the left, middle or right of the cell.

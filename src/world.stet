@@ -1,7 +1,6 @@
 // The family going about its day, one tick at a time.
 part looking
 
-import arrays
 import random { Rng }
 import ./calendar
 import ./diary { Diary, Event }
@@ -34,7 +33,7 @@ pub type World {
 
 pub fn World.new(seed: Int) -> World {
   house = House.new()
-  people = arrays.map(Who.all, _ => Person { memory: Memory.new(house) })
+  people = [Person { memory: Memory.new(house) }; 4]
   World { house, score: Score.new(), diary: Diary.new(), people, rng: random.new(seed) }
 }
 
