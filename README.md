@@ -20,10 +20,10 @@ What's on a hook, a tray or a shelf can be seen from anywhere in its room, while
 
 ## What's proved
 - Every thing is in one person's hand or on one surface that's in the house, and nobody carries more than two. Passing time never adds, loses or changes a thing.
-- When people look around, they remember the true place of what they can see and learn nothing else. That's never anything in another room, or while they're asleep or out. That looking is all that changes their memory, and which surfaces hide things, is only tested.
+- When people look around, they remember the true place of what they can see and learn nothing else. That's never anything in another room, or while they're asleep or out. What they can see within their own room, and when they look, are only tested.
 - While a searcher has an untried memory of something that they want, the next stop chosen is where such a thing was last seen. Walking there and rummaging are only tested.
 - The surface chosen to free a hand has room, and none with room is nearer. The walking distances and each surface's capacity are only tested.
 - Each person's turn adds one tick to the score if they're at the search before leaving and still lack something, and otherwise adds nothing. Working out what they lack is only tested.
-- A purchase costs its price and delivers, or else changes nothing, and you're never in debt.
+- A purchase costs its price and delivers, or else changes nothing, and you're never in debt. Which purchases are accepted is only tested.
 
 That furniture leaves every part of the house reachable is checked on every placement. The routines, the trails and the screen are only tested. One test checks the rules at every tick of a week of random meddling, and slow/whole_game.py plays a whole game of the built program, whose path it takes from `PROGRAM`.
