@@ -1,20 +1,47 @@
 import ./furniture { Surface }
 import ./testing { carry, grab, id_of, kitchen_table, sofa, walk }
 
-// Gives one person these steps, and runs them with everyone else standing still. Returns the cells
-// that they pass through.
-fn World.perform(edit self, who: Who, steps: List<Step>) -> List<Cell> {
-  @house.set_presence(who, :awake)
-  @people[Int(who)].steps = steps
+// From 20:00 until Dot's bedtime, nobody has an appointment and the doorbell doesn't ring.
+const evening = (13 * 60 + 15) * calendar.ticks_per_minute
+const evening_ticks = 90 * calendar.ticks_per_minute
+
+// Skips to the next evening, and has everyone else stand still. It then runs until this person has
+// finished their steps or gone out, or for at most `ticks`. Returns the cells that they pass
+// through.
+fn World.play_out(edit self, who: Who, ticks: Int = evening_ticks) -> List<Cell> {
+  @tick = (@tick / calendar.ticks_per_day + 1) * calendar.ticks_per_day + evening
+  for other in Who.all.filter(other => other != who) {
+    @people[Int(other)].steps = [:stay(Int.max_value())]
+  }
+
   var path = List<Cell>()
-  while not @person(who).steps.is_empty() {
-    @act(who)
-    @everyone_looks(:glancing)
-    @tick += 1
+  while path.size < ticks
+      and not @person(who).steps.is_empty()
+      and @house.body(who).presence is :awake {
+    @advance()
     path.push(@house.body(who).cell)
   }
 
+  expect path.size < evening_ticks
   path
+}
+
+// Wakes one person, and plays out these steps as part of the errand that they're on.
+fn World.perform(edit self, who: Who, steps: List<Step>) -> List<Cell> {
+  @begin(who, @person(who).errand)
+  @people[Int(who)].steps = steps
+  @play_out(who)
+}
+
+// Sends one person out of the house, by the game's own routine.
+fn World.go_out(edit self, who: Who) {
+  @begin(who, :leave)
+  _ = @play_out(who)
+  expect @house.body(who) == house.Body { cell: plan.Spot.front_door.cell(), presence: :out }
+}
+
+fn World.belief(self, who: Who, item: Item) -> Cell? {
+  @person(who).memory.sightings.get(id_of(@house, item))?.cell
 }
 
 fn World.cell_of(self, item: Item) -> Cell {
@@ -61,6 +88,31 @@ test "someone who watched goes straight to the new place" {
   expect path.all(cell => cell.room() == :living_room) and world.is_holding(:cal, :bens_keys)
 }
 
+test "sitting on the sofa doesn't tell anyone what's down it" {
+  var world = World.new(1)
+  _ = world.perform(:ben, [:fetch([:bens_keys]), :go(:sofa_left), :free_hands(2)])
+  _ = world.perform(:cal, [:go(:sofa_right), :stay(10)])
+  expect world.cell_of(:bens_keys) == sofa and world.belief(:cal, :bens_keys) == kitchen_table
+}
+
+test "a search that follows an interrupted one starts where its own thing was last seen" {
+  var world = World.new(1)
+  carry(edit world.house, :ada, :bens_glasses, kitchen_table)
+  carry(edit world.house, :ada, :adas_keys, testing.coffee_table)
+
+  // Ben rules out the coffee table for his glasses, sees Ada's keys on it, and tries the sofa.
+  world.begin(:ben, :read)
+  world.people[Int(Who.ben)].steps = [:fetch([:bens_glasses])]
+  _ = world.play_out(:ben, ticks: 52)
+  expect world.belief(:ben, :adas_keys) == testing.coffee_table
+  expect world.house.body(:ben).cell.can_reach(sofa)
+
+  steps = world.house.body(:ben).cell.gap(testing.coffee_table) - 1
+  path = world.perform(:ben, [:fetch([:adas_keys])])
+  expect path[steps - 1..].all(cell => cell.can_reach(testing.coffee_table))
+  expect world.is_holding(:ben, :adas_keys)
+}
+
 test "only its owner takes a thing out of someone's hand" {
   var world = World.new(1)
   grab(edit world.house, :ben, :dots_glasses)
@@ -79,19 +131,17 @@ test "every day ends with everyone asleep and empty-handed" {
   }
 }
 
-const leaving: List<Step> = [:travel_light, :go(:doormat), :gather, :go(:front_door)]
-
 test "leaving with everything in hand costs nothing, and nor does a search at home" {
   var world = World.new(1)
   _ = world.perform(:dot, [:fetch([:dots_purse]), :fetch([:dots_glasses])])
-  _ = world.perform(:dot, leaving)
+  world.go_out(:dot)
   expect world.score.total == 0 and world.house.body(:dot).cell == plan.Spot.front_door.cell()
 }
 
 test "a search costs the walk from the doormat and the rummaging, but not the walk back" {
   var world = World.new(1)
   _ = world.perform(:dot, [:fetch([:dots_purse])])
-  _ = world.perform(:dot, leaving)
+  world.go_out(:dot)
 
   // It's 13 steps to the sofa's side, and the sofa and the one thing in it take 29 ticks to search.
   expect world.score.total == 42 and world.score.spent_on(:dots_glasses) == 42
@@ -101,8 +151,8 @@ test "a search costs the walk from the doormat and the rummaging, but not the wa
 test "a thing that someone else has moved is still found, but it takes longer" {
   var calm = World.new(1), muddled = World.new(1)
   carry(edit muddled.house, :cal, :bens_keys, Cell { x: 8, y: 2 })
-  _ = calm.perform(:ben, leaving)
-  _ = muddled.perform(:ben, leaving)
+  calm.go_out(:ben)
+  muddled.go_out(:ben)
 
   // After the kitchen table he glances at the landing's shelf, and from there Cal's bed is nearest.
   expect muddled.missing(:ben).is_empty() and (calm.score.total, muddled.score.total) == (49, 87)
@@ -112,7 +162,7 @@ test "someone leaves without a thing that isn't to be found, within the hour" {
   var world = World.new(1)
   grab(edit world.house, :cal, :bens_keys)
   world.house.set_presence(:cal, :out)
-  _ = world.perform(:ben, leaving)
+  world.go_out(:ben)
   expect world.missing(:ben) == [:bens_keys] and 120 < world.score.total <= 240
   expect world.diary.entries.last()?.event == :went_without(:bens_keys)
 }
@@ -124,7 +174,7 @@ test "borrowed things and duplicates stay at home" {
   expect world.house.pick_up(:ben, world.house.things.size - 1)
   grab(edit world.house, :ada, :dots_glasses)
   for who in [Who.ada, Who.ben] {
-    _ = world.perform(who, leaving)
+    world.go_out(who)
     expect world.missing(who).is_empty()
   }
 }
@@ -157,7 +207,7 @@ test "tidying takes other people's things to the storage nearest the door, and t
 
   _ = world.perform(:ada, [:clear_off(testing.surface_at(world.house, sofa)), :put_away])
   expect world.cell_of(:dots_glasses) == tray
-  expect world.person(:dot).memory.sightings.get(id_of(world.house, :dots_glasses))?.cell == sofa
+  expect world.belief(:dot, :dots_glasses) == sofa
 }
 
 test "trays by the door, seats and beds save the family a quarter of its searching" {
@@ -191,8 +241,7 @@ test "the diary tells how a thing went astray, and how it was found" {
   world.begin(:ben, :cook)
   _ = world.perform(:ben, [:fetch([:dots_glasses]), :go(:stove), :free_hands(2)])
   grab(edit world.house, :dot, :dots_purse)
-  world.begin(:dot, :leave)
-  _ = world.perform(:dot, leaving)
+  world.go_out(:dot)
   expect world.diary.entries.map(entry => entry.text()) == [
     "Ben borrows Dot's glasses.",
     "Ben leaves Dot's glasses on the kitchen counter to cook.",
