@@ -112,8 +112,11 @@ pub fn Furniture.add(edit self, surface: Surface) {
 
 pub fn Furniture.move(edit self, id: SurfaceId, cell: Cell) {
   require id < @surfaces.size
-  claim @surfaces.size == (old @surfaces).size
-  claim if fails { identical(self, old self) }
+  claim if succeeds {
+    @surfaces == (old @surfaces).with_item_at(id, Surface { ..(old @surfaces)[id], cell })
+  } else {
+    identical(self, old self)
+  }
 
   moved = Surface { ..@surfaces[id], cell }
   if not moved.kind.is_movable() { fail Obstacle.built_in }

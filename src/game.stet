@@ -1,7 +1,8 @@
 // The player's side: eight weeks, an allowance, and what it buys.
 import ./calendar
-import ./family { Item }
+import ./family { Item, Who }
 import ./furniture { Surface, SurfaceId, SurfaceKind }
+import ./house { Thing }
 import ./plan { Cell }
 import ./trails { Trails }
 import ./world { World }
@@ -40,6 +41,17 @@ pub type Game {
   // The player is never in debt.
   claim @money >= 0
 
+  // Nothing that the player does tells anyone anything, moves anyone or changes the score.
+  claim every method except [advance] {
+    @world.tick == old @world.tick
+      and @world.score == old @world.score
+      and identical(@untouched, old @untouched)
+      and every who: Who {
+        identical(@world.person(who), (old @world).person(who))
+          and @world.house.body(who) == (old @world).house.body(who)
+      }
+  }
+
 pub fn Game.new(seed: Int) -> Game {
   world = World.new(seed)
   Game { world, untouched: world, trails: Trails.new(), money: starting_money }
@@ -52,6 +64,11 @@ pub fn Game.week(self) -> Size { min(calendar.week(@world.tick), weeks - 1) }
 
 // Runs one tick, unless the game is over.
 pub fn Game.advance(edit self) {
+  // Time alone adds or loses no thing, moves no furniture and costs no money.
+  claim world.has_same_things(@world.house, old @world.house)
+  claim identical(@world.house.furniture, old @world.house.furniture)
+  claim @money == old @money or @money == old @money + allowance
+
   if @is_over() { return }
   @world.advance()
   @untouched.advance()
@@ -65,6 +82,7 @@ pub fn Game.buy_surface(edit self, ware: Ware, cell: Cell) {
     @money == old @money - ware.price
       and @world.house.furniture.surfaces
         == old @world.house.furniture.surfaces + [Surface { kind: ware.kind, cell }]
+      and @world.house.things == old @world.house.things
   } else {
     identical(self, old self)
   }
@@ -76,11 +94,20 @@ pub fn Game.buy_surface(edit self, ware: Ware, cell: Cell) {
 
 // Nobody is told about a spare. They have to come across it.
 pub fn Game.buy_spare(edit self, item: Item, cell: Cell) {
-  // The player pays the price and gets the spare, or else nothing changes.
+  // It's sold just if the player can afford it, and there's a surface on that cell with room.
+  claim succeeds
+    == (old @money >= spare_price(item)
+      and (old @world).house.furniture.at(cell) is some(id)
+      and (old @world).house.has_room(id, item))
+
+  // The player pays the price, the spare is on that surface, and all else stays where it was. Or
+  // else nothing changes.
   claim if succeeds {
     @money == old @money - spare_price(item)
-      and @world.house.things.size == (old @world).house.things.size + 1
-      and @world.house.things.last()?.item == item
+      and identical(@world.house.furniture, old @world.house.furniture)
+      and @world.house.things.last()?.place is some(:surface(id))
+      and @world.house.furniture.surfaces[id].cell == cell
+      and @world.house.things == old @world.house.things + [Thing { item, place: :surface(id) }]
   } else {
     identical(self, old self)
   }
@@ -92,4 +119,20 @@ pub fn Game.buy_spare(edit self, item: Item, cell: Cell) {
 }
 
 // Moving furniture is free.
-pub fn Game.move_surface(edit self, id: SurfaceId, cell: Cell) { @world.move_surface(id, cell) }
+pub fn Game.move_surface(edit self, id: SurfaceId, cell: Cell) {
+  require id < @world.house.furniture.surfaces.size
+
+  // That surface is on that cell with the same things on it, and all else stays where it was. Or
+  // else nothing changes.
+  spec surfaces = old @world.house.furniture.surfaces
+  claim if succeeds {
+    @money == old @money
+      and @world.house.furniture.surfaces
+        == surfaces.with_item_at(id, Surface { kind: surfaces[id].kind, cell })
+      and @world.house.things == old @world.house.things
+  } else {
+    identical(self, old self)
+  }
+
+  @world.move_surface(id, cell)
+}

@@ -42,6 +42,16 @@ fn meddle(edit game: Game, edit rng: random.Rng) {
   } catch _ {}
 }
 
+// The player's doings tell nobody anything, and take nothing from where it was.
+fn expect_undisturbed(before: World, after: World) {
+  expect after.house.things[..before.house.things.size] == before.house.things
+  expect after.score == before.score
+  for who in Who.all {
+    expect after.person(who) == before.person(who)
+    expect after.house.body(who) == before.house.body(who)
+  }
+}
+
 // What a bystander could check, between one tick and the next.
 fn expect_lawful(before: World, after: World) {
   (was, now) = (before.house, after.house)
@@ -79,7 +89,12 @@ test "the rules hold at every tick of a week, while the player meddles and all f
   seed = each(0..6)
   var game = Game { ..Game.new(seed), money: 300 }, rng = random.new(seed)
   for _ in 0..calendar.ticks_per_week {
-    if rng.below(100) == 0 { meddle(edit game, edit rng) }
+    if rng.below(100) == 0 {
+      unmeddled = copy game.world
+      meddle(edit game, edit rng)
+      expect_undisturbed(unmeddled, game.world)
+    }
+
     before = copy game.world
     game.advance()
     expect_lawful(before, game.world)

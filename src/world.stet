@@ -62,7 +62,7 @@ pub fn World.advance(edit self) {
   @tick += 1
 }
 
-spec fn has_same_things(one: House, other: House) -> Bool {
+pub spec fn has_same_things(one: House, other: House) -> Bool {
   one.things.size == other.things.size
     and every id in 0..one.things.size { one.things[id].item == other.things[id].item }
 }
