@@ -53,8 +53,7 @@ pub fn World.advance(edit self) {
 
   if routine.doorbell_rings(@tick, edit @rng) { @answer_door() }
   for who in Who.all {
-    if routine.appointment(who, @tick) is some(errand) { @begin(who, errand) }
-    if @person(who).steps.is_empty() { @begin(who, routine.pastime(who, edit @rng)) }
+    @choose_errand(who)
     @act(who)
   }
 
@@ -75,6 +74,12 @@ fn World.answer_door(edit self) {
     @begin(who, :answer)
     @note(who, :doorbell)
   }
+}
+
+// People carry on with what they're doing, unless they have an appointment or have finished it.
+fn World.choose_errand(edit self, who: Who) {
+  if routine.appointment(who, @tick) is some(errand) { @begin(who, errand) }
+  if @person(who).steps.is_empty() { @begin(who, routine.pastime(who, edit @rng)) }
 }
 
 // Drops whatever this person was doing.

@@ -1,4 +1,5 @@
 import ./furniture { Surface }
+import ./referee { Referee }
 import ./testing { carry, grab, id_of, kitchen_table, sofa, walk }
 
 // From 20:00 until Dot's bedtime, nobody has an appointment and the doorbell doesn't ring.
@@ -248,4 +249,54 @@ test "the diary tells how a thing went astray, and how it was found" {
     // She tried the sofa, and then the bedrooms.
     "Dot finds her glasses on the kitchen counter after 57m.",
   ]
+}
+
+// Runs a tick, and then plays it again a turn at a time for the referee. The replay has to end just
+// as the real tick did.
+fn World.advance_with(edit self, edit judge: Referee) {
+  var replay = copy self
+  @advance()
+
+  if routine.doorbell_rings(replay.tick, edit replay.rng) { replay.answer_door() }
+  for who in Who.all {
+    earlier = copy replay
+    replay.choose_errand(who)
+    expect replay.house.things == earlier.house.things and replay.score == earlier.score
+    expect replay.person(who).memory == earlier.person(who).memory
+
+    was = copy replay
+    replay.act(who)
+    judge.judge(referee.Turn { who, was, now: replay })
+  }
+
+  referee.judge_glance(replay, self)
+  replay.everyone_looks(:glancing)
+  expect @people == replay.people and @score == replay.score and @tick == replay.tick + 1
+  expect @house.things == replay.house.things
+  expect Who.all.all(who => @house.body(who) == replay.house.body(who))
+}
+
+// Adds or moves something at random, which is often refused.
+fn World.meddle(edit self, edit rng: Rng) {
+  cell = plan.cells[rng.below(plan.cells.size)]
+  id = rng.below(@house.furniture.surfaces.size)
+  kind = [furniture.SurfaceKind.hook, :tray, :shelf][rng.below(3)]
+  match rng.below(16) {
+    0 => _ = @add_thing(Item.all[rng.below(Item.all.size)], id)
+    1..=4 => @add_surface(Surface { kind, cell }) catch _ {}
+    else => @move_surface(id, cell) catch _ {}
+  }
+}
+
+test "a referee agrees with every turn of a week, in a bare house and in ones that keep changing" {
+  set_time_limit(120s)
+  seed = each(0..4)
+  var world = World.new(seed), judge = Referee.new(), rng = random.new(seed)
+  for _ in 0..calendar.ticks_per_week {
+    if rng.below(600) < seed * seed { world.meddle(edit rng) }
+    world.advance_with(edit judge)
+  }
+
+  expect judge.tally.watched > 500 and judge.tally.unwatched > 500
+  expect judge.tally.scored == world.score.total and world.score.total > 200
 }
