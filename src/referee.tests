@@ -1,34 +1,56 @@
 // Watches the family a turn at a time, and holds them to the rules in NOTES.md. It works out who
-// can see what for itself, so don't have it call the game's own versions of the rules.
+// can see what, what's nearest and what has room for itself, so don't have it call the game's own
+// versions of the rules.
 import ./family { Item, Who }
+import ./furniture { SurfaceId, SurfaceKind }
 import ./house { House, Place, ThingId }
 import ./memory { Sighting }
 import ./plan { Cell, Spot }
 import ./routine { Step }
+import ./walking { Walks }
 import ./world { World }
 
 // One person's action in one tick, and the world on either side of it.
 pub data Turn { who: Who, was: World, now: World }
 
 // How often each rule came up, so that a test can tell that the referee had something to judge.
-pub data Tally { watched: Int = 0, unwatched: Int = 0, scored: Int = 0 }
+pub data Tally {
+  watched: Int = 0,
+  unwatched: Int = 0,
+  scored: Int = 0,
+  hands_freed: Int = 0,
+  put_away: Int = 0,
+  searches: Int = 0,
+}
 
 // What the referee keeps track of for each person.
 type Notes {
-  door_ticks: Int? = none,  // how long they've searched since they got to the doormat
+  door_ticks: Int? = none,   // how long they've searched since they got to the doormat
+  held: List<ThingId> = [],  // in the order that they were picked up
+  search: SearchNotes = SearchNotes {},
 }
 
-pub type Referee { notes: List<Notes>, pub readonly tally: Tally }
+type SearchNotes {
+  has_begun: Bool = false,
+  still_ticks: Int = 0,  // since their last step
+  checked: List<(ThingId, Sighting)> = [],
+  in_use: List<ThingId> = [],
+}
+
+pub type Referee { notes: List<Notes>, walks: Walks, pub readonly tally: Tally }
 
 pub fn Referee.new() -> Referee {
-  Referee { notes: Who.all.map(_ => Notes {}), tally: Tally {} }
+  Referee { notes: Who.all.map(_ => Notes {}), walks: Walks.new(), tally: Tally {} }
 }
 
 pub fn Referee.judge(edit self, turn: Turn) {
+  @walks.furnish(turn.was.house.furniture.surfaces.map(surface => surface.cell))
   edit notes = @notes[Int(turn.who)]
   judge_moves(turn)
   judge_memories(turn, edit @tally)
   judge_score(turn, edit notes, edit @tally)
+  judge_hands(turn, edit notes, edit @walks, edit @tally)
+  judge_search(turn, edit notes, edit @walks, edit @tally)
 }
 
 fn Turn.step(self) -> read Step { @was.person(@who).steps[0] }
@@ -157,4 +179,156 @@ fn judge_score(turn: Turn, edit notes: Notes, edit tally: Tally) {
       if turn.step() is :go(:doormat) and turn.to() == Spot.doormat.cell() { notes.door_ticks = 0 }
     }
   }
+}
+
+// The sizes that NOTES.md gives.
+fn has_room(house: House, surface: SurfaceId, item: Item) -> Bool {
+  load = house.things.count(thing => thing.place == :surface(surface))
+  match house.furniture.surfaces[surface].kind {
+    :hook => load < 1 and item is :adas_keys | :bens_keys | :cals_bag | :dots_purse
+    :tray => load < 3 and item is not :laundry
+    :shelf => load < 5
+    else => true
+  }
+}
+
+// Whether this turn leaves a thing on the nearest suitable surface to `origin`, or is a step on the
+// way there. Of two that are as near, a hook comes first, then a tray, then a shelf.
+fn Turn.delivers(self, id: ThingId, origin: Cell, only_storage: Bool, edit walks: Walks) -> Bool {
+  house = @was.house
+  var ranks = List<((Int, Int), SurfaceId)>()
+  for surface_id, surface in house.furniture.surfaces {
+    order = [SurfaceKind.hook, :tray, :shelf].find(surface.kind) else 3
+    if has_room(house, surface_id, house.things[id].item) and (order < 3 or not only_storage) {
+      ranks.push(((walks.distance(origin, surface.cell), order), surface_id))
+    }
+  }
+
+  best = ranks.map(((rank, _)) => rank).min()
+  for (rank, surface) in ranks {
+    if rank != best { continue }
+    if @now.house.things[id].place == :surface(surface) { return true }
+    if @approaches(house.furniture.surfaces[surface].cell, edit walks) { return true }
+  }
+
+  false
+}
+
+fn Turn.approaches(self, goal: Cell, edit walks: Walks) -> Bool {
+  walks.distance(@to(), goal) < walks.distance(@from(), goal)
+}
+
+// The things that this turn's step calls on them to get rid of, of which any one will do. `held`
+// starts with what they've held longer.
+fn Turn.unwanted(self, held: [ThingId]) -> List<ThingId> {
+  items = held.map(id => @was.house.things[id].item)
+  match @step() {
+    :free_hands(count) if held.size + count > 2 => [held[0]]
+    :fetch(wanted) if held.size == 2 and not items.any(item => wanted.has(item)) => [held[0]]
+    :travel_light if items.size == 2 and items[0] == items[1] => copy held
+    :travel_light => held.filter(id => @was.house.things[id].item.owner != @who)
+    else => []
+  }
+}
+
+// Rule 5. Someone who needs a hand makes straight for the nearest surface that has room. The only
+// other time that they let go of a thing is to put it away, as near to the front door as they can.
+fn judge_hands(turn: Turn, edit notes: Notes, edit walks: Walks, edit tally: Tally) {
+  (person, place) = (turn.was.person(turn.who), Place.hand(turn.who))
+  notes.held.retain(id => turn.was.house.things[id].place == place)
+  expect notes.held.size <= 2
+  if person.errand is :answer | :wash | :cook | :eat and turn.step() is :stay(_) {
+    expect notes.held.is_empty()
+  }
+
+  dropped = notes.held.first_where(id => turn.now.house.things[id].place != place)
+  unwanted = turn.unwanted(notes.held)
+  if not unwanted.is_empty() {
+    candidates = unwanted.filter(id => dropped is none or dropped == id)
+    expect candidates.any(id => turn.delivers(id, turn.from(), false, edit walks))
+    if dropped is not none { tally.hands_freed += 1 }
+  } else if dropped is some(id) {
+    expect turn.step() is :put_away and person.errand is :tidy | :read | :call | :bins
+    expect turn.delivers(id, Spot.doormat.cell(), true, edit walks)
+    tally.put_away += 1
+  }
+
+  if turn.taken() is some(id) { notes.held.push(id) }
+}
+
+// The items that they're searching for in this turn.
+fn Turn.sought(self) -> List<Item> {
+  held = @was.house.things.filter(thing => thing.place == :hand(@who))
+  match @step() {
+    :gather => @lacking()
+    :fetch(items)
+      if held.size < 2
+        and not held.any(thing => items.has(thing.item))
+        and @was.person(@who).step_ticks < 80 => copy items
+    else => []
+  }
+}
+
+// Rule 4. A lead is where they last saw a thing that they want, if they haven't been through that
+// place since, in this search. While there's a lead, they walk toward one or search it.
+fn judge_search(turn: Turn, edit notes: Notes, edit walks: Walks, edit tally: Tally) {
+  (person, house, sought) = (turn.was.person(turn.who), turn.was.house, turn.sought())
+  if person.step_ticks == 0 { notes.search = SearchNotes {} }
+  if sought.is_empty() { return }
+
+  edit search = notes.search
+  search.still_ticks = if turn.from() == turn.to() { search.still_ticks + 1 } else { 0 }
+  var remembered = List<(ThingId, Sighting)>()
+  for id, seen in person.memory.sightings {
+    if sought.has(house.things[id].item) { remembered.push((id, seen)) }
+  }
+
+  in_use =
+    house.things_like(sought).first_where(id => turn.finds_in_use(id) and not search.in_use.has(id))
+  leads = remembered.filter(lead => not search.checked.has(lead) and not search.in_use.has(lead.0))
+  if turn.taken() is some(id) {
+    expect sought.has(house.things[id].item)
+  } else if in_use is some(id) {
+    expect turn.from() == turn.to()
+    search.in_use.push(id)
+  } else if not leads.is_empty() {
+    if not search.has_begun { tally.searches += 1 }
+    if search.still_ticks == 0 {
+      expect leads.any(((_, seen)) => turn.approaches(seen.cell, edit walks))
+    } else {
+      expect remembered.any(((_, seen)) => turn.to().gap(seen.cell) <= 1)
+    }
+
+    // Nobody gives up with a lead left, unless their hour is up.
+    expect turn.now.person(turn.who).step_ticks > 0 or person.step_ticks == 239
+    if search.still_ticks > 0 { search.check_within_reach(turn, leads) }
+  }
+
+  search.has_begun = true
+}
+
+// A lead is spent once they've stood by it for as long as it takes to search, and the thing isn't
+// there.
+fn SearchNotes.check_within_reach(edit self, turn: Turn, leads: [(ThingId, Sighting)]) {
+  house = turn.was.house
+  for (id, seen) in leads {
+    if turn.to().gap(seen.cell) > 1 { continue }
+    place = house.things[id].place
+    if house.furniture.surfaces.find_where(surface => surface.cell == seen.cell) is some(surface) {
+      load = house.things.count(thing => thing.place == :surface(surface))
+      effort = house.furniture.surfaces[surface].kind.rummage + load
+      if @still_ticks < effort or place == :surface(surface) { continue }
+    }
+
+    @checked.push((id, seen))
+  }
+}
+
+// Whether they can see, at arm's length, that someone is using a thing which isn't theirs to take.
+fn Turn.finds_in_use(self, id: ThingId) -> Bool {
+  thing = @was.house.things[id]
+  thing.place is :hand(_)
+    and thing.item.owner != @who
+    and is_in_plain_view(@was.house, @who, thing.place)
+    and @from().gap(position(@was.house, thing.place)) <= 1
 }
