@@ -4,6 +4,7 @@ part of world
 // A search that's under way.
 pub data Hunt {
   search: Search,
+  stop: Cell? = none,          // the place that they're making for, or going through
   rummaged: Int = 0,           // the ticks spent at this stop
   in_use: List<ThingId> = [],  // things that turned out to be in someone else's hand
 }
@@ -66,8 +67,10 @@ fn World.look_for(edit self, who: Who, items: [Item]) -> Progress {
 
 fn World.hunt_on(edit self, who: Who, items: [Item], edit hunt: Hunt) -> Progress {
   wanted = @house.things_like(items).filter(id => not hunt.in_use.has(id))
-  if wanted.is_empty() { return :abandoned }
   if @reach_for(who, wanted, :glancing, edit hunt) { return :busy }
+
+  // Nobody goes on looking for the sake of a spare that they've never seen.
+  if not wanted.any(id => @person(who).memory.sightings.has(id)) { return :abandoned }
 
   here = @house.body(who).cell
   for surface in @house.furniture.surfaces {
@@ -76,11 +79,11 @@ fn World.hunt_on(edit self, who: Who, items: [Item], edit hunt: Hunt) -> Progres
 
   next = hunt.search.next_stop(wanted, @person(who).memory, @house.furniture, here)
   stop = next else return :abandoned
+  if hunt.stop != stop { (hunt.stop, hunt.rummaged) = (stop, 0) }
   if here.can_reach(stop) {
     @rummage(who, wanted, stop, edit hunt)
   } else {
     @house.step_toward(who, stop)
-    hunt.rummaged = 0
   }
 
   :busy

@@ -5,8 +5,12 @@ import ./house { ThingId }
 import ./memory { Memory, Sighting }
 import ./plan { Cell }
 
-// `tried` has the sightings that were followed up in vain. `swept` has the cells already searched.
-pub type Search { pub readonly tried: List<Sighting>, swept: List<Cell> }
+// A memory of one thing. Two things can be seen in the same place at the same tick, and a search
+// that ruled out one may have come before the other was put down.
+pub data Lead { thing: ThingId, seen: Sighting }
+
+// `tried` has the leads that were followed up in vain. `swept` has the cells already searched.
+pub type Search { pub readonly tried: List<Lead>, swept: List<Cell> }
 
 pub fn Search.new() -> Search {
   claim result.tried.is_empty()
@@ -16,7 +20,9 @@ pub fn Search.new() -> Search {
 
 // They remember this thing at `cell`, and haven't looked for it there since.
 spec fn is_lead(search: Search, memory: Memory, id: ThingId, cell: Cell) -> Bool {
-  memory.sightings.get(id) is some(seen) and seen.cell == cell and not search.tried.has(seen)
+  memory.sightings.get(id) is some(seen)
+    and seen.cell == cell
+    and not search.tried.has(Lead { thing: id, seen })
 }
 
 // Returns the nearest place where a wanted thing was last seen, or after all of those, the nearest
@@ -30,13 +36,17 @@ pub fn Search.next_stop(
 ) -> Cell? {
   // While any wanted thing's last known place is untried, they go to such a place and nowhere else.
   claim every id in wanted {
-    if memory.sightings.get(id) is some(seen) and not @tried.has(seen) {
+    if memory.sightings.get(id) is some(seen) and not @tried.has(Lead { thing: id, seen }) {
       result is some(stop) and any lead in wanted { is_lead(self, memory, lead, stop) }
     }
   }
 
-  leads = wanted.filter_map(id => memory.sightings.get(id)).filter(seen => not @tried.has(seen))
-  if leads.min_by(seen => furniture.distance(from, seen.cell)) is some(lead) { return lead.cell }
+  leads = wanted
+    .filter_map(id => Lead { thing: id, seen: try memory.sightings.get(id) })
+    .filter(lead => not @tried.has(lead))
+  if leads.min_by(lead => furniture.distance(from, lead.seen.cell)) is some(lead) {
+    return lead.seen.cell
+  }
 
   unswept = furniture.surfaces.filter(surface => not @swept.has(surface.cell))
   unswept.min_by(
@@ -47,11 +57,11 @@ pub fn Search.next_stop(
 // Records that a cell has been searched. If a thing is seen there later, that's a new lead.
 pub fn Search.rule_out(edit self, cell: Cell, memory: Memory) {
   // Searching one place never writes off a memory of another.
-  claim every seen in @tried { seen.cell == cell or (old @tried).has(seen) }
+  claim every lead in @tried { lead.seen.cell == cell or (old @tried).has(lead) }
 
   @skip(cell)
-  for _, seen in memory.sightings {
-    if seen.cell == cell { @tried.push_unique(seen) }
+  for thing, seen in memory.sightings {
+    if seen.cell == cell { @tried.push_unique(Lead { thing, seen }) }
   }
 }
 

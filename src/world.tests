@@ -27,10 +27,14 @@ fn World.play_out(edit self, who: Who, ticks: Int = evening_ticks) -> List<Cell>
   path
 }
 
-// Wakes one person, and plays out these steps as part of the errand that they're on.
-fn World.perform(edit self, who: Who, steps: List<Step>) -> List<Cell> {
+// Wakes one person, and starts them on these steps as part of the errand that they're on.
+fn World.assign(edit self, who: Who, steps: List<Step>) {
   @begin(who, @person(who).errand)
   @people[Int(who)].steps = steps
+}
+
+fn World.perform(edit self, who: Who, steps: List<Step>) -> List<Cell> {
+  @assign(who, steps)
   @play_out(who)
 }
 
@@ -102,8 +106,7 @@ test "a search that follows an interrupted one starts where its own thing was la
   carry(edit world.house, :ada, :adas_keys, testing.coffee_table)
 
   // Ben rules out the coffee table for his glasses, sees Ada's keys on it, and tries the sofa.
-  world.begin(:ben, :read)
-  world.people[Int(Who.ben)].steps = [:fetch([:bens_glasses])]
+  world.assign(:ben, [:fetch([:bens_glasses])])
   _ = world.play_out(:ben, ticks: 52)
   expect world.belief(:ben, :adas_keys) == testing.coffee_table
   expect world.house.body(:ben).cell.can_reach(sofa)
@@ -112,6 +115,44 @@ test "a search that follows an interrupted one starts where its own thing was la
   path = world.perform(:ben, [:fetch([:adas_keys])])
   expect path[steps - 1..].all(cell => cell.can_reach(testing.coffee_table))
   expect world.is_holding(:ben, :adas_keys)
+}
+
+test "a thing that's put down just as they finish searching there is still followed up" {
+  var world = World.new(1)
+  _ = world.perform(:ada, [:fetch([:bens_keys]), :go(:sofa_left), :free_hands(2)])
+  carry(edit world.house, :cal, :bens_keys, Cell { x: 8, y: 2 })
+  _ = world.perform(:ben, [:fetch([:adas_keys]), :go(:sofa_right)])
+
+  // Ada digs in the sofa for either set of keys, and at some tick Ben drops hers onto it.
+  _ = world.play_out(:ada, ticks: 0)
+  world.assign(:ada, [:fetch([:adas_keys, :bens_keys])])
+  world.assign(:ben, [:stay(each(20..31)), :free_hands(2), :stay(100)])
+  while not world.person(:ada).steps.is_empty() { world.advance() }
+  expect world.is_holding(:ada, :adas_keys)
+}
+
+test "a spare that nobody has seen makes no difference to a search" {
+  var bare = World.new(1), stocked = World.new(1)
+  expect stocked.add_thing(:dots_glasses, testing.surface_at(stocked.house, Cell { x: 8, y: 2 }))
+  _ = bare.perform(:ben, [:fetch([:dots_glasses])])
+  _ = stocked.perform(:ben, [:fetch([:dots_glasses])])
+  walk(edit bare.house, :ada, sofa)
+  walk(edit stocked.house, :ada, sofa)
+  expect stocked.perform(:ada, [:fetch([:dots_glasses])])
+    == bare.perform(:ada, [:fetch([:dots_glasses])])
+}
+
+test "going through one surface is no head start on the one beside it" {
+  var world = World.new(1)
+  table = Cell { x: 13, y: 17 }
+  world.move_surface(testing.surface_at(world.house, testing.coffee_table), table)
+  _ = world.perform(:dot, [:fetch([:dots_purse]), :go(:sofa_left), :free_hands(2)])
+  expect world.cell_of(:dots_purse) == table
+  world.begin(:dot, :leave)
+  _ = world.perform(:dot, [:gather])
+
+  // The table and its two things take 14 ticks, and the sofa and its one take 29.
+  expect world.score.total == 14 + 29
 }
 
 test "only its owner takes a thing out of someone's hand" {
