@@ -62,6 +62,8 @@ pub fn House.new() -> House {
 pub fn House.body(self, who: Who) -> Body { @bodies[Int(who)] }
 
 pub fn House.things_at(self, place: Place) -> List<ThingId> {
+  claim every id in result { id < @things.size and @things[id].place == place }
+
   @things_where(thing => thing.place == place)
 }
 

@@ -34,6 +34,8 @@ pub fn World.false_belief(self, id: ThingId) -> Cell? {
 
 // The essentials that this person isn't holding.
 pub fn World.missing(self, who: Who) -> List<Item> {
+  claim result.is_empty() == not lacks_something(@house.things, who)
+
   who.essentials().filter(item => not @is_holding(who, item))
 }
 
@@ -66,6 +68,8 @@ fn World.look_for(edit self, who: Who, items: [Item]) -> Progress {
 }
 
 fn World.hunt_on(edit self, who: Who, items: [Item], edit hunt: Hunt) -> Progress {
+  claim is_handled_by(who, old @house.things, @house.things)
+
   wanted = @house.things_like(items).filter(id => not hunt.in_use.has(id))
   if @reach_for(who, wanted, :glancing, edit hunt) { return :busy }
 

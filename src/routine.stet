@@ -42,9 +42,28 @@ const any_phone: List<Item> = [:adas_phone, :cals_phone]
 const any_keys: List<Item> = [:adas_keys, :bens_keys]
 const seats: List<Spot> = [:sofa_left, :sofa_right, :armchair, :north_chair, :east_chair]
 
+// Only someone who's leaving makes the search that's scored, and they make no other. Nobody puts a
+// thing away when all that they need is a free hand.
+pub spec fn belongs_in(step: Step, errand: Errand) -> Bool {
+  match step {
+    :travel_light | :gather | :stay_out => errand is :leave
+    :fetch(_) | :clear_off(_) | :free_hands(_) => errand is not :leave
+    :put_away => errand is :tidy | :read | :call | :bins
+    :go(_) | :stay(_) | :sleep => true
+  }
+}
+
 // People sometimes put a thing away when they've finished with it. Otherwise they carry it around
 // until they need the hand.
 pub fn steps(errand: Errand, who: Who, furniture: Furniture, edit rng: Rng) -> List<Step> {
+  claim every step in result { belongs_in(step, errand) }
+
+  // Everyone who leaves makes the scored search first, and it starts on the doormat.
+  claim result.size > 0 and result[0] is not :gather
+  claim if errand is :leave {
+    result is [.., :go(:doormat), :gather, :go(:front_door), :stay_out]
+  }
+
   seat = if rng.chance(0.75) { who.favorite_seat } else { seats[rng.below(seats.size)] }
   a_while = minutes(rng.between(12, 35))
   afterward: List<Step> = if rng.chance(0.6) { [:put_away] } else { [] }

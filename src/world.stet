@@ -1,5 +1,5 @@
 // The family going about its day, one tick at a time.
-part looking
+part looking, rules
 
 import random { Rng }
 import ./calendar
@@ -13,14 +13,15 @@ import ./routine { Errand, Step }
 import ./score { Score }
 import ./search { Search }
 
-pub data Person {
-  memory: Memory,
-  errand: Errand = :sleep,
-  steps: List<Step> = [:sleep],  // what's left of the errand
-  step_ticks: Int = 0,           // how long the first of those has taken so far
-  hunt: Hunt? = none,
+pub type Person {
+  pub readonly memory: Memory,
+  pub readonly errand: Errand = :sleep,
+  pub readonly steps: List<Step> = [:sleep],  // what's left of the errand
+  pub readonly step_ticks: Int = 0,           // how long the first of those has taken so far
+  pub readonly hunt: Hunt? = none,
   newest: ThingId? = none,  // what they picked up last, and so will put down last
 }
+  claim every step in @steps { routine.belongs_in(step, @errand) }
 
 pub type World {
   pub readonly house: House,
@@ -51,19 +52,31 @@ pub fn World.advance(edit self) {
   // Nothing vanishes, appears or turns into something else as time passes.
   claim has_same_things(@house, old @house)
 
+  // The score goes up by one for each person who's searching before leaving, and for nothing else.
+  claim @score.total == old @score.total + Who.all.sum(who => time_lost(old self, who))
+
   if routine.doorbell_rings(@tick, edit @rng) { @answer_door() }
-  for who in Who.all {
+  for turn, who in Who.all {
+    invariant @score.total
+      == old @score.total + Who.all[..turn].sum(other => time_lost(old self, other))
+    invariant every other: Who {
+      Int(other) < turn or is_held_up(self, other) == is_held_up(old self, other)
+    }
+
     @choose_errand(who)
+    spec things = @house.things
     @act(who)
+    prove every other: Who {
+      if other != who {
+        lacks_something(@house.things, other) == lacks_something(things, other)
+      }
+    } by {
+      nobody_is_robbed(who, other, things, @house.things)
+    }
   }
 
   @everyone_looks(:glancing)
   @tick += 1
-}
-
-pub spec fn has_same_things(one: House, other: House) -> Bool {
-  one.things.size == other.things.size
-    and every id in 0..one.things.size { one.things[id].item == other.things[id].item }
 }
 
 // The nearest person who can be spared goes to the door.
@@ -95,13 +108,20 @@ type Progress = busy | done | abandoned
 // Spends one tick on the first step of this person's errand.
 fn World.act(edit self, who: Who) {
   // The score goes up by one if this is a search before leaving, and otherwise stays as it was.
-  claim @score.total
-    == old @score.total
-      + if (old self).person(who).steps[0] is :gather and not (old self).missing(who).is_empty() {
-        1
-      } else {
-        0
-      }
+  claim @score.total == old @score.total + if is_held_up(old self, who) { 1 } else { 0 }
+
+  // Someone who's leaving never gets hold of a thing in time that isn't scored.
+  claim if (old self).person(who).errand is :leave and @score.total == old @score.total {
+    every id in 0..@house.things.size {
+      @house.things[id].place != :hand(who) or (old @house).things[id].place == :hand(who)
+    }
+  }
+
+  // They only move things with their own hands, and nobody else's errand changes.
+  claim is_handled_by(who, old @house.things, @house.things)
+  claim every other: Who {
+    other == who or @person(other).steps == (old self).person(other).steps
+  }
 
   step = @person(who).steps[0]
   progress: Progress = match step {
