@@ -14,6 +14,8 @@ const patience_at_home = 20 * calendar.ticks_per_minute
 const patience_at_door = 60 * calendar.ticks_per_minute
 
 fn World.fetch(edit self, who: Who, items: [Item]) -> Progress {
+  claim is_fair_turn(old self, self, who, may_rummage: true)
+
   if items.any(item => @is_holding(who, item)) { return :done }
   if @free_hands(who, 1) is :busy { return :busy }
   if @person(who).step_ticks >= patience_at_home { return :abandoned }
@@ -46,6 +48,8 @@ pub fn World.is_searching_to_leave(self, who: Who) -> Bool {
 // The search before leaving, which is the only one that's scored. Someone who runs out of patience,
 // or of places to look, leaves without.
 fn World.gather(edit self, who: Who) -> Progress {
+  claim is_fair_turn(old self, self, who, may_rummage: true)
+
   missing = @missing(who)
   ticks = @person(who).step_ticks
   if missing.is_empty() { return :done }
@@ -68,7 +72,7 @@ fn World.look_for(edit self, who: Who, items: [Item]) -> Progress {
 }
 
 fn World.hunt_on(edit self, who: Who, items: [Item], edit hunt: Hunt) -> Progress {
-  claim is_handled_by(who, old @house.things, @house.things)
+  claim is_fair_turn(old self, self, who, may_rummage: true)
 
   wanted = @house.things_like(items).filter(id => not hunt.in_use.has(id))
   if @reach_for(who, wanted, :glancing, edit hunt) { return :busy }
@@ -95,6 +99,8 @@ fn World.hunt_on(edit self, who: Who, items: [Item], edit hunt: Hunt) -> Progres
 
 // Each thing on a surface makes it a tick slower to go through.
 fn World.rummage(edit self, who: Who, wanted: [ThingId], stop: Cell, edit hunt: Hunt) {
+  claim is_fair_turn(old self, self, who, may_rummage: true)
+
   if @house.furniture.at(stop) is some(surface) {
     effort = @house.furniture.surfaces[surface].kind.rummage + @house.count_at(:surface(surface))
     hunt.rummaged += 1
@@ -117,6 +123,9 @@ fn World.reach_for(
   attention: Attention,
   edit hunt: Hunt,
 ) -> Bool {
+  claim is_fair_turn(old self, self, who, may_rummage: false)
+  claim result or identical(self, old self)
+
   found = wanted.first_where(id => {
     memory.can_see(@house, who, id, attention) and @house.can_reach(who, @house.things[id].place)
   })

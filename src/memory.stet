@@ -1,7 +1,7 @@
 // What one person knows about where things are. Only looking changes it.
 import ./family { Who }
 import ./furniture { SurfaceId }
-import ./house { House, ThingId }
+import ./house { House, Place, ThingId }
 import ./plan { Cell }
 
 // A sighting is of a cell and not of a surface, so moving a table tells nobody where it went.
@@ -28,6 +28,17 @@ pub fn can_see(house: House, who: Who, id: ThingId, attention: Attention) -> Boo
   require id < house.things.size
   claim if result { is_present_for(house, who, id) }
 
+  // Within the room, they see what's on show. Anything else on a surface has to be watched as it's
+  // put there, or rummaged for at arm's length.
+  spec lies = house.things[id].place
+  claim if is_present_for(house, who, id) {
+    result
+      == (is_on_show(house, lies)
+        or (lies is :surface(surface)
+          and (attention == :watching(id)
+            or (attention == :rummaging(surface) and house.can_reach(who, lies)))))
+  }
+
   (body, place) = (house.body(who), house.things[id].place)
   cell = house.cell_of(place)
   if body.presence is not :awake or cell.room() != body.cell.room() { return false }
@@ -41,9 +52,17 @@ pub fn can_see(house: House, who: Who, id: ThingId, attention: Attention) -> Boo
 }
 
 // This person is at home, awake and in the same room as the thing.
-spec fn is_present_for(house: House, who: Who, id: ThingId) -> Bool {
+pub spec fn is_present_for(house: House, who: Who, id: ThingId) -> Bool {
   house.body(who).presence is :awake
     and house.cell_of(house.things[id].place).room() == house.body(who).cell.room()
+}
+
+// It's on a hook, a tray or a shelf, or in the hand of someone who's at home.
+pub spec fn is_on_show(house: House, place: Place) -> Bool {
+  match place {
+    :hand(holder) => house.body(holder).presence is not :out
+    :surface(id) => house.furniture.surfaces[id].kind is :hook | :tray | :shelf
+  }
 }
 
 pub fn Memory.look(edit self, house: House, who: Who, attention: Attention, tick: Int) {

@@ -46,3 +46,75 @@ proof fn nobody_is_robbed(who: Who, other: Who, before: [Thing], after: [Thing])
     }
   }
 }
+
+spec fn last_seen(world: World, who: Who, id: ThingId) -> Sighting? {
+  world.people[Int(who)].memory.sightings.get(id)
+}
+
+// This person is there to see the thing, and remembers it where it is, as of `tick`.
+spec fn has_seen(world: World, who: Who, id: ThingId, tick: Int) -> Bool {
+  memory.is_present_for(world.house, who, id)
+    and last_seen(world, who, id)
+      == Sighting { cell: world.house.cell_of(world.house.things[id].place), tick }
+}
+
+// Whatever anyone has learned in one turn, they've seen. The thing was on show, or it was being
+// moved, or else it's in reach of the person whose turn it is, and they may rummage.
+spec fn is_learned_fairly(before: World, after: World, actor: Who, may_rummage: Bool) -> Bool {
+  every who: Who {
+    every id in 0..after.house.things.size {
+      place = after.house.things[id].place
+      last_seen(after, who, id) == last_seen(before, who, id)
+        or (has_seen(after, who, id, before.tick)
+          and (memory.is_on_show(after.house, place)
+            or place != before.house.things[id].place
+            or (who == actor and may_rummage and after.house.can_reach(who, place))))
+    }
+  }
+}
+
+// Everyone who's there when a thing is picked up or put down knows where it has gone.
+spec fn is_watched(before: World, after: World) -> Bool {
+  every who: Who {
+    every id in 0..after.house.things.size {
+      if after.house.things[id].place != before.house.things[id].place
+          and memory.is_present_for(after.house, who, id) {
+        has_seen(after, who, id, before.tick)
+      }
+    }
+  }
+}
+
+// If a thing lies out of sight all through a tick, only someone beside it can learn of it.
+spec fn stays_hidden(before: World, after: World, who: Who, id: ThingId) -> Bool {
+  place = before.house.things[id].place
+  place is :hand(_)
+    or memory.is_on_show(before.house, place)
+    or after.house.things[id].place != place
+    or before.house.body(who).cell.can_reach(before.house.cell_of(place))
+    or last_seen(after, who, id) == last_seen(before, who, id)
+}
+
+// A memory that's new in this tick is of a room that they were in as it began or ended.
+spec fn is_local_news(before: World, after: World, who: Who, id: ThingId) -> Bool {
+  last_seen(after, who, id) == last_seen(before, who, id)
+    or (last_seen(after, who, id) is some(seen)
+      and seen.tick == before.tick
+      and (seen.cell.room() == before.house.body(who).cell.room()
+        or seen.cell.room() == after.house.body(who).cell.room()))
+}
+
+// A turn moves nobody else, and shows nobody anything if it's spent walking.
+spec fn is_fair_turn(before: World, after: World, actor: Who, may_rummage: Bool) -> Bool {
+  is_handled_by(actor, before.house.things, after.house.things)
+    and is_learned_fairly(before, after, actor, may_rummage)
+    and is_watched(before, after)
+    and every who: Who {
+      who == actor or after.house.body(who) == before.house.body(who)
+    }
+    and (after.house.body(actor).cell == before.house.body(actor).cell or every who: Who {
+      every id in 0..after.house.things.size {
+        last_seen(after, who, id) == last_seen(before, who, id)
+      }
+    })
+}

@@ -7,7 +7,7 @@ import ./diary { Diary, Event }
 import ./family { Item, Who }
 import ./furniture { Surface, SurfaceId }
 import ./house { House, Place, Thing, ThingId }
-import ./memory { Attention, Memory }
+import ./memory { Attention, Memory, Sighting }
 import ./plan { Cell }
 import ./routine { Errand, Step }
 import ./score { Score }
@@ -55,12 +55,51 @@ pub fn World.advance(edit self) {
   // The score goes up by one for each person who's searching before leaving, and for nothing else.
   claim @score.total == old @score.total + Who.all.sum(who => time_lost(old self, who))
 
+  // By the end of the tick, everyone has taken in what's on show in their room.
+  claim every who: Who {
+    every id in 0..@house.things.size {
+      if memory.is_present_for(@house, who, id)
+          and memory.is_on_show(@house, @house.things[id].place) {
+        has_seen(self, who, id, old @tick)
+      }
+    }
+  }
+
+  // Nobody learns of a thing that's lying hidden, unless it's at arm's length.
+  claim every who: Who {
+    every id in 0..@house.things.size { stays_hidden(old self, self, who, id) }
+  }
+
+  // Nobody learns anything about a room that they haven't been in.
+  claim every who: Who {
+    every id in 0..@house.things.size { is_local_news(old self, self, who, id) }
+  }
+
   if routine.doorbell_rings(@tick, edit @rng) { @answer_door() }
   for turn, who in Who.all {
     invariant @score.total
       == old @score.total + Who.all[..turn].sum(other => time_lost(old self, other))
     invariant every other: Who {
       Int(other) < turn or is_held_up(self, other) == is_held_up(old self, other)
+    }
+
+    invariant every other: Who {
+      Int(other) < turn or @house.body(other).cell == (old @house).body(other).cell
+    }
+
+    invariant every other: Who {
+      every id in 0..@house.things.size { stays_hidden(old self, self, other, id) }
+    }
+
+    invariant every other: Who {
+      every id in 0..@house.things.size { is_local_news(old self, self, other, id) }
+    }
+
+    // A thing can't be picked up and put back within one tick.
+    invariant every id in 0..@house.things.size {
+      (old @house).things[id].place is :hand(_)
+        or @house.things[id].place == (old @house).things[id].place
+        or (@house.things[id].place is :hand(holder) and Int(holder) < turn)
     }
 
     @choose_errand(who)
@@ -117,8 +156,11 @@ fn World.act(edit self, who: Who) {
     }
   }
 
-  // They only move things with their own hands, and nobody else's errand changes.
-  claim is_handled_by(who, old @house.things, @house.things)
+  // They only move what they can, and nobody learns where a thing is but by seeing it.
+  spec is_searching = (old self).person(who).steps[0] is :fetch(_) | :gather | :clear_off(_)
+  claim is_fair_turn(old self, self, who, may_rummage: is_searching)
+
+  // Nobody else's errand changes.
   claim every other: Who {
     other == who or @person(other).steps == (old self).person(other).steps
   }
@@ -173,6 +215,8 @@ fn World.essentials_at(self, place: Place) -> List<ThingId> {
 
 // Tidying takes things whoever they belong to.
 fn World.clear_off(edit self, who: Who, surface: SurfaceId) -> Progress {
+  claim is_fair_turn(old self, self, who, may_rummage: true)
+
   if not @house.can_reach(who, :surface(surface)) {
     @house.step_toward(who, @house.cell_of(:surface(surface)))
     return :busy
@@ -225,6 +269,8 @@ fn World.set_aside(edit self, who: Who, id: ThingId) {
 }
 
 fn World.carry_to(edit self, who: Who, id: ThingId, surface: SurfaceId) {
+  claim is_fair_turn(old self, self, who, may_rummage: false)
+
   if @house.put_down(who, id, surface) {
     @everyone_looks(:watching(id))
     item = @house.things[id].item
@@ -237,6 +283,10 @@ fn World.carry_to(edit self, who: Who, id: ThingId, surface: SurfaceId) {
 }
 
 fn World.pick_up(edit self, who: Who, id: ThingId) {
+  proved require id < @house.things.size
+    and (@house.things[id].place is :surface(_) or @house.things[id].item.owner == who)
+  claim is_fair_turn(old self, self, who, may_rummage: false)
+
   if @story_of_taking(who, @house.things[id]) is some(event) { @note(who, event) }
   if not @house.pick_up(who, id) { panic("they reached for a thing that they couldn't take") }
   @people[Int(who)].newest = id
@@ -259,6 +309,16 @@ fn World.note(edit self, who: Who, event: Event) {
 
 // Memory decides who is really in a position to see anything.
 fn World.everyone_looks(edit self, attention: Attention) {
+  claim every who: Who {
+    every id in 0..@house.things.size {
+      if memory.can_see(@house, who, id, attention) {
+        has_seen(self, who, id, @tick)
+      } else {
+        last_seen(self, who, id) == last_seen(old self, who, id)
+      }
+    }
+  }
+
   for who in Who.all { @people[Int(who)].memory.look(@house, who, attention, @tick) }
 }
 
