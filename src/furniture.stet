@@ -53,6 +53,9 @@ pub table Obstacle | message: Str {
 }
 
 pub type Furniture { pub readonly surfaces: List<Surface>, pub readonly routes: Routes }
+  // The routes are never out of date, and no part of the house is ever cut off.
+  claim @routes.are_for(@surfaces.map(surface => surface.cell))
+  claim routes.walls_nothing_in(@surfaces.map(surface => surface.cell))
 
 fn surface_at(kind: SurfaceKind, x: plan.Coordinate, y: plan.Coordinate) -> Surface {
   Surface { kind, cell: Cell { x, y } }
@@ -78,7 +81,16 @@ const starting_surfaces: List<Surface> = [
 ]
 
 pub fn Furniture.new() -> Furniture {
-  Furniture { surfaces: starting_surfaces, routes: Routes.new(cells_of(starting_surfaces)) }
+  arrange(starting_surfaces) catch _ { panic("the starting furniture walls something in") }
+}
+
+fn arrange(take surfaces: List<Surface>) -> Furniture {
+  claim succeeds == routes.walls_nothing_in((old surfaces).map(surface => surface.cell))
+  claim if succeeds { result.surfaces == old surfaces }
+
+  blocked = cells_of(surfaces)
+  if not routes.is_all_reachable(blocked) { fail Obstacle.blocks_way }
+  Furniture { surfaces, routes: Routes.new(blocked) }
 }
 
 fn cells_of(surfaces: [Surface]) -> List<Cell> { surfaces.map(surface => surface.cell) }
@@ -87,7 +99,7 @@ pub fn Furniture.at(self, cell: Cell) -> SurfaceId? {
   @surfaces.find_where(surface => surface.cell == cell)
 }
 
-// Says why `surface` can't join `others`, or returns none if it can.
+// Says why `surface` can't stand there among `others`, leaving aside what it might wall in.
 fn obstacle(surface: Surface, others: [Surface]) -> Obstacle? {
   cell = surface.cell
   if cell.is_wall() { return :wall }
@@ -98,7 +110,6 @@ fn obstacle(surface: Surface, others: [Surface]) -> Obstacle? {
     return :no_wall
   }
 
-  if not routes.is_all_reachable(cells_of(others) + [cell]) { return :blocks_way }
   none
 }
 
@@ -106,8 +117,7 @@ pub fn Furniture.add(edit self, surface: Surface) {
   claim if succeeds { @surfaces == old @surfaces + [surface] } else { identical(self, old self) }
 
   if obstacle(surface, @surfaces) is some(reason) { fail reason }
-  @surfaces.push(surface)
-  @routes = Routes.new(cells_of(@surfaces))
+  self = arrange(copy @surfaces + [surface])
 }
 
 pub fn Furniture.move(edit self, id: SurfaceId, cell: Cell) {
@@ -121,8 +131,7 @@ pub fn Furniture.move(edit self, id: SurfaceId, cell: Cell) {
   moved = Surface { ..@surfaces[id], cell }
   if not moved.kind.is_movable() { fail Obstacle.built_in }
   if obstacle(moved, @surfaces[..id] + @surfaces[id + 1..]) is some(reason) { fail reason }
-  @surfaces[id] = moved
-  @routes = Routes.new(cells_of(@surfaces))
+  self = arrange(@surfaces[..id] + [moved] + @surfaces[id + 1..])
 }
 
 // Of the surfaces that `is_suitable` accepts, returns the one that's the shortest walk away.
@@ -151,5 +160,8 @@ fn Furniture.is_handier(self, from: Cell, one: SurfaceId, other: SurfaceId) -> B
 
 // The length of the walk from an open cell to any cell of the floor.
 pub fn Furniture.distance(self, from: Cell, goal: Cell) -> Int {
+  claim goal.is_wall()
+    or routes.is_shortest(result, from, goal, @surfaces.map(surface => surface.cell))
+
   @routes.distance(from, goal) else panic("furniture never cuts off part of the house")
 }

@@ -3,6 +3,7 @@
 import ./family { Item, Who }
 import ./furniture { Furniture, Obstacle, Surface, SurfaceId }
 import ./plan { Cell }
+import ./routes
 
 // A thing has one Place, so it can't be in two, or in none.
 pub type Place = hand(Who) | surface(SurfaceId)
@@ -121,9 +122,26 @@ pub fn House.set_presence(edit self, who: Who, presence: Presence) {
 
 // People squeeze past each other, so only walls and furniture are in the way.
 pub fn House.step_toward(edit self, who: Who, goal: Cell) {
+  claim gets_closer(old self, self, who, goal)
+
+  spec from = @body(who).cell
+  spec blocked = @furniture.surfaces.map(surface => surface.cell)
+  proof routes.has_nearer_neighbor(@furniture.routes, from, goal, blocked)
   if @furniture.routes.next_step(@body(who).cell, goal) is some(next)
       and @furniture.at(next) is none {
     @bodies[Int(who)].cell = next
+  }
+}
+
+// If this person had a walk of two or more steps to the goal, it's now one step shorter.
+pub spec fn gets_closer(before: House, after: House, who: Who, goal: Cell) -> Bool {
+  (from, to) = (before.body(who).cell, after.body(who).cell)
+  if not goal.is_wall()
+      and before.furniture.routes.distance(from, goal) is some(steps)
+      and steps > 1 {
+    from.gap(to) == 1 and before.furniture.routes.distance(to, goal) == steps - 1
+  } else {
+    true
   }
 }
 
@@ -185,6 +203,7 @@ pub fn House.add_thing(edit self, item: Item, surface: SurfaceId) -> Bool {
 
 pub fn House.add_surface(edit self, surface: Surface) {
   claim @things == old @things
+  claim if succeeds { is_vacant(self, surface.cell) }
 
   if @is_occupied(surface.cell) { fail Obstacle.person }
   @furniture.add(surface)
@@ -194,9 +213,17 @@ pub fn House.add_surface(edit self, surface: Surface) {
 pub fn House.move_surface(edit self, id: SurfaceId, cell: Cell) {
   require id < @furniture.surfaces.size
   claim @things == old @things
+  claim if succeeds { is_vacant(self, cell) }
 
   if @is_occupied(cell) { fail Obstacle.person }
   @furniture.move(id, cell)
+}
+
+// Nobody who's at home is on this cell, so furniture there doesn't trap them.
+spec fn is_vacant(house: House, cell: Cell) -> Bool {
+  every who: Who {
+    house.body(who).cell != cell or house.body(who).presence is :out
+  }
 }
 
 fn House.is_occupied(self, cell: Cell) -> Bool {

@@ -74,6 +74,20 @@ pub table Spot | x: Coordinate | y: Coordinate | title: Str {
 
 pub const cells = List.filled_by(span * span, index => Cell { x: index % span, y: index / span })
 
+const are_cells_in_order: Bool = is_in_order(cells)
+
+fn is_in_order(list: [Cell]) -> Bool {
+  every at in 0..list.size { list[at].index() == at }
+}
+
+pub proof fn lists_every_cell() {
+  claim every cell: Cell { cells[cell.index()] == cell }
+
+  prove are_cells_in_order
+  prove is_in_order(cells)
+  prove every cell: Cell { cells[cell.index()].index() == cell.index() }
+}
+
 const rooms = cells.map(cell => room_with_letter(cell.letter().lower_ascii()))
 
 fn room_with_letter(letter: u8) -> Room? { Room.all.first_where(room => room.letter == letter) }
@@ -97,7 +111,11 @@ pub fn Cell.toward(self, direction: Direction) -> Cell? {
   Cell { x: try Coordinate.of(@x + direction.dx), y: try Coordinate.of(@y + direction.dy) }
 }
 
-pub fn Cell.neighbors(self) -> List<Cell> { Direction.all.filter_map(each => @toward(each)) }
+pub fn Cell.neighbors(self) -> List<Cell> {
+  claim every cell: Cell { result.has(cell) == (@gap(cell) == 1) }
+
+  Direction.all.filter_map(each => @toward(each))
+}
 
 // The number of steps to another cell if nothing were in the way.
 pub fn Cell.gap(self, other: Cell) -> Int { (@x - other.x).abs() + (@y - other.y).abs() }
