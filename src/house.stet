@@ -30,6 +30,18 @@ pub type House {
     if thing.place is :surface(id) { id < @furniture.surfaces.size }
   }
 
+  // No surface holds more things than it has room for, or one that's too big for it.
+  claim every id, surface in @furniture.surfaces {
+    if surface.kind.capacity is some(capacity) {
+      @things.count(thing => thing.place == :surface(id)) <= capacity
+    }
+  }
+  claim every thing in @things {
+    if thing.place is :surface(id) {
+      Int(thing.item.bulk) <= Int(@furniture.surfaces[id].kind.takes)
+    }
+  }
+
 // Each thing, and the cell of the surface that it starts on.
 const starting_things: List<(Item, Cell)> = [
   (:adas_keys, Cell { x: 1, y: 12 }),
@@ -99,6 +111,7 @@ pub fn House.has_room(self, surface: SurfaceId, item: Item) -> Bool {
 // Where this person would leave a thing, if they needed the hand now.
 pub fn House.nearest_surface(self, who: Who, item: Item) -> SurfaceId {
   // It has room, and no surface with room is a shorter walk away.
+  claim is_nearest(self, who, item, result)
   claim result < @furniture.surfaces.size and @has_room(result, item)
   claim every other in 0..@furniture.surfaces.size {
     if @has_room(other, item) {
@@ -109,6 +122,15 @@ pub fn House.nearest_surface(self, who: Who, item: Item) -> SurfaceId {
 
   nearest = @furniture.nearest(@body(who).cell, surface => @has_room(surface, item))
   nearest else panic("a bed always has room")
+}
+
+pub spec fn is_nearest(house: House, who: Who, item: Item, chosen: SurfaceId) -> Bool {
+  (from, surfaces, walks) = (house.body(who).cell, house.furniture.surfaces, house.furniture.routes)
+  chosen < surfaces.size and house.has_room(chosen, item) and every other in 0..surfaces.size {
+    if house.has_room(other, item) and walks.distance(from, surfaces[other].cell) is some(steps) {
+      walks.distance(from, surfaces[chosen].cell) is some(fewest) and fewest <= steps
+    }
+  }
 }
 
 pub fn House.can_reach(self, who: Who, place: Place) -> Bool {

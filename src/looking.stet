@@ -107,6 +107,9 @@ fn World.rummage(edit self, who: Who, wanted: [ThingId], stop: Cell, edit hunt: 
     if hunt.rummaged < effort { return }
 
     @people[Int(who)].memory.look(@house, who, :rummaging(surface), @tick)
+
+    // Stating this halfway keeps the proof quick.
+    prove is_learned_fairly(old self, self, who, true)
     if @reach_for(who, wanted, :rummaging(surface), edit hunt) { return }
   }
 

@@ -35,6 +35,12 @@ spec fn is_handled_by(who: Who, before: [Thing], after: [Thing]) -> Bool {
   }
 }
 
+spec fn takes_nothing(before: House, after: House, who: Who) -> Bool {
+  after.things.size == before.things.size and every id in 0..after.things.size {
+    after.things[id].place != :hand(who) or before.things[id].place == :hand(who)
+  }
+}
+
 proof fn nobody_is_robbed(who: Who, other: Who, before: [Thing], after: [Thing]) {
   require other != who, is_handled_by(who, before, after)
   claim lacks_something(after, other) == lacks_something(before, other)
@@ -117,4 +123,25 @@ spec fn is_fair_turn(before: World, after: World, actor: Who, may_rummage: Bool)
         last_seen(after, who, id) == last_seen(before, who, id)
       }
     })
+}
+
+// If a thing has left this person's hand for a surface, no surface with room was nearer.
+spec fn is_left_nearest(before: House, after: House, who: Who) -> Bool {
+  every id in 0..before.things.size {
+    if before.things[id].place == :hand(who) and after.things[id].place is :surface(surface) {
+      house.is_nearest(before, who, before.things[id].item, surface)
+    }
+  }
+}
+
+// They leave this thing on the nearest surface that has room, or take a step toward that.
+spec fn is_setting_aside(before: House, after: House, who: Who, id: ThingId) -> Bool {
+  any surface in 0..before.furniture.surfaces.size {
+    house.is_nearest(before, who, before.things[id].item, surface)
+      and if before.can_reach(who, :surface(surface)) {
+        after.things[id].place == :surface(surface)
+      } else {
+        house.gets_closer(before, after, who, before.furniture.surfaces[surface].cell)
+      }
+  }
 }

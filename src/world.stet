@@ -151,14 +151,15 @@ fn World.act(edit self, who: Who) {
 
   // Someone who's leaving never gets hold of a thing in time that isn't scored.
   claim if (old self).person(who).errand is :leave and @score.total == old @score.total {
-    every id in 0..@house.things.size {
-      @house.things[id].place != :hand(who) or (old @house).things[id].place == :hand(who)
-    }
+    takes_nothing(old @house, @house, who)
   }
 
   // They only move what they can, and nobody learns where a thing is but by seeing it.
   spec is_searching = (old self).person(who).steps[0] is :fetch(_) | :gather | :clear_off(_)
   claim is_fair_turn(old self, self, who, may_rummage: is_searching)
+
+  // Unless they're putting it away, whatever they put down goes on the nearest surface with room.
+  claim (old self).person(who).steps[0] is :put_away or is_left_nearest(old @house, @house, who)
 
   // Nobody else's errand changes.
   claim every other: Who {
@@ -203,6 +204,14 @@ fn done_if(is_done: Bool) -> Progress {
 }
 
 fn World.free_hands(edit self, who: Who, count: Int) -> Progress {
+  // They're done once they have that many hands free, and until then they do nothing else.
+  claim (result is :done) == (2 - (old @house).count_at(:hand(who)) >= count)
+  claim result is :done or any id in 0..@house.things.size {
+    (old @house).things[id].place == :hand(who) and is_setting_aside(old @house, @house, who, id)
+  }
+
+  claim is_left_nearest(old @house, @house, who)
+
   held = @house.things_at(:hand(who))
   if house.hands - held.size >= count { return :done }
   @set_aside(who, held.first_where(id => id != @person(who).newest) else held[0])
@@ -249,6 +258,8 @@ fn World.put_away(edit self, who: Who) -> Progress {
 
 // Nobody goes out with someone else's things, or with two of their own that are alike.
 fn World.travel_light(edit self, who: Who) -> Progress {
+  claim takes_nothing(old @house, @house, who)
+
   var kept = List<Item>()
   for id in @house.things_at(:hand(who)) {
     item = @house.things[id].item
@@ -265,6 +276,11 @@ fn World.travel_light(edit self, who: Who) -> Progress {
 
 // Spends one tick on leaving a thing on the nearest surface that has room.
 fn World.set_aside(edit self, who: Who, id: ThingId) {
+  claim is_left_nearest(old @house, @house, who)
+  claim if (old @house).things[id].place == :hand(who) {
+    is_setting_aside(old @house, @house, who, id)
+  }
+
   @carry_to(who, id, @house.nearest_surface(who, @house.things[id].item))
 }
 
