@@ -81,6 +81,9 @@ pub fn House.things_at(self, place: Place) -> List<ThingId> {
 }
 
 pub fn House.things_like(self, items: [Item]) -> List<ThingId> {
+  claim every id in result { id < @things.size }
+  claim every id in 0..@things.size { result.has(id) == items.has(@things[id].item) }
+
   @things_where(thing => items.has(thing.item))
 }
 

@@ -14,6 +14,11 @@ const patience_at_home = 20 * calendar.ticks_per_minute
 const patience_at_door = 60 * calendar.ticks_per_minute
 
 fn World.fetch(edit self, who: Who, items: [Item]) -> Progress {
+  claim is_left_nearest(old @house, @house, who)
+  claim if is_ready_to_fetch(old self, who, items) {
+    follows_a_lead(old self, @house, who, (old self).person(who).hunt, items)
+  }
+
   claim is_fair_turn(old self, self, who, may_rummage: true)
 
   if items.any(item => @is_holding(who, item)) { return :done }
@@ -48,6 +53,14 @@ pub fn World.is_searching_to_leave(self, who: Who) -> Bool {
 // The search before leaving, which is the only one that's scored. Someone who runs out of patience,
 // or of places to look, leaves without.
 fn World.gather(edit self, who: Who) -> Progress {
+  claim if lacks_something(old @house.things, who) {
+    @score.total == old @score.total + 1
+  } else {
+    identical(self, old self)
+  }
+
+  claim drops_nothing(old @house, @house)
+  claim follows_a_lead(old self, @house, who, (old self).person(who).hunt, (old self).missing(who))
   claim is_fair_turn(old self, self, who, may_rummage: true)
 
   missing = @missing(who)
@@ -65,6 +78,11 @@ fn World.gather(edit self, who: Who) -> Progress {
 // Spends one tick looking for any of these items, which needs a free hand. It's abandoned once
 // there's nowhere left to look.
 fn World.look_for(edit self, who: Who, items: [Item]) -> Progress {
+  // They go first to where they last saw what they want, and only write that off by going there.
+  spec so_far = (old self).person(who).hunt
+  claim follows_a_lead(old self, @house, who, so_far, items)
+  claim is_tried_in_person(so_far, @person(who).hunt, (old @house).body(who).cell)
+
   var hunt = @people[Int(who)].hunt.take() else Hunt { search: Search.new() }
   progress = @hunt_on(who, items, edit hunt)
   @people[Int(who)].hunt = hunt
@@ -72,6 +90,9 @@ fn World.look_for(edit self, who: Who, items: [Item]) -> Progress {
 }
 
 fn World.hunt_on(edit self, who: Who, items: [Item], edit hunt: Hunt) -> Progress {
+  claim drops_nothing(old @house, @house)
+  claim follows_a_lead(old self, @house, who, old hunt, items)
+  claim is_tried_in_person(old hunt, hunt, (old @house).body(who).cell)
   claim is_fair_turn(old self, self, who, may_rummage: true)
 
   wanted = @house.things_like(items).filter(id => not hunt.in_use.has(id))
@@ -99,6 +120,7 @@ fn World.hunt_on(edit self, who: Who, items: [Item], edit hunt: Hunt) -> Progres
 
 // Each thing on a surface makes it a tick slower to go through.
 fn World.rummage(edit self, who: Who, wanted: [ThingId], stop: Cell, edit hunt: Hunt) {
+  claim drops_nothing(old @house, @house)
   claim is_fair_turn(old self, self, who, may_rummage: true)
 
   if @house.furniture.at(stop) is some(surface) {
@@ -127,6 +149,7 @@ fn World.reach_for(
   edit hunt: Hunt,
 ) -> Bool {
   claim is_fair_turn(old self, self, who, may_rummage: false)
+  claim drops_nothing(old @house, @house)
   claim result or identical(self, old self)
 
   found = wanted.first_where(id => {

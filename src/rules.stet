@@ -41,6 +41,12 @@ spec fn takes_nothing(before: House, after: House, who: Who) -> Bool {
   }
 }
 
+spec fn drops_nothing(before: House, after: House) -> Bool {
+  after.things.size == before.things.size and every id in 0..after.things.size {
+    after.things[id].place is :hand(_) or after.things[id].place == before.things[id].place
+  }
+}
+
 proof fn nobody_is_robbed(who: Who, other: Who, before: [Thing], after: [Thing]) {
   require other != who, is_handled_by(who, before, after)
   claim lacks_something(after, other) == lacks_something(before, other)
@@ -143,5 +149,54 @@ spec fn is_setting_aside(before: House, after: House, who: Who, id: ThingId) -> 
       } else {
         house.gets_closer(before, after, who, before.furniture.surfaces[surface].cell)
       }
+  }
+}
+
+// They remember where this thing was, and in this search they haven't yet looked for it there, or
+// found it in use. With no search under way, any memory of it will do.
+spec fn lead_for(world: World, who: Who, hunt: Hunt?, id: ThingId) -> Cell? {
+  seen = try last_seen(world, who, id)
+  is_spent = hunt is some(earlier)
+    and (earlier.in_use.has(id) or earlier.search.tried.has(search.Lead { thing: id, seen }))
+  if is_spent { none } else { seen.cell }
+}
+
+// They stay at this cell's side to search it, or take a step toward it.
+spec fn makes_for(before: House, after: House, who: Who, cell: Cell) -> Bool {
+  if before.body(who).cell.can_reach(cell) {
+    after.body(who).cell == before.body(who).cell
+  } else {
+    house.gets_closer(before, after, who, cell)
+  }
+}
+
+// While they have a lead for one of these items, they follow such a lead, unless they can already
+// see one of the items at arm's length.
+spec fn follows_a_lead(before: World, after: House, who: Who, hunt: Hunt?, items: [Item]) -> Bool {
+  things = before.house.things
+  every id in 0..things.size {
+    not items.has(things[id].item) or lead_for(before, who, hunt, id) is none
+  }
+    or any id in 0..things.size {
+      items.has(things[id].item)
+        and ((lead_for(before, who, hunt, id) is some(cell)
+            and makes_for(before.house, after, who, cell))
+          or (memory.is_on_show(before.house, things[id].place)
+            and memory.is_present_for(before.house, who, id)
+            and before.house.can_reach(who, things[id].place)))
+    }
+}
+
+// They have none of these items, but have a hand for one, and haven't run out of patience.
+spec fn is_ready_to_fetch(world: World, who: Who, items: [Item]) -> Bool {
+  world.house.count_at(:hand(who)) < 2
+    and world.people[Int(who)].step_ticks < patience_at_home
+    and every thing in world.house.things { thing.place != :hand(who) or not items.has(thing.item) }
+}
+
+// Each lead that's been written off was tried earlier in this same search, or is within reach.
+spec fn is_tried_in_person(before: Hunt?, after: Hunt?, here: Cell) -> Bool {
+  after is not some(hunt) or every lead in hunt.search.tried {
+    here.can_reach(lead.seen.cell) or (before is some(earlier) and earlier.search.tried.has(lead))
   }
 }

@@ -31,6 +31,12 @@ pub type World {
   people: [Person; 4],
   rng: Rng,
 }
+  // No search outlasts the step that it's for. In a whole tick, another may have begun.
+  claim every method except [advance] {
+    every someone: Who {
+      @person(someone).steps == (old self).person(someone).steps or @person(someone).hunt is none
+    }
+  }
 
 pub fn World.new(seed: Int) -> World {
   house = House.new()
@@ -136,6 +142,9 @@ fn World.choose_errand(edit self, who: Who) {
 
 // Drops whatever this person was doing.
 fn World.begin(edit self, who: Who, errand: Errand) {
+  // The next search inherits nothing from one that's interrupted.
+  claim @person(who).hunt is none
+
   steps = routine.steps(errand, who, @house.furniture, edit @rng)
   edit person = @people[Int(who)]
   (person.errand, person.steps, person.step_ticks, person.hunt) = (errand, steps, 0, none)
@@ -189,6 +198,10 @@ fn World.act(edit self, who: Who) {
     }
   }
 
+  // Stating these before the bookkeeping keeps the proof quick.
+  prove is_fair_turn(old self, self, who, may_rummage: is_searching)
+  prove (old self).person(who).steps[0] is :put_away or is_left_nearest(old @house, @house, who)
+
   edit person = @people[Int(who)]
   match progress {
     :busy => person.step_ticks += 1
@@ -211,6 +224,8 @@ fn World.free_hands(edit self, who: Who, count: Int) -> Progress {
   }
 
   claim is_left_nearest(old @house, @house, who)
+  claim is_fair_turn(old self, self, who, may_rummage: false)
+  claim result is :busy or identical(self, old self)
 
   held = @house.things_at(:hand(who))
   if house.hands - held.size >= count { return :done }
@@ -225,6 +240,7 @@ fn World.essentials_at(self, place: Place) -> List<ThingId> {
 // Tidying takes things whoever they belong to.
 fn World.clear_off(edit self, who: Who, surface: SurfaceId) -> Progress {
   claim is_fair_turn(old self, self, who, may_rummage: true)
+  claim drops_nothing(old @house, @house)
 
   if not @house.can_reach(who, :surface(surface)) {
     @house.step_toward(who, @house.cell_of(:surface(surface)))
@@ -241,6 +257,8 @@ fn World.clear_off(edit self, who: Who, surface: SurfaceId) -> Progress {
 
 // If there's nowhere to put a thing away, they go on carrying it.
 fn World.put_away(edit self, who: Who) -> Progress {
+  claim is_fair_turn(old self, self, who, may_rummage: false)
+
   for id in @essentials_at(:hand(who)) {
     storage = @house.furniture.nearest(plan.Spot.doormat.cell(), surface => {
       @house.furniture.surfaces[surface].kind.is_storage()
@@ -259,6 +277,8 @@ fn World.put_away(edit self, who: Who) -> Progress {
 // Nobody goes out with someone else's things, or with two of their own that are alike.
 fn World.travel_light(edit self, who: Who) -> Progress {
   claim takes_nothing(old @house, @house, who)
+  claim is_left_nearest(old @house, @house, who)
+  claim is_fair_turn(old self, self, who, may_rummage: false)
 
   var kept = List<Item>()
   for id in @house.things_at(:hand(who)) {
