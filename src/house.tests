@@ -49,6 +49,15 @@ test "what's on a table moves with it, and it can't be set down on a person" {
   expect house.cell_of(house.things[id_of(house, :bens_keys)].place) == Cell { x: 9, y: 15 }
 }
 
+test "nothing can be set down on someone who's at home, awake or asleep" {
+  var house = House.new()
+  cell = Cell { x: 8, y: 15 }
+  walk(edit house, :cal, cell)
+  house.set_presence(:cal, each(Presence.awake, Presence.asleep))
+  expect house.add_surface(Surface { kind: :hook, cell }) fails :person
+  expect house.move_surface(surface_at(house, kitchen_table), cell) fails :person
+}
+
 test "everyone starts asleep on their own pillow" {
   who = each(Who.all)
   expect House.new().body(who) == Body { cell: who.pillow.cell(), presence: :asleep }

@@ -165,8 +165,12 @@ fn judge_score(turn: Turn, edit notes: Notes, edit tally: Tally) {
   charged = turn.now.score.total - turn.was.score.total
   if notes.door_ticks is some(ticks) {
     expect charged == 1 and ticks < 240
-    expect turn.lacking().sum(item => turn.now.score.spent_on(item) - turn.was.score.spent_on(item))
-      == 1
+
+    // It's charged to this week, and the things that they lack take turns to get the blame.
+    (was, now, week) = (turn.was.score, turn.now.score, turn.was.tick / (7 * 16 * 60 * 4))
+    blamed = turn.lacking()[ticks % turn.lacking().size]
+    expect now.in_week(week) == was.in_week(week) + 1
+    expect now.spent_on(blamed) == was.spent_on(blamed) + 1
     tally.scored += 1
     has_given_up = turn.now.diary.entries.last() is some(entry)
       and (entry.who, entry.tick) == (turn.who, turn.was.tick)
@@ -181,7 +185,7 @@ fn judge_score(turn: Turn, edit notes: Notes, edit tally: Tally) {
   }
 }
 
-// The sizes that NOTES.md gives.
+// What the help card says that each surface holds.
 fn has_room(house: House, surface: SurfaceId, item: Item) -> Bool {
   load = house.things.count(thing => thing.place == :surface(surface))
   match house.furniture.surfaces[surface].kind {
@@ -274,7 +278,11 @@ fn Turn.sought(self) -> List<Item> {
 fn judge_search(turn: Turn, edit notes: Notes, edit walks: Walks, edit tally: Tally) {
   (person, house, sought) = (turn.was.person(turn.who), turn.was.house, turn.sought())
   if person.step_ticks == 0 { notes.search = SearchNotes {} }
-  if sought.is_empty() { return }
+  if sought.is_empty() {
+    // With nothing to look for, or after 20 minutes at home, they don't go on looking.
+    expect turn.now.person(turn.who).hunt is none
+    return
+  }
 
   edit search = notes.search
   search.still_ticks = if turn.from() == turn.to() { search.still_ticks + 1 } else { 0 }

@@ -77,6 +77,43 @@ test "furniture is bought at the cursor, and a refusal says why until the next k
   expect player.screen.contains("$0 to spend") and player.screen.contains("can't afford")
 }
 
+test "each key buys the furniture that it offers, at the price shown, and puts it at the cursor" {
+  var player = Player.new()
+  (key, name, price) = each(("h", "hook", 3), ("t", "tray", 6), ("s", "shelf", 9))
+  expect player.screen.contains("{key} {name} ${price}")
+  player.press(key)
+  expect player.screen.contains("On the hall {name}: nothing.")
+  expect player.screen.contains("${30 - price} to spend")
+}
+
+test "whichever thing is followed, b buys a spare of it at the price shown" {
+  var player = Player.new()
+  item = each(Item.all)
+  player.press(up.repeat(2) + left.repeat(4) + "{look.item_key(item)}")
+  expect player.screen.contains("b spare {item.noun} ${game.spare_price(item)}")
+  player.press("b")
+  expect player.screen.contains("On the kitchen table: Ben's keys, a mug, {item.title()}.")
+  expect player.app.game.money == 30 - game.spare_price(item)
+}
+
+test "the header and the report give the player's own score, and not the untouched house's" {
+  var player = Player.new()
+  player.press("s" + right.repeat(2) + "s")
+  while not player.app.game.is_over() { player.app.run_period() }
+  player.press("")
+
+  (mine, untouched) = (player.app.game.world.score.total, player.app.game.untouched.score.total)
+  expect mine / 4 < untouched / 4
+  expect player.screen.lines()[0].ends_with(" {calendar.duration_text(mine)}")
+  for text in [
+    "The family spent {calendar.duration_text(mine)} ",
+    "they would have spent {calendar.duration_text(untouched)}.",
+    "You saved them {calendar.duration_text((untouched / 4 - mine / 4) * 4)}.",
+  ] {
+    expect player.screen.contains(text)
+  }
+}
+
 test "a table is lifted, carried with what's on it, and set down" {
   var player = Player.new()
   to_the_table = up.repeat(2) + left.repeat(4)

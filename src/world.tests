@@ -329,11 +329,11 @@ fn World.meddle(edit self, edit rng: Rng) {
   }
 }
 
-test "a referee agrees with every turn of a week, in a bare house and in ones that keep changing" {
+test "a referee agrees with every turn of eight days, in a bare house and in ones that keep changing" {
   set_time_limit(120s)
   seed = each(0..4)
   var world = World.new(seed), judge = Referee.new(), rng = random.new(seed)
-  for _ in 0..calendar.ticks_per_week {
+  for _ in 0..8 * calendar.ticks_per_day {
     if rng.below(600) < seed * seed { world.meddle(edit rng) }
     world.advance_with(edit judge)
   }
