@@ -74,6 +74,7 @@ pub table Spot | x: Coordinate | y: Coordinate | title: Str {
 
 pub const cells = List.filled_by(span * span, index => Cell { x: index % span, y: index / span })
 
+// A proof can't work through a table this long, so the build does.
 const are_cells_in_order: Bool = is_in_order(cells)
 
 fn is_in_order(list: [Cell]) -> Bool {
@@ -85,7 +86,6 @@ pub proof fn lists_every_cell() {
 
   prove are_cells_in_order
   prove is_in_order(cells)
-  prove every cell: Cell { cells[cell.index()].index() == cell.index() }
 }
 
 const rooms = cells.map(cell => room_with_letter(cell.letter().lower_ascii()))

@@ -57,7 +57,6 @@ pub fn Routes.new(blocked: [Cell]) -> Routes {
   is_open = open_cells(blocked)
   steps = plan.cells.map(goal => steps_to(goal, is_open))
   proof plan.lists_every_cell()
-  prove every goal: Cell { steps[goal.index()] == steps_to(goal, is_open) }
   prove every goal: Cell {
     if not goal.is_wall() {
       every from: Cell {
@@ -129,6 +128,7 @@ fn steps_to(goal: Cell, is_open: [Bool]) -> List<Int?> {
   steps[goal.index()] = 0
   queue.push_back((goal, 0))
   while queue.pop_front() is some((cell, distance)) {
+    // Every number is a real walk, and each numbered cell has spread or is waiting its turn to.
     invariant leads_to(steps, goal, is_open) and is_frontier(queue.items(), steps)
     invariant every other: Cell {
       has_spread(steps, other, is_open) or queue.items().any(item => item.0 == other)

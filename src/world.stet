@@ -198,9 +198,8 @@ fn World.act(edit self, who: Who) {
     }
   }
 
-  // Stating these before the bookkeeping keeps the proof quick.
+  // Stating this before the bookkeeping keeps the proof quick.
   prove is_fair_turn(old self, self, who, may_rummage: is_searching)
-  prove (old self).person(who).steps[0] is :put_away or is_left_nearest(old @house, @house, who)
 
   edit person = @people[Int(who)]
   match progress {

@@ -124,7 +124,6 @@ pub proof fn has_nearer_neighbor(routes: Routes, from: Cell, goal: Cell, blocked
   }
 
   if not goal.is_wall() and routes.distance(from, goal) is some(steps) and steps > 1 {
-    prove can_walk(from, goal, blocked, steps)
     prove every next: Cell {
       if from.gap(next) == 1 and can_walk(next, goal, blocked, steps - 1) {
         routes.distance(next, goal) == steps - 1
