@@ -164,6 +164,35 @@ test "only its owner takes a thing out of someone's hand" {
   expect world.is_holding(:dot, :dots_glasses)
 }
 
+// Cal wants some glasses. He has just found Dot's in Ben's hand, and makes for the coffee table,
+// where he wrongly thinks that Ben's are.
+fn glasses_in_use() -> World {
+  var world = World.new(1)
+  carry(edit world.house, :ada, :bens_glasses, Cell { x: 8, y: 2 })
+  grab(edit world.house, :ben, :dots_glasses)
+  walk(edit world.house, :cal, world.house.body(:ben).cell)
+  world.assign(:cal, [:fetch([:bens_glasses, :dots_glasses])])
+  _ = world.play_out(:cal, ticks: 2)
+  world
+}
+
+test "a thing that was in use is followed up once they've watched it being put down" {
+  var world = glasses_in_use()
+  world.assign(:ben, [:free_hands(2)])
+  world.advance()
+  expect world.belief(:cal, :dots_glasses) == sofa
+
+  path = world.play_out(:cal)
+  expect path.all(cell => cell.room() == :living_room) and world.is_holding(:cal, :dots_glasses)
+}
+
+test "a thing that was in use is taken if they come across it on a surface" {
+  var world = glasses_in_use()
+  carry(edit world.house, :ben, :dots_glasses, testing.coffee_table)
+  path = world.play_out(:cal)
+  expect path.all(cell => cell.room() == :living_room) and world.is_holding(:cal, :dots_glasses)
+}
+
 test "every day ends with everyone asleep and empty-handed" {
   var world = World.new(each(1..4))
   for _ in 0..7 {
