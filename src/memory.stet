@@ -5,7 +5,15 @@ import ./house { House, Place, ThingId }
 import ./plan { Cell }
 
 // A sighting is of a cell and not of a surface, so moving a table tells nobody where it went.
-pub data Sighting { cell: Cell, tick: Int }
+pub data Sighting { cell: Cell, is_held: Bool, tick: Int }
+
+// What someone who sees this thing now would remember of it.
+pub fn sighting(house: House, id: ThingId, tick: Int) -> Sighting {
+  require id < house.things.size
+
+  place = house.things[id].place
+  Sighting { cell: house.cell_of(place), is_held: place is :hand(_), tick }
+}
 
 pub type Attention =
   | glancing
@@ -17,9 +25,7 @@ pub type Memory { pub readonly sightings: Map<ThingId, Sighting> }
 // On the first morning, everyone knows where everything is.
 pub fn Memory.new(house: House) -> Memory {
   var sightings = Map<ThingId, Sighting>()
-  for id, thing in house.things {
-    sightings[id] = Sighting { cell: house.cell_of(thing.place), tick: 0 }
-  }
+  for id in 0..house.things.size { sightings[id] = sighting(house, id, 0) }
 
   Memory { sightings }
 }
@@ -69,7 +75,9 @@ pub fn Memory.look(edit self, house: House, who: Who, attention: Attention, tick
   // They remember what they can see, where it really is, and learn nothing about anything else.
   claim every id in 0..house.things.size {
     if can_see(house, who, id, attention) {
-      @sightings.get(id) == Sighting { cell: house.cell_of(house.things[id].place), tick }
+      place = house.things[id].place
+      @sightings.get(id)
+        == Sighting { cell: house.cell_of(place), is_held: place is :hand(_), tick }
     } else {
       @sightings.get(id) == (old @sightings).get(id)
     }
@@ -80,9 +88,7 @@ pub fn Memory.look(edit self, house: House, who: Who, attention: Attention, tick
     if not is_present_for(house, who, id) { @sightings.get(id) == (old @sightings).get(id) }
   }
 
-  for id, thing in house.things {
-    if can_see(house, who, id, attention) {
-      @sightings[id] = Sighting { cell: house.cell_of(thing.place), tick }
-    }
+  for id in 0..house.things.size {
+    if can_see(house, who, id, attention) { @sightings[id] = sighting(house, id, tick) }
   }
 }

@@ -86,6 +86,10 @@ fn position(house: House, place: Place) -> Cell {
   }
 }
 
+fn true_sighting(house: House, place: Place, tick: Int) -> Sighting {
+  Sighting { cell: position(house, place), is_held: place is :hand(_), tick }
+}
+
 // A turn is at most one step, or one thing passing into or out of their own hand at arm's length.
 fn judge_moves(turn: Turn) {
   (was, now) = (turn.was.house, turn.now.house)
@@ -127,7 +131,7 @@ fn judge_memories(turn: Turn, edit tally: Tally) {
 
     is_rummaging = who == turn.who and turn.step() is :fetch(_) | :gather | :clear_off(_)
     for id, thing in house.things {
-      truth = Sighting { cell: position(house, thing.place), tick: turn.was.tick }
+      truth = true_sighting(house, thing.place, turn.was.tick)
       if id == moved {
         is_watching = is_in_room_with(house, who, thing.place)
         expect now.get(id) == if is_watching { truth } else { was.get(id) }
@@ -146,7 +150,7 @@ pub fn judge_glance(was: World, now: World) {
   for who in Who.all {
     for id, thing in was.house.things {
       expected = if is_in_plain_view(was.house, who, thing.place) {
-        Sighting { cell: position(was.house, thing.place), tick: was.tick }
+        true_sighting(was.house, thing.place, was.tick)
       } else {
         was.person(who).memory.sightings.get(id)
       }
@@ -274,7 +278,8 @@ fn Turn.sought(self) -> List<Item> {
 }
 
 // Rule 4. A lead is where they last saw a thing that they want, if they haven't been through that
-// place since, in this search. While there's a lead, they walk toward one or search it.
+// place since, in this search. One that they found in use is no lead until they see it lying
+// somewhere. While there's a lead, they walk toward one or search it.
 fn judge_search(turn: Turn, edit notes: Notes, edit walks: Walks, edit tally: Tally) {
   (person, house, sought) = (turn.was.person(turn.who), turn.was.house, turn.sought())
   if person.step_ticks == 0 { notes.search = SearchNotes {} }
@@ -291,9 +296,11 @@ fn judge_search(turn: Turn, edit notes: Notes, edit walks: Walks, edit tally: Ta
     if sought.has(house.things[id].item) { remembered.push((id, seen)) }
   }
 
+  passed_over = search.in_use.filter(id => remembered.any(lead => lead.0 == id and lead.1.is_held))
   in_use =
-    house.things_like(sought).first_where(id => turn.finds_in_use(id) and not search.in_use.has(id))
-  leads = remembered.filter(lead => not search.checked.has(lead) and not search.in_use.has(lead.0))
+    house.things_like(sought).first_where(id => turn.finds_in_use(id) and not passed_over.has(id))
+  leads = remembered.filter(lead => not search.checked.has(lead) and not passed_over.has(lead.0))
+  if turn.turns_up_any(sought) { expect turn.taken() is not none or in_use is not none }
   if turn.taken() is some(id) {
     expect sought.has(house.things[id].item)
   } else if in_use is some(id) {
@@ -330,6 +337,17 @@ fn SearchNotes.check_within_reach(edit self, turn: Turn, leads: [(ThingId, Sight
 
     @checked.push((id, seen))
   }
+}
+
+// Whether they came across one of these items in this turn, lying at arm's length.
+fn Turn.turns_up_any(self, items: [Item]) -> Bool {
+  (was, now) = (@was.person(@who).memory.sightings, @now.person(@who).memory.sightings)
+  now.any((id, seen) => {
+    was.get(id) != seen
+      and items.has(@was.house.things[id].item)
+      and not seen.is_held
+      and @from().gap(seen.cell) <= 1
+  })
 }
 
 // Whether they can see, at arm's length, that someone is using a thing which isn't theirs to take.

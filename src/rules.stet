@@ -58,9 +58,10 @@ spec fn last_seen(world: World, who: Who, id: ThingId) -> Sighting? {
 
 // This person is there to see the thing, and remembers it where it is, as of `tick`.
 spec fn has_seen(world: World, who: Who, id: ThingId, tick: Int) -> Bool {
+  place = world.house.things[id].place
   memory.is_present_for(world.house, who, id)
     and last_seen(world, who, id)
-      == Sighting { cell: world.house.cell_of(world.house.things[id].place), tick }
+      == Sighting { cell: world.house.cell_of(place), is_held: place is :hand(_), tick }
 }
 
 // Whatever anyone has learned in one turn, they've seen. The thing was on show, or it was being
@@ -145,12 +146,14 @@ spec fn is_setting_aside(before: House, after: House, who: Who, id: ThingId) -> 
   }
 }
 
-// They remember where this thing was, and in this search they haven't yet looked for it there, or
-// found it in use. With no search under way, any memory of it will do.
+// They remember where this thing was, and in this search they haven't yet looked for it there. One
+// that they found in use only counts if they last saw it lying somewhere. With no search under way,
+// any memory of it will do.
 spec fn lead_for(world: World, who: Who, hunt: Hunt?, id: ThingId) -> Cell? {
   seen = try last_seen(world, who, id)
   is_spent = hunt is some(earlier)
-    and (earlier.in_use.has(id) or earlier.search.tried.has(search.Lead { thing: id, seen }))
+    and ((seen.is_held and earlier.in_use.has(id))
+      or earlier.search.tried.has(search.Lead { thing: id, seen }))
   if is_spent { none } else { seen.cell }
 }
 
