@@ -95,7 +95,7 @@ fn World.hunt_on(edit self, who: Who, items: [Item], edit hunt: Hunt) -> Progres
   claim is_tried_in_person(old hunt, hunt, (old @house).body(who).cell)
   claim is_fair_turn(old self, self, who, may_rummage: true)
 
-  wanted = @house.things_like(items).filter(id => not hunt.in_use.has(id))
+  wanted = @wanted(who, items, hunt)
   if @reach_for(who, wanted, :glancing, edit hunt) { return :busy }
 
   // Nobody goes on looking for the sake of a spare that they've never seen.
@@ -110,7 +110,7 @@ fn World.hunt_on(edit self, who: Who, items: [Item], edit hunt: Hunt) -> Progres
   stop = next else return :abandoned
   if hunt.stop != stop { (hunt.stop, hunt.rummaged) = (stop, 0) }
   if here.can_reach(stop) {
-    @rummage(who, wanted, stop, edit hunt)
+    @rummage(who, items, stop, edit hunt)
   } else {
     @house.step_toward(who, stop)
   }
@@ -118,8 +118,15 @@ fn World.hunt_on(edit self, who: Who, items: [Item], edit hunt: Hunt) -> Progres
   :busy
 }
 
+// The things that would do. One that was in use is left out until they see it lying somewhere.
+fn World.wanted(self, who: Who, items: [Item], hunt: Hunt) -> List<ThingId> {
+  sightings = @person(who).memory.sightings
+  @house.things_like(items)
+    .filter(id => not (hunt.in_use.has(id) and sightings.get(id)?.is_held == true))
+}
+
 // Each thing on a surface makes it a tick slower to go through.
-fn World.rummage(edit self, who: Who, wanted: [ThingId], stop: Cell, edit hunt: Hunt) {
+fn World.rummage(edit self, who: Who, items: [Item], stop: Cell, edit hunt: Hunt) {
   claim drops_nothing(old @house, @house)
   claim is_fair_turn(old self, self, who, may_rummage: true)
 
@@ -132,7 +139,7 @@ fn World.rummage(edit self, who: Who, wanted: [ThingId], stop: Cell, edit hunt: 
 
     // Stating this halfway keeps the proof quick.
     prove is_learned_fairly(old self, self, who, true)
-    if @reach_for(who, wanted, :rummaging(surface), edit hunt) { return }
+    if @reach_for(who, @wanted(who, items, hunt), :rummaging(surface), edit hunt) { return }
   }
 
   hunt.search.rule_out(stop, @person(who).memory)
@@ -159,7 +166,7 @@ fn World.reach_for(
   id = found else return false
   thing = @house.things[id]
   if thing.place is :hand(_) and thing.item.owner != who {
-    hunt.in_use.push(id)
+    hunt.in_use.push_unique(id)
   } else {
     @pick_up(who, id)
   }
