@@ -229,6 +229,20 @@ test "a thing that someone else has moved is still found, but it takes longer" {
   expect muddled.missing(:ben).is_empty() and (calm.score.total, muddled.score.total) == (49, 87)
 }
 
+test "the surface where they found one thing isn't gone through again for the other" {
+  var world = World.new(1)
+  carry(edit world.house, :cal, :bens_glasses, Cell { x: 1, y: 13 })
+
+  // With the only shelf in the hall, Ben has no reason to go up to the landing.
+  world.move_surface(testing.surface_at(world.house, Cell { x: 7, y: 8 }), Cell { x: 8, y: 17 })
+  world.go_out(:ben)
+
+  // In steps and rummaging: the kitchen table, which has his keys, then the coffee table, the sofa
+  // and the counter.
+  expect world.missing(:ben).is_empty()
+  expect world.score.total == (10 + 14) + (12 + 12) + (3 + 29) + (16 + 12)
+}
+
 test "someone leaves without a thing that isn't to be found, within the hour" {
   var world = World.new(1)
   grab(edit world.house, :cal, :bens_keys)
