@@ -93,6 +93,7 @@ fn World.hunt_on(edit self, who: Who, items: [Item], edit hunt: Hunt) -> Progres
   claim drops_nothing(old @house, @house)
   claim follows_a_lead(old self, @house, who, old hunt, items)
   claim is_tried_in_person(old hunt, hunt, (old @house).body(who).cell)
+  claim counts_as_searched(old self, self, who, hunt)
   claim is_fair_turn(old self, self, who, may_rummage: true)
 
   wanted = @wanted(who, items, hunt)
@@ -127,6 +128,7 @@ fn World.wanted(self, who: Who, items: [Item], hunt: Hunt) -> List<ThingId> {
 
 // Each thing on a surface makes it a tick slower to go through.
 fn World.rummage(edit self, who: Who, items: [Item], stop: Cell, edit hunt: Hunt) {
+  claim counts_as_searched(old self, self, who, hunt)
   claim drops_nothing(old @house, @house)
   claim is_fair_turn(old self, self, who, may_rummage: true)
 

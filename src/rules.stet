@@ -196,3 +196,12 @@ spec fn is_tried_in_person(before: Hunt?, after: Hunt?, here: Cell) -> Bool {
     here.can_reach(lead.seen.cell) or (before is some(earlier) and earlier.search.tried.has(lead))
   }
 }
+
+// A surface whose hidden things they've just seen has been searched, whatever they found on it.
+spec fn counts_as_searched(before: World, after: World, who: Who, hunt: Hunt) -> Bool {
+  every id, thing in before.house.things {
+    memory.is_on_show(before.house, thing.place)
+      or last_seen(after, who, id) == last_seen(before, who, id)
+      or hunt.search.swept.has(before.house.cell_of(thing.place))
+  }
+}

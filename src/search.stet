@@ -10,7 +10,7 @@ import ./plan { Cell }
 pub data Lead { thing: ThingId, seen: Sighting }
 
 // `tried` has the leads that were followed up in vain. `swept` has the cells already searched.
-pub type Search { pub readonly tried: List<Lead>, swept: List<Cell> }
+pub type Search { pub readonly tried: List<Lead>, pub readonly swept: List<Cell> }
 
 pub fn Search.new() -> Search {
   claim result.tried.is_empty()
@@ -39,6 +39,12 @@ pub fn Search.next_stop(
     if memory.sightings.get(id) is some(seen) and not @tried.has(Lead { thing: id, seen }) {
       result is some(stop) and any lead in wanted { is_lead(self, memory, lead, stop) }
     }
+  }
+
+  // Only a lead takes them back to a surface that they've searched, and they stop short of none.
+  claim match result {
+    some(stop) => not @swept.has(stop) or any lead in wanted { is_lead(self, memory, lead, stop) }
+    none => every surface in furniture.surfaces { @swept.has(surface.cell) }
   }
 
   leads = wanted
