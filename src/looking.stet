@@ -138,6 +138,7 @@ fn World.rummage(edit self, who: Who, items: [Item], stop: Cell, edit hunt: Hunt
     if hunt.rummaged < effort { return }
 
     @people[Int(who)].memory.look(@house, who, :rummaging(surface), @tick)
+    hunt.search.skip(stop)
 
     // Stating this halfway keeps the proof quick.
     prove is_learned_fairly(old self, self, who, true)

@@ -71,5 +71,5 @@ pub fn Search.rule_out(edit self, cell: Cell, memory: Memory) {
   }
 }
 
-// Leaves a surface out of the sweep, because it could be checked at a glance.
+// Leaves a surface out of the sweep, because they've been through it or checked it at a glance.
 pub fn Search.skip(edit self, cell: Cell) { @swept.push_unique(cell) }

@@ -98,7 +98,12 @@ test "whichever thing is followed, b buys a spare of it at the price shown" {
 
 test "the header and the report give the player's own score, and not the untouched house's" {
   var player = Player.new()
-  player.press("s" + right.repeat(2) + "s")
+
+  // Five trays save about a third, which is well clear of one game's luck.
+  for keys in ["", right.repeat(5), right.repeat(4) + up.repeat(7), up.repeat(2), up.repeat(5)] {
+    player.press(keys + "t")
+  }
+
   while not player.app.game.is_over() { player.app.run_period() }
   player.press("")
 
