@@ -243,6 +243,55 @@ test "the surface where they found one thing isn't gone through again for the ot
   expect world.score.total == (10 + 14) + (12 + 12) + (3 + 29) + (16 + 12)
 }
 
+// Ben is about to leave, and lacks only his keys. The only shelf is in the hall, where he can see
+// it.
+fn ben_without_his_keys() -> World {
+  var world = World.new(1)
+  grab(edit world.house, :ben, :bens_glasses)
+  walk(edit world.house, :ben, plan.Spot.doormat.cell())
+  world.move_surface(testing.surface_at(world.house, Cell { x: 7, y: 8 }), Cell { x: 8, y: 17 })
+  world.begin(:ben, :leave)
+  world
+}
+
+// Plays on until the search has cost this many ticks.
+fn World.search_until(edit self, who: Who, score: Int) {
+  while @score.total < score { _ = @play_out(who, ticks: 1) }
+}
+
+test "a table is searched even if it's set down where they've already looked" {
+  var world = ben_without_his_keys()
+  table = testing.surface_at(world.house, kitchen_table)
+  world.move_surface(table, Cell { x: 13, y: 11 })
+
+  // It's 10 steps to where the table stood, and a tick to see that it's gone.
+  world.search_until(:ben, 10 + 1)
+  world.move_surface(table, kitchen_table)
+  _ = world.play_out(:ben)
+  expect world.missing(:ben).is_empty() and world.score.total == 10 + 1 + 14
+}
+
+test "a table that they've been through isn't searched again because it's moved" {
+  var world = ben_without_his_keys()
+  carry(edit world.house, :cal, :bens_keys, Cell { x: 1, y: 13 })
+  world.search_until(:ben, 10 + 13)
+  world.move_surface(testing.surface_at(world.house, kitchen_table), Cell { x: 6, y: 15 })
+  _ = world.play_out(:ben)
+
+  // The counter is 5 steps on, and takes 12 ticks.
+  expect world.missing(:ben).is_empty() and world.score.total == 10 + 13 + 5 + 12
+}
+
+test "going through one table is no head start on another that takes its place" {
+  var world = ben_without_his_keys()
+  carry(edit world.house, :cal, :bens_keys, testing.coffee_table)
+  world.search_until(:ben, 10 + 12)
+  world.move_surface(testing.surface_at(world.house, kitchen_table), Cell { x: 13, y: 11 })
+  world.move_surface(testing.surface_at(world.house, testing.coffee_table), kitchen_table)
+  _ = world.play_out(:ben)
+  expect world.missing(:ben).is_empty() and world.score.total == 10 + 12 + 13
+}
+
 test "someone leaves without a thing that isn't to be found, within the hour" {
   var world = World.new(1)
   grab(edit world.house, :cal, :bens_keys)
