@@ -21,6 +21,7 @@ pub data Tally {
   hands_freed: Int = 0,
   put_away: Int = 0,
   searches: Int = 0,
+  swept: Int = 0,  // turns spent on surfaces that no memory led to
 }
 
 // What the referee keeps track of for each person.
@@ -35,6 +36,9 @@ type SearchNotes {
   still_ticks: Int = 0,  // since their last step
   checked: List<(ThingId, Sighting)> = [],
   in_use: List<ThingId> = [],
+  searched: List<SurfaceId> = [],
+  target: SurfaceId? = none,
+  effort: Int = 0,  // the ticks spent on the target
 }
 
 pub type Referee { notes: List<Notes>, walks: Walks, pub readonly tally: Tally }
@@ -319,7 +323,80 @@ fn judge_search(turn: Turn, edit notes: Notes, edit walks: Walks, edit tally: Ta
     if search.still_ticks > 0 { search.check_within_reach(turn, leads) }
   }
 
+  is_glance = in_use is not none
+    or (turn.taken() is some(id) and is_in_plain_view(house, turn.who, house.things[id].place))
+  if not is_glance {
+    hopes = remembered.filter(lead => not passed_over.has(lead.0))
+    is_on_lead = not leads.is_empty()
+      or (turn.from() == turn.to() and hopes.any(((_, seen)) => turn.to().gap(seen.cell) <= 1))
+    search.glance_at_storage(turn)
+    if not hopes.is_empty() and not is_on_lead { search.judge_sweep(turn, edit walks, edit tally) }
+    search.judge_rummaging(turn)
+  }
+
   search.has_begun = true
+}
+
+// The surface that they've set about searching. The referee checks that it's the right one.
+fn Turn.target(self) -> SurfaceId? { @now.house.furniture.at(try @now.person(@who).hunt?.stop) }
+
+fn SearchNotes.glance_at_storage(edit self, turn: Turn) {
+  for id in 0..turn.was.house.furniture.surfaces.size {
+    if is_in_plain_view(turn.was.house, turn.who, :surface(id)) { @searched.push_unique(id) }
+  }
+}
+
+// With no lead left, they make for the nearest storage that they haven't searched, and after that
+// the nearest other surface, wherever it stands now. They only give up when there's none, or their
+// hour is up.
+fn SearchNotes.judge_sweep(self, turn: Turn, edit walks: Walks, edit tally: Tally) {
+  surfaces = turn.was.house.furniture.surfaces
+  var ranks = Map<SurfaceId, (Bool, Int)>()
+  for id, surface in surfaces {
+    if @searched.has(id) { continue }
+    ranks[id] =
+      (surface.kind is not :hook | :tray | :shelf, walks.distance(turn.from(), surface.cell))
+  }
+
+  target = turn.target() else {
+    expect ranks.is_empty() or turn.was.person(turn.who).step_ticks == 239
+    return
+  }
+
+  expect ranks.has(target) and ranks.get(target) == ranks.values().min()
+  cell = surfaces[target].cell
+  expect if turn.from().gap(cell) == 1 {
+    turn.to() == turn.from()
+  } else {
+    turn.approaches(cell, edit walks)
+  }
+
+  tally.swept += 1
+}
+
+// What's hidden on a surface is seen in just the tick when they've spent long enough on that one.
+fn SearchNotes.judge_rummaging(edit self, turn: Turn) {
+  if @target != turn.target() { (@target, @effort) = (turn.target(), 0) }
+  (house, target) = (turn.was.house, turn.target() else return)
+  surface = house.furniture.surfaces[target]
+  if turn.from().gap(surface.cell) > 1 { return }
+
+  @effort += 1
+  load = house.things.count(thing => thing.place == :surface(target))
+  is_through = @effort >= surface.kind.rummage + load
+  (was, now) =
+    (turn.was.person(turn.who).memory.sightings, turn.now.person(turn.who).memory.sightings)
+  if not is_through {
+    expect now == was
+    return
+  }
+
+  for id, thing in house.things {
+    if thing.place == :surface(target) { expect now.get(id)?.tick == turn.was.tick }
+  }
+
+  @searched.push_unique(target)
+  if turn.taken() is none { @effort = 0 }
 }
 
 // A lead is spent once they've stood by it for as long as it takes to search, and the thing isn't
