@@ -17,7 +17,7 @@
 - You start with $30, and get $20 at the start of each later week. Nothing can be sold back.
 - Each person needs their own two things to go out, and leaves anything else at home.
 - The scored search starts on the doormat, and ends when both things are in hand. The walk back isn't counted, and nor is a search for something to use at home. Two missing things share the blame evenly.
-- After the places where they last saw a thing, people check hooks, trays and shelves, and then the other surfaces, nearest first.
+- After the places where they last saw a thing, people check hooks, trays and shelves, and then the other surfaces, nearest first. They go through each once, even if it's moved meanwhile, unless they remember or see something that they want there.
 - Someone who's leaving goes without after an hour, or once they've looked everywhere. A search at home is dropped after 20 minutes, or once all the ones that they know of turn out to be in use. One that was in use counts again as soon as they see it lying somewhere.
 - People watch someone move a thing if they're awake in the same room. Nobody watches the player. Doorways belong to one of their two rooms.
 - People know where the furniture is and whether it has room, but remember a thing by where it lay. So moving a table misleads them, and a spare is unknown until it's seen.

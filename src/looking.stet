@@ -4,8 +4,8 @@ part of world
 // A search that's under way.
 pub data Hunt {
   search: Search,
-  stop: Cell? = none,          // the place that they're making for, or going through
-  rummaged: Int = 0,           // the ticks spent at this stop
+  surface: SurfaceId? = none,  // the one that they're making for, or going through
+  rummaged: Int = 0,           // the ticks spent on that surface
   in_use: List<ThingId> = [],  // things that turned out to be in someone else's hand
 }
 
@@ -103,13 +103,14 @@ fn World.hunt_on(edit self, who: Who, items: [Item], edit hunt: Hunt) -> Progres
   if not wanted.any(id => @person(who).memory.sightings.has(id)) { return :abandoned }
 
   here = @house.body(who).cell
-  for surface in @house.furniture.surfaces {
-    if surface.is_in_view_from(here) { hunt.search.skip(surface.cell) }
+  for id, surface in @house.furniture.surfaces {
+    if surface.is_in_view_from(here) { hunt.search.skip(id) }
   }
 
   next = hunt.search.next_stop(wanted, @person(who).memory, @house.furniture, here)
   stop = next else return :abandoned
-  if hunt.stop != stop { (hunt.stop, hunt.rummaged) = (stop, 0) }
+  surface = @house.furniture.at(stop)
+  if hunt.surface != surface { (hunt.surface, hunt.rummaged) = (surface, 0) }
   if here.can_reach(stop) {
     @rummage(who, items, stop, edit hunt)
   } else {
@@ -129,6 +130,10 @@ fn World.wanted(self, who: Who, items: [Item], hunt: Hunt) -> List<ThingId> {
 // Each thing on a surface makes it a tick slower to go through.
 fn World.rummage(edit self, who: Who, items: [Item], stop: Cell, edit hunt: Hunt) {
   claim counts_as_searched(old self, self, who, hunt)
+  claim every lead in hunt.search.tried {
+    lead.seen.cell == stop or (old hunt).search.tried.has(lead)
+  }
+
   claim drops_nothing(old @house, @house)
   claim is_fair_turn(old self, self, who, may_rummage: true)
 
@@ -138,7 +143,7 @@ fn World.rummage(edit self, who: Who, items: [Item], stop: Cell, edit hunt: Hunt
     if hunt.rummaged < effort { return }
 
     @people[Int(who)].memory.look(@house, who, :rummaging(surface), @tick)
-    hunt.search.skip(stop)
+    hunt.search.skip(surface)
 
     // Stating this halfway keeps the proof quick.
     prove is_learned_fairly(old self, self, who, true)

@@ -338,7 +338,7 @@ fn judge_search(turn: Turn, edit notes: Notes, edit walks: Walks, edit tally: Ta
 }
 
 // The surface that they've set about searching. The referee checks that it's the right one.
-fn Turn.target(self) -> SurfaceId? { @now.house.furniture.at(try @now.person(@who).hunt?.stop) }
+fn Turn.target(self) -> SurfaceId? { @now.person(@who).hunt?.surface }
 
 fn SearchNotes.glance_at_storage(edit self, turn: Turn) {
   for id in 0..turn.was.house.furniture.surfaces.size {

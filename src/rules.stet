@@ -202,6 +202,6 @@ spec fn counts_as_searched(before: World, after: World, who: Who, hunt: Hunt) ->
   every id, thing in before.house.things {
     memory.is_on_show(before.house, thing.place)
       or last_seen(after, who, id) == last_seen(before, who, id)
-      or hunt.search.swept.has(before.house.cell_of(thing.place))
+      or (thing.place is :surface(surface) and hunt.search.swept.has(surface))
   }
 }

@@ -1,6 +1,6 @@
 // Decides where to look next. This module is given a memory and the furniture, and never the
 // House, so a search can't be steered by where things really are.
-import ./furniture { Furniture }
+import ./furniture { Furniture, Surface, SurfaceId }
 import ./house { ThingId }
 import ./memory { Memory, Sighting }
 import ./plan { Cell }
@@ -9,8 +9,9 @@ import ./plan { Cell }
 // that ruled out one may have come before the other was put down.
 pub data Lead { thing: ThingId, seen: Sighting }
 
-// `tried` has the leads that were followed up in vain. `swept` has the cells already searched.
-pub type Search { pub readonly tried: List<Lead>, pub readonly swept: List<Cell> }
+// `tried` has the leads that were followed up in vain. `swept` has the surfaces already searched,
+// wherever they've been moved to since.
+pub type Search { pub readonly tried: List<Lead>, pub readonly swept: List<SurfaceId> }
 
 pub fn Search.new() -> Search {
   claim result.tried.is_empty()
@@ -43,8 +44,9 @@ pub fn Search.next_stop(
 
   // Only a lead takes them back to a surface that they've searched, and they stop short of none.
   claim match result {
-    some(stop) => not @swept.has(stop) or any lead in wanted { is_lead(self, memory, lead, stop) }
-    none => every surface in furniture.surfaces { @swept.has(surface.cell) }
+    some(stop) => any lead in wanted { is_lead(self, memory, lead, stop) }
+      or any id, surface in furniture.surfaces { surface.cell == stop and not @swept.has(id) }
+    none => every id in 0..furniture.surfaces.size { @swept.has(id) }
   }
 
   leads = wanted
@@ -54,22 +56,26 @@ pub fn Search.next_stop(
     return lead.seen.cell
   }
 
-  unswept = furniture.surfaces.filter(surface => not @swept.has(surface.cell))
+  var unswept = List<Surface>()
+  for id, surface in furniture.surfaces {
+    if not @swept.has(id) { unswept.push(surface) }
+  }
+
   unswept.min_by(
     surface => (not surface.kind.is_storage(), furniture.distance(from, surface.cell))
   )?.cell
 }
 
-// Records that a cell has been searched. If a thing is seen there later, that's a new lead.
+// Writes off their memories of a cell that they've searched. If a thing is seen there later, that's
+// a new lead.
 pub fn Search.rule_out(edit self, cell: Cell, memory: Memory) {
   // Searching one place never writes off a memory of another.
   claim every lead in @tried { lead.seen.cell == cell or (old @tried).has(lead) }
 
-  @skip(cell)
   for thing, seen in memory.sightings {
     if seen.cell == cell { @tried.push_unique(Lead { thing, seen }) }
   }
 }
 
 // Leaves a surface out of the sweep, because they've been through it or checked it at a glance.
-pub fn Search.skip(edit self, cell: Cell) { @swept.push_unique(cell) }
+pub fn Search.skip(edit self, surface: SurfaceId) { @swept.push_unique(surface) }

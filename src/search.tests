@@ -12,6 +12,7 @@ fn stops(wanted: [ThingId], memory: Memory, furniture: Furniture) -> List<Cell> 
   while search.next_stop(wanted, memory, furniture, doormat) is some(stop) {
     visited.push(stop)
     search.rule_out(stop, memory)
+    if furniture.at(stop) is some(surface) { search.skip(surface) }
   }
 
   visited
