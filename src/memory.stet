@@ -8,7 +8,7 @@ import ./plan { Cell }
 pub data Sighting { cell: Cell, is_held: Bool, tick: Int }
 
 // What someone who sees this thing now would remember of it.
-pub fn sighting(house: House, id: ThingId, tick: Int) -> Sighting {
+fn sighting(house: House, id: ThingId, tick: Int) -> Sighting {
   require id < house.things.size
 
   place = house.things[id].place

@@ -14,7 +14,7 @@ pub data Lead { thing: ThingId, seen: Sighting }
 pub type Search { pub readonly tried: List<Lead>, pub readonly swept: List<SurfaceId> }
 
 pub fn Search.new() -> Search {
-  claim result.tried.is_empty()
+  claim result.tried.is_empty() and result.swept.is_empty()
 
   Search { tried: [], swept: [] }
 }
