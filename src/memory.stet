@@ -89,6 +89,15 @@ pub fn Memory.look(edit self, house: House, who: Who, attention: Attention, tick
   }
 
   for id in 0..house.things.size {
+    // Stating this keeps the proof quick.
+    invariant every other in 0..house.things.size {
+      if other < id and can_see(house, who, other, attention) {
+        @sightings.get(other) == sighting(house, other, tick)
+      } else {
+        @sightings.get(other) == (old @sightings).get(other)
+      }
+    }
+
     if can_see(house, who, id, attention) { @sightings[id] = sighting(house, id, tick) }
   }
 }
