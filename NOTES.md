@@ -1,10 +1,7 @@
 # Notes
 ## Open questions
-- SPEC.md says that people never know a thing was moved "unless they watched". May they come across it later? Here they may: seeing a thing in its new place counts as the last time they saw it.
-- SPEC.md gives the game no end and no prices. Here it lasts eight weeks, so that scores can be compared, and purchases come out of a weekly allowance.
 - Should people watch the player? Here they don't, so if you slide a table a few cells with Ben awake beside it, he still looks where it stood and may then search the rest of the house. The alternative is that anyone awake in the room follows what they knew to be on it.
 - Should someone keep hold of the thing that their errand is for? Here they always put down what they've held longer, so a few times a game someone leaves their glasses on a table "to read", or has tea without the mug. The alternative is to put down the other thing.
-- Should the final report allow for luck? Here it compares one game with one game, and the same two shelves by the door save 33% with one seed and cost 7% with another. The alternative is to give both houses the same chance events, or to compare with an average.
 
 ## Rules that must always hold
 1. Every object is in exactly one hand or on one surface. Nothing vanishes, and nothing appears unless I buy it.
@@ -18,7 +15,7 @@
 ## Other rules that a player would notice
 - A step takes 15 seconds. A day runs from 06:45 to 22:45, and the night is skipped.
 - You start with $30, and get $20 at the start of each later week. Nothing can be sold back.
-- On the first morning, everyone knows where everything is.
+- On the first morning, everyone knows where everything is. After that, coming across a thing counts as seeing it, whether or not they watched it being moved.
 - Each person needs their own two things to go out, and leaves anything else at home.
 - The scored search starts on the doormat, and ends when both things are in hand. The walk back isn't counted, and nor is a search for something to use at home. Two missing things share the blame evenly.
 - After the places where they last saw a thing, people check hooks, trays and shelves, and then the other surfaces, nearest first. They go through each once, even if it's moved meanwhile, unless they remember or see something that they want there.
