@@ -163,6 +163,23 @@ test "following a thing marks where its owner wrongly believes it to be" {
   expect player.screen.lines()[16].contains("□  ?  □")
 }
 
+test "the family at dinner sees its table set down, but not lifted, left or refused" {
+  var player = Player.new()
+  while calendar.clock_text(player.app.game.world.tick) != "Mon 19:15" { player.app.game.advance() }
+  player.press(" 8" + up.repeat(2) + left.repeat(4))
+  expect player.screen.lines()[20].contains("Dot's glasses")
+
+  at_dinner = copy player.app.game.world
+  player.press("m" + right.repeat(3) + "m")
+  expect player.screen.contains("That's a wall.")
+  player.press(escape)
+  expect Who.all.all(who => player.app.game.world.person(who) == at_dinner.person(who))
+
+  player.press(left.repeat(3) + "m" + right.repeat(2) + up.repeat(5) + "m")
+  expect player.screen.contains("On the kitchen table: ")
+  expect player.screen.lines()[1..20].all(line => not line.contains("?"))
+}
+
 test "the game opens on its help, which stops the clock and swallows the key that closes it" {
   var player = Player { app: App.new(1), session: ui.Session.new((80, 24)) }
   player.wait(1s)

@@ -292,6 +292,103 @@ test "going through one table is no head start on another that takes its place" 
   expect world.missing(:ben).is_empty() and world.score.total == 10 + 12 + 13
 }
 
+const kitchen_corner = Cell { x: 6, y: 10 }
+
+fn World.move_table(edit self, from: Cell, to: Cell) {
+  @move_surface(testing.surface_at(@house, from), to)
+}
+
+fn World.question_mark(self, item: Item) -> Cell? { @false_belief(id_of(@house, item)) }
+
+test "someone who watches a table being moved goes straight to its new place" {
+  var world = ben_without_his_keys()
+  walk(edit world.house, :ben, plan.Spot.stove.cell())
+  world.move_table(kitchen_table, kitchen_corner)
+  expect world.question_mark(:bens_keys) is none
+
+  // It's 9 steps from the doormat, and the table and its two things take 14 ticks.
+  world.go_out(:ben)
+  expect world.missing(:ben).is_empty() and world.score.total == 9 + 14
+}
+
+test "a wrong memory moves with the table, and what's hidden on it stays hidden" {
+  var world = World.new(1)
+  bed = Cell { x: 3, y: 3 }
+  _ = world.perform(:ben, [:fetch([:bens_glasses]), :go(:bens_pillow), :free_hands(2)])
+  carry(edit world.house, :cal, :bens_keys, sofa)
+  carry(edit world.house, :cal, :bens_glasses, kitchen_table)
+  _ = world.perform(:ben, [:go(:stove)])
+  world.move_table(kitchen_table, kitchen_corner)
+  expect world.question_mark(:bens_keys) == kitchen_corner
+  expect world.question_mark(:bens_glasses) == bed
+}
+
+test "only those who are at home and awake in the room where it's set down watch a move" {
+  var world = World.new(1)
+  for who in Who.all { _ = world.perform(who, [:go(who.dinner_chair)]) }
+  _ = world.perform(:dot, [:fetch([:dots_purse]), :go(:east_chair), :free_hands(2)])
+  expect Who.all.all(who => world.belief(who, :dots_purse) == kitchen_table)
+
+  // Cal is out, though he left from the hall.
+  walk(edit world.house, :ada, plan.Spot.doormat.cell())
+  _ = world.perform(:cal, [:go(:front_door), :stay_out])
+  _ = world.perform(:dot, [:go(each(plan.Spot.dots_pillow, plan.Spot.doormat)), :sleep])
+  in_the_hall = Cell { x: 8, y: 15 }
+  world.move_table(kitchen_table, in_the_hall)
+  expect Who.all.map(who => world.belief(who, :dots_purse))
+    == [in_the_hall, kitchen_table, kitchen_table, kitchen_table]
+}
+
+test "someone who slept through a move searches first where the table stood" {
+  var world = World.new(1)
+  (stood, stands) = (Cell { x: 15, y: 4 }, Cell { x: 13, y: 1 })
+  world.move_table(stood, stands)
+  expect world.question_mark(:dots_purse) == stood
+
+  path = world.perform(:dot, [:fetch([:dots_purse])])
+  expect path[..2].all(cell => cell.gap(stood) <= 3) and path[2].can_reach(stood)
+  expect world.is_holding(:dot, :dots_purse)
+}
+
+test "a memory of a thing in someone's hand doesn't move with a table" {
+  var world = World.new(1)
+  walk(edit world.house, :ben, plan.Spot.stove.cell())
+  grab(edit world.house, :cal, :bens_keys)
+  walk(edit world.house, :cal, kitchen_corner)
+  world.everyone_looks(:glancing)
+  walk(edit world.house, :cal, sofa)
+  world.move_table(kitchen_table, kitchen_corner)
+  world.move_table(kitchen_corner, kitchen_table)
+  expect world.belief(:ben, :bens_keys) == kitchen_corner
+}
+
+test "the time spent on a table still counts after it's moved, whether or not they saw where to" {
+  var world = ben_without_his_keys()
+  world.search_until(:ben, 10 + 6)
+
+  // If it goes to the utility room, he looks where it stood, and then tries the three counters.
+  (cell, detour) =
+    each((kitchen_corner, 4), (Cell { x: 3, y: 8 }, 1 + (5 + 11) + (1 + 11) + (1 + 12) + 3))
+  world.move_table(kitchen_table, cell)
+  _ = world.play_out(:ben)
+  expect world.missing(:ben).is_empty() and world.score.total == 10 + 14 + detour
+}
+
+test "the time spent on a table still counts if it's taken away and brought back" {
+  var world = ben_without_his_keys()
+  beside_him = Cell { x: 5, y: 16 }
+  carry(edit world.house, :cal, :bens_keys, testing.coffee_table)
+  world.move_table(testing.coffee_table, beside_him)
+  world.search_until(:ben, 10 + 13 + 6)
+
+  // He takes a step toward the counters, and then a step back.
+  world.move_table(beside_him, testing.coffee_table)
+  _ = world.play_out(:ben, ticks: 1)
+  world.move_table(testing.coffee_table, beside_him)
+  _ = world.play_out(:ben)
+  expect world.missing(:ben).is_empty() and world.score.total == 10 + 13 + 13 + 2
+}
+
 test "someone leaves without a thing that isn't to be found, within the hour" {
   var world = World.new(1)
   grab(edit world.house, :cal, :bens_keys)
