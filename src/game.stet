@@ -2,7 +2,7 @@
 import ./calendar
 import ./family { Item, Who }
 import ./furniture { Surface, SurfaceId, SurfaceKind }
-import ./house { Thing }
+import ./house { Thing, ThingId }
 import ./plan { Cell }
 import ./trails { Trails }
 import ./world { World }
@@ -41,15 +41,17 @@ pub type Game {
   // The player is never in debt.
   claim @money >= 0
 
-  // Nothing that the player does tells anyone anything, moves anyone or changes the score.
+  // Nothing that the player does moves anyone or changes the score.
   claim every method except [advance] {
     @world.tick == old @world.tick
       and @world.score == old @world.score
       and identical(@untouched, old @untouched)
-      and every who: Who {
-        identical(@world.person(who), (old @world).person(who))
-          and @world.house.body(who) == (old @world).house.body(who)
-      }
+      and every who: Who { @world.house.body(who) == (old @world).house.body(who) }
+  }
+
+  // Apart from moving furniture, nothing that the player does tells anyone anything.
+  claim every method except [advance, move_surface] {
+    every who: Who { identical(@world.person(who), (old @world).person(who)) }
   }
 
 pub fn Game.new(seed: Int) -> Game {
@@ -132,6 +134,28 @@ pub fn Game.move_surface(edit self, id: SurfaceId, cell: Cell) {
       and @world.house.things == old @world.house.things
   } else {
     identical(self, old self)
+  }
+
+  // Those who are there to see it set down follow it, and nobody else is told anything.
+  claim if succeeds {
+    every who: Who {
+      (before, after) = ((old @world).person(who), @world.person(who))
+      if @world.house.body(who).presence is :awake
+          and @world.house.body(who).cell.room() == cell.room() {
+        world.follows_a_move(before, after, surfaces[id].cell, cell)
+      } else {
+        identical(after, before)
+      }
+    }
+  }
+
+  // It never sends anyone back after a memory that they've ruled out.
+  claim every who: Who {
+    every thing: ThingId {
+      if world.is_ruled_out((old @world).person(who), thing) {
+        world.is_ruled_out(@world.person(who), thing)
+      }
+    }
   }
 
   @world.move_surface(id, cell)

@@ -1,6 +1,7 @@
 import random
 import ./family { Who }
 import ./furniture { Obstacle }
+import ./referee { Referee }
 import ./testing { kitchen_table }
 
 const by_the_door = Cell { x: 8, y: 17 }
@@ -42,14 +43,15 @@ fn meddle(edit game: Game, edit rng: random.Rng) {
   } catch _ {}
 }
 
-// The player's doings tell nobody anything, and take nothing from where it was.
+// The player's doings tell nobody anything but a move that they watch, and take nothing from where
+// it was.
 fn expect_undisturbed(before: World, after: World) {
   expect after.house.things[..before.house.things.size] == before.house.things
   expect after.score == before.score
-  for who in Who.all {
-    expect after.person(who) == before.person(who)
-    expect after.house.body(who) == before.house.body(who)
-  }
+  expect Who.all.all(who => after.house.body(who) == before.house.body(who))
+
+  var judge = Referee.new()
+  judge.judge_player(before, after)
 }
 
 // What a bystander could check, between one tick and the next.

@@ -21,7 +21,9 @@ pub data Tally {
   hands_freed: Int = 0,
   put_away: Int = 0,
   searches: Int = 0,
-  swept: Int = 0,  // turns spent on surfaces that no memory led to
+  swept: Int = 0,     // turns spent on surfaces that no memory led to
+  followed: Int = 0,  // memories that went along with a surface
+  resumed: Int = 0,   // times that someone came back to a surface that was moved from under them
 }
 
 // What the referee keeps track of for each person.
@@ -38,7 +40,8 @@ type SearchNotes {
   in_use: List<ThingId> = [],
   searched: List<SurfaceId> = [],
   target: SurfaceId? = none,
-  effort: Int = 0,  // the ticks spent on the target
+  effort: Int = 0,                      // the ticks spent on the target
+  credit: Map<SurfaceId, Int> = Map(),  // the ticks spent on a surface before it was moved
 }
 
 pub type Referee { notes: List<Notes>, walks: Walks, pub readonly tally: Tally }
@@ -55,6 +58,43 @@ pub fn Referee.judge(edit self, turn: Turn) {
   judge_score(turn, edit notes, edit @tally)
   judge_hands(turn, edit notes, edit @walks, edit @tally)
   judge_search(turn, edit notes, edit @walks, edit @tally)
+}
+
+// Rule 3. One action of the player's tells nobody anything, unless it moves a surface. Then those
+// who are awake in its new room remember there whatever they remembered lying where it stood. What
+// they've ruled out stays ruled out, and anyone's time on that surface still counts.
+pub fn Referee.judge_player(edit self, was: World, now: World) {
+  (stood, stands) = (was.house.furniture.surfaces, now.house.furniture.surfaces)
+  var moved: SurfaceId? = none
+  for id, surface in stood {
+    if stands[id].cell != surface.cell { moved = id }
+  }
+
+  for who in Who.all {
+    (before, after) = (was.person(who), now.person(who))
+    edit search = @notes[Int(who)].search
+    if moved is some(id) and search.target == id { search.credit[id] = search.effort }
+    if moved is some(id) and is_in_room_with(now.house, who, :surface(id)) {
+      (from, to) = (stood[id].cell, stands[id].cell)
+      var expected = copy before.memory.sightings
+      for _, edit seen in expected {
+        if seen.cell == from and not seen.is_held {
+          seen.cell = to
+          @tally.followed += 1
+        }
+      }
+
+      for edit lead in search.checked {
+        if lead.1.cell == from and not lead.1.is_held { lead.1.cell = to }
+      }
+
+      expect after.memory.sightings == expected
+      expect after.errand == before.errand and after.steps == before.steps
+      expect after.step_ticks == before.step_ticks
+    } else {
+      expect after == before
+    }
+  }
 }
 
 fn Turn.step(self) -> read Step { @was.person(@who).steps[0] }
@@ -331,7 +371,7 @@ fn judge_search(turn: Turn, edit notes: Notes, edit walks: Walks, edit tally: Ta
       or (turn.from() == turn.to() and hopes.any(((_, seen)) => turn.to().gap(seen.cell) <= 1))
     search.glance_at_storage(turn)
     if not hopes.is_empty() and not is_on_lead { search.judge_sweep(turn, edit walks, edit tally) }
-    search.judge_rummaging(turn)
+    search.judge_rummaging(turn, edit tally)
   }
 
   search.has_begun = true
@@ -375,8 +415,15 @@ fn SearchNotes.judge_sweep(self, turn: Turn, edit walks: Walks, edit tally: Tall
 }
 
 // What's hidden on a surface is seen in just the tick when they've spent long enough on that one.
-fn SearchNotes.judge_rummaging(edit self, turn: Turn) {
-  if @target != turn.target() { (@target, @effort) = (turn.target(), 0) }
+fn SearchNotes.judge_rummaging(edit self, turn: Turn, edit tally: Tally) {
+  if @target != turn.target() {
+    (@target, @effort) = (turn.target(), 0)
+    if @target is some(id) and @credit.get(id) is some(ticks) and ticks > 0 {
+      @effort = ticks
+      tally.resumed += 1
+    }
+  }
+
   (house, target) = (turn.was.house, turn.target() else return)
   surface = house.furniture.surfaces[target]
   if turn.from().gap(surface.cell) > 1 { return }
@@ -396,6 +443,7 @@ fn SearchNotes.judge_rummaging(edit self, turn: Turn) {
   }
 
   @searched.push_unique(target)
+  @credit.swap_remove(target)
   if turn.taken() is none { @effort = 0 }
 }
 
@@ -409,7 +457,8 @@ fn SearchNotes.check_within_reach(edit self, turn: Turn, leads: [(ThingId, Sight
     if house.furniture.surfaces.find_where(surface => surface.cell == seen.cell) is some(surface) {
       load = house.things.count(thing => thing.place == :surface(surface))
       effort = house.furniture.surfaces[surface].kind.rummage + load
-      if @still_ticks < effort or place == :surface(surface) { continue }
+      spent = @still_ticks + (@credit.get(surface) else 0)
+      if spent < effort or place == :surface(surface) { continue }
     }
 
     @checked.push((id, seen))

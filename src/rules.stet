@@ -205,3 +205,41 @@ spec fn counts_as_searched(before: World, after: World, who: Who, hunt: Hunt) ->
       or (thing.place is :surface(surface) and hunt.search.swept.has(surface))
   }
 }
+
+// What was remembered lying at `from` is now remembered lying at `to`, and all else is as it was.
+spec fn is_carried_along(before: Sighting, after: Sighting, from: Cell, to: Cell) -> Bool {
+  after.is_held == before.is_held
+    and after.tick == before.tick
+    and after.cell == if before.cell == from and not before.is_held { to } else { before.cell }
+}
+
+// This person's memories have gone along with a surface, and so have those that they've ruled out.
+// Nothing else about them has changed. What's really on the surface doesn't come into it.
+pub spec fn follows_a_move(before: Person, after: Person, from: Cell, to: Cell) -> Bool {
+  identical(after, Person { ..before, memory: after.memory, hunt: after.hunt })
+    and every id: ThingId {
+      match (before.memory.sightings.get(id), after.memory.sightings.get(id)) {
+        (some(was), some(now)) => is_carried_along(was, now, from, to)
+        (none, none) => true
+        else => false
+      }
+    }
+    and match (before.hunt, after.hunt) {
+      (some(was), some(now)) => identical(now, Hunt { ..was, search: now.search })
+        and now.search.swept == was.search.swept
+        and now.search.tried.size == was.search.tried.size
+        and every at, lead in was.search.tried {
+          now.search.tried[at].thing == lead.thing
+            and is_carried_along(lead.seen, now.search.tried[at].seen, from, to)
+        }
+      (none, none) => true
+      else => false
+    }
+}
+
+// In the search that's under way, they've looked in vain where they remember this thing.
+pub spec fn is_ruled_out(person: Person, id: ThingId) -> Bool {
+  person.hunt is some(hunt)
+    and person.memory.sightings.get(id) is some(seen)
+    and hunt.search.tried.has(search.Lead { thing: id, seen })
+}

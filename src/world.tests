@@ -523,7 +523,12 @@ test "a referee agrees with every turn of eight days, in a bare house and in one
   seed = each(0..4)
   var world = World.new(seed), judge = Referee.new(), rng = random.new(seed)
   for _ in 0..8 * calendar.ticks_per_day {
-    if rng.below(600) < seed * seed { world.meddle(edit rng) }
+    if rng.below(600) < seed * seed {
+      unmeddled = copy world
+      world.meddle(edit rng)
+      judge.judge_player(unmeddled, world)
+    }
+
     world.advance_with(edit judge)
   }
 
@@ -531,4 +536,30 @@ test "a referee agrees with every turn of eight days, in a bare house and in one
   expect judge.tally.scored == world.score.total and world.score.total > 200
   expect judge.tally.hands_freed > 200 and judge.tally.put_away > 20 and judge.tally.searches > 200
   expect judge.tally.swept > 200
+}
+
+// Moves a surface that this person is searching or has searched, often within their own room.
+fn World.pester(edit self, who: Who, edit rng: Rng) {
+  hunt = @person(who).hunt else return
+  id = (if hunt.rummaged > 0 { hunt.surface } else { rng.choice(hunt.search.swept) }) else return
+  (room, is_near) = (@house.body(who).cell.room(), rng.chance(0.6))
+  cell = rng.choice(plan.cells.filter(cell => not is_near or cell.room() == room)) else return
+  @move_surface(id, cell) catch _ {}
+}
+
+test "the referee agrees when the player keeps moving what people are searching" {
+  set_time_limit(120s)
+  seed = each(0..3)
+  var world = World.new(seed), judge = Referee.new(), rng = random.new(seed)
+  for _ in 0..3 * calendar.ticks_per_day {
+    if rng.chance(0.25) {
+      unmoved = copy world
+      world.pester(Who.all[rng.below(4)], edit rng)
+      judge.judge_player(unmoved, world)
+    }
+
+    world.advance_with(edit judge)
+  }
+
+  expect judge.tally.followed > 20 and judge.tally.resumed > 3
 }
