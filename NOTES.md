@@ -1,12 +1,12 @@
 # Notes
 ## Open questions
-- Should people watch the player? Here they don't, so if you slide a table a few cells with Ben awake beside it, he still looks where it stood and may then search the rest of the house. The alternative is that anyone awake in the room follows what they knew to be on it.
+- If I set a table that a searcher has been through on the very cell where they remember something else, should they go through it again? Here they do, since people search first where they last saw a thing (rule 4), and a memory is of a cell. The alternative is that they walk there and write the memory off at once.
 - Should someone keep hold of the thing that their errand is for? Here they always put down what they've held longer, so a few times a game someone leaves their glasses on a table "to read", or has tea without the mug. The alternative is to put down the other thing.
 
 ## Rules that must always hold
 1. Every object is in exactly one hand or on one surface. Nothing vanishes, and nothing appears unless I buy it.
 2. Nobody carries more than two things.
-3. Nobody knows where a thing has gone unless they saw it there.
+3. Nobody knows where a thing has gone unless they saw it there, or watched me move what they remembered it on. Moving furniture tells nothing to anyone who's asleep, out, or outside the room where it's set down, and never reveals what's hidden on it.
 4. People search first where they last saw a thing.
 5. Someone who needs a free hand uses the nearest surface that has room.
 6. My score is the time spent searching before leaving the house, and nothing else.
@@ -20,8 +20,10 @@
 - The scored search starts on the doormat, and ends when both things are in hand. The walk back isn't counted, and nor is a search for something to use at home. Two missing things share the blame evenly.
 - After the places where they last saw a thing, people check hooks, trays and shelves, and then the other surfaces, nearest first. They go through each once, even if it's moved meanwhile, unless they remember or see something that they want there.
 - Someone who's leaving goes without after an hour, or once they've looked everywhere. A search at home is dropped after 20 minutes, or once all the ones that they know of turn out to be in use. One that was in use counts again as soon as they see it lying somewhere.
-- People watch someone move a thing if they're awake in the same room. Nobody watches the player. Doorways belong to one of their two rooms.
-- People know where the furniture is and whether it has room, but remember a thing by where it lay. So moving a table misleads them, and a spare is unknown until it's seen.
+- People watch someone move a thing if they're awake in the same room. Doorways belong to one of their two rooms.
+- People watch me move furniture if they're at home and awake in the room where it's set down. Whatever they remembered lying where it stood, rightly or wrongly, they then remember where it stands. A memory of a thing in a hand stays as it was, and one that a searcher has ruled out stays ruled out. Lifting, Esc, a refused move and a purchase tell nobody anything.
+- Someone who turns away from a surface part way through has to start it again. But if it was moved, the time that they'd spent on it counts for the rest of that search, whether or not they watched.
+- People know where the furniture is and whether it has room, but remember a thing by where it lay. So moving a table misleads those who didn't watch, and a spare is unknown until it's seen.
 - At home, people use whichever glasses, phone or keys they last saw nearest. Only its owner takes a thing out of someone's hand.
 - To free one hand, people put down what they've held longer. Of two surfaces that are equally near, a hook comes first, then a tray, then a shelf.
 - Putting away is different from freeing a hand. Someone who tidies, and sometimes someone who has finished with a thing, takes it to the free hook, tray or shelf nearest the front door.

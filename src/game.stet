@@ -139,13 +139,7 @@ pub fn Game.move_surface(edit self, id: SurfaceId, cell: Cell) {
   // Those who are there to see it set down follow it, and nobody else is told anything.
   claim if succeeds {
     every who: Who {
-      (before, after) = ((old @world).person(who), @world.person(who))
-      if @world.house.body(who).presence is :awake
-          and @world.house.body(who).cell.room() == cell.room() {
-        world.follows_a_move(before, after, surfaces[id].cell, cell)
-      } else {
-        identical(after, before)
-      }
+      world.is_told_fairly(old @world, @world, who, surfaces[id].cell, cell)
     }
   }
 

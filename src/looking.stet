@@ -4,9 +4,23 @@ part of world
 // A search that's under way.
 pub data Hunt {
   search: Search,
-  surface: SurfaceId? = none,  // the one that they're making for, or going through
+  stop: Cell? = none,          // where they're making for, or searching
+  surface: SurfaceId? = none,  // the one that stood there
   rummaged: Int = 0,           // the ticks spent on that surface
+  // the ticks spent on each that was moved part way through
+  unfinished: Map<SurfaceId, Int> = Map(),
   in_use: List<ThingId> = [],  // things that turned out to be in someone else's hand
+}
+
+// Someone who turns away from a surface has to start it again, unless it was moved from under them.
+fn Hunt.make_for(edit self, stop: Cell, furniture: Furniture) {
+  if @surface is some(id) and furniture.surfaces[id].cell != @stop { @unfinished[id] = @rummaged }
+  surface = furniture.at(stop)
+  if surface != @surface {
+    @rummaged = if surface is some(id) and @unfinished.get(id) is some(ticks) { ticks } else { 0 }
+  }
+
+  (@stop, @surface) = (stop, surface)
 }
 
 // Nobody turns the house upside down for a cup of tea.
@@ -109,8 +123,7 @@ fn World.hunt_on(edit self, who: Who, items: [Item], edit hunt: Hunt) -> Progres
 
   next = hunt.search.next_stop(wanted, @person(who).memory, @house.furniture, here)
   stop = next else return :abandoned
-  surface = @house.furniture.at(stop)
-  if hunt.surface != surface { (hunt.surface, hunt.rummaged) = (surface, 0) }
+  hunt.make_for(stop, @house.furniture)
   if here.can_reach(stop) {
     @rummage(who, items, stop, edit hunt)
   } else {
@@ -144,6 +157,7 @@ fn World.rummage(edit self, who: Who, items: [Item], stop: Cell, edit hunt: Hunt
 
     @people[Int(who)].memory.look(@house, who, :rummaging(surface), @tick)
     hunt.search.skip(surface)
+    hunt.unfinished.swap_remove(surface)
 
     // Stating this halfway keeps the proof quick.
     prove is_learned_fairly(old self, self, who, true)

@@ -1,11 +1,16 @@
-// What one person knows about where things are. Only looking changes it.
+// What one person knows about where things are. Only what they see changes it.
 import ./family { Who }
 import ./furniture { SurfaceId }
 import ./house { House, Place, ThingId }
 import ./plan { Cell }
 
-// A sighting is of a cell and not of a surface, so moving a table tells nobody where it went.
+// A sighting is of a cell and not of a surface, so a table that's moved unseen leaves it behind.
 pub data Sighting { cell: Cell, is_held: Bool, tick: Int }
+
+// What this becomes for someone who watches a surface go from one cell to another.
+pub fn Sighting.after_move(self, from: Cell, to: Cell) -> Sighting {
+  if @cell == from and not @is_held { Sighting { ..self, cell: to } } else { self }
+}
 
 // What someone who sees this thing now would remember of it.
 fn sighting(house: House, id: ThingId, tick: Int) -> Sighting {
@@ -100,4 +105,10 @@ pub fn Memory.look(edit self, house: House, who: Who, attention: Attention, tick
 
     if can_see(house, who, id, attention) { @sightings[id] = sighting(house, id, tick) }
   }
+}
+
+// They've watched a surface being moved. This isn't given the House, so it can't show them what's
+// really on it.
+pub fn Memory.follow_move(edit self, from: Cell, to: Cell) {
+  for _, edit seen in @sightings { seen = seen.after_move(from, to) }
 }

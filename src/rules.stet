@@ -215,7 +215,7 @@ spec fn is_carried_along(before: Sighting, after: Sighting, from: Cell, to: Cell
 
 // This person's memories have gone along with a surface, and so have those that they've ruled out.
 // Nothing else about them has changed. What's really on the surface doesn't come into it.
-pub spec fn follows_a_move(before: Person, after: Person, from: Cell, to: Cell) -> Bool {
+spec fn follows_a_move(before: Person, after: Person, from: Cell, to: Cell) -> Bool {
   identical(after, Person { ..before, memory: after.memory, hunt: after.hunt })
     and every id: ThingId {
       match (before.memory.sightings.get(id), after.memory.sightings.get(id)) {
@@ -235,6 +235,17 @@ pub spec fn follows_a_move(before: Person, after: Person, from: Cell, to: Cell) 
       (none, none) => true
       else => false
     }
+}
+
+// They follow a move if they're at home and awake in the room where it ends. If they aren't,
+// they're just as they were.
+pub spec fn is_told_fairly(before: World, after: World, who: Who, from: Cell, to: Cell) -> Bool {
+  (body, was, now) = (before.house.body(who), before.people[Int(who)], after.people[Int(who)])
+  if body.presence is :awake and body.cell.room() == to.room() {
+    follows_a_move(was, now, from, to)
+  } else {
+    identical(now, was)
+  }
 }
 
 // In the search that's under way, they've looked in vain where they remember this thing.

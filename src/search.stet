@@ -77,5 +77,11 @@ pub fn Search.rule_out(edit self, cell: Cell, memory: Memory) {
   }
 }
 
+// The memories that they've ruled out go along with a surface that they watch being moved, or else
+// those would look like new leads.
+pub fn Search.follow_move(edit self, from: Cell, to: Cell) {
+  @tried = @tried.map(lead => Lead { ..lead, seen: lead.seen.after_move(from, to) })
+}
+
 // Leaves a surface out of the sweep, because they've been through it or checked it at a glance.
 pub fn Search.skip(edit self, surface: SurfaceId) { @swept.push_unique(surface) }

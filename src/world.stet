@@ -5,7 +5,7 @@ import random { Rng }
 import ./calendar
 import ./diary { Diary, Event }
 import ./family { Item, Who }
-import ./furniture { Surface, SurfaceId }
+import ./furniture { Furniture, Surface, SurfaceId }
 import ./house { House, Place, Thing, ThingId }
 import ./memory { Attention, Memory, Sighting }
 import ./plan { Cell }
@@ -48,7 +48,38 @@ pub fn World.person(self, who: Who) -> read Person { @people[Int(who)] }
 
 pub fn World.add_surface(edit self, surface: Surface) { @house.add_surface(surface) }
 
-pub fn World.move_surface(edit self, id: SurfaceId, cell: Cell) { @house.move_surface(id, cell) }
+// Everyone who's awake in the room where it's set down sees where it came from.
+pub fn World.move_surface(edit self, id: SurfaceId, cell: Cell) {
+  claim if succeeds {
+    every who: Who {
+      is_told_fairly(old self, self, who, (old @house).furniture.surfaces[id].cell, cell)
+    }
+  }
+
+  from = @house.cell_of(:surface(id))
+  @house.move_surface(id, cell)
+  for turn, who in Who.all {
+    invariant every other: Who {
+      if Int(other) < turn {
+        is_told_fairly(old self, self, other, from, cell)
+      } else {
+        identical(@person(other), (old self).person(other))
+      }
+    }
+
+    body = @house.body(who)
+    if body.presence is :awake and body.cell.room() == cell.room() {
+      @people[Int(who)].follow_move(from, cell)
+    }
+  }
+}
+
+fn Person.follow_move(edit self, from: Cell, to: Cell) {
+  claim follows_a_move(old self, self, from, to)
+
+  @memory.follow_move(from, to)
+  if edit @hunt is some(hunt) { hunt.search.follow_move(from, to) }
+}
 
 pub fn World.add_thing(edit self, item: Item, surface: SurfaceId) -> Bool {
   @house.add_thing(item, surface)

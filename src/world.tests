@@ -368,7 +368,7 @@ test "the time spent on a table still counts after it's moved, whether or not th
 
   // If it goes to the utility room, he looks where it stood, and then tries the three counters.
   (cell, detour) =
-    each((kitchen_corner, 4), (Cell { x: 3, y: 8 }, 1 + (5 + 11) + (1 + 11) + (1 + 12) + 3))
+    each((kitchen_corner, 5), (Cell { x: 3, y: 8 }, 1 + (5 + 11) + (1 + 11) + (1 + 12) + 3))
   world.move_table(kitchen_table, cell)
   _ = world.play_out(:ben)
   expect world.missing(:ben).is_empty() and world.score.total == 10 + 14 + detour
