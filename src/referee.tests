@@ -271,10 +271,16 @@ fn Turn.approaches(self, goal: Cell, edit walks: Walks) -> Bool {
 }
 
 // The things that this turn's step calls on them to get rid of, of which any one will do. `held`
-// starts with what they've held longer.
+// starts with what they've held longer, which goes first unless it's their only glasses for reading
+// or their only mug for tea.
 fn Turn.unwanted(self, held: [ThingId]) -> List<ThingId> {
   items = held.map(id => @was.house.things[id].item)
+  is_needed = items.map(item => {
+    (@was.person(@who).errand, item.noun) is (:read, "glasses") | (:tea, "mug")
+  })
+
   match @step() {
+    :free_hands(1) if is_needed == [true, false] => [held[1]]
     :free_hands(count) if held.size + count > 2 => [held[0]]
     :fetch(wanted) if held.size == 2 and not items.any(item => wanted.has(item)) => [held[0]]
     :travel_light if items.size == 2 and items[0] == items[1] => copy held

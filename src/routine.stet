@@ -43,11 +43,12 @@ const any_keys: List<Item> = [:adas_keys, :bens_keys]
 const seats: List<Spot> = [:sofa_left, :sofa_right, :armchair, :north_chair, :east_chair]
 
 // Only someone who's leaving makes the search that's scored, and they make no other. Nobody puts a
-// thing away when all that they need is a free hand.
+// thing away when all that they need is a free hand, or empties both hands to read or make tea.
 pub spec fn belongs_in(step: Step, errand: Errand) -> Bool {
   match step {
     :travel_light | :gather | :stay_out => errand is :leave
-    :fetch(_) | :clear_off(_) | :free_hands(_) => errand is not :leave
+    :fetch(_) | :clear_off(_) => errand is not :leave
+    :free_hands(count) => errand is not :leave and (count == 1 or errand is not :read | :tea)
     :put_away => errand is :tidy | :read | :call | :bins
     :go(_) | :stay(_) | :sleep => true
   }

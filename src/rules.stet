@@ -134,6 +134,21 @@ spec fn is_left_nearest(before: House, after: House, who: Who) -> Bool {
   }
 }
 
+// They're holding glasses to read with, or a mug for their tea.
+spec fn is_equipped(things: [Thing], who: Who, errand: Errand) -> Bool {
+  any thing in things {
+    thing.place == :hand(who)
+      and ((errand is :read and thing.item is :bens_glasses | :dots_glasses)
+        or (errand is :tea and thing.item is :mug))
+  }
+}
+
+// If they had what their errand is for, they still have.
+spec fn stays_equipped(before: World, after: House, who: Who) -> Bool {
+  errand = before.people[Int(who)].errand
+  not is_equipped(before.house.things, who, errand) or is_equipped(after.things, who, errand)
+}
+
 // They leave this thing on the nearest surface that has room, or take a step toward that.
 spec fn is_setting_aside(before: House, after: House, who: Who, id: ThingId) -> Bool {
   any surface in 0..before.furniture.surfaces.size {

@@ -201,6 +201,9 @@ fn World.act(edit self, who: Who) {
   // Unless they're putting it away, whatever they put down goes on the nearest surface with room.
   claim (old self).person(who).steps[0] is :put_away or is_left_nearest(old @house, @house, who)
 
+  // Until they put it away, they never let go of the only glasses or mug that their errand needs.
+  claim (old self).person(who).steps[0] is :put_away or stays_equipped(old self, @house, who)
+
   // Nobody else's errand changes.
   claim every other: Who {
     other == who or @person(other).steps == (old self).person(other).steps
@@ -253,6 +256,7 @@ fn World.free_hands(edit self, who: Who, count: Int) -> Progress {
     (old @house).things[id].place == :hand(who) and is_setting_aside(old @house, @house, who, id)
   }
 
+  claim count > 1 or stays_equipped(old self, @house, who)
   claim is_left_nearest(old @house, @house, who)
   claim is_fair_turn(old self, self, who, may_rummage: false)
   claim result is :busy or identical(self, old self)
