@@ -1,14 +1,13 @@
 # Notes
 ## Open questions
 - If I set a table that a searcher has been through on the very cell where they remember something else, should they go through it again? Here they do, since people search first where they last saw a thing (rule 4), and a memory is of a cell. The alternative is that they walk there and write the memory off at once.
-- Should someone keep hold of the thing that their errand is for? Here they always put down what they've held longer, so a few times a game someone leaves their glasses on a table "to read", or has tea without the mug. The alternative is to put down the other thing.
 
 ## Rules that must always hold
 1. Every object is in exactly one hand or on one surface. Nothing vanishes, and nothing appears unless I buy it.
 2. Nobody carries more than two things.
 3. Nobody knows where a thing has gone unless they saw it there, or watched me move what they remembered it on. Moving furniture tells nothing to anyone who's asleep, out, or outside the room where it's set down, and never reveals what's hidden on it.
 4. People search first where they last saw a thing.
-5. Someone who needs a free hand uses the nearest surface that has room.
+5. Someone who needs a free hand uses the nearest surface that has room. Nobody frees one hand by giving up the only glasses or mug that their errand needs.
 6. My score is the time spent searching before leaving the house, and nothing else.
 7. I can't wall anyone or anything in, and I never pay for something that I didn't get.
 
@@ -25,7 +24,7 @@
 - Someone who turns away from a surface part way through has to start it again. But if it was moved, the time that they'd spent on it counts for the rest of that search, whether or not they watched.
 - People know where the furniture is and whether it has room, but remember a thing by where it lay. So moving a table misleads those who didn't watch, and a spare is unknown until it's seen.
 - At home, people use whichever glasses, phone or keys they last saw nearest. Only its owner takes a thing out of someone's hand.
-- To free one hand, people put down what they've held longer. Of two surfaces that are equally near, a hook comes first, then a tray, then a shelf.
+- To free one hand, people put down what they've held longer, except that they keep glasses to read, whoever owns them, and a mug to make tea. With two pairs or two mugs, the one held longer goes. Of two surfaces that are equally near, a hook comes first, then a tray, then a shelf.
 - Putting away is different from freeing a hand. Someone who tidies, and sometimes someone who has finished with a thing, takes it to the free hook, tray or shelf nearest the front door.
 - The nearest person answers the door, unless they're leaving, out, in bed or on the way there.
 - Hooks and shelves need a wall. Nothing may stand in or beside a doorway, on a seat or a mat, or on a person.

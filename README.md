@@ -25,7 +25,7 @@ These follow the seven rules in NOTES.md. The proofs are about calls that return
 2. **Hands.** Nobody carries more than two things, and only its owner takes a thing out of someone's hand.
 3. **What people know.** Whatever anyone learns during someone's turn is true, and they're awake in its room. The thing was in a hand or in storage, or was being moved, or they were searching or tidying right beside it. Those who are there when one of the family picks it up or puts it down do learn where it went. Over a whole tick, nobody learns about a room that they weren't in, or about a thing that lies hidden beyond arm's length, and everyone takes in what's on show. Nothing that the player does changes anyone's memory, except that those who are at home and awake in the room where furniture is set down then remember there whatever they remembered lying where it stood. They learn nothing else from it. That merely standing beside a surface reveals nothing is only tested, and so is how long rummaging takes.
 4. **Searching.** While a searcher has a free hand, some patience left and an untried memory of something that they want, they take a step toward such a place or stay beside it, unless they can already see such a thing at arm's length. They may pass over a thing that they've marked as in use, but only while they last saw it in someone's hand. A remembered place is only ruled out from beside it, and what a search has ruled out is forgotten when it ends or is interrupted. Moving furniture never revives a memory that's been ruled out. Once they've seen what's hidden on a surface, it counts as searched, and only a memory of something there makes it their next stop again. That they find what's there, mark only what's really in use, keep the time spent on a surface that's moved, and go on to each of the other surfaces in the right order is only tested.
-5. **Freeing a hand.** Whatever is put down goes on a surface with room, and no surface with room is a shorter walk away. The exception is putting away, which is only part of tidying, reading, a call or the bins. Someone who's freeing a hand heads straight for that surface, and no surface ever holds too much. When a hand is needed, which thing goes, ties, where things are put away, and that a surface with space counts as having room are only tested.
+5. **Freeing a hand.** Whatever is put down goes on a surface with room, and no surface with room is a shorter walk away. The exception is putting away, which is only part of tidying, reading, a call or the bins. Someone who's freeing a hand heads straight for that surface, and no surface ever holds too much. Someone who has glasses to read with, or a mug for their tea, never puts down their only one, unless they're putting it away. When a hand is needed, which thing goes otherwise, ties, where things are put away, and that a surface with space counts as having room are only tested.
 6. **The score.** Each tick adds one for each person who's at the search before leaving and lacks something of their own, unless an appointment calls them away, and adds nothing else. The routine for leaving has that search straight after the walk to the doormat, and someone who's leaving picks nothing up in time that isn't scored. The player's actions add nothing. When people give up, and which week and item are charged, are only tested.
 7. **Furniture and money.** There's always a walk to the front door from every free cell of the floor, and from beside every surface. That's checked on every placement, and the check is proved to refuse just the layouts that would break it. Furniture is never put on someone who's at home, and the distances that people go by are the shortest walks around the furniture as it stands. A purchase costs its price and lands on the chosen cell, a moved surface lands there with its things, and all else stays where it was. A refusal changes nothing, and you're never in debt. A spare is sold whenever you can afford it and it fits. The other reasons to refuse furniture are only tested.
 

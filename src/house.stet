@@ -76,6 +76,7 @@ pub fn House.body(self, who: Who) -> Body { @bodies[Int(who)] }
 
 pub fn House.things_at(self, place: Place) -> List<ThingId> {
   claim every id in result { id < @things.size and @things[id].place == place }
+  claim every at in 1..result.size { result[at - 1] < result[at] }
 
   @things_where(thing => thing.place == place)
 }

@@ -160,3 +160,8 @@ pub fn doorbell_rings(tick: Size, edit rng: Rng) -> Bool {
 }
 
 pub fn Errand.can_be_interrupted(self) -> Bool { self is not :sleep | :leave | :answer }
+
+// Whether this is something to keep hold of, when freeing a hand for this errand.
+pub fn Errand.needs(self, item: Item) -> Bool {
+  (self is :read and any_glasses.has(item)) or (self is :tea and item is :mug)
+}

@@ -19,7 +19,7 @@ pub type Person {
   pub readonly steps: List<Step> = [:sleep],  // what's left of the errand
   pub readonly step_ticks: Int = 0,           // how long the first of those has taken so far
   pub readonly hunt: Hunt? = none,
-  newest: ThingId? = none,  // what they picked up last, and so will put down last
+  newest: ThingId? = none,  // what they picked up last
 }
   claim every step in @steps { routine.belongs_in(step, @errand) }
 
@@ -263,8 +263,25 @@ fn World.free_hands(edit self, who: Who, count: Int) -> Progress {
 
   held = @house.things_at(:hand(who))
   if house.hands - held.size >= count { return :done }
-  @set_aside(who, held.first_where(id => id != @person(who).newest) else held[0])
+  prove if count <= 1 {
+    held[0] != held[1] and held.has(held[0]) and held.has(held[1])
+  }
+
+  @set_aside(who, @first_to_go(who, held))
   :busy
+}
+
+// They keep what their errand needs, and otherwise what they picked up last.
+fn World.first_to_go(self, who: Who, held: [ThingId]) -> ThingId {
+  spec errand = @person(who).errand
+  claim held.has(result)
+  claim if errand.needs(@house.things[result].item) {
+    every id in held { errand.needs(@house.things[id].item) }
+  }
+
+  person = @person(who)
+  first = held.min_by(id => (person.errand.needs(@house.things[id].item), id == person.newest))
+  first else panic("someone who needs a hand is holding something")
 }
 
 fn World.essentials_at(self, place: Place) -> List<ThingId> {
