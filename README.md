@@ -18,6 +18,8 @@ A game for the terminal. Ada, Ben, Cal and Dot have two hands each, and leave th
 
 What's on a hook, a tray or a shelf can be seen from anywhere in its room, while tables, beds and the sofa are slow to search. Start by the front door, and then look at where the trails end.
 
+The final report compares one game with one game, so it says that a difference may be luck when that's at least a minute, and less than a fifth of the time left alone, both in whole minutes. That limit is a rule of thumb, and a larger difference can be luck too.
+
 ## What's proved
 These follow the seven rules in NOTES.md. The proofs are about calls that return, so only the tests say that the game doesn't panic. They take the floor plan and the tables of sizes, owners and prices as given.
 
@@ -30,7 +32,7 @@ These follow the seven rules in NOTES.md. The proofs are about calls that return
 7. **Furniture and money.** There's always a walk to the front door from every free cell of the floor, and from beside every surface. That's checked on every placement, and the check is proved to refuse just the layouts that would break it. Furniture is never put on someone who's at home, and the distances that people go by are the shortest walks around the furniture as it stands. A purchase costs its price and lands on the chosen cell, a moved surface lands there with its things, and all else stays where it was. A refusal changes nothing, and you're never in debt. A spare is sold whenever you can afford it and it fits. The other reasons to refuse furniture are only tested.
 
 ## What's only tested
-The timetables, the rest of the routines, the keys, the trails and the screen are only tested. So is that people never stand in a wall or in furniture, which the proofs of a step toward somewhere rely on. Where a searcher or someone who needs a hand heads for is proved of the code for those steps, and that a turn runs the right code for its step is only tested.
+The timetables, the rest of the routines, the keys, the trails, the report and the screen are only tested. So is that people never stand in a wall or in furniture, which the proofs of a step toward somewhere rely on. Where a searcher or someone who needs a hand heads for is proved of the code for those steps, and that a turn runs the right code for its step is only tested.
 
 - A referee (src/referee.tests) judges every turn of eight days in four houses, three of which keep changing, and of three days in three more, where the player keeps moving what people are searching. It works out for itself who can see what, who watches a move, what's nearest, where each search should go, how long each surface should take and what should be scored.
 - The scenes in src/world.tests run on the game's own tick and its own routine for leaving.

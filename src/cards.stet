@@ -2,8 +2,9 @@
 import extra/tui { Frame }
 import ./calendar
 import ./family { Item }
-import ./game { Game, allowance, weeks }
+import ./game { allowance, weeks }
 import ./look
+import ./score { Score }
 
 const columns = 74
 
@@ -53,18 +54,26 @@ table verdict(percent_saved: Int) -> Str {
   else    => "Has anyone looked down the back of the sofa?"
 }
 
-pub fn report(finished: Game) -> Frame {
-  (score, untouched) = (finished.world.score, finished.untouched.score)
+// A rule of thumb, since one game is compared with one game. Both times are in whole minutes.
+fn may_be_luck(saved: Int, left_alone: Int) -> Bool { saved != 0 and saved.abs() * 5 < left_alone }
+
+pub fn report(score: Score, untouched: Score) -> Frame {
   worst = Item.all.max_by(item => score.spent_on(item)) else panic("there are items")
 
   // In whole minutes, so that the three times on the card add up.
   minute = calendar.ticks_per_minute
   saved = (untouched.total / minute - score.total / minute) * minute
   difference = calendar.duration_text(saved.abs())
-  lines: List<Text> = [
+  var lines: List<Text> = [
     "The family spent {calendar.duration_text(score.total)} searching before they could go out.",
     "Left alone, they would have spent {calendar.duration_text(untouched.total)}.",
     if saved >= 0 { "You saved them {difference}." } else { "You cost them {difference}." },
+  ]
+  if may_be_luck(saved / minute, untouched.total / minute) {
+    lines.push("A difference this small may be luck.")
+  }
+
+  lines += [
     "",
     "Hardest to find: {worst.title()}, at {calendar.duration_text(score.spent_on(worst))}.",
     "",

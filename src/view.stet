@@ -116,7 +116,7 @@ fn draw(app: App, rows: Int) -> Frame {
   if app.card is some(showing) {
     card = match showing {
       :help => cards.help()
-      :report => cards.report(app.game)
+      :report => cards.report(app.game.world.score, app.game.untouched.score)
     }
 
     frame.put_frame((columns - card.columns) / 2, (rows - card.rows) / 2, card)
