@@ -21,7 +21,7 @@
 - Someone who's leaving goes without after an hour, or once they've looked everywhere. A search at home is dropped after 20 minutes, or once all the ones that they know of turn out to be in use. One that was in use counts again as soon as they see it lying somewhere.
 - People watch someone move a thing if they're awake in the same room. Doorways belong to one of their two rooms.
 - People watch me move furniture if they're at home and awake in the room where it's set down. Whatever they remembered lying where it stood, rightly or wrongly, they then remember where it stands. A memory of a thing in a hand stays as it was, and one that a searcher has ruled out stays ruled out. Lifting, Esc, a refused move and a purchase tell nobody anything.
-- Someone who turns away from a surface part way through has to start it again. But if it was moved, the time that they'd spent on it counts for the rest of that search, whether or not they watched.
+- Someone who turns away from a surface part way through has to start it again. But if it was moved, the time that they'd spent on it still counts when they get back to it in that search, whether or not they watched.
 - People know where the furniture is and whether it has room, but remember a thing by where it lay. So moving a table misleads those who didn't watch, and a spare is unknown until it's seen.
 - At home, people use whichever glasses, phone or keys they last saw nearest. Only its owner takes a thing out of someone's hand.
 - To free one hand, people put down what they've held longer, except that they keep glasses to read, whoever owns them, and a mug to make tea. With two pairs or two mugs, the one held longer goes. Of two surfaces that are equally near, a hook comes first, then a tray, then a shelf.

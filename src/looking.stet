@@ -7,9 +7,10 @@ pub data Hunt {
   stop: Cell? = none,          // where they're making for, or searching
   surface: SurfaceId? = none,  // the one that stood there
   rummaged: Int = 0,           // the ticks spent on that surface
-  // the ticks spent on each that was moved part way through
-  unfinished: Map<SurfaceId, Int> = Map(),
   in_use: List<ThingId> = [],  // things that turned out to be in someone else's hand
+
+  // The ticks spent on each surface that was moved before they had finished with it.
+  unfinished: Map<SurfaceId, Int> = Map(),
 }
 
 // Someone who turns away from a surface has to start it again, unless it was moved from under them.
