@@ -1,6 +1,6 @@
 # Notes
 ## Open questions
-- If I set a table that a searcher has been through on the very cell where they remember something else, should they go through it again? Here they do, since people search first where they last saw a thing (rule 4), and a memory is of a cell. The alternative is that they walk there and write the memory off at once.
+- Someone is walking to a surface to free a hand, when the doorbell or an appointment gives them a new errand. Is that a new need? Here it is, so the spot is where they were interrupted, which goes with the reason that the diary gives. The alternative is the cell where the first need arose.
 
 ## Rules that must always hold
 1. Every object is in exactly one hand or on one surface. Nothing vanishes, and nothing appears unless I buy it.
@@ -10,6 +10,9 @@
 5. Someone who needs a free hand uses the nearest surface that has room. Nobody frees one hand by giving up the only glasses or mug that their errand needs.
 6. My score is the time spent searching before leaving the house, and nothing else.
 7. I can't wall anyone or anything in, and I never pay for something that I didn't get.
+8. Every step of my score is on exactly one line of the trouble spots, under its own week and thing, and stays there.
+9. Looking and stopping change nothing in the house: the same seed, purchases and moves, at the same steps, give the same game.
+10. At any speed, the clock never passes the end of a week until I let it.
 
 ## Other rules that a player would notice
 - A step takes 15 seconds. A day runs from 06:45 to 22:45, and the night is skipped.
@@ -17,7 +20,7 @@
 - On the first morning, everyone knows where everything is. After that, coming across a thing counts as seeing it, whether or not they watched it being moved.
 - Each person needs their own two things to go out, and leaves anything else at home.
 - The scored search starts on the doormat, and ends when both things are in hand. The walk back isn't counted, and nor is a search for something to use at home. Two missing things share the blame evenly.
-- After the places where they last saw a thing, people check hooks, trays and shelves, and then the other surfaces, nearest first. They go through each once, even if it's moved meanwhile, unless they remember or see something that they want there.
+- After the places where they last saw a thing, people check hooks, trays and shelves, and then the other surfaces, nearest first. They go through each once, even if it's moved meanwhile, unless they remember or see something that they want there. So they do go through a table again if it's set down on the cell where they remember something else.
 - Someone who's leaving goes without after an hour, or once they've looked everywhere. A search at home is dropped after 20 minutes, or once all the ones that they know of turn out to be in use. One that was in use counts again as soon as they see it lying somewhere.
 - People watch someone move a thing if they're awake in the same room. Doorways belong to one of their two rooms.
 - People watch me move furniture if they're at home and awake in the room where it's set down. Whatever they remembered lying where it stood, rightly or wrongly, they then remember where it stands. A memory of a thing in a hand stays as it was, and one that a searcher has ruled out stays ruled out. Lifting, Esc, a refused move and a purchase tell nobody anything.
@@ -29,4 +32,12 @@
 - The nearest person answers the door, unless they're leaving, out, in bed or on the way there.
 - Hooks and shelves need a wall. Nothing may stand in or beside a doorway, on a seat or a mat, or on a person.
 - The house that's left alone has the same timetable and seed. Its chance events part from yours once you change something, so one week's comparison is partly luck.
+- A scored step is counted by where the thing that it's blamed on was as the step began, before anyone's turn. The first that fits applies: "In a hand", "In plain sight" (on a hook, tray or shelf), "Not moved yet" (nobody has ever picked it up), or a trouble spot. With spares, it goes by the one that's the shortest walk from the doormat, or the oldest on a tie.
+- A trouble spot is the cell where whoever last put the thing down stood when they came to need the hand, before walking to any surface. It keeps their reason, in the diary's words. Leaving things behind to go out counts as needing a hand, and two things put down for one need share a spot. A spot stays on its cell, whatever furniture is moved or bought.
+- The view of trouble spots opens on the latest week in which the clock has run, or on "All weeks" once the game is over. It stays on its week as the clock runs. `[`, `]` and Tab do nothing while it's closed.
+- It lists the five worst spots that have any steps. On a tie, the one higher on the map comes first, and then the one further left. Each time is rounded down to minutes by itself, so the lines may add up to less than the total.
+- A listed spot's number covers whatever is on its cell. A `?` on that cell moves to the number's right.
+- With the view open and the cursor on any spot that has steps, listed or not, the status line names the thing and reason that together cost most. Ties go to the lower number key, and then to the reason that's first in the alphabet. Lifting and refusals keep their messages.
+- When each of weeks 1 to 7 ends, the game pauses before Monday's first step, with the allowance paid and the view open on that week. Until the next key, the status line gives the whole house's times, in place of any other message. Whatever was lifted or followed stays so. Only Space ends the stop, and it closes the view.
+- The key that closes the help or the report does nothing else, even if it's `w` or Space, unless it's `q` or the report's `r`.
 - The clock stops while the help is showing, or the terminal is too small. Playing again uses the next seed.
