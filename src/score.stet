@@ -1,5 +1,17 @@
 // The time spent searching before leaving the house, in ticks. Lower is better.
 import ./family { Item }
+import ./plan { Cell }
+import ./routine { Errand }
+
+// Where someone stood when they came to need a hand, and what they needed it for.
+pub data Need { cell: Cell, errand: Errand }
+
+// Where a thing is, as far as the blame for a search goes. The first that fits applies.
+pub type Whereabouts =
+  | in_hand
+  | in_sight    // on a hook, tray or shelf
+  | not_moved   // nobody has ever picked it up
+  | left(Need)  // a trouble spot
 
 pub type Score {
   pub readonly total: Int = 0,

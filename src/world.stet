@@ -1,5 +1,5 @@
 // The family going about its day, one tick at a time.
-part looking, rules
+part blame, looking, rules
 
 import random { Rng }
 import ./calendar
@@ -10,7 +10,7 @@ import ./house { House, Place, Thing, ThingId }
 import ./memory { Attention, Memory, Sighting }
 import ./plan { Cell }
 import ./routine { Errand, Step }
-import ./score { Score }
+import ./score { Need, Score, Whereabouts }
 import ./search { Search }
 
 pub type Person {
@@ -20,6 +20,7 @@ pub type Person {
   pub readonly step_ticks: Int = 0,           // how long the first of those has taken so far
   pub readonly hunt: Hunt? = none,
   newest: ThingId? = none,  // what they picked up last
+  need: Need? = none,       // set while the first step has them putting things down
 }
   claim every step in @steps { routine.belongs_in(step, @errand) }
 
@@ -29,6 +30,7 @@ pub type World {
   pub readonly score: Score,
   pub readonly diary: Diary,
   people: [Person; 4],
+  left_for: Map<ThingId, Need> = Map(),  // the last time that each thing was left to free a hand
   rng: Rng,
 }
   // No search outlasts the step that it's for. In a whole tick, another may have begun.
@@ -179,6 +181,7 @@ fn World.begin(edit self, who: Who, errand: Errand) {
   steps = routine.steps(errand, who, @house.furniture, edit @rng)
   edit person = @people[Int(who)]
   (person.errand, person.steps, person.step_ticks, person.hunt) = (errand, steps, 0, none)
+  person.need = none
   @house.set_presence(who, :awake)
 }
 
@@ -242,7 +245,9 @@ fn World.act(edit self, who: Who) {
     :abandoned => person.steps.clear()
   }
 
-  if progress is not :busy { (person.step_ticks, person.hunt) = (0, none) }
+  if progress is not :busy {
+    (person.step_ticks, person.hunt, person.need) = (0, none, none)
+  }
 }
 
 fn done_if(is_done: Bool) -> Progress {
@@ -352,7 +357,10 @@ fn World.set_aside(edit self, who: Who, id: ThingId) {
     is_setting_aside(old @house, @house, who, id)
   }
 
+  need = @person(who).need else Need { cell: @house.body(who).cell, errand: @person(who).errand }
+  @people[Int(who)].need = need
   @carry_to(who, id, @house.nearest_surface(who, @house.things[id].item))
+  if @house.things[id].place is :surface(_) { @left_for[id] = need }
 }
 
 fn World.carry_to(edit self, who: Who, id: ThingId, surface: SurfaceId) {

@@ -627,3 +627,81 @@ test "the referee agrees when the player keeps moving what people are searching"
 
   expect judge.tally.followed > 20 and judge.tally.resumed > 3
 }
+
+fn left_at(spot: plan.Spot, errand: Errand) -> Whereabouts {
+  :left(Need { cell: spot.cell(), errand })
+}
+
+// Ben sits in the armchair, holding Dot's purse and Cal's phone.
+fn ben_in_the_armchair() -> World {
+  var world = World.new(1)
+  world.begin(:ben, :rest)
+  _ = world.perform(:ben, [:fetch([:dots_purse]), :fetch([:cals_phone]), :go(:armchair)])
+  world
+}
+
+test "two things that are left for one need share the cell where it arose, wherever they go next" {
+  var world = ben_in_the_armchair()
+  expect world.whereabouts(:dots_purse) == :in_hand
+  world.answer_door()
+  _ = world.play_out(:ben)
+  if each(false, true) {
+    world.move_table(testing.coffee_table, kitchen_corner)
+    expect world.cell_of(:dots_purse) == kitchen_corner
+  } else {
+    expect world.cell_of(:dots_purse) == testing.coffee_table
+  }
+
+  expect world.whereabouts(each(Item.dots_purse, Item.cals_phone)) == left_at(:armchair, :answer)
+}
+
+test "leaving things behind to go out, or to fetch something, counts as needing a hand" {
+  var world = ben_in_the_armchair()
+  errand = each(Errand.leave, Errand.tea)
+  world.begin(:ben, errand)
+  while world.is_holding(:ben, :dots_purse) { _ = world.play_out(:ben, ticks: 1) }
+  expect world.whereabouts(:dots_purse) == left_at(:armchair, errand)
+}
+
+test "a second need in one errand has a spot of its own" {
+  var world = ben_in_the_armchair()
+  world.begin(:ben, :tea)
+  _ = world.play_out(:ben)
+  expect world.whereabouts(:dots_purse) == left_at(:armchair, :tea)
+  expect world.whereabouts(:cals_phone) == left_at(:kettle, :tea)
+}
+
+test "someone who's called away as they walk to a surface has a new need" {
+  var world = ben_in_the_armchair()
+  world.begin(:ben, :tea)
+  path = world.play_out(:ben, ticks: 2)
+  world.answer_door()
+  _ = world.play_out(:ben)
+  expect world.whereabouts(:dots_purse) == :left(Need { cell: path[1], errand: :answer })
+}
+
+// Ben has left his glasses on his bed.
+fn glasses_on_the_bed() -> World {
+  var world = World.new(1)
+  expect world.whereabouts(:bens_glasses) == :not_moved
+  _ = world.perform(:ben, [:fetch([:bens_glasses]), :go(:bens_pillow), :free_hands(2)])
+  expect world.whereabouts(:bens_glasses) == left_at(:bens_pillow, :sleep)
+  world
+}
+
+test "with a spare, the one that's the shortest walk from the doormat counts" {
+  var world = glasses_on_the_bed()
+  (cell, expected) = each(
+    (kitchen_table, Whereabouts.not_moved),
+    (Cell { x: 7, y: 8 }, Whereabouts.in_sight),
+    (Cell { x: 1, y: 4 }, left_at(:bens_pillow, :sleep)),
+  )
+  expect world.add_thing(:bens_glasses, testing.surface_at(world.house, cell))
+  expect world.whereabouts(:bens_glasses) == expected
+}
+
+test "of two that are as near to the doormat, the older counts" {
+  var world = glasses_on_the_bed()
+  expect world.add_thing(:bens_glasses, testing.surface_at(world.house, Cell { x: 3, y: 3 }))
+  expect world.whereabouts(:bens_glasses) == left_at(:bens_pillow, :sleep)
+}
