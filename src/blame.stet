@@ -1,6 +1,18 @@
 // What a search is put down to. This is for the player, and nobody in the house acts on it.
 part of world
 
+// What each person's search before leaving will be put down to in this tick, if they're making one.
+fn World.blames(self) -> [Blame?; 4] { [@blame(:ada), @blame(:ben), @blame(:cal), @blame(:dot)] }
+
+fn World.blame(self, who: Who) -> Blame? {
+  if not @is_searching_to_leave(who) { return none }
+
+  // Two missing things take turns to get the blame.
+  missing = @missing(who)
+  item = missing[@person(who).step_ticks % missing.size]
+  Blame { week: calendar.week(@tick), item, whereabouts: @whereabouts(item) }
+}
+
 // With spares, it goes by the one that's the shortest walk from the doormat, or else the oldest.
 fn World.whereabouts(self, item: Item) -> Whereabouts {
   nearest = @house.things_like([item]).min_by(id => {

@@ -2,7 +2,8 @@ const luck = "A difference this small may be luck."
 
 fn score_of(hours: Int, minutes: Int, ticks: Int) -> Score {
   var total = Score.new()
-  for _ in 0..(hours * 60 + minutes) * 4 + ticks { total.charge(0, :mug) }
+  blame = score.Blame { week: 0, item: :mug, whereabouts: :in_hand }
+  for _ in 0..(hours * 60 + minutes) * 4 + ticks { total.charge(blame) }
   total
 }
 

@@ -67,7 +67,7 @@ pub fn World.is_searching_to_leave(self, who: Who) -> Bool {
 
 // The search before leaving, which is the only one that's scored. Someone who runs out of patience,
 // or of places to look, leaves without.
-fn World.gather(edit self, who: Who) -> Progress {
+fn World.gather(edit self, who: Who, blame: Blame?) -> Progress {
   claim if lacks_something(old @house.things, who) {
     @score.total == old @score.total + 1
   } else {
@@ -82,8 +82,7 @@ fn World.gather(edit self, who: Who) -> Progress {
   ticks = @person(who).step_ticks
   if missing.is_empty() { return :done }
 
-  // Two missing things take turns to get the blame.
-  @score.charge(calendar.week(@tick), missing[ticks % missing.size])
+  @score.charge(blame else panic("their search was under way as the tick began"))
   if @look_for(who, missing) is :busy and ticks + 1 < patience_at_door { return :busy }
 
   for item in @missing(who) { @note(who, :went_without(item)) }

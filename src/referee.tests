@@ -7,6 +7,7 @@ import ./house { House, Place, ThingId }
 import ./memory { Sighting }
 import ./plan { Cell, Spot }
 import ./routine { Step }
+import ./score { Blame, Need, Whereabouts }
 import ./walking { Walks }
 import ./world { World }
 
@@ -24,6 +25,7 @@ pub data Tally {
   swept: Int = 0,     // turns spent on surfaces that no memory led to
   followed: Int = 0,  // memories that went along with a surface
   resumed: Int = 0,   // times that someone came back to a surface that was moved from under them
+  blamed: Map<Blame, Int> = Map(),
 }
 
 // What the referee keeps track of for each person.
@@ -31,6 +33,7 @@ type Notes {
   door_ticks: Int? = none,   // how long they've searched since they got to the doormat
   held: List<ThingId> = [],  // in the order that they were picked up
   search: SearchNotes = SearchNotes {},
+  needed_at: Cell? = none,  // where they stood when this step first had them free a hand
 }
 
 type SearchNotes {
@@ -44,10 +47,39 @@ type SearchNotes {
   credit: Map<SurfaceId, Int> = Map(),  // the ticks spent on a surface before it was moved
 }
 
-pub type Referee { notes: List<Notes>, walks: Walks, pub readonly tally: Tally }
+// What the referee keeps track of for the things.
+type Log {
+  picked_up: Set<ThingId> = Set(),
+  left: Map<ThingId, Need> = Map(),
+  began: Map<Item, Whereabouts> = Map(),  // as this tick began
+}
+
+pub type Referee { notes: List<Notes>, log: Log = Log {}, walks: Walks, pub readonly tally: Tally }
 
 pub fn Referee.new() -> Referee {
   Referee { notes: Who.all.map(_ => Notes {}), walks: Walks.new(), tally: Tally {} }
+}
+
+// Rule 8. Notes which line each item is on before anyone's turn, going by the one that's the
+// shortest walk from the doormat, or the oldest on a tie.
+pub fn Referee.begin_tick(edit self, world: World) {
+  @log.began.clear()
+  if Who.all.all(who => world.person(who).errand is not :leave) { return }
+
+  house = world.house
+  @walks.furnish(house.furniture.surfaces.map(surface => surface.cell))
+  var shortest = Map<Item, Int>()
+  for id, thing in house.things {
+    walk = @walks.distance(Spot.doormat.cell(), position(house, thing.place))
+    if shortest.get(thing.item) is some(best) and best <= walk { continue }
+    shortest[thing.item] = walk
+    @log.began[thing.item] = match thing.place {
+      :hand(_) => :in_hand
+      :surface(on) if house.furniture.surfaces[on].kind is :hook | :tray | :shelf => :in_sight
+      :surface(_) if not @log.picked_up.has(id) => :not_moved
+      :surface(_) => :left(@log.left[id])
+    }
+  }
 }
 
 pub fn Referee.judge(edit self, turn: Turn) {
@@ -55,8 +87,8 @@ pub fn Referee.judge(edit self, turn: Turn) {
   edit notes = @notes[Int(turn.who)]
   judge_moves(turn)
   judge_memories(turn, edit @tally)
-  judge_score(turn, edit notes, edit @tally)
-  judge_hands(turn, edit notes, edit @walks, edit @tally)
+  judge_score(turn, edit notes, @log, edit @tally)
+  judge_hands(turn, edit notes, edit @log, edit @walks, edit @tally)
   judge_search(turn, edit notes, edit @walks, edit @tally)
 }
 
@@ -206,7 +238,7 @@ pub fn judge_glance(was: World, now: World) {
 
 // Rule 6. Each tick is scored from the doormat until both things are in hand or they give up, which
 // takes at most an hour. Someone who's leaving does no searching outside that time.
-fn judge_score(turn: Turn, edit notes: Notes, edit tally: Tally) {
+fn judge_score(turn: Turn, edit notes: Notes, log: Log, edit tally: Tally) {
   is_leaving = turn.was.person(turn.who).errand is :leave
   if not is_leaving or turn.lacking().is_empty() { notes.door_ticks = none }
 
@@ -219,6 +251,9 @@ fn judge_score(turn: Turn, edit notes: Notes, edit tally: Tally) {
     blamed = turn.lacking()[ticks % turn.lacking().size]
     expect now.in_week(week) == was.in_week(week) + 1
     expect now.spent_on(blamed) == was.spent_on(blamed) + 1
+    blame = Blame { week, item: blamed, whereabouts: log.began[blamed] }
+    tally.blamed.increment(blame)
+    expect now.by_blame.get(blame) == tally.blamed[blame]
     tally.scored += 1
     has_given_up = turn.now.diary.entries.last() is some(entry)
       and (entry.who, entry.tick) == (turn.who, turn.was.tick)
@@ -291,7 +326,7 @@ fn Turn.unwanted(self, held: [ThingId]) -> List<ThingId> {
 
 // Rule 5. Someone who needs a hand makes straight for the nearest surface that has room. The only
 // other time that they let go of a thing is to put it away, as near to the front door as they can.
-fn judge_hands(turn: Turn, edit notes: Notes, edit walks: Walks, edit tally: Tally) {
+fn judge_hands(turn: Turn, edit notes: Notes, edit log: Log, edit walks: Walks, edit tally: Tally) {
   (person, place) = (turn.was.person(turn.who), Place.hand(turn.who))
   notes.held.retain(id => turn.was.house.things[id].place == place)
   expect notes.held.size <= 2
@@ -301,17 +336,27 @@ fn judge_hands(turn: Turn, edit notes: Notes, edit walks: Walks, edit tally: Tal
 
   dropped = notes.held.first_where(id => turn.now.house.things[id].place != place)
   unwanted = turn.unwanted(notes.held)
+  if person.step_ticks == 0 { notes.needed_at = none }
   if not unwanted.is_empty() {
+    cell = notes.needed_at else turn.from()
+    notes.needed_at = cell
     candidates = unwanted.filter(id => dropped is none or dropped == id)
     expect candidates.any(id => turn.delivers(id, turn.from(), false, edit walks))
-    if dropped is not none { tally.hands_freed += 1 }
+    if dropped is some(id) {
+      log.left[id] = Need { cell, errand: person.errand }
+      tally.hands_freed += 1
+    }
   } else if dropped is some(id) {
     expect turn.step() is :put_away and person.errand is :tidy | :read | :call | :bins
     expect turn.delivers(id, Spot.doormat.cell(), true, edit walks)
     tally.put_away += 1
   }
 
-  if turn.taken() is some(id) { notes.held.push(id) }
+  if turn.taken() is some(id) {
+    notes.held.push(id)
+    log.picked_up.add(id)
+    log.left.swap_remove(id)
+  }
 }
 
 // The items that they're searching for in this turn.

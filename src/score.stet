@@ -13,8 +13,12 @@ pub type Whereabouts =
   | not_moved   // nobody has ever picked it up
   | left(Need)  // a trouble spot
 
+// What one tick of searching is put down to.
+pub data Blame { week: Size, item: Item, whereabouts: Whereabouts }
+
 pub type Score {
   pub readonly total: Int = 0,
+  pub readonly by_blame: Map<Blame, Int> = Map(),
   by_week: List<Int> = [],
   by_item: [Int; 10] = [0; 10],
 }
@@ -23,12 +27,13 @@ pub type Score {
 
 pub fn Score.new() -> Score { Score {} }
 
-pub fn Score.charge(edit self, week: Size, item: Item) {
+pub fn Score.charge(edit self, blame: Blame) {
   claim @total == old @total + 1
 
-  while @by_week.size <= week { @by_week.push(0) }
-  @by_week[week] += 1
-  @by_item[Int(item)] += 1
+  while @by_week.size <= blame.week { @by_week.push(0) }
+  @by_week[blame.week] += 1
+  @by_item[Int(blame.item)] += 1
+  @by_blame.get_or_insert(blame, 0) += 1
   @total += 1
 }
 
@@ -38,10 +43,12 @@ pub fn Score.in_week(self, week: Size) -> Int {
 
 pub fn Score.spent_on(self, item: Item) -> Int { @by_item[Int(item)] }
 
-test "a tick is charged to its week and to its item" {
+test "a tick is charged to its week, its item and its whereabouts" {
   var score = Score.new()
   item = each(Item.all)
-  score.charge(2, item)
+  blame = Blame { week: 2, item, whereabouts: :in_sight }
+  score.charge(blame)
+  expect score.by_blame == Map.of_pairs([(blame, 1)])
   expect [0, 1, 2, 3].map(week => score.in_week(week)) == [0, 0, 1, 0]
   expect score.spent_on(item) == 1 and score.total == 1
 }

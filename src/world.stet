@@ -10,7 +10,7 @@ import ./house { House, Place, Thing, ThingId }
 import ./memory { Attention, Memory, Sighting }
 import ./plan { Cell }
 import ./routine { Errand, Step }
-import ./score { Need, Score, Whereabouts }
+import ./score { Blame, Need, Score, Whereabouts }
 import ./search { Search }
 
 pub type Person {
@@ -114,6 +114,8 @@ pub fn World.advance(edit self) {
     every id in 0..@house.things.size { is_local_news(old self, self, who, id) }
   }
 
+  // This comes before anyone's turn, since that may move the thing that's blamed.
+  blames = @blames()
   if routine.doorbell_rings(@tick, edit @rng) { @answer_door() }
   for turn, who in Who.all {
     invariant @score.total
@@ -143,7 +145,7 @@ pub fn World.advance(edit self) {
 
     @choose_errand(who)
     spec things = @house.things
-    @act(who)
+    @act(who, blames[turn])
     prove every other: Who {
       if other != who {
         lacks_something(@house.things, other) == lacks_something(things, other)
@@ -188,7 +190,7 @@ fn World.begin(edit self, who: Who, errand: Errand) {
 type Progress = busy | done | abandoned
 
 // Spends one tick on the first step of this person's errand.
-fn World.act(edit self, who: Who) {
+fn World.act(edit self, who: Who, blame: Blame?) {
   // The score goes up by one if this is a search before leaving, and otherwise stays as it was.
   claim @score.total == old @score.total + if is_held_up(old self, who) { 1 } else { 0 }
 
@@ -224,7 +226,7 @@ fn World.act(edit self, who: Who) {
     :clear_off(surface) => @clear_off(who, surface)
     :put_away => @put_away(who)
     :travel_light => @travel_light(who)
-    :gather => @gather(who)
+    :gather => @gather(who, blame)
     :stay_out => {
       @house.set_presence(who, :out)
       :busy

@@ -551,6 +551,8 @@ fn World.advance_with(edit self, edit judge: Referee) {
   var replay = copy self
   @advance()
 
+  judge.begin_tick(replay)
+  blames = replay.blames()
   if routine.doorbell_rings(replay.tick, edit replay.rng) { replay.answer_door() }
   for who in Who.all {
     earlier = copy replay
@@ -559,7 +561,7 @@ fn World.advance_with(edit self, edit judge: Referee) {
     expect replay.person(who).memory == earlier.person(who).memory
 
     was = copy replay
-    replay.act(who)
+    replay.act(who, blames[Int(who)])
     judge.judge(referee.Turn { who, was, now: replay })
   }
 
@@ -600,6 +602,7 @@ test "a referee agrees with every turn of eight days, in a bare house and in one
   expect judge.tally.scored == world.score.total and world.score.total > 200
   expect judge.tally.hands_freed > 200 and judge.tally.put_away > 20 and judge.tally.searches > 200
   expect judge.tally.swept > 200
+  expect world.score.by_blame == judge.tally.blamed
 }
 
 // Moves a surface that this person is searching or has searched, often within their own room.
@@ -626,6 +629,7 @@ test "the referee agrees when the player keeps moving what people are searching"
   }
 
   expect judge.tally.followed > 20 and judge.tally.resumed > 3
+  expect world.score.by_blame == judge.tally.blamed
 }
 
 fn left_at(spot: plan.Spot, errand: Errand) -> Whereabouts {
@@ -704,4 +708,60 @@ test "of two that are as near to the doormat, the older counts" {
   var world = glasses_on_the_bed()
   expect world.add_thing(:bens_glasses, testing.surface_at(world.house, Cell { x: 3, y: 3 }))
   expect world.whereabouts(:bens_glasses) == left_at(:bens_pillow, :sleep)
+}
+
+// The ticks that a thing has cost in the first week, by where it was.
+fn World.cost_of(self, item: Item) -> List<(Whereabouts, Int)> {
+  @score.by_blame.filter_map((blame, ticks) => {
+    if (blame.week, blame.item) == (0, item) { (blame.whereabouts, ticks) } else { none }
+  })
+}
+
+test "a search counts for the spot where the hand was needed, even after the table is moved" {
+  var world = ben_in_the_armchair()
+  world.answer_door()
+  _ = world.play_out(:ben)
+  if each(false, true) { world.move_table(testing.coffee_table, kitchen_corner) }
+  (who, item) = each((Who.dot, Item.dots_purse), (Who.cal, Item.cals_phone))
+  world.go_out(who)
+  expect world.cost_of(item) == [(left_at(:armchair, :answer), world.score.spent_on(item))]
+}
+
+test "each step counts by where the thing was as it began, whoever moves it in that step" {
+  var world = World.new(1)
+  tray = Cell { x: 13, y: 17 }
+  grab(edit world.house, :dot, :dots_glasses)
+  world.begin(:cal, :wash)
+  _ = world.perform(:cal, [:fetch([:dots_purse]), :go(:sofa_left), :free_hands(2), :go(:bath)])
+  world.add_surface(Surface { kind: :tray, cell: tray })
+  walk(edit world.house, :ada, plan.Spot.sofa_left.cell())
+
+  // Dot saw where Cal left it, and is now 23 steps from the tray's side.
+  walk(edit world.house, :dot, Cell { x: 13, y: 1 })
+  _ = world.play_out(:dot, ticks: 0)
+
+  // Ada has her turn before Dot's. She picks the purse up in the 12th step, and leaves it in the
+  // 20th.
+  world.begin(:dot, :leave)
+  world.assign(:dot, [:gather, :stay(100)])
+  world.assign(:ada, [:stay(10), :clear_off(testing.surface_at(world.house, sofa))])
+  for _ in 0..12 { world.advance() }
+  expect world.is_holding(:ada, :dots_purse)
+  world.assign(:ada, [:stay(6), :free_hands(2), :stay(100)])
+  for _ in 0..8 { world.advance() }
+  expect world.cell_of(:dots_purse) == tray
+  for _ in 0..4 { world.advance() }
+  expect world.missing(:dot).is_empty() and world.score.total == 24
+  expect world.cost_of(:dots_purse)
+    == [(left_at(:sofa_left, :wash), 12), (:in_hand, 8), (:in_sight, 4)]
+}
+
+test "a search counts for the spare that's nearer the door, though it's for the one on the bed" {
+  var world = glasses_on_the_bed()
+  (cell, expected) =
+    each((kitchen_table, Whereabouts.not_moved), (Cell { x: 7, y: 8 }, Whereabouts.in_sight))
+  grab(edit world.house, :ben, :bens_keys)
+  expect world.add_thing(:bens_glasses, testing.surface_at(world.house, cell))
+  world.go_out(:ben)
+  expect world.cost_of(:bens_glasses) == [(expected, world.score.total)]
 }
