@@ -3,6 +3,7 @@ import ./family { Item }
 import ./furniture { Obstacle, SurfaceId }
 import ./game { Game, Refusal, Ware }
 import ./plan { Cell, Direction }
+import ./trouble { Period, Scope }
 
 // Every `period`, the game runs this many ticks.
 pub table Speed | period: Duration | ticks: Int {
@@ -24,6 +25,7 @@ pub data App {
   cursor: Cell = Cell { x: 8, y: 17 },
   followed: Item? = none,
   lifted: SurfaceId? = none,  // It stays where it is, and in use, until it's set down.
+  viewed: Period? = none,     // whose trouble spots are showing
   complaint: Text = "",       // why the last thing that the player tried was refused
 }
 
@@ -72,8 +74,33 @@ pub fn App.buy_spare(edit self) {
 
 // Esc undoes one thing at a time.
 pub fn App.cancel(edit self) {
-  if @lifted is not none { @lifted = none } else { @followed = none }
+  if @lifted is not none {
+    @lifted = none
+  } else if @followed is not none {
+    @followed = none
+  } else {
+    @viewed = none
+  }
 }
+
+pub fn App.toggle_trouble(edit self) {
+  if @viewed is not none {
+    @viewed = none
+  } else {
+    @viewed = if @game.is_over() { :all_weeks } else { :week(@game.latest_week()) }
+  }
+}
+
+// `change` is 1 for later and -1 for earlier. All weeks come after the latest, and there's nothing
+// past either end.
+pub fn App.change_period(edit self, change: Int) {
+  periods = List.filled_by(@game.latest_week() + 1, week => Period.week(week)) + [Period.all_weeks]
+  at = periods.find(@viewed else return) else panic("only a week that has begun is viewed")
+  if periods.get(at + change) is some(period) { @viewed = period }
+}
+
+// What the trouble spots are counting, if they're showing.
+pub fn App.scope(self) -> Scope? { Scope { period: try @viewed, item: @followed } }
 
 // Lifts the furniture under the cursor, or sets down what was lifted.
 pub fn App.lift_or_set_down(edit self) {

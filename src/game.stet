@@ -64,6 +64,9 @@ pub fn Game.is_over(self) -> Bool { @world.tick >= weeks * calendar.ticks_per_we
 // The week that's being played, from 0, or the last one once it's over.
 pub fn Game.week(self) -> Size { min(calendar.week(@world.tick), weeks - 1) }
 
+// The latest week in which the clock has run, or the first before it has run at all.
+pub fn Game.latest_week(self) -> Size { calendar.week(max(@world.tick - 1, 0)) }
+
 // Runs one tick, unless the game is over.
 pub fn Game.advance(edit self) {
   // Time alone adds or loses no thing, moves no furniture and costs no money.

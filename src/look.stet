@@ -13,6 +13,7 @@ pub const ink: Rgb = 0xdcd7cd
 pub const faint: Rgb = 0x8a8794
 pub const shadow: Rgb = 0x5c5a68
 pub const alarm: Rgb = 0xffc83d
+const flare: Rgb = 0xd81b60
 pub const plaster: Rgb = 0x9a8f80
 
 fn channel(color: Rgb, shift: Int) -> u8 {
@@ -28,6 +29,9 @@ fn to_color(color: Rgb) -> tui.Color {
 pub fn style(color: Rgb, background: Rgb = night, bold: Bool = false) -> Style {
   Style { color: to_color(color), background: to_color(background), bold }
 }
+
+// A trouble spot's number, whose color nothing else has.
+pub fn spot_style() -> Style { style(0xffffff, flare, bold: true) }
 
 pub fn blank_frame(columns: Int, rows: Int) -> Frame {
   var frame = Frame.new((columns, rows))

@@ -1,10 +1,12 @@
-// The panel beside the house: what each person is doing, and what each thing has cost.
+// The panel beside the house: what each person is doing, and what each thing has cost, or
+// else the trouble spots.
 import extra/tui { Frame }
 import ./calendar
 import ./family { Item, Who }
 import ./game { Game, weeks }
 import ./look
 import ./map
+import ./trouble { Scope, Summary }
 import ./world { World }
 
 pub const columns = 24
@@ -26,6 +28,39 @@ pub fn draw(game: Game, followed: Item?) -> Frame {
   frame.put(16, row, "laundry", look.style(look.ink))
   draw_weeks(edit frame, row + 1, game)
   frame
+}
+
+pub fn draw_trouble(summary: Summary, scope: Scope) -> Frame {
+  var frame = look.blank_frame(columns, map.rows)
+  frame.put(0, 0, "Trouble spots", look.style(look.ink, bold: true))
+  period: Text = if scope.period is :week(week) { "Week {week + 1}" } else { "All weeks" }
+  put_right(edit frame, 0, period, look.style(look.ink, bold: true))
+  if scope.item is some(item) {
+    name: Text = if item is :mug { "mugs" } else { item.title() }
+    frame.put(0, 1, "Only {name}", look.style(look.item_look(item).1, bold: true))
+  }
+
+  for at, spot in summary.listed {
+    room = spot.cell.room() else panic("people stand on the floor")
+    draw_time(edit frame, 3 + at, "  {room.title}", spot.ticks, look.style(look.ink))
+    frame.put(0, 3 + at, "{at + 1}", look.spot_style())
+  }
+
+  draw_time(edit frame, 9, "Other spots", summary.other_spots, look.style(look.faint))
+  draw_time(edit frame, 10, "In a hand", summary.in_hand, look.style(look.faint))
+  draw_time(edit frame, 11, "In plain sight", summary.in_sight, look.style(look.faint))
+  draw_time(edit frame, 12, "Not moved yet", summary.not_moved, look.style(look.faint))
+  draw_time(edit frame, 13, "Total", summary.total, look.style(look.alarm, bold: true))
+  for row, line in ["A spot is where someone", "needed a free hand. Try", "a tray beside it."] {
+    frame.put(0, 15 + row, line, look.style(look.faint))
+  }
+
+  frame
+}
+
+fn draw_time(edit frame: Frame, row: Int, name: Str, ticks: Int, style: tui.Style) {
+  frame.put(0, row, name, style)
+  put_right(edit frame, row, calendar.duration_text(ticks), style)
 }
 
 fn put_right(edit frame: Frame, row: Int, text: Str, style: tui.Style) {

@@ -10,6 +10,8 @@ import ./look
 import ./map
 import ./plan { Direction }
 import ./sidebar
+import ./trails { Trails }
+import ./trouble
 
 const columns = map.columns + 1 + sidebar.columns
 const min_rows = 24
@@ -71,6 +73,9 @@ fn handle_keys(edit app: App) {
     if ui.is_pressed(:char(look.item_key(item))) { app.follow(item) }
   }
 
+  if ui.is_pressed(:char('w')) { app.toggle_trouble() }
+  if ui.is_pressed(:char('[')) { app.change_period(-1) }
+  if ui.is_pressed(:char(']')) { app.change_period(1) }
   if ui.is_pressed(:escape) { app.cancel() }
   if ui.is_pressed(:char('?')) { app.card = :help }
   if ui.is_pressed(:char(' ')) { app.is_paused = not app.is_paused }
@@ -102,17 +107,11 @@ fn draw(app: App, rows: Int) -> Frame {
   var frame = look.blank_frame(columns, rows)
   draw_header(edit frame, app)
   frame.put_frame(0, 1, draw_house(app))
-  frame.put_frame(map.columns + 1, 1, sidebar.draw(app.game, app.followed))
+  frame.put_frame(map.columns + 1, 1, draw_sidebar(app))
   draw_status(edit frame, app, map.rows + 1)
   draw_diary(edit frame, app, map.rows + 2, rows - 2)
   draw_keys(edit frame, rows - 2, furnishing_help(app))
-  draw_keys(edit frame, rows - 1, [
-    ("0-9", "follow a thing"),
-    ("space", "pause"),
-    ("- +", "speed"),
-    ("?", "help"),
-    ("q", "quit"),
-  ])
+  draw_keys(edit frame, rows - 1, looking_help(app))
   if app.card is some(showing) {
     card = match showing {
       :help => cards.help()
@@ -140,9 +139,29 @@ fn furnishing_help(app: App) -> List<(Text, Text)> {
   [("←↑↓→", "cursor")] + wares + [("m", "move"), ("b", spare)]
 }
 
+fn looking_help(app: App) -> List<(Text, Text)> {
+  looking: List<(Text, Text)> = if app.viewed is none {
+    [("0-9", "follow a thing"), ("w", "trouble spots")]
+  } else {
+    [("0-9", "follow"), ("w", "close"), ("[ ]", "week")]
+  }
+
+  looking + [("space", "pause"), ("- +", "speed"), ("?", "help"), ("q", "quit")]
+}
+
+fn draw_sidebar(app: App) -> Frame {
+  scope = app.scope() else return sidebar.draw(app.game, app.followed)
+  sidebar.draw_trouble(trouble.summarize(app.game.world.score, scope), scope)
+}
+
 fn draw_house(app: App) -> Frame {
   house = app.game.world.house
-  var frame = map.draw(house, app.game.trails, app.followed)
+  var frame = if app.viewed is none or app.followed is not none {
+    map.draw(house, app.game.trails, app.followed)
+  } else {
+    map.draw(house, Trails.new(), none)
+  }
+
   if app.followed is some(item) {
     ids = house.things_like([item])
     for cell in ids.filter_map(id => app.game.world.false_belief(id)) {

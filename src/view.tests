@@ -222,3 +222,118 @@ test "no keys at any size break the screen" (choices: List<u8>, width: u8, heigh
     expect player.screen.contains("Time lost")
   }
 }
+
+// The rows of the sidebar that aren't blank, with single spaces.
+fn Player.sidebar(self) -> List<Text> {
+  rows = @screen.lines()[1..20].map(line => {
+    var row = ""
+    for at, char in line.char_list() {
+      if at > map.columns { row.push_char(char) }
+    }
+
+    row.words().list().join(" ")
+  })
+
+  rows.filter(row => not row.is_empty())
+}
+
+// The view's title and times, or nothing if it's closed.
+fn Player.trouble(self) -> List<Text> {
+  rows = @sidebar()
+  total = rows.find_where(row => row.starts_with("Total ")) else return []
+  copy rows[..total + 1]
+}
+
+// Runs the game behind the interface's back, so that it doesn't stop.
+fn Player.skip_to(edit self, tick: Int) {
+  while @app.game.world.tick < tick { @app.game.advance() }
+  @press("")
+}
+
+const no_time: List<Text> = [
+  "Other spots 0m", "In a hand 0m", "In plain sight 0m", "Not moved yet 0m", "Total 0m",
+]
+
+const first_week: List<Text> = [
+  "Trouble spots Week 1",
+  "1 kitchen 40m",
+  "2 back bedroom 23m",
+  "3 hall 23m",
+  "4 bathroom 18m",
+  "5 kitchen 15m",
+  "Other spots 47m",
+  "In a hand 1h54m",
+  "In plain sight 1h35m",
+  "Not moved yet 39m",
+  "Total 6h57m",
+]
+
+test "before the first step, w shows week 1 with no time on any line, in place of the sidebar" {
+  var player = Player.new()
+  expect player.screen.contains("w trouble spots")
+  player.press("w")
+  expect player.trouble() == ["Trouble spots Week 1"] + no_time
+  expect not player.screen.contains("Dot asleep") and player.screen.contains("w close")
+  player.press(each("w", escape))
+  expect player.trouble().is_empty() and player.screen.contains("Dot asleep")
+}
+
+test "the view lists a week's worst spots, or one thing's, and Esc undoes one thing at a time" {
+  var player = Player.new()
+  player.skip_to(calendar.ticks_per_week)
+  player.press("w")
+  expect player.trouble() == first_week
+  player.press("8")
+  expect player.trouble() == [
+    "Trouble spots Week 1",
+    "Only Dot's glasses",
+    "1 kitchen 40m",
+    "2 kitchen 15m",
+    "Other spots 0m",
+    "In a hand 48m",
+    "In plain sight 13m",
+    "Not moved yet 5m",
+    "Total 2h02m",
+  ]
+
+  player.press("9" + up.repeat(2) + left.repeat(4) + "m")
+  player.press(escape)
+  expect player.app.lifted is none
+  expect player.trouble() == ["Trouble spots Week 1", "Only mugs"] + no_time
+  player.press(escape)
+  expect player.trouble() == first_week
+  player.press(escape)
+  expect player.trouble().is_empty()
+}
+
+test "[ and ] go through the weeks in which the clock has run, and then all weeks" {
+  var player = Player.new()
+  player.skip_to(calendar.ticks_per_week)
+  player.press("[]")
+  expect player.trouble().is_empty()
+  player.press("w]")
+  expect player.trouble()[0] == "Trouble spots All weeks"
+  player.press("][")
+
+  // The clock goes on, and the view stays on its week.
+  player.wait(40ms)
+  expect player.trouble() == first_week
+  for (key, title) in [("[", "Week 1"), ("]", "Week 2"), ("]", "All weeks"), ("ww", "Week 2")] {
+    player.press(key)
+    expect player.trouble()[0] == "Trouble spots {title}"
+  }
+}
+
+test "the view hides the trails, but for the trail and the ? of a thing that's followed" {
+  var player = Player.new()
+  player.press("3" + up.repeat(2) + left.repeat(4) + "m" + right.repeat(4) + "m")
+  player.skip_to(200)
+  followed = draw_house(player.app).text()
+  expect followed.contains("□  ?  □")
+  player.press("w")
+  expect draw_house(player.app).text() == followed
+  player.press("3")
+  expect not player.screen.contains("•") and not player.screen.contains("·")
+  player.press("w")
+  expect player.screen.contains("•")
+}
