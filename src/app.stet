@@ -1,4 +1,5 @@
 // The state of the interface, and what the player can do to it.
+import ./calendar
 import ./family { Item }
 import ./furniture { Obstacle, SurfaceId }
 import ./game { Game, Refusal, Ware }
@@ -102,6 +103,19 @@ pub fn App.change_period(edit self, change: Int) {
 // What the trouble spots are counting, if they're showing.
 pub fn App.scope(self) -> Scope? { Scope { period: try @viewed, item: @followed } }
 
+// The cells of the trouble spots that are listed, with the worst first.
+pub fn App.listed_cells(self) -> List<Cell> {
+  scope = @scope() else return []
+  trouble.summarize(@game.world.score, scope).listed.map(spot => spot.cell)
+}
+
+// From the last one, or from anywhere else, it goes to the first.
+pub fn App.go_to_next_spot(edit self) {
+  cells = @listed_cells()
+  if cells.is_empty() { return }
+  @cursor = cells[if cells.find(@cursor) is some(at) { (at + 1) % cells.size } else { 0 }]
+}
+
 // Lifts the furniture under the cursor, or sets down what was lifted.
 pub fn App.lift_or_set_down(edit self) {
   if @lifted is some(id) {
@@ -127,6 +141,11 @@ pub fn App.status(self) -> Text {
   house = @game.world.house
   if @lifted is some(id) {
     return "Moving the {house.furniture.surfaces[id].title()}: m sets it down, and Esc leaves it."
+  }
+
+  if @scope() is some(scope) and trouble.detail(@game.world.score, scope, @cursor) is some(spot) {
+    time = calendar.duration_text(spot.ticks)
+    return "{time} lost from here. Worst: {spot.item.title()}, left {spot.errand.purpose}."
   }
 
   room = @cursor.room() else return "A wall."

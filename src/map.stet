@@ -91,8 +91,14 @@ pub fn highlight(edit frame: Frame, house: House, id: ThingId) {
 }
 
 // Marks where a thing's owner wrongly believes it to be.
-pub fn draw_belief(edit frame: Frame, cell: Cell) {
-  put(edit frame, cell, 1, "?", look.style(look.night, look.alarm, bold: true))
+pub fn draw_belief(edit frame: Frame, cell: Cell, offset: Int = 1) {
+  put(edit frame, cell, offset, "?", look.style(look.night, look.alarm, bold: true))
+}
+
+// A trouble spot's number covers whatever is there, but a belief moves aside for it.
+pub fn draw_number(edit frame: Frame, cell: Cell, number: Int, has_belief: Bool) {
+  put(edit frame, cell, 1, "{number}", look.spot_style())
+  if has_belief { draw_belief(edit frame, cell, offset: 2) }
 }
 
 // Someone who's searching has a question mark in their right hand, which is always free.

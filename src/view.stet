@@ -6,6 +6,7 @@ import ./calendar
 import ./cards
 import ./family { Item, Who }
 import ./game { Ware }
+import ./house { ThingId }
 import ./look
 import ./map
 import ./plan { Direction }
@@ -76,6 +77,7 @@ fn handle_keys(edit app: App) {
   if ui.is_pressed(:char('w')) { app.toggle_trouble() }
   if ui.is_pressed(:char('[')) { app.change_period(-1) }
   if ui.is_pressed(:char(']')) { app.change_period(1) }
+  if ui.is_pressed(:tab) { app.go_to_next_spot() }
   if ui.is_pressed(:escape) { app.cancel() }
   if ui.is_pressed(:char('?')) { app.card = :help }
   if ui.is_pressed(:char(' ')) { app.is_paused = not app.is_paused }
@@ -143,7 +145,7 @@ fn looking_help(app: App) -> List<(Text, Text)> {
   looking: List<(Text, Text)> = if app.viewed is none {
     [("0-9", "follow a thing"), ("w", "trouble spots")]
   } else {
-    [("0-9", "follow"), ("w", "close"), ("[ ]", "week")]
+    [("0-9", "follow"), ("w", "close"), ("[ ]", "week"), ("tab", "spot")]
   }
 
   looking + [("space", "pause"), ("- +", "speed"), ("?", "help"), ("q", "quit")]
@@ -162,20 +164,20 @@ fn draw_house(app: App) -> Frame {
     map.draw(house, Trails.new(), none)
   }
 
-  if app.followed is some(item) {
-    ids = house.things_like([item])
-    for cell in ids.filter_map(id => app.game.world.false_belief(id)) {
-      map.draw_belief(edit frame, cell)
-    }
-
-    for id in ids { map.highlight(edit frame, house, id) }
-  }
+  ids: List<ThingId> = if app.followed is some(item) { house.things_like([item]) } else { [] }
+  beliefs = ids.filter_map(id => app.game.world.false_belief(id))
+  for cell in beliefs { map.draw_belief(edit frame, cell) }
+  for id in ids { map.highlight(edit frame, house, id) }
 
   for who in Who.all {
     if app.game.world.is_searching_to_leave(who) { map.draw_worry(edit frame, house, who) }
   }
 
   map.draw_cursor(edit frame, app.cursor, app.lifted.map(id => house.furniture.surfaces[id].kind))
+  for at, cell in app.listed_cells() {
+    map.draw_number(edit frame, cell, at + 1, beliefs.has(cell))
+  }
+
   frame
 }
 

@@ -1,4 +1,5 @@
 // A Session runs the view with no terminal.
+import ./testing
 
 type Player { app: App, session: ui.Session, screen: Text = "" }
 
@@ -271,8 +272,9 @@ const first_week: List<Text> = [
 test "before the first step, w shows week 1 with no time on any line, in place of the sidebar" {
   var player = Player.new()
   expect player.screen.contains("w trouble spots")
-  player.press("w")
+  player.press("w\t")
   expect player.trouble() == ["Trouble spots Week 1"] + no_time
+  expect player.app.cursor == App.new(1).cursor
   expect not player.screen.contains("Dot asleep") and player.screen.contains("w close")
   player.press(each("w", escape))
   expect player.trouble().is_empty() and player.screen.contains("Dot asleep")
@@ -331,9 +333,78 @@ test "the view hides the trails, but for the trail and the ? of a thing that's f
   followed = draw_house(player.app).text()
   expect followed.contains("□  ?  □")
   player.press("w")
-  expect draw_house(player.app).text() == followed
+  expect player.app.listed_cells().is_empty() and draw_house(player.app).text() == followed
   player.press("3")
   expect not player.screen.contains("•") and not player.screen.contains("·")
   player.press("w")
   expect player.screen.contains("•")
+}
+
+fn Player.status(self) -> Text { @screen.lines()[20].trim() }
+
+// The three columns that a cell of the house takes up.
+fn Player.shown_on(self, cell: plan.Cell) -> Text {
+  chars = @screen.lines()[1 + cell.y].char_list()
+  chars[cell.x * 3 - 1..cell.x * 3 + 2].map(char => "{char}").join("")
+}
+
+test "each listed spot has its number on its cell, and Tab goes round them" {
+  var player = Player.new()
+  player.skip_to(calendar.ticks_per_week)
+  player.press("\t")
+  expect player.app.cursor == App.new(1).cursor
+
+  // Dot is asleep under the 2.
+  player.press("w")
+  spots = [plan.Spot.kettle, :dots_pillow, :doormat, :bath, :east_chair]
+  expect spots.map(spot => player.shown_on(spot.cell())) == ["┄1┄", "(2)", "┄3┄", "┄4┄", " 5 "]
+  for at, spot in spots {
+    player.press("\t")
+    expect player.app.cursor == spot.cell() and player.shown_on(spot.cell()) == "[{at + 1}]"
+  }
+
+  player.press("\t")
+  expect player.status() == "40m lost from here. Worst: Dot's glasses, left to make tea."
+  player.press("w")
+  expect player.status() == "In the kitchen: the mat by the kettle."
+  expect player.shown_on(plan.Spot.dots_pillow.cell()) == "(d)"
+}
+
+test "a spot that isn't listed has its status too, and lifting and refusals keep their messages" {
+  var player = Player.new()
+  player.skip_to(calendar.ticks_per_week)
+  player.press("w")
+  unlisted = plan.cells.first_where(cell => {
+    not player.app.listed_cells().has(cell)
+      and trouble.detail(player.app.game.world.score, trouble.Scope { period: :week(0) }, cell)
+        is not none
+  })
+
+  player.app.cursor = unlisted else panic("week 1 has other spots")
+  player.press("")
+  expect player.status().contains(" lost from here. Worst: ")
+  player.press("\tt")
+  expect player.status() == "People need that spot."
+  player.press("9")
+  expect player.status() == "In the kitchen: the mat by the kettle."
+
+  player.app.cursor = testing.kitchen_table
+  player.press("9m\t")
+  expect player.status().starts_with("Moving the kitchen table")
+  expect player.shown_on(plan.Spot.kettle.cell()) == "┬1┬"
+}
+
+test "a ? shows beside a spot's number" {
+  var player = Player.new()
+  player.press("w]8")
+  glasses = testing.id_of(player.app.game.world.house, :dots_glasses)
+  loop {
+    for _ in 0..20 { player.app.game.advance() }
+    expect not player.app.game.is_over()
+    cell = player.app.game.world.false_belief(glasses) else continue
+    at = player.app.listed_cells().find(cell) else continue
+    player.press("")
+    expect player.shown_on(cell).ends_with("{at + 1}?")
+    return
+  }
 }
