@@ -1,7 +1,8 @@
 #!/usr/bin/env python3
 """Plays all eight weeks of the built program, $PROGRAM, at top speed, which takes 90 seconds.
 
-It mashes keys all the while, so that the allowance is spent and furniture keeps moving.
+It mashes keys all the while, so that the allowance is spent and furniture keeps moving, and
+presses Space at each stop.
 """
 import fcntl
 import os
@@ -13,7 +14,7 @@ import subprocess
 import termios
 import time
 
-KEYS = [b"\x1b[A", b"\x1b[B", b"\x1b[C", b"\x1b[D"] * 8 + [bytes([key]) for key in b"hhtsmmb1358"]
+KEYS = [b"\x1b[A", b"\x1b[B", b"\x1b[C", b"\x1b[D"] * 8 + [bytes([key]) for key in b"hhtsmmb1358w[]\t"]
 
 keyboard, terminal = pty.openpty()
 fcntl.ioctl(terminal, termios.TIOCSWINSZ, struct.pack("4H", 50, 160, 0, 0))
@@ -37,7 +38,10 @@ try:
     random.seed(1)
     read_until(b"Where the Glasses Went", 10)
     os.write(keyboard, b" +++")
-    read_until(b"play again", 180, mash=True)
+    for _ in range(7):
+        read_until(b"paused", 60, mash=True)
+        os.write(keyboard, b" ")
+    read_until(b"play again", 60, mash=True)
     os.write(keyboard, b"q")
     try:
         while os.read(keyboard, 65536):

@@ -17,26 +17,46 @@ pub table Speed | period: Duration | ticks: Int {
 
 pub type Card = help | report
 
+// At the end of a week, the game stops until the player lets it go on.
+pub type Pace = running | paused | stopped
+
 pub data App {
   seed: Int,
   game: Game,
   card: Card? = :help,  // The clock stops while one is showing.
   speed: Speed = :walk,
-  is_paused: Bool = false,
+  pace: Pace = :running,
   cursor: Cell = Cell { x: 8, y: 17 },
   followed: Item? = none,
   lifted: SurfaceId? = none,  // It stays where it is, and in use, until it's set down.
   viewed: Period? = none,     // whose trouble spots are showing
   complaint: Text = "",       // why the last thing that the player tried was refused
+  has_news: Bool = false,     // A week has ended since the last key.
 }
 
 pub fn App.new(seed: Int) -> App { App { seed, game: Game.new(seed) } }
 
-pub fn App.is_running(self) -> Bool { @card is none and not @is_paused and not @game.is_over() }
+pub fn App.is_running(self) -> Bool { @card is none and @pace is :running and not @game.is_over() }
 
 pub fn App.run_period(edit self) {
-  for _ in 0..@speed.ticks { @game.advance() }
-  if @game.is_over() { (@card, @lifted) = (:report, none) }
+  for _ in 0..@speed.ticks {
+    if not @is_running() { return }
+    @game.advance()
+    if @game.world.tick % calendar.ticks_per_week == 0 { @end_week() }
+  }
+}
+
+fn App.end_week(edit self) {
+  if @game.is_over() {
+    (@card, @lifted) = (:report, none)
+  } else {
+    (@pace, @viewed, @has_news, @complaint) = (:stopped, :week(@game.latest_week()), true, "")
+  }
+}
+
+pub fn App.pause_or_go_on(edit self) {
+  if @pace is :stopped { @viewed = none }
+  @pace = if @pace is :running { :paused } else { :running }
 }
 
 pub fn App.play_again(edit self) { self = App { ..App.new(@seed + 1), card: none } }
@@ -136,8 +156,17 @@ pub fn App.lift_or_set_down(edit self) {
   }
 }
 
-// Says what's under the cursor.
+// How the latest week went, for the whole house.
+fn App.news(self) -> Text {
+  week = @game.latest_week()
+  lost = calendar.duration_text(@game.world.score.in_week(week))
+  left_alone = calendar.duration_text(@game.untouched.score.in_week(week))
+  "Week {week + 1}: {lost} lost, against {left_alone} left alone. Space goes on."
+}
+
+// Says what's under the cursor, unless a week has just ended.
 pub fn App.status(self) -> Text {
+  if @has_news { return @news() }
   house = @game.world.house
   if @lifted is some(id) {
     return "Moving the {house.furniture.surfaces[id].title()}: m sets it down, and Esc leaves it."

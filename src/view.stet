@@ -60,9 +60,10 @@ fn dismiss_card(edit app: App) {
 }
 
 fn handle_keys(edit app: App) {
-  // A complaint stays until the next key.
+  // A complaint, or the news of a week, stays until the next key.
   ui.intercept_keys(_ => {
     app.complaint.clear()
+    app.has_news = false
     false
   })
 
@@ -80,7 +81,7 @@ fn handle_keys(edit app: App) {
   if ui.is_pressed(:tab) { app.go_to_next_spot() }
   if ui.is_pressed(:escape) { app.cancel() }
   if ui.is_pressed(:char('?')) { app.card = :help }
-  if ui.is_pressed(:char(' ')) { app.is_paused = not app.is_paused }
+  if ui.is_pressed(:char(' ')) { app.pause_or_go_on() }
   if ui.is_pressed(:char('+')) or ui.is_pressed(:char('=')) { app.change_speed(1) }
   if ui.is_pressed(:char('-')) { app.change_speed(-1) }
   if not app.game.is_over() {
@@ -148,7 +149,8 @@ fn looking_help(app: App) -> List<(Text, Text)> {
     [("0-9", "follow"), ("w", "close"), ("[ ]", "week"), ("tab", "spot")]
   }
 
-  looking + [("space", "pause"), ("- +", "speed"), ("?", "help"), ("q", "quit")]
+  space: Text = if app.pace is :stopped { "go on" } else { "pause" }
+  looking + [("space", space), ("- +", "speed"), ("?", "help"), ("q", "quit")]
 }
 
 fn draw_sidebar(app: App) -> Frame {
@@ -206,7 +208,7 @@ fn draw_header(edit frame: Frame, app: App) {
     )
   }
 
-  if app.is_paused {
+  if app.pace is not :running {
     frame.put(27, 0, " paused ", look.style(look.night, look.ink))
   }
 

@@ -23,6 +23,12 @@ fn Player.wait(edit self, time: Duration) {
   }
 }
 
+// Runs the clock until it stops, without drawing each frame on the way.
+fn Player.run_week(edit self) {
+  while @app.is_running() { @app.run_period() }
+  @press("")
+}
+
 test "the first screen has the house, the clock, the money and the family" {
   screen = Player.new().screen
   for text in ["kitchen", "Week 1/8  Mon 06:45", "$30 to spend", "Dot asleep", "∞ glasses"] {
@@ -105,8 +111,10 @@ test "the header and the report give the player's own score, and not the untouch
     player.press(keys + "t")
   }
 
-  while not player.app.game.is_over() { player.app.run_period() }
-  player.press("")
+  while not player.app.game.is_over() {
+    player.run_week()
+    if player.app.pace is :stopped { player.press(" ") }
+  }
 
   (mine, untouched) = (player.app.game.world.score.total, player.app.game.untouched.score.total)
   expect mine / 4 < untouched / 4
@@ -407,4 +415,138 @@ test "a ? shows beside a spot's number" {
     expect player.shown_on(cell).ends_with("{at + 1}?")
     return
   }
+}
+
+test "the game stops when a week ends, part way through a period, and only Space goes on" {
+  var player = Player.new()
+  player.press("-")
+  player.wait(160ms)
+  expect player.app.game.world.tick == 1
+  player.press("++++")
+  player.wait(12s)
+  expect player.screen.starts_with("Week 2/8  Mon 06:45") and player.screen.contains(" paused ")
+  expect player.app.game.world.tick == calendar.ticks_per_week
+  expect Who.all.all(who => player.app.game.world.house.body(who).presence is :asleep)
+  expect player.screen.contains("$50 to spend") and player.trouble() == first_week
+  expect player.status() == "Week 1: 6h57m lost, against 6h57m left alone. Space goes on."
+
+  player.press("\t")
+  expect player.status() == "40m lost from here. Worst: Dot's glasses, left to make tea."
+  for keys in ["8", escape, escape, "+", "\r", "?", " "] {
+    player.press(keys)
+    player.wait(200ms)
+  }
+
+  expect player.trouble().is_empty() and player.screen.contains(" paused ")
+  expect player.app.game.world.tick == calendar.ticks_per_week
+  player.press("w")
+  expect player.trouble() == first_week
+  player.press(" ")
+  player.wait(40ms)
+  expect player.trouble().is_empty() and player.app.game.world.tick == calendar.ticks_per_week + 96
+}
+
+test "at every speed, the clock stops on the week's last step" {
+  var player = Player.new()
+  player.skip_to(calendar.ticks_per_week - 7)
+  player.app.speed = each(Speed.all)
+  player.press("b")
+  expect player.status().starts_with("First press a number")
+  player.wait(2s)
+  expect player.app.game.world.tick == calendar.ticks_per_week
+  expect player.status() == "Week 1: 6h57m lost, against 6h57m left alone. Space goes on."
+}
+
+test "a whole game has seven stops, and afterward each week is as it was" {
+  set_time_limit(120s)
+  var player = Player.new(), weeks = List<List<Text>>()
+  player.run_week()
+  while not player.app.game.is_over() {
+    weeks.push(player.trouble())
+    player.press(" ")
+    player.run_week()
+  }
+
+  expect weeks.size == 7 and weeks[0] == first_week
+  expect weeks[1][1] == "1 living room 3h20m" and weeks[1].last() == "Total 9h58m"
+  expect player.screen.contains("8 weeks later") and player.trouble().is_empty()
+
+  player.press("xw")
+  all_weeks = player.trouble()
+  expect all_weeks[..3]
+    == ["Trouble spots All weeks", "1 living room 13h30m", "2 living room 8h32m"]
+  expect all_weeks[9..] == ["Not moved yet 39m", "Total 73h38m"]
+  expect player.shown_on(plan.Spot.sofa_left.cell()) == "▐1▄"
+  expect player.shown_on(plan.Spot.armchair.cell()) == "▐2▌"
+  player.press("]")
+  expect player.trouble() == all_weeks
+  player.press("[")
+  expect player.trouble()[0] == "Trouble spots Week 8"
+  for week in weeks.reversed() + [first_week] {
+    player.press("[")
+    expect player.trouble() == week
+  }
+
+  player.press("9")
+  for _ in 0..9 {
+    expect player.trouble()[1..] == ["Only mugs"] + no_time
+    player.press("]")
+  }
+
+  player.press("rw\t")
+  expect player.trouble() == ["Trouble spots Week 1"] + no_time
+  expect player.app.cursor == App.new(2).cursor
+}
+
+test "what's lifted or followed stays so at a stop, and Space only closes the view there" {
+  var player = Player.new()
+  player.press("t")
+  player.skip_to(3 * calendar.ticks_per_week - 1)
+  player.press("5" + up.repeat(2) + left.repeat(4) + "m")
+  player.wait(40ms)
+
+  (mine, untouched) = (player.app.game.world.score, player.app.game.untouched.score)
+  (lost, alone) =
+    (calendar.duration_text(mine.in_week(2)), calendar.duration_text(untouched.in_week(2)))
+  expect lost != alone
+  expect player.status() == "Week 3: {lost} lost, against {alone} left alone. Space goes on."
+  shown = player.trouble()
+  expect shown[..2] == ["Trouble spots Week 3", "Only Cal's bag"] and shown.last() != "Total {lost}"
+
+  player.press(right.repeat(2))
+  expect player.status().starts_with("Moving the kitchen table")
+  player.press("m" + up.repeat(4) + "t")
+  expect player.app.lifted is none and player.app.game.money == 30 + 3 * 20 - 2 * 6
+  expect player.trouble() == shown
+  player.press(" ")
+  expect player.trouble().is_empty() and player.app.followed == :cals_bag
+
+  player.wait(200ms)
+  player.press("w ")
+  expect player.screen.contains(" paused ") and not player.trouble().is_empty()
+  player.press(" ")
+  expect player.app.is_running() and not player.trouble().is_empty()
+}
+
+test "looking and stopping leave the game as it would be with the same purchases at the same steps" {
+  var player = Player.new(), plain = game.Game.new(1)
+  player.press("+++")
+  for cell in [plan.Cell { x: 13, y: 17 }, plan.Cell { x: 17, y: 10 }] {
+    player.press("w\t8[]\t")
+    player.wait(400ms)
+    player.run_week()
+    player.press("\t]w4w[")
+    player.app.cursor = cell
+    player.press("t ")
+
+    for _ in 0..calendar.ticks_per_week { plain.advance() }
+    plain.buy_surface(:tray, cell)
+  }
+
+  player.run_week()
+  for _ in 0..calendar.ticks_per_week { plain.advance() }
+  played = player.app.game.world
+  expect played.score == plain.world.score and played.house.things == plain.world.house.things
+  expect Who.all.all(who => played.person(who) == plain.world.person(who))
+  expect played.tick == plain.world.tick and player.app.game.money == plain.money
 }

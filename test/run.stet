@@ -34,6 +34,8 @@ fn main() {
   wait_for(terminal, edit screen, "$24 to spend")
   terminal.add("+++".bytes)
   wait_for(terminal, edit screen, "Tue")
+  terminal.add("w".bytes)
+  wait_for(terminal, edit screen, "Not moved yet")
   terminal.add("q".bytes)
 
   // Read to the end, since it can't end while the terminal's buffer is full.
