@@ -12,11 +12,16 @@ A game for the terminal. Ada, Ben, Cal and Dot have two hands each, and leave th
 | `m` or Enter | Lift a table, hook, tray or shelf, and then set it down. It's free, and those who are awake in its new room see where it went. |
 | `0` to `9` | Follow one thing's trail. A `?` marks where its owner wrongly thinks it is. |
 | `b` | Buy a spare of the thing that you're following, on the surface at the cursor. |
-| Esc | Stop moving furniture, or stop following. |
-| Space, `-`, `+` | Pause, slow down, speed up. At top speed a week takes 11 seconds. |
+| `w` | Open or close the trouble spots. While you follow a thing, they count only its time. |
+| `[` `]` | With those open, go through the weeks, and then "All weeks". |
+| Tab | With those open, take the cursor to the next spot. The line under the house says what cost most there. |
+| Esc | Stop moving furniture, or else stop following, or else close the trouble spots. |
+| Space, `-`, `+` | Pause or go on, slow down, speed up. At top speed a week takes 11 seconds. |
 | `?`, `q` | Help, quit. Nothing is saved. |
 
-What's on a hook, a tray or a shelf can be seen from anywhere in its room, while tables, beds and the sofa are slow to search. Start by the front door, and then look at where the trails end.
+What's on a hook, a tray or a shelf can be seen from anywhere in its room, while tables, beds and the sofa are slow to search.
+
+When each of weeks 1 to 7 ends, the game stops with your allowance paid, and shows that week's five worst trouble spots. A spot is where someone stood when they needed a free hand, and its time is what the family lost searching for whatever they then put down. Try a tray beside the worst ones, and press Space to go on. The rest of the score is for things that were in a hand, in plain sight or not moved yet.
 
 The final report compares one game with one game, so it says that a difference may be luck when that's at least a minute, and less than a fifth of the time left alone, both in whole minutes. That limit is a rule of thumb, and a larger difference can be luck too.
 

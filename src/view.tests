@@ -550,3 +550,22 @@ test "looking and stopping leave the game as it would be with the same purchases
   expect Who.all.all(who => played.person(who) == plain.world.person(who))
   expect played.tick == plain.world.tick and player.app.game.money == plain.money
 }
+
+test "the help and the key lines teach the view and the stop, and fit 80 by 24" {
+  var player = Player.new()
+  expect player.screen.lines()[23].trim()
+    == "0-9 follow a thing  w trouble spots  space pause  - + speed  ? help  q quit"
+  player.run_week()
+  expect player.screen.lines()[23].trim()
+    == "0-9 follow  w close  [ ] week  tab spot  space go on  - + speed  ? help  q quit"
+  player.press("8\t")
+  player.press("?")
+  for text in [
+    "Where the Glasses Went",
+    "w for the trouble spots",
+    "Space goes on",
+    "press any key",
+  ] {
+    expect player.screen.contains(text)
+  }
+}
