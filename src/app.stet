@@ -39,7 +39,17 @@ pub fn App.new(seed: Int) -> App { App { seed, game: Game.new(seed) } }
 pub fn App.is_running(self) -> Bool { @card is none and @pace is :running and not @game.is_over() }
 
 pub fn App.run_period(edit self) {
+  // The clock never passes the end of a week, and it's no longer running if it has got there.
+  spec week_end = (calendar.week(old @game.world.tick) + 1) * calendar.ticks_per_week
+  claim @game.world.tick <= week_end
+  claim if @game.world.tick == week_end { @pace is :stopped or @game.is_over() }
+  claim if old @pace is not :running { identical(self, old self) }
+
   for _ in 0..@speed.ticks {
+    invariant old @game.world.tick <= @game.world.tick <= week_end
+    invariant @game.world.tick < week_end or @pace is :stopped or @game.is_over()
+    invariant old @pace is :running or identical(self, old self)
+
     if not @is_running() { return }
     @game.advance()
     if @game.world.tick % calendar.ticks_per_week == 0 { @end_week() }
@@ -47,6 +57,8 @@ pub fn App.run_period(edit self) {
 }
 
 fn App.end_week(edit self) {
+  claim identical(@game, old @game)
+
   if @game.is_over() {
     (@card, @lifted) = (:report, none)
   } else {
@@ -55,6 +67,8 @@ fn App.end_week(edit self) {
 }
 
 pub fn App.pause_or_go_on(edit self) {
+  claim identical(@game, old @game)
+
   if @pace is :stopped { @viewed = none }
   @pace = if @pace is :running { :paused } else { :running }
 }
@@ -95,6 +109,8 @@ pub fn App.buy_spare(edit self) {
 
 // Esc undoes one thing at a time.
 pub fn App.cancel(edit self) {
+  claim identical(@game, old @game)
+
   if @lifted is not none {
     @lifted = none
   } else if @followed is not none {
@@ -105,6 +121,8 @@ pub fn App.cancel(edit self) {
 }
 
 pub fn App.toggle_trouble(edit self) {
+  claim identical(@game, old @game)
+
   if @viewed is not none {
     @viewed = none
   } else {
@@ -115,6 +133,8 @@ pub fn App.toggle_trouble(edit self) {
 // `change` is 1 for later and -1 for earlier. All weeks come after the latest, and there's nothing
 // past either end.
 pub fn App.change_period(edit self, change: Int) {
+  claim identical(@game, old @game)
+
   periods = List.filled_by(@game.latest_week() + 1, week => Period.week(week)) + [Period.all_weeks]
   at = periods.find(@viewed else return) else panic("only a week that has begun is viewed")
   if periods.get(at + change) is some(period) { @viewed = period }
@@ -131,6 +151,8 @@ pub fn App.listed_cells(self) -> List<Cell> {
 
 // From the last one, or from anywhere else, it goes to the first.
 pub fn App.go_to_next_spot(edit self) {
+  claim identical(@game, old @game)
+
   cells = @listed_cells()
   if cells.is_empty() { return }
   @cursor = cells[if cells.find(@cursor) is some(at) { (at + 1) % cells.size } else { 0 }]

@@ -5,6 +5,8 @@ part of world
 fn World.blames(self) -> [Blame?; 4] { [@blame(:ada), @blame(:ben), @blame(:cal), @blame(:dot)] }
 
 fn World.blame(self, who: Who) -> Blame? {
+  claim if result is some(line) { line.item.owner == who and is_true_of(self, line) }
+
   if not @is_searching_to_leave(who) { return none }
 
   // Two missing things take turns to get the blame.
@@ -15,11 +17,14 @@ fn World.blame(self, who: Who) -> Blame? {
 
 // With spares, it goes by the one that's the shortest walk from the doormat, or else the oldest.
 fn World.whereabouts(self, item: Item) -> Whereabouts {
+  claim is_counted_as(self, item, result)
+
   nearest = @house.things_like([item]).min_by(id => {
     @house.furniture.distance(plan.Spot.doormat.cell(), @house.cell_of(@house.things[id].place))
   })
 
   id = nearest else panic("there's one of each item")
+  prove is_the_one_counted(@house, item, id)
   :surface(surface) = @house.things[id].place else return :in_hand
   if @house.furniture.surfaces[surface].kind.is_storage() { return :in_sight }
 

@@ -73,6 +73,7 @@ pub fn Game.advance(edit self) {
   claim world.has_same_things(@world.house, old @world.house)
   claim identical(@world.house.furniture, old @world.house.furniture)
   claim @money == old @money or @money == old @money + allowance
+  claim @world.tick == old @world.tick + if (old self).is_over() { 0 } else { 1 }
 
   if @is_over() { return }
   @world.advance()

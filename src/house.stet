@@ -84,6 +84,9 @@ pub fn House.things_at(self, place: Place) -> List<ThingId> {
 pub fn House.things_like(self, items: [Item]) -> List<ThingId> {
   claim every id in result { id < @things.size }
   claim every id in 0..@things.size { result.has(id) == items.has(@things[id].item) }
+  claim every later in 0..result.size {
+    every at in 0..later { result[at] < result[later] }
+  }
 
   @things_where(thing => items.has(thing.item))
 }

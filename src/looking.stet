@@ -74,6 +74,7 @@ fn World.gather(edit self, who: Who, blame: Blame?) -> Progress {
     identical(self, old self)
   }
 
+  claim only_charges(old @score, @score, blame)
   claim drops_nothing(old @house, @house)
   claim follows_a_lead(old self, @house, who, (old self).person(who).hunt, (old self).missing(who))
   claim is_fair_turn(old self, self, who, may_rummage: true)

@@ -269,3 +269,50 @@ pub spec fn is_ruled_out(person: Person, id: ThingId) -> Bool {
     and person.memory.sightings.get(id) is some(seen)
     and hunt.search.tried.has(search.Lead { thing: id, seen })
 }
+
+spec fn walk_from_doormat(house: House, id: ThingId) -> Int? {
+  house.furniture.routes.distance(plan.Spot.doormat.cell(), house.cell_of(house.things[id].place))
+}
+
+// No other of this item is a shorter walk from the doormat, and no older one is as short a walk.
+spec fn is_the_one_counted(house: House, item: Item, id: ThingId) -> Bool {
+  house.things[id].item == item and every other in 0..house.things.size {
+    if house.things[other].item == item and walk_from_doormat(house, other) is some(steps) {
+      walk_from_doormat(house, id) is some(fewest)
+        and (fewest < steps or (fewest == steps and id <= other))
+    }
+  }
+}
+
+// That one is in a hand, or else on show, or else it goes by the need that it was last left for.
+spec fn is_counted_as(world: World, item: Item, whereabouts: Whereabouts) -> Bool {
+  any id in 0..world.house.things.size {
+    place = world.house.things[id].place
+    is_hidden = place is :surface(_) and not memory.is_on_show(world.house, place)
+    is_the_one_counted(world.house, item, id) and match whereabouts {
+      :in_hand => place is :hand(_)
+      :in_sight => place is :surface(_) and not is_hidden
+      :not_moved => is_hidden and not world.left_for.has(id)
+      :left(need) => is_hidden and world.left_for.get(id) == need
+    }
+  }
+}
+
+spec fn is_true_of(world: World, line: Blame) -> Bool {
+  line.week == world.tick / calendar.ticks_per_week
+    and is_counted_as(world, line.item, line.whereabouts)
+}
+
+// The line is as it was, or else it has grown, and was true as the tick began.
+spec fn is_charged_fairly(before: World, after: Score, line: Blame) -> Bool {
+  after.ticks_on(line) == before.score.ticks_on(line)
+    or (after.ticks_on(line) > before.score.ticks_on(line) and is_true_of(before, line))
+}
+
+// No line changes but this one, which doesn't shrink.
+spec fn only_charges(before: Score, after: Score, blame: Blame?) -> Bool {
+  every line: Blame {
+    after.ticks_on(line) == before.ticks_on(line)
+      or (blame == line and after.ticks_on(line) > before.ticks_on(line))
+  }
+}

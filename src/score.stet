@@ -25,10 +25,27 @@ pub type Score {
   // The weeks and the items each account for the whole score.
   claim @by_week.sum() == @total and @by_item.sum() == @total
 
+  // Every tick is on exactly one line, and no line is empty.
+  claim @by_blame.values().sum() == @total
+  claim every _, ticks in @by_blame { ticks > 0 }
+
+  // Each is under the week and the item that it was charged to.
+  claim every week: Size {
+    @in_week(week)
+      == @by_blame.entry_list().sum(line => if line.key.week == week { line.value } else { 0 })
+  }
+  claim every item: Item {
+    @by_item[Int(item)]
+      == @by_blame.entry_list().sum(line => if line.key.item == item { line.value } else { 0 })
+  }
+
 pub fn Score.new() -> Score { Score {} }
 
 pub fn Score.charge(edit self, blame: Blame) {
   claim @total == old @total + 1
+  claim every line: Blame {
+    @ticks_on(line) == (old self).ticks_on(line) + if line == blame { 1 } else { 0 }
+  }
 
   while @by_week.size <= blame.week { @by_week.push(0) }
   @by_week[blame.week] += 1
@@ -36,6 +53,8 @@ pub fn Score.charge(edit self, blame: Blame) {
   @by_blame.get_or_insert(blame, 0) += 1
   @total += 1
 }
+
+pub spec fn Score.ticks_on(self, line: Blame) -> Int { @by_blame.get(line) else 0 }
 
 pub fn Score.in_week(self, week: Size) -> Int {
   if week < @by_week.size { @by_week[week] } else { 0 }

@@ -28,8 +28,31 @@ pub data Summary {
 }
 
 pub fn summarize(score: Score, scope: Scope) -> Summary {
+  // The lines add up to the total, which is all of the score that's in scope.
+  claim result.listed.sum(spot => spot.ticks)
+      + result.other_spots
+      + result.in_hand
+      + result.in_sight
+      + result.not_moved
+    == result.total
+  claim if scope.period is :all_weeks and scope.item is none { result.total == score.total }
+  claim if scope.period is :week(week) and scope.item is none {
+    result.total == score.in_week(week)
+  }
+
+  claim if scope.period is :all_weeks and scope.item is some(item) {
+    result.total == score.spent_on(item)
+  }
+
   var summary = Summary {}, by_cell = Map<Cell, Int>()
-  for blame, ticks in score.by_blame {
+  lines = score.by_blame.entry_list()
+  for at, line in lines {
+    invariant summary.total
+      == lines[..at].sum(done => if scope.covers(done.key) { done.value } else { 0 })
+    invariant summary.total
+      == by_cell.values().sum() + summary.in_hand + summary.in_sight + summary.not_moved
+
+    (blame, ticks) = (line.key, line.value)
     if not scope.covers(blame) { continue }
     summary.total += ticks
     match blame.whereabouts {

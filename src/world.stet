@@ -94,6 +94,10 @@ pub fn World.advance(edit self) {
   // The score goes up by one for each person who's searching before leaving, and for nothing else.
   claim @score.total == old @score.total + Who.all.sum(who => time_lost(old self, who))
 
+  // No tick ever leaves its line. A new one goes under this week, by where its thing was as the
+  // tick began.
+  claim every line: Blame { is_charged_fairly(old self, @score, line) }
+
   // By the end of the tick, everyone has taken in what's on show in their room.
   claim every who: Who {
     every id in 0..@house.things.size {
@@ -120,6 +124,7 @@ pub fn World.advance(edit self) {
   for turn, who in Who.all {
     invariant @score.total
       == old @score.total + Who.all[..turn].sum(other => time_lost(old self, other))
+    invariant every line: Blame { is_charged_fairly(old self, @score, line) }
     invariant every other: Who {
       Int(other) < turn or is_held_up(self, other) == is_held_up(old self, other)
     }
@@ -193,6 +198,8 @@ type Progress = busy | done | abandoned
 fn World.act(edit self, who: Who, blame: Blame?) {
   // The score goes up by one if this is a search before leaving, and otherwise stays as it was.
   claim @score.total == old @score.total + if is_held_up(old self, who) { 1 } else { 0 }
+
+  claim only_charges(old @score, @score, blame)
 
   // Someone who's leaving never gets hold of a thing in time that isn't scored.
   claim if (old self).person(who).errand is :leave and @score.total == old @score.total {
