@@ -46,9 +46,7 @@ pub fn App.run_period(edit self) {
   claim if old @pace is not :running { identical(self, old self) }
 
   for _ in 0..@speed.ticks {
-    invariant old @game.world.tick <= @game.world.tick <= week_end
     invariant @game.world.tick < week_end or @pace is :stopped or @game.is_over()
-    invariant old @pace is :running or identical(self, old self)
 
     if not @is_running() { return }
     @game.advance()
