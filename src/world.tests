@@ -356,6 +356,22 @@ test "going through one table is no head start on another that takes its place" 
   expect world.missing(:ben).is_empty() and world.score.total == 10 + 12 + 13
 }
 
+test "a table is gone through again if it's set down where they remember something else" {
+  var world = World.new(1)
+  table = testing.surface_at(world.house, kitchen_table)
+  world.begin(:ben, :leave)
+
+  // He has found his keys on the kitchen table, and taken a step toward the coffee table.
+  world.search_until(:ben, 10 + 14 + 1)
+  expect world.missing(:ben) == [:bens_glasses]
+  world.move_surface(testing.surface_at(world.house, testing.coffee_table), Cell { x: 13, y: 1 })
+  world.move_surface(table, testing.coffee_table)
+
+  // It's 12 steps there, and he's a tick short of finishing the table and its mug.
+  world.search_until(:ben, 10 + 14 + 12 + 12)
+  expect world.person(:ben).hunt?.surface == table and world.person(:ben).hunt?.rummaged == 12
+}
+
 const kitchen_corner = Cell { x: 6, y: 10 }
 
 fn World.move_table(edit self, from: Cell, to: Cell) {
