@@ -40,9 +40,8 @@ pub fn help() -> Frame {
 
     What's on these is in plain sight, while tables, beds and the sofa
     are slow to search. Press w for the trouble spots, where people
-    needed a hand and left what was later lost, and try a tray beside
-    the worst. Tab goes from spot to spot, and [ and ] from week to week.
-    When a week ends, the game stops to show them, and Space goes on.
+    needed a hand, and try a tray beside the worst. Tab visits each, and
+    [ ] change the week. Each week ends with a stop, and Space goes on.
 
     Press a number to follow a thing. A ? marks where its owner wrongly
     thinks it is, and b buys a spare. Press + to make the weeks fly.

@@ -565,6 +565,7 @@ test "the help and the key lines teach the view and the stop, and fit 80 by 24" 
     "w for the trouble spots",
     "Space goes on",
     "press any key",
+    "Time lost",
   ] {
     expect player.screen.contains(text)
   }
