@@ -1,6 +1,6 @@
 # Notes
 ## Open questions
-- Someone is walking to a surface to free a hand, when the doorbell or an appointment gives them a new errand. Is that a new need? Here it is, so the spot is where they were interrupted, which goes with the reason that the diary gives. The alternative is the cell where the first need arose.
+- What should `x` do to a hook, tray or shelf that has something on it? The ticket doesn't say, and by rule 1 the things can't go with it or lie on the floor. Here it's refused with "That can't be sold until it's empty.", so you wait for the family to take them. The alternative is to move them to the nearest surface with room, which needs rules for who sees that, and for which line of the trouble spots they then count on.
 
 ## Rules that must always hold
 1. Every object is in exactly one hand or on one surface. Nothing vanishes, and nothing appears unless I buy it.
@@ -11,19 +11,23 @@
 6. My score is the time spent searching before leaving the house, and nothing else.
 7. I can't wall anyone or anything in, and I never pay for something that I didn't get.
 8. Every step of my score is on exactly one line of the trouble spots, under its own week and thing, and stays there.
-9. Looking and stopping change nothing in the house: the same seed, purchases and moves, at the same steps, give the same game.
+9. Looking and stopping change nothing in the house: the same seed, purchases, sales and moves, at the same steps, give the same game.
 10. At any speed, the clock never passes the end of a week until I let it.
+11. A sale pays its price once, and a refusal changes nothing.
 
 ## Other rules that a player would notice
 - A step takes 15 seconds. A day runs from 06:45 to 22:45, and the night is skipped.
-- You start with $30, and get $20 at the start of each later week. Nothing can be sold back.
+- You start with $30, and get $20 at the start of each later week.
+- An empty hook, tray or shelf sells for two thirds of its price, even the one that you start with. Tables and spares can't be sold. Selling works whenever buying does, except while you're lifting something.
+- Until the next key, the status line says what was sold, by the room where it last stood, unless a week's stop comes first.
+- Someone who remembers a thing on a piece that's been sold still looks first where it stood. Anyone else who was making for it, or searching it, goes on to another surface. One that's bought in its place counts as not yet searched.
 - On the first morning, everyone knows where everything is. After that, coming across a thing counts as seeing it, whether or not they watched it being moved.
 - Each person needs their own two things to go out, and leaves anything else at home.
 - The scored search starts on the doormat, and ends when both things are in hand. The walk back isn't counted, and nor is a search for something to use at home. Two missing things share the blame evenly.
 - After the places where they last saw a thing, people check hooks, trays and shelves, and then the other surfaces, nearest first. They go through each once, even if it's moved meanwhile, unless they remember or see something that they want there. So they do go through a table again if it's set down on the cell where they remember something else.
 - Someone who's leaving goes without after an hour, or once they've looked everywhere. A search at home is dropped after 20 minutes, or once all the ones that they know of turn out to be in use. One that was in use counts again as soon as they see it lying somewhere.
 - People watch someone move a thing if they're awake in the same room. Doorways belong to one of their two rooms.
-- People watch me move furniture if they're at home and awake in the room where it's set down. Whatever they remembered lying where it stood, rightly or wrongly, they then remember where it stands. A memory of a thing in a hand stays as it was, and one that a searcher has ruled out stays ruled out. Lifting, Esc, a refused move and a purchase tell nobody anything.
+- People watch me move furniture if they're at home and awake in the room where it's set down. Whatever they remembered lying where it stood, rightly or wrongly, they then remember where it stands. A memory of a thing in a hand stays as it was, and one that a searcher has ruled out stays ruled out. Lifting, Esc, a refused move, a purchase and a sale tell nobody anything.
 - Someone who turns away from a surface part way through has to start it again. But if it was moved, the time that they'd spent on it still counts when they get back to it in that search, whether or not they watched.
 - People know where the furniture is and whether it has room, but remember a thing by where it lay. So moving a table misleads those who didn't watch, and a spare is unknown until it's seen.
 - At home, people use whichever glasses, phone or keys they last saw nearest. Only its owner takes a thing out of someone's hand.
@@ -33,7 +37,7 @@
 - Hooks and shelves need a wall. Nothing may stand in or beside a doorway, on a seat or a mat, or on a person.
 - The house that's left alone has the same timetable and seed. Its chance events part from yours once you change something, so one week's comparison is partly luck.
 - A scored step is counted by where the thing that it's blamed on was as the step began, before anyone's turn. The first that fits applies: "In a hand", "In plain sight" (on a hook, tray or shelf), "Not moved yet" (nobody has ever picked it up), or a trouble spot. With spares, it goes by the one that's the shortest walk from the doormat, or the oldest on a tie.
-- A trouble spot is the cell where whoever last put the thing down stood when they came to need the hand, before walking to any surface. It keeps their reason, in the diary's words. Leaving things behind to go out counts as needing a hand, and two things put down for one need share a spot. A spot stays on its cell, whatever furniture is moved or bought.
+- A trouble spot is the cell where whoever last put the thing down stood when they came to need the hand, before walking to any surface. It keeps their reason, in the diary's words. Leaving things behind to go out counts as needing a hand, and two things put down for one need share a spot. Someone who's interrupted on the way to a surface has a new need. A spot stays on its cell, whatever furniture is moved, bought or sold.
 - The view of trouble spots opens on the latest week in which the clock has run, or on "All weeks" once the game is over. It stays on its week as the clock runs. `[`, `]` and Tab do nothing while it's closed.
 - It lists the five worst spots that have any steps. On a tie, the one higher on the map comes first, and then the one further left. Each time is rounded down to minutes by itself, so the lines may add up to less than the total.
 - A listed spot's number covers whatever is on its cell. A `?` on that cell moves to the number's right.
