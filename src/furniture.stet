@@ -38,8 +38,14 @@ pub fn Surface.is_in_view_from(self, cell: Cell) -> Bool {
   @kind.is_storage() and cell.room() == @cell.room()
 }
 
-// A position in `Furniture.surfaces`. Surfaces are never removed, so an id stays good.
+// A position in `Furniture.surfaces`. Whatever keeps one has to renumber it when a surface is
+// removed.
 pub type SurfaceId = Size
+
+// The id that another surface has, once `removed` has gone from the list.
+pub fn renumber(id: SurfaceId, removed: SurfaceId) -> SurfaceId {
+  if id > removed { id - 1 } else { id }
+}
 
 pub table Obstacle | message: Str {
   wall             | "That's a wall."
@@ -132,6 +138,14 @@ pub fn Furniture.move(edit self, id: SurfaceId, cell: Cell) {
   if not moved.kind.is_movable() { fail Obstacle.built_in }
   if obstacle(moved, @surfaces[..id] + @surfaces[id + 1..]) is some(reason) { fail reason }
   self = arrange(@surfaces[..id] + [moved] + @surfaces[id + 1..])
+}
+
+// The rest keep their order, since that settles ties.
+pub fn Furniture.remove(edit self, id: SurfaceId) {
+  require id < @surfaces.size and @surfaces[id].kind.is_storage()
+
+  surfaces = @surfaces[..id] + @surfaces[id + 1..]
+  self = Furniture { surfaces, routes: Routes.new(cells_of(surfaces)) }
 }
 
 // Of the surfaces that `is_suitable` accepts, returns the one that's the shortest walk away.

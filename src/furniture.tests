@@ -35,6 +35,16 @@ test "a table moves, and people walk around its new place, but a sofa stays put"
   expect furniture.distance(Cell { x: 9, y: 16 }, Cell { x: 9, y: 14 }) == 4
 }
 
+test "people walk over the cell where a tray was, and the other surfaces keep their order" {
+  var furniture = Furniture.new()
+  (tray, hook) = (surface_at(:tray, 9, 15), surface_at(:hook, 8, 17))
+  furniture.add(tray)
+  furniture.add(hook)
+  furniture.remove(furniture.at(tray.cell) else panic("the tray was added"))
+  expect furniture.surfaces == starting_surfaces + [hook]
+  expect furniture.distance(Cell { x: 9, y: 16 }, Cell { x: 9, y: 14 }) == 2
+}
+
 test "nearest means by walking, and not through a wall" {
   var furniture = Furniture.new()
   furniture.add(surface_at(:hook, 8, 17))

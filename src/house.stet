@@ -248,6 +248,20 @@ pub fn House.move_surface(edit self, id: SurfaceId, cell: Cell) {
   @furniture.move(id, cell)
 }
 
+// Returns false if there's anything on it, since that would have nowhere to be.
+pub fn House.remove_surface(edit self, id: SurfaceId) -> Bool {
+  require id < @furniture.surfaces.size
+
+  if @count_at(:surface(id)) > 0 { return false }
+  @furniture.remove(id)
+  @things = @things.map(thing => Thing { ..thing, place: thing.place.renumbered(id) })
+  true
+}
+
+fn Place.renumbered(self, removed: SurfaceId) -> Place {
+  if self is :surface(id) { :surface(furniture.renumber(id, removed)) } else { self }
+}
+
 // Nobody who's at home is on this cell, so furniture there doesn't trap them.
 spec fn is_vacant(house: House, cell: Cell) -> Bool {
   every who: Who {

@@ -58,6 +58,21 @@ test "nothing can be set down on someone who's at home, awake or asleep" {
   expect house.move_surface(surface_at(house, kitchen_table), cell) fails :person
 }
 
+test "a shelf can't be removed while there's anything on it, and removing it moves nothing" {
+  var house = House.new()
+  cell = Cell { x: 7, y: 8 }
+  shelf = surface_at(house, cell)
+  carry(edit house, :ada, :adas_keys, cell)
+  loaded = copy house
+  expect not house.remove_surface(shelf)
+  expect house.things == loaded.things and house.furniture.surfaces == loaded.furniture.surfaces
+
+  grab(edit house, :ada, :adas_keys)
+  cells = house.things.map(thing => house.cell_of(thing.place))
+  expect house.remove_surface(shelf) and house.furniture.at(cell) is none
+  expect house.things.map(thing => house.cell_of(thing.place)) == cells
+}
+
 test "everyone starts asleep on their own pillow" {
   who = each(Who.all)
   expect House.new().body(who) == Body { cell: who.pillow.cell(), presence: :asleep }
