@@ -24,6 +24,20 @@ fn Hunt.make_for(edit self, stop: Cell, furniture: Furniture) {
   (@stop, @surface) = (stop, surface)
 }
 
+// The time spent on a surface goes with it, and all that's known of the others is kept.
+fn Hunt.forget_surface(edit self, removed: SurfaceId) {
+  if @surface == removed { (@surface, @rummaged) = (none, 0) }
+  @surface = @surface.map(id => furniture.renumber(id, removed))
+  @search.forget_surface(removed)
+
+  var unfinished = Map<SurfaceId, Int>()
+  for id, ticks in @unfinished {
+    if id != removed { unfinished[furniture.renumber(id, removed)] = ticks }
+  }
+
+  @unfinished = unfinished
+}
+
 // Nobody turns the house upside down for a cup of tea.
 const patience_at_home = 20 * calendar.ticks_per_minute
 const patience_at_door = 60 * calendar.ticks_per_minute

@@ -25,6 +25,7 @@ pub data Tally {
   swept: Int = 0,     // turns spent on surfaces that no memory led to
   followed: Int = 0,  // memories that went along with a surface
   resumed: Int = 0,   // times that someone came back to a surface that was moved from under them
+  removed: Int = 0,   // searches that were under way when a surface was taken out of the house
   blamed: Map<Blame, Int> = Map(),
 }
 
@@ -97,6 +98,8 @@ pub fn Referee.judge(edit self, turn: Turn) {
 // they've ruled out stays ruled out, and anyone's time on that surface still counts.
 pub fn Referee.judge_player(edit self, was: World, now: World) {
   (stood, stands) = (was.house.furniture.surfaces, now.house.furniture.surfaces)
+  if stands.size < stood.size { return @judge_removal(was, now) }
+
   var moved: SurfaceId? = none
   for id, surface in stood {
     if stands[id].cell != surface.cell { moved = id }
@@ -126,6 +129,46 @@ pub fn Referee.judge_player(edit self, was: World, now: World) {
     } else {
       expect after == before
     }
+  }
+}
+
+// Where each thing is, without going by a surface's id.
+fn places(world: World) -> List<(Item, Who?, Cell)> {
+  world.house.things.map(thing => {
+    holder: Who? = if thing.place is :hand(who) { who } else { none }
+    (thing.item, holder, position(world.house, thing.place))
+  })
+}
+
+type Plan = clear_off(Cell) | other(Step)
+
+fn plans(world: World, who: Who) -> List<Plan> {
+  world.person(who).steps.map(step => match step {
+    :clear_off(id) => Plan.clear_off(position(world.house, :surface(id)))
+    else => Plan.other(step)
+  })
+}
+
+// Rules 1 and 3. A hook, tray or shelf has gone. Every thing is where it was, nobody is told
+// anything, and everyone means to do what they did. The referee finds the other surfaces again by
+// their cells, so that the next turns are held to what each search had done so far.
+fn Referee.judge_removal(edit self, was: World, now: World) {
+  (stood, stands) = (was.house.furniture.surfaces, now.house.furniture.surfaces)
+  gone = stood.filter(surface => not stands.has(surface))
+  expect gone.size == 1 and gone[0].kind is :hook | :tray | :shelf
+  expect stands == stood.filter(surface => surface != gone[0]) and places(now) == places(was)
+
+  for who in Who.all {
+    (before, after) = (was.person(who), now.person(who))
+    expect after.memory == before.memory and plans(now, who) == plans(was, who)
+    expect after.errand == before.errand and after.step_ticks == before.step_ticks
+    if before.hunt is not none { @tally.removed += 1 }
+
+    edit search = @notes[Int(who)].search
+    search.searched = search.searched.filter_map(id => stands.find(stood[id]))
+    search.credit =
+      Map.of_pairs(search.credit.filter_map((id, ticks) => (try stands.find(stood[id]), ticks)))
+    if search.target is some(id) { search.target = stands.find(stood[id]) }
   }
 }
 

@@ -35,6 +35,11 @@ pub type Step =
   | stay_out              // until the next appointment
   | sleep                 // until the next appointment
 
+// Only storage is ever removed, and nobody sets out to clear that off.
+pub fn Step.renumbered(self, removed: SurfaceId) -> Step {
+  if self is :clear_off(id) { :clear_off(furniture.renumber(id, removed)) } else { self }
+}
+
 fn minutes(count: Int) -> Step { :stay(count * calendar.ticks_per_minute) }
 
 const any_glasses: List<Item> = [:bens_glasses, :dots_glasses]

@@ -83,5 +83,9 @@ pub fn Search.follow_move(edit self, from: Cell, to: Cell) {
   @tried = @tried.map(lead => Lead { ..lead, seen: lead.seen.after_move(from, to) })
 }
 
+pub fn Search.forget_surface(edit self, removed: SurfaceId) {
+  @swept = @swept.filter(id => id != removed).map(id => furniture.renumber(id, removed))
+}
+
 // Leaves a surface out of the sweep, because they've been through it or checked it at a glance.
 pub fn Search.skip(edit self, surface: SurfaceId) { @swept.push_unique(surface) }

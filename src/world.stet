@@ -83,6 +83,19 @@ fn Person.follow_move(edit self, from: Cell, to: Cell) {
   if edit @hunt is some(hunt) { hunt.search.follow_move(from, to) }
 }
 
+// Returns false if there's anything on it.
+pub fn World.remove_surface(edit self, id: SurfaceId) -> Bool {
+  if not @house.remove_surface(id) { return false }
+  for edit person in @people { person.forget_surface(id) }
+  true
+}
+
+// Memories are of cells, so those stay as they are.
+fn Person.forget_surface(edit self, removed: SurfaceId) {
+  @steps = @steps.map(step => step.renumbered(removed))
+  if edit @hunt is some(hunt) { hunt.forget_surface(removed) }
+}
+
 pub fn World.add_thing(edit self, item: Item, surface: SurfaceId) -> Bool {
   @house.add_thing(item, surface)
 }

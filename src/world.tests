@@ -469,6 +469,72 @@ test "the time spent on a table still counts if it's taken away and brought back
   expect world.missing(:ben).is_empty() and world.score.total == 10 + 13 + 13 + 2
 }
 
+const landing_shelf = Cell { x: 7, y: 8 }
+
+fn World.remove_at(edit self, cell: Cell) {
+  expect @remove_surface(testing.surface_at(@house, cell))
+}
+
+test "someone who's on the way to tidy a surface still tidies that one when a shelf is removed" {
+  var world = World.new(1)
+  (cell, item) = each((testing.coffee_table, Item.bens_glasses), (sofa, Item.dots_glasses))
+  world.assign(:ada, [:clear_off(testing.surface_at(world.house, cell)), :put_away])
+  _ = world.play_out(:ada, ticks: 3)
+  world.remove_at(landing_shelf)
+  _ = world.play_out(:ada)
+
+  // There's nowhere left to put it away.
+  expect world.held_by(:ada) == [item]
+}
+
+test "a search takes just as long if a shelf that's been checked is removed at any point in it" {
+  var world = ben_without_his_keys()
+  carry(edit world.house, :cal, :bens_keys, Cell { x: 1, y: 13 })
+  world.search_until(:ben, each(1..40))
+  world.remove_at(Cell { x: 8, y: 17 })
+  _ = world.play_out(:ben)
+
+  // He goes through the kitchen table once, and then the counter.
+  expect world.missing(:ben).is_empty() and world.score.total == 10 + 13 + 5 + 12
+}
+
+test "the time spent on a table that was moved still counts after a shelf is removed" {
+  var world = ben_without_his_keys()
+  world.search_until(:ben, 10 + 6)
+  world.move_table(kitchen_table, kitchen_corner)
+  world.search_until(:ben, 10 + 6 + each(0..3))
+  world.remove_at(Cell { x: 8, y: 17 })
+  _ = world.play_out(:ben)
+  expect world.missing(:ben).is_empty() and world.score.total == 10 + 14 + 5
+}
+
+test "someone who remembers a thing on a shelf that's gone looks first where it stood" {
+  var world = World.new(1)
+  carry(edit world.house, :ben, :bens_keys, landing_shelf)
+  world.everyone_looks(:glancing)
+  walk(edit world.house, :ben, plan.Spot.doormat.cell())
+  carry(edit world.house, :cal, :bens_keys, kitchen_table)
+  world.assign(:ben, [:fetch([:bens_keys])])
+  start = world.play_out(:ben, ticks: each(0, 3))
+  world.remove_at(landing_shelf)
+  expect world.question_mark(:bens_keys) == landing_shelf
+
+  // It's 10 steps to the shelf's side.
+  expect (start + world.play_out(:ben))[9].can_reach(landing_shelf)
+}
+
+test "someone whose tray is removed as they walk to it uses the next nearest, for the same need" {
+  var world = ben_in_the_armchair()
+  tray = Cell { x: 14, y: 11 }
+  world.add_surface(Surface { kind: :tray, cell: tray })
+  world.answer_door()
+  expect world.play_out(:ben, ticks: 1) == [Cell { x: 16, y: 11 }]
+  world.remove_at(tray)
+  _ = world.play_out(:ben)
+  expect world.cell_of(:dots_purse) == testing.coffee_table
+  expect world.whereabouts(:dots_purse) == left_at(:armchair, :answer)
+}
+
 test "someone leaves without a thing that isn't to be found, within the hour" {
   var world = World.new(1)
   grab(edit world.house, :cal, :bens_keys)
@@ -646,6 +712,39 @@ test "the referee agrees when the player keeps moving what people are searching"
 
   expect judge.tally.followed > 20 and judge.tally.resumed > 3
   expect world.score.by_blame == judge.tally.blamed
+}
+
+// Removes a hook, tray or shelf, unless there's something on it. It's often one that this person is
+// making for, or the oldest, which changes the most ids.
+fn World.remove_storage(edit self, who: Who, edit rng: Rng) {
+  surfaces = @house.furniture.surfaces
+  storage = List.filled_by(surfaces.size, id => id).filter(id => surfaces[id].kind.is_storage())
+  target = storage.first_where(id => @person(who).hunt?.surface == id)
+  id = (target else if rng.chance(0.5) { storage.first() } else { rng.choice(storage) }) else return
+  is_empty = @house.things.all(thing => thing.place != :surface(id))
+  expect @remove_surface(id) == is_empty
+}
+
+test "the referee agrees when storage comes and goes while all four are about" {
+  set_time_limit(120s)
+  seed = each(0..3)
+  var world = World.new(seed), judge = Referee.new(), rng = random.new(seed)
+  for _ in 0..3 * calendar.ticks_per_day {
+    if rng.chance(0.2) {
+      (before, who) = (copy world, Who.all[rng.below(4)])
+      match rng.below(12) {
+        0 => world.remove_storage(who, edit rng)
+        1..=6 => world.meddle(edit rng)
+        else => world.pester(who, edit rng)
+      }
+
+      judge.judge_player(before, world)
+    }
+
+    world.advance_with(edit judge)
+  }
+
+  expect judge.tally.removed > 10 and world.score.by_blame == judge.tally.blamed
 }
 
 fn left_at(spot: plan.Spot, errand: Errand) -> Whereabouts {
