@@ -29,7 +29,11 @@ pub table Refusal | message: Str {
   too_dear        | "You can't afford that yet."
   no_surface      | "Put the cursor on a surface, for the spare to go on."
   no_room         | "It won't fit there."
+  not_for_sale    | "Put the cursor on a hook, tray or shelf to sell it."
+  not_empty       | "That can't be sold until it's empty."
 }
+
+pub data Sale { surface: Surface, price: Size }
 
 // `untouched` is the same family in a house where the player did nothing, to measure them against.
 pub type Game {
@@ -96,6 +100,18 @@ pub fn Game.buy_surface(edit self, ware: Ware, cell: Cell) {
   if @money < ware.price { fail Refusal.too_dear }
   @world.add_surface(Surface { kind: ware.kind, cell })
   @money -= ware.price
+}
+
+// A hook, tray or shelf sells for two thirds of what it costs to buy.
+pub fn Game.sell_surface(edit self, cell: Cell) -> Sale {
+  id = @world.house.furniture.at(cell) else fail Refusal.not_for_sale
+  surface = @world.house.furniture.surfaces[id]
+  ware = Ware.all.first_where(each => each.kind == surface.kind) else fail Refusal.not_for_sale
+  if not @world.remove_surface(id) { fail Refusal.not_empty }
+
+  price = ware.price * 2 / 3
+  @money += price
+  Sale { surface, price }
 }
 
 // Nobody is told about a spare. They have to come across it.

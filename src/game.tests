@@ -20,6 +20,45 @@ test "a purchase costs its price, and one that's refused costs nothing" {
   expect game.money == 7 and game.world.house.things_like([:dots_glasses]).size == 2
 }
 
+test "a sale pays two thirds of the price, once, and nothing else can be sold" {
+  var game = Game.new(1)
+  (ware, price) = each((Ware.hook, 2), (Ware.tray, 4), (Ware.shelf, 6))
+  game.buy_surface(ware, by_the_door)
+  expect game.sell_surface(by_the_door)
+    == Sale { surface: Surface { kind: ware.kind, cell: by_the_door }, price }
+  for cell in plan.cells.filter(cell => cell != Cell { x: 7, y: 8 }) {
+    expect game.sell_surface(cell) fails Refusal.not_for_sale
+  }
+
+  expect game.money == 30 - ware.price + price
+  expect game.world.house.furniture.surfaces == game.untouched.house.furniture.surfaces
+}
+
+test "a piece with a spare on it isn't sold, and keeps the spare" {
+  var game = Game.new(1)
+  game.buy_surface(each(Ware.all), by_the_door)
+  game.buy_spare(:adas_keys, by_the_door)
+  before = copy game
+  expect game.sell_surface(by_the_door) fails Refusal.not_empty
+  expect game.money == before.money and game.world.house.things == before.world.house.things
+  expect game.world.house.furniture.surfaces == before.world.house.furniture.surfaces
+}
+
+test "buying a tray and selling it at once changes nothing that the family does, at any hour" {
+  var game = Game { ..Game.new(each(1..3)), money: 1000 }
+  for tick in 0..2 * calendar.ticks_per_day {
+    if tick % 50 == 0 and Who.all.all(who => game.world.house.body(who).cell != by_the_door) {
+      game.buy_surface(:tray, by_the_door)
+      _ = game.sell_surface(by_the_door)
+    }
+
+    game.advance()
+    expect Who.all.all(who => game.world.person(who) == game.untouched.person(who))
+  }
+
+  expect game.world.score == game.untouched.score and game.money < 900
+}
+
 test "a player who does nothing collects seven allowances, and ties with the untouched house" {
   var game = Game.new(3)
   while not game.is_over() { game.advance() }
