@@ -2,7 +2,7 @@
 import ./calendar
 import ./family { Item }
 import ./furniture { Obstacle, SurfaceId }
-import ./game { Game, Refusal, Ware }
+import ./game { Game, Refusal, Sale, Ware }
 import ./plan { Cell, Direction }
 import ./trouble { Period, Scope }
 
@@ -31,6 +31,7 @@ pub data App {
   lifted: SurfaceId? = none,  // It stays where it is, and in use, until it's set down.
   viewed: Period? = none,     // whose trouble spots are showing
   complaint: Text = "",       // why the last thing that the player tried was refused
+  sale: Sale? = none,         // what the last key sold
   has_news: Bool = false,     // A week has ended since the last key.
 }
 
@@ -88,6 +89,19 @@ pub fn App.buy_surface(edit self, ware: Ware) {
       Obstacle(obstacle) => obstacle.message
       Refusal(refusal) => refusal.message
     }
+  }
+}
+
+// A sale renumbers the surfaces, so it mustn't happen while `lifted` holds an id.
+pub fn App.sell_surface(edit self) {
+  if @lifted is not none {
+    @complaint = "Set that down first, or press Esc."
+    return
+  }
+
+  @sale = @game.sell_surface(@cursor) catch refusal {
+    @complaint = refusal.message
+    return
   }
 }
 
@@ -184,9 +198,10 @@ fn App.news(self) -> Text {
   "Week {week + 1}: {lost} lost, against {left_alone} left alone. Space goes on."
 }
 
-// Says what's under the cursor, unless a week has just ended.
+// Says what's under the cursor, unless a week has just ended or something has just been sold.
 pub fn App.status(self) -> Text {
   if @has_news { return @news() }
+  if @sale is some(sale) { return "Sold the {sale.surface.title()} for ${sale.price}." }
   house = @game.world.house
   if @lifted is some(id) {
     return "Moving the {house.furniture.surfaces[id].title()}: m sets it down, and Esc leaves it."

@@ -54,16 +54,16 @@ table ware_key(ware: Ware) -> Char {
 fn dismiss_card(edit app: App) {
   ui.intercept_keys(event => {
     if event is not :key(_, :plain) or event is :key(:char('q'), _) { return false }
-    app.card = none
+    (app.card, app.sale) = (none, none)
     event is not :key(:char('r'), _)
   })
 }
 
 fn handle_keys(edit app: App) {
-  // A complaint, or the news of a week, stays until the next key.
+  // A complaint, a sale or the news of a week, stays until the next key.
   ui.intercept_keys(_ => {
     app.complaint.clear()
-    app.has_news = false
+    (app.sale, app.has_news) = (none, false)
     false
   })
 
@@ -96,6 +96,7 @@ fn handle_furnishing_keys(edit app: App) {
     if ui.is_pressed(:char(ware_key(ware))) { app.buy_surface(ware) }
   }
 
+  if ui.is_pressed(:char('x')) { app.sell_surface() }
   if ui.is_pressed(:char('b')) { app.buy_spare() }
   if ui.is_pressed(:char('m')) or ui.is_pressed(:enter) { app.lift_or_set_down() }
 }
