@@ -9,6 +9,7 @@ A game for the terminal. Ada, Ben, Cal and Dot have two hands each, and leave th
 |-|-|
 | arrows | Move the cursor. The line under the house says what's there. |
 | `h` `t` `s` | Buy a hook, a tray or a shelf at the cursor. |
+| `x` | Sell the hook, tray or shelf at the cursor, for two thirds of its price: $2, $4 or $6. It has to be empty. |
 | `m` or Enter | Lift a table, hook, tray or shelf, and then set it down. It's free, and those who are awake in its new room see where it went. |
 | `0` to `9` | Follow one thing's trail. A `?` marks where its owner wrongly thinks it is. |
 | `b` | Buy a spare of the thing that you're following, on the surface at the cursor. |

@@ -1,7 +1,7 @@
 #!/usr/bin/env python3
 """Plays all eight weeks of the built program, $PROGRAM, at top speed, which takes 90 seconds.
 
-It mashes keys all the while, so that the allowance is spent and furniture keeps moving, and
+It mashes keys all the while, so that furniture keeps being bought, moved and sold, and
 presses Space at each stop.
 """
 import fcntl
@@ -14,7 +14,7 @@ import subprocess
 import termios
 import time
 
-KEYS = [b"\x1b[A", b"\x1b[B", b"\x1b[C", b"\x1b[D"] * 8 + [bytes([key]) for key in b"hhtsmmb1358w[]\t"]
+KEYS = [b"\x1b[A", b"\x1b[B", b"\x1b[C", b"\x1b[D"] * 8 + [bytes([key]) for key in b"hhtsxxmmb1358w[]\t"]
 
 keyboard, terminal = pty.openpty()
 fcntl.ioctl(terminal, termios.TIOCSWINSZ, struct.pack("4H", 50, 160, 0, 0))

@@ -29,14 +29,14 @@ pub fn help() -> Frame {
   text = """
     Ada, Ben, Cal and Dot have two hands each. When they need one, they
     leave what's in it on the nearest surface. They borrow and tidy each
-    other's things, too, and nobody is told.
-
-    Each needs two things to go out. For {weeks} weeks, keep down the time
-    that they spend searching for them. You get ${allowance} more every week.
+    other's things, too, and nobody is told. Each needs two things to go
+    out. For {weeks} weeks, keep down the time that they spend searching for
+    them. You get ${allowance} more every week.
 
     ╶J╴ hook   holds one set of keys, bag or purse
     └─┘ tray   holds three things, but not laundry
     ╘═╛ shelf  holds five things of any kind
+    Press x to sell an empty one, for two thirds of its price.
 
     What's on these is in plain sight, while tables, beds and the sofa
     are slow to search. Press w for the trouble spots, where people

@@ -134,13 +134,15 @@ fn furnishing_help(app: App) -> List<(Text, Text)> {
   }
 
   wares = Ware.all.map(ware => ("{ware_key(ware)}", "{ware.kind.title} ${ware.price}"))
-  spare: Text = if app.followed is some(item) {
-    "spare {item.noun} ${game.spare_price(item)}"
+
+  // The arrows give up their label, to make room for the spare's name and price.
+  (arrows, spare): (Text, Text) = if app.followed is some(item) {
+    ("", "spare {item.noun} ${game.spare_price(item)}")
   } else {
-    "buy a spare"
+    ("cursor", "buy a spare")
   }
 
-  [("←↑↓→", "cursor")] + wares + [("m", "move"), ("b", spare)]
+  [("←↑↓→", arrows)] + wares + [("m", "move"), ("x", "sell"), ("b", spare)]
 }
 
 fn looking_help(app: App) -> List<(Text, Text)> {

@@ -703,3 +703,16 @@ test "the key that closes the report clears a last-minute sale's message" {
   expect player.app.card == :report and player.status() == "Sold the hall tray for $4."
   expect player.after(" ") == ("The hall floor.", 168)
 }
+
+test "the help and the key lines give x, and fit 80 by 24 with the longest spare" {
+  var player = Player.new()
+  expect player.screen.lines()[22].trim()
+    == "←↑↓→ cursor  h hook $3  t tray $6  s shelf $9  m move  x sell  b buy a spare"
+  player.press("8")
+  expect player.screen.lines()[22].trim()
+    == "←↑↓→   h hook $3  t tray $6  s shelf $9  m move  x sell  b spare glasses $20"
+  player.press("?")
+  for text in ["Time lost", "Press x to sell an empty one", "press any key"] {
+    expect player.screen.contains(text)
+  }
+}

@@ -32,6 +32,8 @@ fn main() {
   wait_for(terminal, edit screen, "Where the Glasses Went")
   terminal.add(" t".bytes)
   wait_for(terminal, edit screen, "$24 to spend")
+  terminal.add("x".bytes)
+  wait_for(terminal, edit screen, "Sold the hall tray for $4.")
   terminal.add("+++".bytes)
   wait_for(terminal, edit screen, "Tue")
   terminal.add("w".bytes)
