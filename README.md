@@ -27,7 +27,7 @@ When each of weeks 1 to 7 ends, the game stops with your allowance paid, and sho
 The final report compares one game with one game, so it says that a difference may be luck when that's at least a minute, and less than a fifth of the time left alone, both in whole minutes. That limit is a rule of thumb, and a larger difference can be luck too.
 
 ## What's proved
-These follow the ten rules in NOTES.md. The proofs are about calls that return, so only the tests say that the game doesn't panic. They take the floor plan and the tables of sizes, owners and prices as given.
+These follow the eleven rules in NOTES.md. The proofs are about calls that return, so only the tests say that the game doesn't panic. They take the floor plan and the tables of sizes, owners and prices as given.
 
 1. **Things.** Every thing is in one person's hand or on one surface that's in the house. Passing time never adds, loses or changes a thing, and never moves furniture.
 2. **Hands.** Nobody carries more than two things, and only its owner takes a thing out of someone's hand.
@@ -35,15 +35,16 @@ These follow the ten rules in NOTES.md. The proofs are about calls that return, 
 4. **Searching.** While a searcher has a free hand, some patience left and an untried memory of something that they want, they take a step toward such a place or stay beside it, unless they can already see such a thing at arm's length. They may pass over a thing that they've marked as in use, but only while they last saw it in someone's hand. A remembered place is only ruled out from beside it, and what a search has ruled out is forgotten when it ends or is interrupted. Moving furniture never revives a memory that's been ruled out. Once they've seen what's hidden on a surface, it counts as searched, and only a memory of something there makes it their next stop again. That they find what's there, mark only what's really in use, keep the time spent on a surface that's moved, and go on to each of the other surfaces in the right order is only tested.
 5. **Freeing a hand.** Whatever is put down goes on a surface with room, and no surface with room is a shorter walk away. The exception is putting away, which is only part of tidying, reading, a call or the bins. Someone who's freeing a hand heads straight for that surface, and no surface ever holds too much. Someone who has glasses to read with, or a mug for their tea, never puts down their only one, unless they're putting it away. When a hand is needed, which thing goes otherwise, ties, where things are put away, and that a surface with space counts as having room are only tested.
 6. **The score.** Each tick adds one for each person who's at the search before leaving and lacks something of their own, unless an appointment calls them away, and adds nothing else. The routine for leaving has that search straight after the walk to the doormat, and someone who's leaving picks nothing up in time that isn't scored. The player's actions add nothing. When people give up, and which item is charged, are only tested.
-7. **Furniture and money.** There's always a walk to the front door from every free cell of the floor, and from beside every surface. That's checked on every placement, and the check is proved to refuse just the layouts that would break it. Furniture is never put on someone who's at home, and the distances that people go by are the shortest walks around the furniture as it stands. A purchase costs its price and lands on the chosen cell, a moved surface lands there with its things, and all else stays where it was. A refusal changes nothing, and you're never in debt. A spare is sold whenever you can afford it and it fits. The other reasons to refuse furniture are only tested.
+7. **Furniture and money.** There's always a walk to the front door from every free cell of the floor, and from beside every surface. That's checked on every placement and sale, and the check is proved to refuse just the layouts that would break it. Furniture is never put on someone who's at home, and the distances that people go by are the shortest walks around the furniture as it stands. A purchase costs its price and lands on the chosen cell, a moved surface lands there with its things, and all else stays where it was. A refusal changes nothing, and you're never in debt. A spare is sold whenever you can afford it and it fits. The other reasons to refuse furniture are only tested.
 8. **Trouble spots.** Every step of the score is on exactly one line, under the week in which it passed and the thing that was charged, and nothing takes it off again. Its line goes by where that thing was as the step began, or with spares the one nearest the doormat, and the oldest on a tie. The view's lines add up to its total, which is the score for that week, for all weeks, or for one thing over all weeks. Which cell and reason are kept when a thing is put down, and that only a thing that nobody has picked up is "Not moved yet", are only tested. So are how the view shares its total among its lines, one thing's total for one week, the order of the spots and each spot's worst.
 9. **Looking and stopping.** Opening and closing the view, changing its week, Tab, Esc, Space and the stop itself leave the game as it was. That keeping count doesn't alter what the family does is only tested.
 10. **The end of a week.** At any speed, the clock never runs past the end of a week. Once it gets there the game is stopped or over, and the clock doesn't move while it's stopped. That only Space ends a stop is only tested.
+11. **Selling.** A piece is sold just if it's a hook, tray or shelf on the chosen cell, with nothing on it, and never while you're lifting something. It pays $2, $4 or $6, once, and that piece alone leaves the house. Every thing stays where it was, everyone keeps their memories, and nobody's errand or search ends. A refusal leaves the game as it was. That a searcher keeps track of the surfaces they've been through, that `x` sells at the cursor, and the messages are only tested.
 
 ## What's only tested
 The timetables, the rest of the routines, the keys, the trails, the report and the screen are only tested. So is that people never stand in a wall or in furniture, which the proofs of a step toward somewhere rely on. Where a searcher or someone who needs a hand heads for is proved of the code for those steps, and that a turn runs the right code for its step is only tested.
 
-- A referee (src/referee.tests) judges every turn of eight days in four houses, three of which keep changing, and of three days in three more, where the player keeps moving what people are searching. It works out for itself who can see what, who watches a move, what's nearest, where each search should go, how long each surface should take, what should be scored and on which line.
+- A referee (src/referee.tests) judges every turn of eight days in four houses, three of which keep changing, of three days in three more, where the player keeps moving what people are searching, and of three days in another three, where storage also comes and goes. It works out for itself who can see what, who watches a move, what's nearest, where each search should go, how long each surface should take, what should be scored and on which line.
 - The scenes in src/world.tests run on the game's own tick and its own routine for leaving.
 - src/game.tests plays a week six times over with random purchases and moves, and checks each of those and each tick.
 - slow/whole_game.py plays a whole game of the built program, whose path it takes from `PROGRAM`.

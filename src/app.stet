@@ -94,6 +94,9 @@ pub fn App.buy_surface(edit self, ware: Ware) {
 
 // A sale renumbers the surfaces, so it mustn't happen while `lifted` holds an id.
 pub fn App.sell_surface(edit self) {
+  claim if old @lifted is not none { identical(@game, old @game) }
+  claim identical(self, App { ..old self, game: @game, sale: @sale, complaint: @complaint })
+
   if @lifted is not none {
     @complaint = "Set that down first, or press Esc."
     return

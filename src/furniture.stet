@@ -143,9 +143,11 @@ pub fn Furniture.move(edit self, id: SurfaceId, cell: Cell) {
 // The rest keep their order, since that settles ties.
 pub fn Furniture.remove(edit self, id: SurfaceId) {
   require id < @surfaces.size and @surfaces[id].kind.is_storage()
+  claim @surfaces == (old @surfaces)[..id] + (old @surfaces)[id + 1..]
 
-  surfaces = @surfaces[..id] + @surfaces[id + 1..]
-  self = Furniture { surfaces, routes: Routes.new(cells_of(surfaces)) }
+  self = arrange(@surfaces[..id] + @surfaces[id + 1..]) catch _ {
+    panic("clearing a cell walls nothing in")
+  }
 }
 
 // Of the surfaces that `is_suitable` accepts, returns the one that's the shortest walk away.

@@ -59,6 +59,20 @@ test "a tray beside a seat is used before the sofa that's just as near" {
     == furniture.at(Cell { x: 13, y: 17 })
 }
 
+test "any tray can be removed from a crammed house, and its cell can then be walked to" (seed: u8) {
+  var furniture = Furniture.new(), rng = random.new(seed)
+  for _ in 0..20 {
+    furniture.add(Surface { kind: :tray, cell: plan.cells[rng.below(plan.cells.size)] }) catch _ {}
+  }
+
+  while furniture.surfaces.size > starting_surfaces.size {
+    id = starting_surfaces.size + rng.below(furniture.surfaces.size - starting_surfaces.size)
+    cell = furniture.surfaces[id].cell
+    furniture.remove(id)
+    expect furniture.routes.distance(cell, plan.Spot.front_door.cell()) is not none
+  }
+}
+
 test "however the house is crammed, every surface and spot can be walked to" (seed: u8) {
   var furniture = Furniture.new(), rng = random.new(seed)
   for _ in 0..40 {

@@ -53,8 +53,9 @@ pub type Game {
       and every who: Who { @world.house.body(who) == (old @world).house.body(who) }
   }
 
-  // Apart from moving furniture, nothing that the player does tells anyone anything.
-  claim every method except [advance, move_surface] {
+  // Apart from moving furniture, nothing that the player does tells anyone anything. A sale
+  // renumbers surfaces, and has its own claim that it changes nothing else about anyone.
+  claim every method except [advance, move_surface, sell_surface] {
     every who: Who { identical(@world.person(who), (old @world).person(who)) }
   }
 
@@ -104,6 +105,29 @@ pub fn Game.buy_surface(edit self, ware: Ware, cell: Cell) {
 
 // A hook, tray or shelf sells for two thirds of what it costs to buy.
 pub fn Game.sell_surface(edit self, cell: Cell) -> Sale {
+  // It's sold just if there's a hook, tray or shelf on that cell, with nothing on it.
+  spec before = old @world.house
+  claim succeeds
+    == (before.furniture.at(cell) is some(id)
+      and before.furniture.surfaces[id].kind is :hook | :tray | :shelf
+      and every thing in before.things { thing.place != :surface(id) })
+
+  // The player is paid once, that piece is gone, no thing moves and nobody is told. Or else nothing
+  // changes.
+  claim if succeeds {
+    @money == old @money + result.price
+      and (result.surface.kind, result.price) is (:hook, 2) | (:tray, 4) | (:shelf, 6)
+      and result.surface.cell == cell
+      and before.furniture.at(cell) is some(id)
+      and before.furniture.surfaces[id] == result.surface
+      and house.is_one_removal(before, @world.house, id)
+      and every who: Who {
+        world.carries_on((old @world).person(who), @world.person(who), id)
+      }
+  } else {
+    identical(self, old self)
+  }
+
   id = @world.house.furniture.at(cell) else fail Refusal.not_for_sale
   surface = @world.house.furniture.surfaces[id]
   ware = Ware.all.first_where(each => each.kind == surface.kind) else fail Refusal.not_for_sale

@@ -251,11 +251,46 @@ pub fn House.move_surface(edit self, id: SurfaceId, cell: Cell) {
 // Returns false if there's anything on it, since that would have nowhere to be.
 pub fn House.remove_surface(edit self, id: SurfaceId) -> Bool {
   require id < @furniture.surfaces.size
+  claim result == every thing in old @things { thing.place != :surface(id) }
+  claim if result { is_one_removal(old self, self, id) } else { identical(self, old self) }
 
   if @count_at(:surface(id)) > 0 { return false }
   @furniture.remove(id)
   @things = @things.map(thing => Thing { ..thing, place: thing.place.renumbered(id) })
+  prove every other in 0..@furniture.surfaces.size {
+    @things.count(thing => thing.place == :surface(other))
+      == (old @things).count(thing => thing.place == :surface(other + Int(other >= id)))
+  } by {
+    counts_agree(@things, old @things, :surface(other), :surface(other + Int(other >= id)))
+  }
+
   true
+}
+
+// Two places that have the same things have as many.
+proof fn counts_agree(these: [Thing], those: [Thing], here: Place, there: Place) {
+  require these.size == those.size
+  require every id in 0..these.size { (these[id].place == here) == (those[id].place == there) }
+  claim these.count(thing => thing.place == here) == those.count(thing => thing.place == there)
+
+  if these.size > 0 {
+    counts_agree(these[..these.size - 1], those[..those.size - 1], here, there)
+  }
+}
+
+// One surface has gone. Every thing is still in the same hand, or on the same one of the others.
+pub spec fn is_one_removal(before: House, after: House, removed: SurfaceId) -> Bool {
+  (stood, stands) = (before.furniture.surfaces, after.furniture.surfaces)
+  removed < stood.size
+    and stands == stood[..removed] + stood[removed + 1..]
+    and after.things.size == before.things.size
+    and every id, thing in before.things {
+      after.things[id].item == thing.item and match (thing.place, after.things[id].place) {
+        (:hand(was), :hand(now)) => now == was
+        (:surface(was), :surface(now)) => was != removed and stands[now] == stood[was]
+        else => false
+      }
+    }
 }
 
 fn Place.renumbered(self, removed: SurfaceId) -> Place {

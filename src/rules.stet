@@ -263,6 +263,25 @@ pub spec fn is_told_fairly(before: World, after: World, who: Who, from: Cell, to
   }
 }
 
+// Apart from the numbers of surfaces, this person is just as they were. They have the same memories
+// and the same steps ahead, and any search goes on with the same leads ruled out.
+pub spec fn carries_on(before: Person, after: Person, removed: SurfaceId) -> Bool {
+  identical(after, Person { ..before, steps: after.steps, hunt: after.hunt })
+    and after.steps.size == before.steps.size
+    and every at, step in before.steps {
+      match step {
+        :clear_off(was) => after.steps[at] is :clear_off(now)
+          and now == if was > removed { was - 1 } else { was }
+        else => after.steps[at] == step
+      }
+    }
+    and match (before.hunt, after.hunt) {
+      (some(was), some(now)) => now.search.tried == was.search.tried and now.in_use == was.in_use
+      (none, none) => true
+      else => false
+    }
+}
+
 // In the search that's under way, they've looked in vain where they remember this thing.
 pub spec fn is_ruled_out(person: Person, id: ThingId) -> Bool {
   person.hunt is some(hunt)

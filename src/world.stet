@@ -33,8 +33,9 @@ pub type World {
   left_for: Map<ThingId, Need> = Map(),  // the last time that each thing was left to free a hand
   rng: Rng,
 }
-  // No search outlasts the step that it's for. In a whole tick, another may have begun.
-  claim every method except [advance] {
+  // No search outlasts the step that it's for. In a whole tick, another may have begun. Removing a
+  // surface renumbers steps, and has its own claim that it ends none.
+  claim every method except [advance, remove_surface] {
     every someone: Who {
       @person(someone).steps == (old self).person(someone).steps or @person(someone).hunt is none
     }
@@ -85,6 +86,12 @@ fn Person.follow_move(edit self, from: Cell, to: Cell) {
 
 // Returns false if there's anything on it.
 pub fn World.remove_surface(edit self, id: SurfaceId) -> Bool {
+  claim if result {
+    every who: Who { carries_on((old self).person(who), @person(who), id) }
+  } else {
+    identical(self, old self)
+  }
+
   if not @house.remove_surface(id) { return false }
   for edit person in @people { person.forget_surface(id) }
   true
@@ -92,6 +99,8 @@ pub fn World.remove_surface(edit self, id: SurfaceId) -> Bool {
 
 // Memories are of cells, so those stay as they are.
 fn Person.forget_surface(edit self, removed: SurfaceId) {
+  claim carries_on(old self, self, removed)
+
   @steps = @steps.map(step => step.renumbered(removed))
   if edit @hunt is some(hunt) { hunt.forget_surface(removed) }
 }
