@@ -501,11 +501,23 @@ test "a search takes just as long if a shelf that's been checked is removed at a
 test "the time spent on a table that was moved still counts after a shelf is removed" {
   var world = ben_without_his_keys()
   world.search_until(:ben, 10 + 6)
-  world.move_table(kitchen_table, kitchen_corner)
+
+  // If it goes to the utility room, he searches the counters before he gets back to it.
+  (cell, detour) =
+    each((kitchen_corner, 5), (Cell { x: 3, y: 8 }, 1 + (5 + 11) + (1 + 11) + (1 + 12) + 3))
+  world.move_table(kitchen_table, cell)
   world.search_until(:ben, 10 + 6 + each(0..3))
   world.remove_at(Cell { x: 8, y: 17 })
   _ = world.play_out(:ben)
-  expect world.missing(:ben).is_empty() and world.score.total == 10 + 14 + 5
+  expect world.missing(:ben).is_empty() and world.score.total == 10 + 14 + detour
+}
+
+test "the time spent on a shelf that's removed is no head start on the surface that takes its id" {
+  unfinished = Map<SurfaceId, Int>.of_pairs([(4, 5), (8, 1), (13, 6)])
+  var hunt = Hunt { search: Search.new(), surface: 8, rummaged: 1, unfinished }
+  hunt.forget_surface(8)
+  expect hunt.surface is none and hunt.rummaged == 0
+  expect hunt.unfinished.keys() == [4, 12] and hunt.unfinished.values() == [5, 6]
 }
 
 test "someone who remembers a thing on a shelf that's gone looks first where it stood" {
