@@ -39,7 +39,7 @@ These follow the eleven rules in NOTES.md. The proofs are about calls that retur
 8. **Trouble spots.** Every step of the score is on exactly one line, under the week in which it passed and the thing that was charged, and nothing takes it off again. Its line goes by where that thing was as the step began, or with spares the one nearest the doormat, and the oldest on a tie. The view's lines add up to its total, which is the score for that week, for all weeks, or for one thing over all weeks. Which cell and reason are kept when a thing is put down, and that only a thing that nobody has picked up is "Not moved yet", are only tested. So are how the view shares its total among its lines, one thing's total for one week, the order of the spots and each spot's worst.
 9. **Looking and stopping.** Opening and closing the view, changing its week, Tab, Esc, Space and the stop itself leave the game as it was. That keeping count doesn't alter what the family does is only tested.
 10. **The end of a week.** At any speed, the clock never runs past the end of a week. Once it gets there the game is stopped or over, and the clock doesn't move while it's stopped. That only Space ends a stop is only tested.
-11. **Selling.** A piece is sold just if it's a hook, tray or shelf on the chosen cell, with nothing on it, and never while you're lifting something. It pays $2, $4 or $6, once, and that piece alone leaves the house. Every thing stays where it was, everyone keeps their memories, and nobody's errand or search ends. A refusal leaves the game as it was. That a searcher keeps track of the surfaces they've been through, that `x` sells at the cursor, and the messages are only tested.
+11. **Selling.** A piece is sold just if it's a hook, tray or shelf on the chosen cell, with nothing on it, and never while you're lifting something. It pays $2, $4 or $6, once, and that piece alone leaves the house. Every thing stays where it was, everyone keeps their memories, and nobody's errand or search ends. A searcher keeps track of which other surfaces they've been through, and for how long. A refusal leaves the game as it was. That `x` sells at the cursor, and the messages, are only tested.
 
 ## What's only tested
 The timetables, the rest of the routines, the keys, the trails, the report and the screen are only tested. So is that people never stand in a wall or in furniture, which the proofs of a step toward somewhere rely on. Where a searcher or someone who needs a hand heads for is proved of the code for those steps, and that a turn runs the right code for its step is only tested.

@@ -26,12 +26,22 @@ fn Hunt.make_for(edit self, stop: Cell, furniture: Furniture) {
 
 // The time spent on a surface goes with it, and all that's known of the others is kept.
 fn Hunt.forget_surface(edit self, removed: SurfaceId) {
+  claim goes_on_searching(old self, self, removed)
+
   if @surface == removed { (@surface, @rummaged) = (none, 0) }
   @surface = @surface.map(id => furniture.renumber(id, removed))
   @search.forget_surface(removed)
 
   var unfinished = Map<SurfaceId, Int>()
   for id, ticks in @unfinished {
+    invariant every now: SurfaceId {
+      every was: SurfaceId {
+        if was == now + Int(now >= removed) {
+          unfinished.get(now) == if _rest.has(was) { none } else { @unfinished.get(was) }
+        }
+      }
+    }
+
     if id != removed { unfinished[furniture.renumber(id, removed)] = ticks }
   }
 

@@ -263,8 +263,25 @@ pub spec fn is_told_fairly(before: World, after: World, who: Who, from: Cell, to
   }
 }
 
+// A search knows what it did about each surface that's left, under that surface's new number.
+spec fn goes_on_searching(before: Hunt, after: Hunt, removed: SurfaceId) -> Bool {
+  after.search.tried == before.search.tried
+    and after.in_use == before.in_use
+    and after.stop == before.stop
+    and after.rummaged == (if before.surface == removed { 0 } else { before.rummaged })
+    and every now: SurfaceId {
+      every was: SurfaceId {
+        if was == now + Int(now >= removed) {
+          (after.surface == now) == (before.surface == was)
+            and after.search.swept.has(now) == before.search.swept.has(was)
+            and after.unfinished.get(now) == before.unfinished.get(was)
+        }
+      }
+    }
+}
+
 // Apart from the numbers of surfaces, this person is just as they were. They have the same memories
-// and the same steps ahead, and any search goes on with the same leads ruled out.
+// and the same steps ahead, and any search goes on.
 pub spec fn carries_on(before: Person, after: Person, removed: SurfaceId) -> Bool {
   identical(after, Person { ..before, steps: after.steps, hunt: after.hunt })
     and after.steps.size == before.steps.size
@@ -276,7 +293,7 @@ pub spec fn carries_on(before: Person, after: Person, removed: SurfaceId) -> Boo
       }
     }
     and match (before.hunt, after.hunt) {
-      (some(was), some(now)) => now.search.tried == was.search.tried and now.in_use == was.in_use
+      (some(was), some(now)) => goes_on_searching(was, now, removed)
       (none, none) => true
       else => false
     }
