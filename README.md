@@ -27,23 +27,58 @@ When each of weeks 1 to 7 ends, the game stops with your allowance paid, and sho
 The final report compares one game with one game, so it says that a difference may be luck when that's at least a minute, and less than a fifth of the time left alone, both in whole minutes. That limit is a rule of thumb, and a larger difference can be luck too.
 
 ## What's proved
-These follow the eleven rules in NOTES.md. The proofs are about calls that return, so only the tests say that the game doesn't panic. They take the floor plan and the tables of sizes, owners and prices as given.
+These follow the eleven rules in NOTES.md. A step is 15 seconds of game time, in which each person has one turn. Storage means a hook, a tray or a shelf. The gaps that several rules share are under "What's only tested".
 
-1. **Things.** Every thing is in one person's hand or on one surface that's in the house. Passing time never adds, loses or changes a thing, and never moves furniture.
+1. **Things.** Every thing is in one person's hand or on one surface in the house. Passing time never adds, loses or changes a thing, and never moves furniture.
 2. **Hands.** Nobody carries more than two things, and only its owner takes a thing out of someone's hand.
-3. **What people know.** Whatever anyone learns during someone's turn is true, and they're awake in its room. The thing was in a hand or in storage, or was being moved, or they were searching or tidying right beside it. Those who are there when one of the family picks it up or puts it down do learn where it went. Over a whole tick, nobody learns about a room that they weren't in, or about a thing that lies hidden beyond arm's length, and everyone takes in what's on show. Nothing that the player does changes anyone's memory, except that those who are at home and awake in the room where furniture is set down then remember there whatever they remembered lying where it stood. They learn nothing else from it. That merely standing beside a surface reveals nothing is only tested, and so is how long rummaging takes.
-4. **Searching.** While a searcher has a free hand, some patience left and an untried memory of something that they want, they take a step toward such a place or stay beside it, unless they can already see such a thing at arm's length. They may pass over a thing that they've marked as in use, but only while they last saw it in someone's hand. A remembered place is only ruled out from beside it, and what a search has ruled out is forgotten when it ends or is interrupted. Moving furniture never revives a memory that's been ruled out. Once they've seen what's hidden on a surface, it counts as searched, and only a memory of something there makes it their next stop again. That they find what's there, mark only what's really in use, keep the time spent on a surface that's moved, and go on to each of the other surfaces in the right order is only tested.
-5. **Freeing a hand.** Whatever is put down goes on a surface with room, and no surface with room is a shorter walk away. The exception is putting away, which is only part of tidying, reading, a call or the bins. Someone who's freeing a hand heads straight for that surface, and no surface ever holds too much. Someone who has glasses to read with, or a mug for their tea, never puts down their only one, unless they're putting it away. When a hand is needed, which thing goes otherwise, ties, where things are put away, and that a surface with space counts as having room are only tested.
-6. **The score.** Each tick adds one for each person who's at the search before leaving and lacks something of their own, unless an appointment calls them away, and adds nothing else. The routine for leaving has that search straight after the walk to the doormat, and someone who's leaving picks nothing up in time that isn't scored. The player's actions add nothing. When people give up, and which item is charged, are only tested.
-7. **Furniture and money.** There's always a walk to the front door from every free cell of the floor, and from beside every surface. That's checked on every placement and sale, and the check is proved to refuse just the layouts that would break it. Furniture is never put on someone who's at home, and the distances that people go by are the shortest walks around the furniture as it stands. A purchase costs its price and lands on the chosen cell, a moved surface lands there with its things, and all else stays where it was. A refusal changes nothing, and you're never in debt. A spare is sold whenever you can afford it and it fits. The other reasons to refuse furniture are only tested.
-8. **Trouble spots.** Every step of the score is on exactly one line, under the week in which it passed and the thing that was charged, and nothing takes it off again. Its line goes by where that thing was as the step began, or with spares the one nearest the doormat, and the oldest on a tie. The view's lines add up to its total, which is the score for that week, for all weeks, or for one thing over all weeks. Which cell and reason are kept when a thing is put down, and that only a thing that nobody has picked up is "Not moved yet", are only tested. So are how the view shares its total among its lines, one thing's total for one week, the order of the spots and each spot's worst.
-9. **Looking and stopping.** Opening and closing the view, changing its week, Tab, Esc, Space and the stop itself leave the game as it was. That keeping count doesn't alter what the family does is only tested.
-10. **The end of a week.** At any speed, the clock never runs past the end of a week. Once it gets there the game is stopped or over, and the clock doesn't move while it's stopped. That only Space ends a stop is only tested.
-11. **Selling.** A piece is sold just if it's a hook, tray or shelf on the chosen cell, with nothing on it, and never while you're lifting something. It pays $2, $4 or $6, once, and that piece alone leaves the house. Every thing stays where it was, everyone keeps their memories, and nobody's errand or search ends. A searcher keeps track of which other surfaces they've been through, and for how long. A refusal leaves the game as it was. That `x` sells at the cursor, and the messages, are only tested.
+3. **What people know.**
+   - What someone learns in a turn is true, and they're awake in the thing's room. It's in a hand or in storage, or is being picked up or put down, or they're searching or tidying right beside it.
+   - Everyone who's awake in the room sees a thing being picked up or put down.
+   - At the end of each step, they see what's in storage or in a hand in the room that they're then in. So someone who's just walking out can miss storage that you've just bought or moved (see REVIEWS.md).
+   - In a whole step, nobody learns about a room that they weren't in, or about a thing that lies hidden beyond arm's length.
+   - When you move furniture, those who are awake in its new room remember there whatever they remembered lying where it stood. Nothing else that you do changes a memory.
+   - Only tested: that merely standing beside a surface reveals nothing, and how long it takes to search one.
+4. **Searching.**
+   - A searcher with a free hand heads for a place where they last saw what they want, until they've tried each such place or give up. They stop short for one that they can see at arm's length. They may pass over one that they found in use, but only while they last saw it in a hand.
+   - They only rule a place out from beside it. Moving furniture never undoes that, and each search starts afresh.
+   - Once they've seen what's hidden on a surface, it's marked as searched. A marked surface is only chosen again if they remember something there.
+   - Only tested: that they take what they find, that what they pass over was really in use, and that time spent on a surface still counts after it's moved. So is the rest of the search, in which they go through each of the other surfaces once, in order. It isn't proved that a marked surface was really looked at.
+5. **Freeing a hand.**
+   - Someone who needs a hand heads straight for the nearest surface with room, and leaves the thing there. Putting a thing away is different, and only happens in tidying, or after reading, a call or the bins.
+   - No surface ever holds too much.
+   - A reader never puts down their only glasses, nor someone making tea their only mug, except to put it away.
+   - Only tested: when a hand is needed, which thing goes otherwise, ties, where things are put away, and that a surface with space counts as having room.
+6. **The score.**
+   - Each step adds 15 seconds for each person who's searching before leaving and lacks something of their own, unless their timetable calls them away. Nothing else adds to it.
+   - That search comes straight after the walk to the doormat, and someone who's leaving picks nothing up in time that isn't scored.
+   - Only tested: when people give up, and which missing thing gets the blame.
+7. **Furniture and money.**
+   - Nothing is ever walled off from the front door. That's checked on every purchase, move and sale, and the check is proved to refuse just the layouts that would wall something off.
+   - Furniture is never put on someone who's at home, and people go by the shortest walks around it.
+   - A purchase costs its price and lands on the chosen cell. A moved piece lands there with its things, and all else stays where it was.
+   - A refusal changes nothing, and you're never in debt. You can buy a spare whenever you can afford it and the surface has room.
+   - Only tested: the other reasons to refuse furniture, and when the allowance is paid.
+8. **Trouble spots.**
+   - All of the score is on exactly one line, under its week and the thing that was blamed, and it stays there.
+   - The line goes by where that thing was as the step began. With spares, it's the one nearest the doormat, or the oldest on a tie.
+   - The view's total is the score for that week, for all weeks, or for one thing over all weeks. Its lines add up to that before they're rounded down to minutes, so on the screen they may fall a few minutes short.
+   - Only tested: which cell and reason are kept when a thing is put down, and that "Not moved yet" means that nobody has picked it up. So are each line's share of the total, one thing's total for one week, the order of the spots and each spot's worst.
+9. **Looking and stopping.** Using the trouble spots, canceling with Esc, pausing and the weekly stop leave the game as it was. That counting the trouble spots doesn't alter what the family does is only tested.
+10. **The end of a week.** At any speed, the clock stops at the end of a week, and doesn't move while it's stopped. That only Space ends a stop is only tested.
+11. **Selling.**
+    - You can sell any empty hook, tray or shelf, and nothing else, and never while you're lifting something.
+    - It pays $2, $4 or $6, once, and only that piece leaves the house. A refusal leaves the game as it was.
+    - Every thing stays where it was, everyone keeps their memories, and nobody's errand or search ends. A searcher still knows which other surfaces they've been through, and for how long.
 
 ## What's only tested
-The timetables, the rest of the routines, the keys, the trails, the report and the screen are only tested. So is that people never stand in a wall or in furniture, which the proofs of a step toward somewhere rely on. Where a searcher or someone who needs a hand heads for is proved of the code for those steps, and that a turn runs the right code for its step is only tested.
+The proofs take the floor plan and the tables of sizes, owners and prices as given. These are only tested:
+- That the game never panics.
+- That each key does its job, at the cursor, and that the screen, the messages, the trails and the report are right.
+- The timetables, and the rest of the routines.
+- That people never stand in a wall or in furniture. The proofs of where they head for rely on it.
+- That someone who should be searching or freeing a hand does so on their turn. What's proved is where they head for when they do.
 
+The main tests are these:
 - A referee (src/referee.tests) judges every turn of eight days in four houses, three of which keep changing, of three days in three more, where the player keeps moving what people are searching, and of three days in another three, where storage also comes and goes. It works out for itself who can see what, who watches a move, what's nearest, where each search should go, how long each surface should take, what should be scored and on which line.
 - The scenes in src/world.tests run on the game's own tick and its own routine for leaving.
 - src/game.tests plays a week six times over with random purchases and moves, and checks each of those and each tick.
