@@ -4,8 +4,8 @@ import ./testing
 type Player { app: App, session: ui.Session, screen: Text = "" }
 
 // A game whose opening help has been closed.
-fn Player.new(size: (Int, Int) = (80, 24)) -> Player {
-  var player = Player { app: App { ..App.new(1), card: none }, session: ui.Session.new(size) }
+fn Player.new(size: (Int, Int) = (80, 24), seed: Int = 1) -> Player {
+  var player = Player { app: App { ..App.new(seed), card: none }, session: ui.Session.new(size) }
   player.press("")
   player
 }
@@ -715,4 +715,39 @@ test "the help and the key lines give x, and fit 80 by 24 with the longest spare
   for text in ["Time lost", "Press x to sell an empty one", "press any key"] {
     expect player.screen.contains(text)
   }
+}
+
+fn Player.press_at(edit self, cell: plan.Cell, keys: Str) {
+  @app.cursor = cell
+  @press(keys)
+}
+
+// Runs this many steps, and returns what they add to the diary.
+fn Player.diary_of(edit self, steps: Int) -> List<Text> {
+  var lines = List<Text>()
+  for _ in 0..steps {
+    tick = @app.game.world.tick
+    @app.game.advance()
+    for entry in @app.game.world.diary.entries {
+      if entry.tick == tick { lines.push("{calendar.time_text(tick)} {entry.text()}") }
+    }
+  }
+
+  @press("")
+  lines
+}
+
+test "a searcher who's walking out sees a shelf that has just been moved into the room" {
+  var player = Player.paused()
+  player.skip_to(455)
+  player.press_at(landing_shelf, "m")
+  player.press_at(plan.Cell { x: 12, y: 11 }, "m")
+  expect player.diary_of(4).has("08:39 Ben finds his glasses on the living room shelf after 19m.")
+}
+
+test "a searcher who's walking out sees a spare on a tray that has just been bought" {
+  var player = Player.paused()
+  player.skip_to(6018)
+  player.press_at(plan.Cell { x: 9, y: 3 }, "t8b")
+  expect player.diary_of(2).has("15:49 Dot finds her glasses on the small bedroom tray after 15m.")
 }
