@@ -279,6 +279,26 @@ pub fn judge_glance(was: World, now: World) {
   }
 }
 
+// Rules 3 and 12. After a whole tick, people have seen what was on each hook, tray and shelf in the
+// room where they were awake as it began, and on any that they've come to count as searched.
+pub fn judge_storage(was: World, now: World) {
+  for who in Who.all {
+    (before, after) = (was.person(who), now.person(who))
+    for id, thing in was.house.things {
+      :surface(on) = thing.place else continue
+      if was.house.furniture.surfaces[on].kind is not :hook | :tray | :shelf { continue }
+
+      is_marked = after.hunt is some(hunt) and hunt.search.swept.has(on)
+      was_marked =
+        after.step_ticks > 1 and before.hunt is some(earlier) and earlier.search.swept.has(on)
+      if is_in_room_with(was.house, who, thing.place) or (is_marked and not was_marked) {
+        expect after.memory.sightings.get(id) is some(seen)
+          and (seen.tick == was.tick or seen == true_sighting(was.house, thing.place, seen.tick))
+      }
+    }
+  }
+}
+
 // Rule 6. Each tick is scored from the doormat until both things are in hand or they give up, which
 // takes at most an hour. Someone who's leaving does no searching outside that time.
 fn judge_score(turn: Turn, edit notes: Notes, log: Log, edit tally: Tally) {

@@ -91,6 +91,18 @@ spec fn is_watched(before: World, after: World) -> Bool {
   }
 }
 
+// If a thing is on a hook, tray or shelf in their room as a tick begins, they end the tick
+// remembering it there, or wherever they've just seen it.
+spec fn notices_storage(before: World, after: World, who: Who, id: ThingId) -> Bool {
+  place = before.house.things[id].place
+  place is :hand(_)
+    or not memory.is_on_show(before.house, place)
+    or not memory.is_present_for(before.house, who, id)
+    or (last_seen(after, who, id) is some(seen)
+      and (seen.tick == before.tick
+        or (seen.cell == before.house.cell_of(place) and not seen.is_held)))
+}
+
 // If a thing lies out of sight all through a tick, only someone beside it can learn of it.
 spec fn stays_hidden(before: World, after: World, who: Who, id: ThingId) -> Bool {
   place = before.house.things[id].place

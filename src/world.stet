@@ -120,6 +120,11 @@ pub fn World.advance(edit self) {
   // tick began.
   claim every line: Blame { is_charged_fairly(old self, @score, line) }
 
+  // Whoever is awake as the tick begins sees what's in storage in that room, even if they leave it.
+  claim every who: Who {
+    every id in 0..@house.things.size { notices_storage(old self, self, who, id) }
+  }
+
   // By the end of the tick, everyone has taken in what's on show in their room.
   claim every who: Who {
     every id in 0..@house.things.size {

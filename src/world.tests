@@ -644,6 +644,7 @@ test "the diary tells how a thing went astray, and how it was found" {
 fn World.advance_with(edit self, edit judge: Referee) {
   var replay = copy self
   @advance()
+  referee.judge_storage(replay, self)
 
   judge.begin_tick(replay)
   blames = replay.blames()
@@ -757,6 +758,42 @@ test "the referee agrees when storage comes and goes while all four are about" {
   }
 
   expect judge.tally.removed > 10 and world.score.by_blame == judge.tally.blamed
+}
+
+// Moves a hook, tray or shelf into this person's room, or adds a tray with a spare on it there.
+fn World.furnish_around(edit self, who: Who, edit rng: Rng) {
+  (room, surfaces) = (@house.body(who).cell.room(), copy @house.furniture.surfaces)
+  cell = rng.choice(plan.cells.filter(cell => cell.room() == room)) else return
+  if surfaces.size < 20 {
+    @add_surface(Surface { kind: :tray, cell }) catch _ { return }
+    _ = @add_thing(Item.all[rng.below(Item.all.size)], surfaces.size)
+  } else {
+    storage = List.filled_by(surfaces.size, id => id).filter(id => surfaces[id].kind.is_storage())
+    @move_surface(storage[rng.below(storage.size)], cell) catch _ {}
+  }
+}
+
+test "the referee agrees when storage is set down beside people as they wake or leave a room" {
+  set_time_limit(120s)
+  seed = each(0..3)
+  var world = World.new(seed), judge = Referee.new(), rng = random.new(seed), searchers = 0
+  for _ in 0..2 * calendar.ticks_per_day {
+    for who in Who.all {
+      body = world.house.body(who)
+      is_waking = body.presence is :asleep and routine.appointment(who, world.tick) is not none
+      is_in_doorway = body.presence is :awake and body.cell.is_doorway()
+      if not is_waking and not (is_in_doorway and rng.chance(0.3)) { continue }
+
+      before = copy world
+      world.furnish_around(who, edit rng)
+      judge.judge_player(before, world)
+      if world.person(who).hunt is not none { searchers += 1 }
+    }
+
+    world.advance_with(edit judge)
+  }
+
+  expect searchers > 20
 }
 
 fn left_at(spot: plan.Spot, errand: Errand) -> Whereabouts {
