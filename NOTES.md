@@ -14,6 +14,7 @@
 9. Looking and stopping change nothing in the house: the same seed, purchases, sales and moves, at the same steps, give the same game.
 10. At any speed, the clock never passes the end of a week until I let it.
 11. A sale pays its price once, and a refusal changes nothing.
+12. Nobody counts a hook, tray or shelf as searched without having seen what's on it.
 
 ## Other rules that a player would notice
 - A step takes 15 seconds. A day runs from 06:45 to 22:45, and the night is skipped.
@@ -22,6 +23,7 @@
 - Until the next key, the status line says what was sold, by the room where it last stood, unless a week's stop comes first.
 - Someone who remembers a thing on a piece that's been sold still looks first where it stood. Anyone else who was making for it, or searching it, goes on to another surface. One that's bought in its place counts as not yet searched.
 - On the first morning, everyone knows where everything is. After that, coming across a thing counts as seeing it, whether or not they watched it being moved.
+- Whoever is awake in a room as a step begins sees what's on its hooks, trays and shelves before moving. Someone who wakes or walks in sees that as the step ends. A piece that's set down and taken away again within one pause shows nobody what's on it.
 - Each person needs their own two things to go out, and leaves anything else at home.
 - The scored search starts on the doormat, and ends when both things are in hand. The walk back isn't counted, and nor is a search for something to use at home. Two missing things share the blame evenly.
 - After the places where they last saw a thing, people check hooks, trays and shelves, and then the other surfaces, nearest first. They go through each once, even if it's moved meanwhile, unless they remember or see something that they want there. So they do go through a table again if it's set down on the cell where they remember something else.

@@ -34,10 +34,11 @@ These follow the eleven rules in NOTES.md. A step is 15 seconds of game time, in
 3. **What people know.**
    - What someone learns in a turn is true, and they're awake in the thing's room. It's in a hand or in storage, or is being picked up or put down, or they're searching or tidying right beside it.
    - Everyone who's awake in the room sees a thing being picked up or put down.
-   - At the end of each step, they see what's in storage or in a hand in the room that they're then in. So someone who's just walking out can miss storage that you've just bought or moved (see REVIEWS.md).
+   - At the end of each step, they see what's in storage or in a hand in the room that they're then in.
+   - If they were awake as the step began, they've also seen what was in storage in that room, even if they've just walked out of it.
    - In a whole step, nobody learns about a room that they weren't in, or about a thing that lies hidden beyond arm's length.
    - When you move furniture, those who are awake in its new room remember there whatever they remembered lying where it stood. Nothing else that you do changes a memory.
-   - Only tested: that merely standing beside a surface reveals nothing, and how long it takes to search one.
+   - Only tested: that they see the storage before they move, that merely standing beside a surface reveals nothing, and how long it takes to search one.
 4. **Searching.**
    - A searcher with a free hand heads for a place where they last saw what they want, until they've tried each such place or give up. They stop short for one that they can see at arm's length. They may pass over one that they found in use, but only while they last saw it in a hand.
    - They only rule a place out from beside it. Moving furniture never undoes that, and each search starts afresh.

@@ -264,7 +264,7 @@ fn judge_memories(turn: Turn, edit tally: Tally) {
   }
 }
 
-// Rule 3. As a tick ends, everyone takes in what's in plain view, and nothing else.
+// Rule 3. As a tick begins and ends, everyone takes in what's in plain view, and nothing else.
 pub fn judge_glance(was: World, now: World) {
   for who in Who.all {
     for id, thing in was.house.things {

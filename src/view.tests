@@ -751,3 +751,15 @@ test "a searcher who's walking out sees a spare on a tray that has just been bou
   player.press_at(plan.Cell { x: 9, y: 3 }, "t8b")
   expect player.diary_of(2).has("15:49 Dot finds her glasses on the small bedroom tray after 15m.")
 }
+
+test "a shelf that's set down and taken away within one pause shows nobody what's on it" {
+  var player = Player.paused()
+  player.skip_to(455)
+  player.press_at(landing_shelf, "m")
+  player.press_at(plan.Cell { x: 12, y: 11 }, "mm")
+  player.press_at(landing_shelf, "m")
+  player.skip_to(456)
+  (world, untouched) = (player.app.game.world, player.app.game.untouched)
+  expect world.false_belief(testing.id_of(world.house, :bens_glasses)) is not none
+  expect Who.all.all(who => world.person(who) == untouched.person(who))
+}

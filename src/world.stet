@@ -145,6 +145,10 @@ pub fn World.advance(edit self) {
     every id in 0..@house.things.size { is_local_news(old self, self, who, id) }
   }
 
+  // The player may have changed a room since the last tick, and a search counts the storage in its
+  // room as checked.
+  @everyone_looks(:glancing)
+
   // This comes before anyone's turn, since that may move the thing that's blamed.
   blames = @blames()
   if routine.doorbell_rings(@tick, edit @rng) { @answer_door() }
@@ -158,6 +162,10 @@ pub fn World.advance(edit self) {
 
     invariant every other: Who {
       Int(other) < turn or @house.body(other).cell == (old @house).body(other).cell
+    }
+
+    invariant every other: Who {
+      every id in 0..@house.things.size { notices_storage(old self, self, other, id) }
     }
 
     invariant every other: Who {

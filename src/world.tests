@@ -646,6 +646,10 @@ fn World.advance_with(edit self, edit judge: Referee) {
   @advance()
   referee.judge_storage(replay, self)
 
+  unseen = copy replay
+  replay.everyone_looks(:glancing)
+  referee.judge_glance(unseen, replay)
+
   judge.begin_tick(replay)
   blames = replay.blames()
   if routine.doorbell_rings(replay.tick, edit replay.rng) { replay.answer_door() }
