@@ -763,3 +763,37 @@ test "a shelf that's set down and taken away within one pause shows nobody what'
   expect world.false_belief(testing.id_of(world.house, :bens_glasses)) is not none
   expect Who.all.all(who => world.person(who) == untouched.person(who))
 }
+
+const question = "Quit this game? y quits, and any other key goes on."
+
+test "q asks at a stop, and any key but y leaves the stop, the view and the lifted table" {
+  var player = Player.new()
+  player.run_week()
+  player.press_at(testing.kitchen_table, "m")
+  for key in [" ", "q"] {
+    player.press("q")
+    expect not player.session.has_quit() and player.status() == question
+    player.press(key)
+    player.wait(200ms)
+    expect player.app.pace is :stopped and player.app.game.world.tick == calendar.ticks_per_week
+    expect player.trouble() == first_week
+      and player.status().starts_with("Moving the kitchen table")
+  }
+
+  expect not player.session.has_quit()
+  player.press("qy")
+  expect player.session.has_quit()
+}
+
+test "the clock stops while q asks, and then runs on from where it was" {
+  var player = Player.new()
+  player.press("+++")
+  player.wait(200ms)
+  player.press(each("q", "?q"))
+  player.wait(2s)
+  expect not player.session.has_quit() and player.status() == question
+  expect player.app.game.world.tick == 5 * 96 and not player.screen.contains("press any key")
+  expect player.after("t") == ("The hall floor.", 30)
+  player.wait(40ms)
+  expect player.app.game.world.tick == 6 * 96
+}
