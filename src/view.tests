@@ -797,3 +797,79 @@ test "the clock stops while q asks, and then runs on from where it was" {
   player.wait(40ms)
   expect player.app.game.world.tick == 6 * 96
 }
+
+// Every key, alone and with Shift, Alt or Ctrl, except for Ctrl-C.
+fn all_keys() -> List<tui.Event> {
+  var keys: List<tui.Key> = [
+    :enter,
+    :tab,
+    :backspace,
+    :escape,
+    :up,
+    :down,
+    :left,
+    :right,
+    :home,
+    :end,
+    :page_up,
+    :page_down,
+    :insert,
+    :delete,
+    :function(1),
+  ]
+  for code in u8(32)..127 { keys.push(:char(Char(code))) }
+
+  keys
+    .flat_map(key => [tui.Mods.plain, :shift, :alt, :ctrl].map(mods => tui.Event.key(key, mods)))
+    .filter(event => event is not :key(:char('c'), :ctrl))
+}
+
+// What one key would lead to.
+fn Player.trying(self, event: tui.Event) -> Player {
+  var other = Player { app: @app, session: ui.Session.new((80, 24)) }
+  other.press("")
+  other.session.send_event(event)
+  other.press("")
+  other
+}
+
+// The program is still running, with nothing over the game, and all else is as it was.
+fn Player.expect_back_at(self, was: App) {
+  expect not @session.has_quit() and @screen == draw(App { ..was, card: none }, 24).text()
+  expect (@app.seed, @app.speed, @app.pace, @app.lifted)
+    == (was.seed, was.speed, was.pace, was.lifted)
+
+  (before, after) = (was.game.world, @app.game.world)
+  expect after.tick == before.tick and after.house.things == before.house.things
+  expect after.house.furniture.surfaces == before.house.furniture.surfaces
+  expect Who.all.all(who => after.person(who) == before.person(who))
+}
+
+// Running, paused, on the help, following a thing with the view open, or lifting.
+fn games_in_progress() -> List<Text> { ["", " ", "?", "8w", "tm"] }
+
+test "no one key ends a game in progress" {
+  var player = Player.new()
+  player.wait(40ms)
+  player.press(each(games_in_progress()))
+  for event in all_keys() {
+    other = player.trying(event)
+    expect not other.session.has_quit() and (other.app.seed, other.app.game.world.tick) == (1, 1)
+  }
+}
+
+test "only y answers the question, and any other key leaves all as it was before q" {
+  var player = Player.new()
+  player.wait(40ms)
+  player.press(each(games_in_progress()))
+  before = copy player.app
+  player.press("q")
+  for event in all_keys() {
+    other = player.trying(event)
+    if event is :key(:char('y'), :plain) {
+      expect other.session.has_quit()
+    } else {
+      other.expect_back_at(before)
+    }
+  }
+}
