@@ -11,7 +11,7 @@
 6. My score is the time spent searching before leaving the house, and nothing else.
 7. I can't wall anyone or anything in, and I never pay for something that I didn't get.
 8. Every step of my score is on exactly one line of the trouble spots, under its own week and thing, and stays there.
-9. Looking and stopping change nothing in the house: the same seed, purchases, sales and moves, at the same steps, give the same game.
+9. Looking, stopping, closing the help and asking whether to quit change nothing in the house: the same seed, purchases, sales and moves, at the same steps, give the same game.
 10. At any speed, the clock never passes the end of a week until I let it.
 11. A sale pays its price once, and a refusal changes nothing.
 12. Nobody counts a hook, tray or shelf as searched without having seen what's on it.
@@ -46,4 +46,5 @@
 - With the view open and the cursor on any spot that has steps, listed or not, the status line names the thing and reason that together cost most. Ties go to the lower number key, and then to the reason that's first in the alphabet. Lifting and refusals keep their messages.
 - When each of weeks 1 to 7 ends, the game pauses before Monday's first step, with the allowance paid and the view open on that week. Until the next key, the status line gives the whole house's times, in place of any other message. Whatever was lifted or followed stays so. Only Space ends the stop, and it closes the view.
 - The key that closes the help or the report does nothing else, even if it's `w` or Space, unless it's `q` or the report's `r`.
-- The clock stops while the help is showing, or the terminal is too small. Playing again uses the next seed.
+- From the first step until the game is over, `q` asks in the status line, and closes the help if that's showing. Only `y` quits. Any other key, even `q` or `Y`, only takes the question away, though Ctrl-Z also suspends as usual. Before the first step, once the game is over, or while the terminal is too small, `q` quits at once. Ctrl-C always does.
+- The clock stops while the help or that question is showing, or the terminal is too small. Playing again uses the next seed.

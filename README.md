@@ -18,7 +18,8 @@ A game for the terminal. Ada, Ben, Cal and Dot have two hands each, and leave th
 | Tab | With those open, take the cursor to the next spot. The line under the house says what cost most there. |
 | Esc | Stop moving furniture, or else stop following, or else close the trouble spots. |
 | Space, `-`, `+` | Pause or go on, slow down, speed up. At top speed a week takes 11 seconds. |
-| `?`, `q` | Help, quit. Nothing is saved. |
+| `?` | Help. |
+| `q` | Quit. Nothing is saved, so in a game in progress it asks first, and `y` quits. |
 
 What's on a hook, a tray or a shelf can be seen from anywhere in its room, while tables, beds and the sofa are slow to search.
 
@@ -64,7 +65,7 @@ These follow the eleven rules in NOTES.md. A step is 15 seconds of game time, in
    - The line goes by where that thing was as the step began. With spares, it's the one nearest the doormat, or the oldest on a tie.
    - The view's total is the score for that week, for all weeks, or for one thing over all weeks. Its lines add up to that before they're rounded down to minutes, so on the screen they may fall a few minutes short.
    - Only tested: which cell and reason are kept when a thing is put down, and that "Not moved yet" means that nobody has picked it up. So are each line's share of the total, one thing's total for one week, the order of the spots and each spot's worst.
-9. **Looking and stopping.** Using the trouble spots, canceling with Esc, pausing and the weekly stop leave the game as it was. That counting the trouble spots doesn't alter what the family does is only tested.
+9. **Looking and stopping.** Using the trouble spots, canceling with Esc, pausing and the weekly stop leave the game as it was. The clock doesn't move while the help is showing, or you're being asked whether to quit. Only tested: that asking and closing the help change nothing else, and that counting the trouble spots doesn't alter what the family does.
 10. **The end of a week.** At any speed, the clock stops at the end of a week, and doesn't move while it's stopped. That only Space ends a stop is only tested.
 11. **Selling.**
     - You can sell any empty hook, tray or shelf, and nothing else, and never while you're lifting something.

@@ -15,7 +15,8 @@ pub table Speed | period: Duration | ticks: Int {
   weeks         | 40ms             | 96
 }
 
-pub type Card = help | report
+// What's waiting for a key. The question is whether to quit, and takes only the status line.
+pub type Card = help | report | question
 
 // At the end of a week, the game stops until the player lets it go on.
 pub type Pace = running | paused | stopped
@@ -44,7 +45,7 @@ pub fn App.run_period(edit self) {
   spec week_end = (calendar.week(old @game.world.tick) + 1) * calendar.ticks_per_week
   claim @game.world.tick <= week_end
   claim if @game.world.tick == week_end { @pace is :stopped or @game.is_over() }
-  claim if old @pace is not :running { identical(self, old self) }
+  claim if old @pace is not :running or old @card is not none { identical(self, old self) }
 
   for _ in 0..@speed.ticks {
     invariant @game.world.tick < week_end or @pace is :stopped or @game.is_over()

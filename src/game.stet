@@ -66,6 +66,8 @@ pub fn Game.new(seed: Int) -> Game {
 
 pub fn Game.is_over(self) -> Bool { @world.tick >= weeks * calendar.ticks_per_week }
 
+pub fn Game.is_in_progress(self) -> Bool { @world.tick > 0 and not @is_over() }
+
 // The week that's being played, from 0, or the last one once it's over.
 pub fn Game.week(self) -> Size { min(calendar.week(@world.tick), weeks - 1) }
 

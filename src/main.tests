@@ -18,9 +18,25 @@ test "q quits, and the terminal is put back" {
   expect Stdout.out.contains("Where the Glasses Went")
 }
 
+test "in a game in progress, q asks and y quits" {
+  run_as_written()
+  Stdin.after(1s, " ")
+  Stdin.after(2s, "q")
+  Stdin.after(3s, "y")
+  expect main() == 0 and Terminal.mode is :normal
+  expect Stdout.out.contains("Quit this game?")
+}
+
 test "Ctrl-C isn't a success" {
   run_as_written()
   Stdin.after(1s, "\x03")
+  expect main() == 130
+}
+
+test "Ctrl-C doesn't ask, or wait for an answer" {
+  run_as_written()
+  Stdin.after(1s, " ")
+  Stdin.after(2s, each("\x03", "q\x03"))
   expect main() == 130
 }
 

@@ -26,15 +26,20 @@ pub fn show(edit app: App) {
       ui.text(
         "The game waits until the terminal is at least {columns} by {min_rows}. Press q to quit."
       )
+      if ui.is_pressed(:char('q')) { ui.quit() }
     } else {
       ui.canvas((edit frame) => draw_centered(edit frame, app))
-      if app.card is none { handle_keys(edit app) } else { dismiss_card(edit app) }
+      match app.card {
+        none => handle_keys(edit app)
+        some(:help | :report) => dismiss_card(edit app)
+        some(:question) => answer_question(edit app)
+      }
+
+      if ui.is_pressed(:char('q')) { quit_or_ask(edit app) }
       if app.game.is_over() and ui.is_pressed(:char('r')) { app.play_again() }
       if app.is_running() and ui.every("clock", app.speed.period) { app.run_period() }
     }
   })
-
-  if ui.is_pressed(:char('q')) { ui.quit() }
 }
 
 table arrow(direction: Direction) -> tui.Key {
@@ -56,6 +61,19 @@ fn dismiss_card(edit app: App) {
     if event is not :key(_, :plain) or event is :key(:char('q'), _) { return false }
     (app.card, app.sale) = (none, none)
     event is not :key(:char('r'), _)
+  })
+}
+
+fn quit_or_ask(edit app: App) {
+  if app.game.is_in_progress() { app.card = :question } else { ui.quit() }
+}
+
+// Any key but y only takes the question away, though Ctrl-C and Ctrl-Z keep their usual jobs.
+fn answer_question(edit app: App) {
+  ui.intercept_keys(event => {
+    if event is not :key(_, _) { return false }
+    if event is :key(:char('y'), :plain) { ui.quit() } else { app.card = none }
+    event is not :key(:char('c' | 'z'), :ctrl)
   })
 }
 
@@ -116,15 +134,13 @@ fn draw(app: App, rows: Int) -> Frame {
   draw_diary(edit frame, app, map.rows + 2, rows - 2)
   draw_keys(edit frame, rows - 2, furnishing_help(app))
   draw_keys(edit frame, rows - 1, looking_help(app))
-  if app.card is some(showing) {
-    card = match showing {
-      :help => cards.help()
-      :report => cards.report(app.game.world.score, app.game.untouched.score)
-    }
-
-    frame.put_frame((columns - card.columns) / 2, (rows - card.rows) / 2, card)
+  card = match app.card {
+    some(:help) => cards.help()
+    some(:report) => cards.report(app.game.world.score, app.game.untouched.score)
+    some(:question) | none => return frame
   }
 
+  frame.put_frame((columns - card.columns) / 2, (rows - card.rows) / 2, card)
   frame
 }
 
@@ -187,10 +203,16 @@ fn draw_house(app: App) -> Frame {
 }
 
 fn draw_status(edit frame: Frame, app: App, row: Int) {
-  if app.complaint.is_empty() {
+  alert: Str = if app.card == :question {
+    "Quit this game? y quits, and any other key goes on."
+  } else {
+    app.complaint
+  }
+
+  if alert.is_empty() {
     frame.put(0, row, tui.truncate(app.status(), columns), look.style(look.ink))
   } else {
-    frame.put(0, row, " {app.complaint} ", look.style(look.night, look.alarm))
+    frame.put(0, row, " {alert} ", look.style(look.night, look.alarm))
   }
 }
 

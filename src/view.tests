@@ -873,3 +873,27 @@ test "only y answers the question, and any other key leaves all as it was before
     }
   }
 }
+
+test "q quits at once before the first step, and once the game is over" {
+  set_time_limit(120s)
+  var player = Player.paused()
+  player.press("t")
+  if each(false, true) { player.finish() }
+
+  // The first of these closes the report, if it's showing.
+  for keys in ["", "w", "?"] {
+    player.press(keys)
+    expect player.trying(:key(:char('q'), :plain)).session.has_quit()
+  }
+}
+
+test "q quits at once while the terminal is too small, even if it was asking" {
+  var player = Player.new()
+  player.wait(40ms)
+  player.press(each("", "q"))
+  player.session.resize((79, 24))
+  player.press("y")
+  expect not player.session.has_quit()
+  player.press("q")
+  expect player.session.has_quit()
+}
