@@ -897,3 +897,16 @@ test "q quits at once while the terminal is too small, even if it was asking" {
   player.press("q")
   expect player.session.has_quit()
 }
+
+test "r only closes the help over a finished game, and plays again on the report" {
+  set_time_limit(120s)
+  var player = Player.paused()
+  player.finish()
+  report = copy player.screen
+  player.press(" ?r")
+  expect player.screen.starts_with("Week 8/8  The end") and player.app.card is none
+  player.press("\r")
+  expect player.screen == report
+  player.press("r")
+  expect player.screen.starts_with("Week 1/8") and player.screen.contains("$30 to spend")
+}
