@@ -910,3 +910,22 @@ test "r only closes the help over a finished game, and plays again on the report
   player.press("r")
   expect player.screen.starts_with("Week 1/8") and player.screen.contains("$30 to spend")
 }
+
+test "a key on the help or the report only closes it, unless it's q or the report's r" {
+  set_time_limit(120s)
+  var player = Player.new()
+  (tick, card) = each(
+    (0, app.Card.help),
+    (1, app.Card.help),
+    (game.weeks * calendar.ticks_per_week, app.Card.help),
+    (game.weeks * calendar.ticks_per_week, app.Card.report),
+  )
+  player.skip_to(tick)
+  player.press("8w")
+  player.app.card = card
+  for event in all_keys() {
+    :key(key, :plain) = event else continue
+    if key == :char('q') or (key == :char('r') and card is :report) { continue }
+    player.trying(event).expect_back_at(player.app)
+  }
+}
