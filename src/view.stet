@@ -36,7 +36,6 @@ pub fn show(edit app: App) {
       }
 
       if ui.is_pressed(:char('q')) { quit_or_ask(edit app) }
-      if app.game.is_over() and ui.is_pressed(:char('r')) { app.play_again() }
       if app.is_running() and ui.every("clock", app.speed.period) { app.run_period() }
     }
   })
@@ -59,8 +58,9 @@ table ware_key(ware: Ware) -> Char {
 fn dismiss_card(edit app: App) {
   ui.intercept_keys(event => {
     if event is not :key(_, :plain) or event is :key(:char('q'), _) { return false }
+    if app.card == :report and event is :key(:char('r'), _) { app.play_again() }
     (app.card, app.sale) = (none, none)
-    event is not :key(:char('r'), _)
+    true
   })
 }
 
@@ -106,6 +106,8 @@ fn handle_keys(edit app: App) {
     handle_furnishing_keys(edit app)
   } else if ui.is_pressed(:enter) {
     app.card = :report
+  } else if ui.is_pressed(:char('r')) {
+    app.play_again()
   }
 }
 
