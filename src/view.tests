@@ -929,3 +929,33 @@ test "a key on the help or the report only closes it, unless it's q or the repor
     player.trying(event).expect_back_at(player.app)
   }
 }
+
+// The diary's lines about Ben's glasses, from 07:16 on the first Monday until his wash at 08:14.
+fn Player.tale_of_the_glasses(edit self) -> List<Text> {
+  @skip_to(31 * calendar.ticks_per_minute)
+  @diary_of(59 * calendar.ticks_per_minute)
+    .filter(line => line.contains("his glasses") or line.contains("Ben's glasses"))
+}
+
+test "the diary says that a thing is picked up, and then where it's tidied away" {
+  var player = Player.new(seed: 3)
+  expect player.tale_of_the_glasses().first_items(2) == [
+    "07:16 Ben picks up his glasses to tidy up.",
+    "07:20 Ben tidies his glasses away on the landing shelf.",
+  ]
+}
+
+test "with no storage, the diary never says that anything is tidied away" {
+  set_time_limit(120s)
+  var player = Player.new(seed: 3)
+  player.press_at(landing_shelf, "x")
+  expect player.tale_of_the_glasses() == [
+    "07:16 Ben picks up his glasses to tidy up.",
+    "08:14 Ben leaves his glasses on the basin to wash.",
+  ]
+
+  var again = Player.new(seed: 3)
+  again.press_at(landing_shelf, "x")
+  lines = again.diary_of(game.weeks * calendar.ticks_per_week)
+  expect lines.all(line => not line.contains("tidies") and not line.contains("away"))
+}
