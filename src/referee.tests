@@ -1,6 +1,7 @@
 // Watches the family a turn at a time, and holds them to the rules in NOTES.md. It works out who
 // can see what, what's nearest and what has room for itself, so don't have it call the game's own
 // versions of the rules.
+import ./calendar
 import ./family { Item, Who }
 import ./furniture { SurfaceId, SurfaceKind }
 import ./house { House, Place, ThingId }
@@ -21,6 +22,7 @@ pub data Tally {
   scored: Int = 0,
   hands_freed: Int = 0,
   put_away: Int = 0,
+  told: Int = 0,  // lines of the diary
   searches: Int = 0,
   swept: Int = 0,     // turns spent on surfaces that no memory led to
   followed: Int = 0,  // memories that went along with a surface
@@ -91,6 +93,7 @@ pub fn Referee.judge(edit self, turn: Turn) {
   judge_score(turn, edit notes, @log, edit @tally)
   judge_hands(turn, edit notes, edit @log, edit @walks, edit @tally)
   judge_search(turn, edit notes, edit @walks, edit @tally)
+  judge_diary(turn, edit @tally)
 }
 
 // Rule 3. One action of the player's tells nobody anything, unless it moves a surface. Then those
@@ -597,4 +600,47 @@ fn Turn.finds_in_use(self, id: ThingId) -> Bool {
     and thing.item.owner != @who
     and is_in_plain_view(@was.house, @who, thing.place)
     and @from().gap(position(@was.house, thing.place)) <= 1
+}
+
+// The diary's lines about things tell what happened in this very turn, and leave nothing out.
+fn judge_diary(turn: Turn, edit tally: Tally) {
+  var lines = List<Text>()
+  for entry in turn.now.diary.entries {
+    if (entry.who, entry.tick) != (turn.who, turn.was.tick) { continue }
+    match entry.event {
+      :doorbell => {}
+      :went_without(item) => expect turn.lacking().has(item)
+      else => lines.push(entry.text())
+    }
+  }
+
+  expect lines == if turn.story() is some(story) { ["{turn.who.title} {story}."] } else { [] }
+  tally.told += lines.size
+}
+
+// What there is to tell of the thing that changed place. It's only tidied away when a tidier has
+// carried it to a hook, tray or shelf for that purpose.
+fn Turn.story(self) -> Text? {
+  (id, person) = (try @moved(), @was.person(@who))
+  (item, surfaces) = (@was.house.things[id].item, @was.house.furniture.surfaces)
+  owner = try item.owner
+  name: Text = if owner == @who { "{owner.possessive} {item.noun}" } else { item.title() }
+  if @now.house.things[id].place is :surface(to) {
+    place = surfaces[to].title()
+    if @step() is not :put_away {
+      return "leaves {name} on the {place} {person.errand.purpose}"
+    }
+
+    expect surfaces[to].kind is :hook | :tray | :shelf
+    return if person.errand is :tidy { "tidies {name} away on the {place}" } else { none }
+  }
+
+  if person.errand is :tidy { return "picks up {name} to tidy up" }
+  if person.errand is :leave and @was.house.things[id].place is :surface(from) {
+    (place, ticks) = (surfaces[from].title(), person.step_ticks + 1)
+    if ticks < 4 { return "takes {name} straight from the {place}" }
+    return "finds {name} on the {place} after {calendar.duration_text(ticks)}"
+  }
+
+  if owner == @who { none } else { "borrows {name}" }
 }

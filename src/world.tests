@@ -700,7 +700,7 @@ test "a referee agrees with every turn of eight days, in a bare house and in one
   expect judge.tally.watched > 500 and judge.tally.unwatched > 500
   expect judge.tally.scored == world.score.total and world.score.total > 200
   expect judge.tally.hands_freed > 200 and judge.tally.put_away > 20 and judge.tally.searches > 200
-  expect judge.tally.swept > 200
+  expect judge.tally.swept > 200 and judge.tally.told > 200
   expect world.score.by_blame == judge.tally.blamed
 }
 
