@@ -35,6 +35,7 @@
 - At home, people use whichever glasses, phone or keys they last saw nearest. Only its owner takes a thing out of someone's hand.
 - To free one hand, people put down what they've held longer, except that they keep glasses to read, whoever owns them, and a mug to make tea. With two pairs or two mugs, the one held longer goes. Of two surfaces that are equally near, a hook comes first, then a tray, then a shelf.
 - Putting away is different from freeing a hand. Someone who tidies, and sometimes someone who has finished with a thing, takes it to the free hook, tray or shelf nearest the front door.
+- The diary says that a tidier "picks up" a thing, and only that they tidy it "away" once it's on a hook, tray or shelf. With no room in any, they go on carrying it. What they put down first, to free their hands, is "left", even on a shelf.
 - The nearest person answers the door, unless they're leaving, out, in bed or on the way there.
 - Hooks and shelves need a wall. Nothing may stand in or beside a doorway, on a seat or a mat, or on a person.
 - The house that's left alone has the same timetable and seed. Its chance events part from yours once you change something, so one week's comparison is partly luck.

@@ -8,7 +8,8 @@ import ./routine { Errand }
 pub type Event =
   | doorbell
   | borrowed(Item)
-  | tidied(Item)
+  | picked_up(Item)  // to tidy up
+  | tidied(Item, Surface)
   | left(Item, Surface, Errand)
   | found(Item, Surface, Int)  // after this many ticks
   | went_without(Item)
@@ -31,7 +32,8 @@ pub fn Entry.text(self) -> Text {
   story = match @event {
     :doorbell => "hears the doorbell"
     :borrowed(item) => "borrows {item.title()}"
-    :tidied(item) => "tidies away {@name(item)}"
+    :picked_up(item) => "picks up {@name(item)} to tidy up"
+    :tidied(item, surface) => "tidies {@name(item)} away on the {surface.title()}"
     :left(item, surface, errand) => "leaves {@name(item)} on the {surface.title()} {errand.purpose}"
     :found(item, surface, ticks) if ticks < calendar.ticks_per_minute =>
       "takes {@name(item)} straight from the {surface.title()}"

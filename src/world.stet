@@ -412,13 +412,18 @@ fn World.carry_to(edit self, who: Who, id: ThingId, surface: SurfaceId) {
 
   if @house.put_down(who, id, surface) {
     @everyone_looks(:watching(id))
-    item = @house.things[id].item
-    if item.owner is not none and @person(who).steps[0] is not :put_away {
-      @note(who, :left(item, @house.furniture.surfaces[surface], @person(who).errand))
-    }
+    story = @story_of_leaving(who, @house.things[id].item, @house.furniture.surfaces[surface])
+    if story is some(event) { @note(who, event) }
   } else {
     @house.step_toward(who, @house.cell_of(:surface(surface)))
   }
+}
+
+fn World.story_of_leaving(self, who: Who, item: Item, surface: Surface) -> Event? {
+  person = @person(who)
+  if item.owner is none { return none }
+  if person.steps[0] is not :put_away { return :left(item, surface, person.errand) }
+  if person.errand is :tidy { :tidied(item, surface) } else { none }
 }
 
 fn World.pick_up(edit self, who: Who, id: ThingId) {
@@ -434,7 +439,7 @@ fn World.pick_up(edit self, who: Who, id: ThingId) {
 
 fn World.story_of_taking(self, who: Who, thing: Thing) -> Event? {
   person = @person(who)
-  if person.errand is :tidy { return :tidied(thing.item) }
+  if person.errand is :tidy { return :picked_up(thing.item) }
   if person.errand is :leave and thing.place is :surface(id) {
     return :found(thing.item, @house.furniture.surfaces[id], person.step_ticks + 1)
   }
