@@ -959,3 +959,41 @@ test "with no storage, the diary never says that anything is tidied away" {
   lines = again.diary_of(game.weeks * calendar.ticks_per_week)
   expect lines.all(line => not line.contains("tidies") and not line.contains("away"))
 }
+
+// The sidebar's line for each person.
+fn Player.doings(self) -> List<Text> {
+  @sidebar().filter(row => Who.all.any(who => row.starts_with("{who.title} ")))
+}
+
+test "a second ring at the door is for whoever is already answering" {
+  var player = Player.new(seed: 8)
+  player.skip_to(2531)
+  expect player.diary_of(1) == ["17:17 Ben hears the doorbell."]
+  expect player.doings().filter(row => row.ends_with("at the door")) == ["Ben at the door"]
+  expect player.doings().has("Cal on the phone")
+}
+
+test "a ring at the door passes over someone who starts to leave in that step" {
+  var player = Player.new(seed: 2429)
+  player.skip_to(360)
+  expect player.diary_of(1).filter(line => line.contains("doorbell"))
+    == ["08:15 Dot hears the doorbell."]
+  expect player.doings().has("Dot at the door") and player.doings().has("Ben leaving")
+}
+
+test "whoever hears a ring at the door sets off, though dinner starts in that step" {
+  var player = Player.new(seed: 615)
+  player.skip_to(2940)
+  expect player.diary_of(1).filter(line => line.starts_with("19:00 Ada")) == [
+    "19:00 Ada hears the doorbell.",
+    "19:00 Ada leaves her phone on the sofa to answer the door.",
+  ]
+  expect player.doings() == ["Ada at the door", "Ben at dinner", "Cal at dinner", "Dot at dinner"]
+}
+
+test "nobody hears a ring at the door as the last one at home starts to leave" {
+  var player = Player.new(seed: 1898)
+  player.skip_to(900)
+  expect player.diary_of(1).all(line => not line.contains("doorbell"))
+  expect player.doings() == ["Ada out", "Ben out", "Cal out", "Dot leaving"]
+}
