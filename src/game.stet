@@ -45,6 +45,9 @@ pub type Game {
   // The player is never in debt.
   claim @money >= 0
 
+  // Two people never answer the door at once.
+  claim world.has_one_answerer_at_most(@world)
+
   // Nothing that the player does moves anyone or changes the score.
   claim every method except [advance] {
     @world.tick == old @world.tick

@@ -7,7 +7,7 @@ import ./furniture { SurfaceId, SurfaceKind }
 import ./house { House, Place, ThingId }
 import ./memory { Sighting }
 import ./plan { Cell, Spot }
-import ./routine { Step }
+import ./routine { Errand, Step }
 import ./score { Blame, Need, Whereabouts }
 import ./walking { Walks }
 import ./world { World }
@@ -29,7 +29,11 @@ pub data Tally {
   resumed: Int = 0,   // times that someone came back to a surface that was moved from under them
   removed: Int = 0,   // searches that were under way when a surface was taken out of the house
   blamed: Map<Blame, Int> = Map(),
+  rings: Set<Ring> = Set(),
 }
+
+// The awkward moments for the doorbell to ring.
+pub type Ring = while_answering | as_one_leaves | as_an_errand_starts | with_nobody_free
 
 // What the referee keeps track of for each person.
 type Notes {
@@ -94,6 +98,47 @@ pub fn Referee.judge(edit self, turn: Turn) {
   judge_hands(turn, edit notes, edit @log, edit @walks, edit @tally)
   judge_search(turn, edit notes, edit @walks, edit @tally)
   judge_diary(turn, edit @tally)
+}
+
+// Rule 13. A ring is for whoever is answering, or else the nearest, of those who aren't leaving,
+// about to leave, out or in bed. They alone hear it and set off, and all others keep to their
+// timetables.
+pub fn Referee.judge_door(edit self, was: World, now: World, has_rung: Bool) {
+  hearers = now.diary.entries
+    .filter(entry => entry.tick == was.tick and entry.event is :doorbell)
+    .map(entry => entry.who)
+  at_the_door = Who.all.filter(who => now.person(who).errand is :answer)
+  for who in Who.all.filter(who => not hearers.has(who)) {
+    if routine.appointment(who, was.tick) is some(errand) {
+      expect now.person(who).errand == errand
+    }
+  }
+
+  if not has_rung {
+    expect hearers.is_empty() and at_the_door.all(who => was.person(who).errand is :answer)
+    return
+  }
+
+  @walks.furnish(was.house.furniture.surfaces.map(surface => surface.cell))
+  var ranks = Map<Who, (Bool, Int)>()
+  for who in Who.all.filter(who => was.person(who).errand is not :sleep | :leave) {
+    if routine.appointment(who, was.tick) == Errand.leave {
+      @tally.rings.add(:as_one_leaves)
+    } else {
+      walk = @walks.distance(was.house.body(who).cell, Spot.front_door.cell())
+      ranks[who] = (was.person(who).errand is not :answer, walk)
+    }
+  }
+
+  expect at_the_door == hearers and hearers.size == min(ranks.size, 1)
+  [who] = hearers else return @tally.rings.add(:with_nobody_free)
+  expect ranks.get(who) == ranks.values().min()
+
+  // However far they'd got with an earlier caller, this one's time at the door is still to come.
+  expect now.person(who).steps is [.., :stay(_)]
+  expect now.person(who).steps.size > 1 or now.person(who).step_ticks == 0
+  if was.person(who).errand is :answer { @tally.rings.add(:while_answering) }
+  if routine.appointment(who, was.tick) is not none { @tally.rings.add(:as_an_errand_starts) }
 }
 
 // Rule 3. One action of the player's tells nobody anything, unless it moves a surface. Then those

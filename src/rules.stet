@@ -23,6 +23,16 @@ spec fn time_lost(world: World, who: Who) -> Int {
   if is_held_up(world, who) and routine.appointment(who, world.tick) is none { 1 } else { 0 }
 }
 
+pub spec fn has_one_answerer_at_most(world: World) -> Bool {
+  every one: Who {
+    every other: Who {
+      one == other
+        or world.people[Int(one)].errand is not :answer
+        or world.people[Int(other)].errand is not :answer
+    }
+  }
+}
+
 // Each thing is where it was, unless this person has put it down or picked it up. Only its owner
 // takes a thing out of someone's hand.
 spec fn is_handled_by(who: Who, before: [Thing], after: [Thing]) -> Bool {

@@ -120,6 +120,9 @@ pub fn World.advance(edit self) {
   // tick began.
   claim every line: Blame { is_charged_fairly(old self, @score, line) }
 
+  // Two people never answer the door at once.
+  claim if has_one_answerer_at_most(old self) { has_one_answerer_at_most(self) }
+
   // Whoever is awake as the tick begins sees what's in storage in that room, even if they leave it.
   claim every who: Who {
     every id in 0..@house.things.size { notices_storage(old self, self, who, id) }

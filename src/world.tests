@@ -639,12 +639,18 @@ test "the diary tells how a thing went astray, and how it was found" {
   ]
 }
 
+fn World.is_about_to_ring(self) -> Bool {
+  var rng = copy @rng
+  routine.doorbell_rings(@tick, edit rng)
+}
+
 // Runs a tick, and then plays it again a turn at a time for the referee. The replay has to end just
 // as the real tick did.
 fn World.advance_with(edit self, edit judge: Referee) {
   var replay = copy self
   @advance()
   referee.judge_storage(replay, self)
+  judge.judge_door(replay, self, replay.is_about_to_ring())
 
   unseen = copy replay
   replay.everyone_looks(:glancing)
@@ -798,6 +804,28 @@ test "the referee agrees when storage is set down beside people as they wake or 
   }
 
   expect searchers > 20
+}
+
+// Skips ahead in the world's random numbers, to where the next tick has a caller.
+fn World.send_a_caller(edit self) {
+  while not @is_about_to_ring() { _ = @rng.below(2) }
+}
+
+test "the referee agrees when the doorbell keeps ringing, and does so at every appointment" {
+  set_time_limit(120s)
+  seed = each(0..3)
+  var world = World.new(seed), judge = Referee.new(), rng = random.new(seed)
+  world.tick = 4 * calendar.ticks_per_day  // Friday and Saturday have different timetables.
+  for _ in 0..2 * calendar.ticks_per_day {
+    is_due = Who.all.any(who => routine.appointment(who, world.tick) is not none)
+    if 800 <= calendar.time_of_day(world.tick) < 2000 and (is_due or rng.chance(0.04)) {
+      world.send_a_caller()
+    }
+
+    world.advance_with(edit judge)
+  }
+
+  expect judge.tally.rings.has_all(Set.of(referee.Ring.all))
 }
 
 fn left_at(spot: plan.Spot, errand: Errand) -> Whereabouts {
