@@ -1,6 +1,6 @@
 # Notes
 ## Open questions
-- What should `x` do to a hook, tray or shelf that has something on it? The ticket doesn't say, and by rule 1 the things can't go with it or lie on the floor. Here it's refused with "That can't be sold until it's empty.", so you wait for the family to take them. The alternative is to move them to the nearest surface with room, which needs rules for who sees that, and for which line of the trouble spots they then count on.
+- Should someone who hears the doorbell just as their dinner or cooking starts go to it afterward? The ticket only says that they set off for the door. Here they miss it, and take up a pastime, as does anyone who's called away from the table or the stove a step later.
 
 ## Rules that must always hold
 1. Every object is in exactly one hand or on one surface. Nothing vanishes, and nothing appears unless I buy it.
@@ -15,11 +15,12 @@
 10. At any speed, the clock never passes the end of a week until I let it.
 11. A sale pays its price once, and a refusal changes nothing.
 12. Nobody counts a hook, tray or shelf as searched without having seen what's on it.
+13. Two people never answer the door at once.
 
 ## Other rules that a player would notice
 - A step takes 15 seconds. A day runs from 06:45 to 22:45, and the night is skipped.
 - You start with $30, and get $20 at the start of each later week.
-- An empty hook, tray or shelf sells for two thirds of its price, even the one that you start with. Tables and spares can't be sold. Selling works whenever buying does, except while you're lifting something.
+- An empty hook, tray or shelf sells for two thirds of its price, even the one that you start with. One with anything on it can't be sold, and nor can tables or spares. Selling works whenever buying does, except while you're lifting something.
 - Until the next key, the status line says what was sold, by the room where it last stood, unless a week's stop comes first.
 - Someone who remembers a thing on a piece that's been sold still looks first where it stood. Anyone else who was making for it, or searching it, goes on to another surface. One that's bought in its place counts as not yet searched.
 - On the first morning, everyone knows where everything is. After that, coming across a thing counts as seeing it, whether or not they watched it being moved.
@@ -36,7 +37,8 @@
 - To free one hand, people put down what they've held longer, except that they keep glasses to read, whoever owns them, and a mug to make tea. With two pairs or two mugs, the one held longer goes. Of two surfaces that are equally near, a hook comes first, then a tray, then a shelf.
 - Putting away is different from freeing a hand. Someone who tidies, and sometimes someone who has finished with a thing, takes it to the free hook, tray or shelf nearest the front door.
 - The diary says that a tidier "picks up" a thing, and only that they tidy it "away" once it's on a hook, tray or shelf. With no room in any, they go on carrying it. What they put down first, to free their hands, is "left", even on a shelf.
-- The nearest person answers the door, unless they're leaving, out, in bed or on the way there.
+- A ring at the door is for whoever is already answering, or else for the nearest person. It passes over anyone who starts to leave in that step, and anyone who's leaving, out, in bed or on the way there as it begins. If nobody is free, nobody hears it.
+- Whoever hears it sets off, even if their dinner or cooking starts in that step. At a new ring, someone who's still on the way carries on, and someone who has got to the doormat starts their time there again.
 - Hooks and shelves need a wall. Nothing may stand in or beside a doorway, on a seat or a mat, or on a person.
 - The house that's left alone has the same timetable and seed. Its chance events part from yours once you change something, so one week's comparison is partly luck.
 - A scored step is counted by where the thing that it's blamed on was as the step began, before anyone's turn. The first that fits applies: "In a hand", "In plain sight" (on a hook, tray or shelf), "Not moved yet" (nobody has ever picked it up), or a trouble spot. With spares, it goes by the one that's the shortest walk from the doormat, or the oldest on a tie.

@@ -28,7 +28,7 @@ When each of weeks 1 to 7 ends, the game stops with your allowance paid, and sho
 The final report compares one game with one game, so it says that a difference may be luck when that's at least a minute, and less than a fifth of the time left alone, both in whole minutes. That limit is a rule of thumb, and a larger difference can be luck too.
 
 ## What's proved
-These follow the eleven rules in NOTES.md. A step is 15 seconds of game time, in which each person has one turn. Storage means a hook, a tray or a shelf. The gaps that several rules share are under "What's only tested".
+These follow the thirteen rules in NOTES.md. A step is 15 seconds of game time, in which each person has one turn. Storage means a hook, a tray or a shelf. The gaps that several rules share are under "What's only tested".
 
 1. **Things.** Every thing is in one person's hand or on one surface in the house. Passing time never adds, loses or changes a thing, and never moves furniture.
 2. **Hands.** Nobody carries more than two things, and only its owner takes a thing out of someone's hand.
@@ -71,6 +71,8 @@ These follow the eleven rules in NOTES.md. A step is 15 seconds of game time, in
     - You can sell any empty hook, tray or shelf, and nothing else, and never while you're lifting something.
     - It pays $2, $4 or $6, once, and only that piece leaves the house. A refusal leaves the game as it was.
     - Every thing stays where it was, everyone keeps their memories, and nobody's errand or search ends. A searcher still knows which other surfaces they've been through, and for how long.
+12. **Searched storage.** What people see of it is under 3. That a search only counts storage as searched if they've seen what's on it by the end of that step is only tested.
+13. **The door.** Two people are never answering it as a step ends. Who hears a ring, and that they set off, is only tested.
 
 ## What's only tested
 The proofs take the floor plan and the tables of sizes, owners and prices as given. These are only tested:
@@ -81,7 +83,8 @@ The proofs take the floor plan and the tables of sizes, owners and prices as giv
 - That someone who should be searching or freeing a hand does so on their turn. What's proved is where they head for when they do.
 
 The main tests are these:
-- A referee (src/referee.tests) judges every turn of eight days in four houses, three of which keep changing, of three days in three more, where the player keeps moving what people are searching, and of three days in another three, where storage also comes and goes. It works out for itself who can see what, who watches a move, what's nearest, where each search should go, how long each surface should take, what should be scored and on which line.
+- A referee (src/referee.tests) judges every turn of eight days in four houses, three of which keep changing, and of two or three days in twelve more. In those, the player keeps moving what people are searching, or storage comes and goes, or it's set down as people wake or leave a room, or the doorbell keeps ringing. It works out for itself who can see what, who watches a move, what's nearest, where each search should go, how long each surface should take, what should be scored and on which line, who should answer the door, and what the diary should say.
 - The scenes in src/world.tests run on the game's own tick and its own routine for leaving.
 - src/game.tests plays a week six times over with random purchases and moves, and checks each of those and each tick.
+- src/view.tests tries every key on a game in progress and on the question whether to quit, and every plain key on the help and the report.
 - slow/whole_game.py plays a whole game of the built program, whose path it takes from `PROGRAM`.

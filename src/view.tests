@@ -468,16 +468,15 @@ test "a whole game has seven stops, and afterward each week is as it was" {
   }
 
   expect weeks.size == 7 and weeks[0] == first_week
-  expect weeks[1][1] == "1 living room 3h20m" and weeks[1].last() == "Total 9h58m"
+  expect weeks[1][1] == "1 living room 3h07m" and weeks[1].last() == "Total 8h21m"
   expect player.screen.contains("8 weeks later") and player.trouble().is_empty()
 
   player.press("xw")
   all_weeks = player.trouble()
-  expect all_weeks[..3]
-    == ["Trouble spots All weeks", "1 living room 13h30m", "2 living room 8h32m"]
-  expect all_weeks[9..] == ["Not moved yet 39m", "Total 73h38m"]
+  expect all_weeks[..3] == ["Trouble spots All weeks", "1 living room 12h03m", "2 kitchen 6h26m"]
+  expect all_weeks[9..] == ["Not moved yet 39m", "Total 66h23m"]
   expect player.shown_on(plan.Spot.sofa_left.cell()) == "▐1▄"
-  expect player.shown_on(plan.Spot.armchair.cell()) == "▐2▌"
+  expect player.shown_on(plan.Spot.kettle.cell()) == "┄2┄"
   player.press("]")
   expect player.trouble() == all_weeks
   player.press("[")
@@ -604,8 +603,8 @@ test "a tray is sold once, and the game then goes as if it had never been bought
   expect player.after("x") == ("Sold the hall tray for $4.", 28)
   expect player.after("x") == (not_for_sale, 28)
   player.finish()
-  expect player.screen.contains("The family spent 73h38m ")
-  expect player.screen.contains("they would have spent 73h38m.")
+  expect player.screen.contains("The family spent 66h23m ")
+  expect player.screen.contains("they would have spent 66h23m.")
 }
 
 test "a hook and a shelf are sold, and leave plain floor" {
@@ -624,7 +623,7 @@ test "the landing shelf is sold from the player's house alone, and is back in th
   var player = Player.paused()
   expect player.after(to_the_shelf + "x") == ("Sold the landing shelf for $6.", 36)
   player.finish()
-  expect player.screen.contains("they would have spent 73h38m.")
+  expect player.screen.contains("they would have spent 66h23m.")
   player.press(" w")
   expect player.trouble()[0] == "Trouble spots All weeks"
   expect player.trouble().has("In plain sight 0m")

@@ -154,7 +154,7 @@ pub fn World.advance(edit self) {
 
   // This comes before anyone's turn, since that may move the thing that's blamed.
   blames = @blames()
-  if routine.doorbell_rings(@tick, edit @rng) { @answer_door() }
+  called = if routine.doorbell_rings(@tick, edit @rng) { @answer_door() } else { none }
   for turn, who in Who.all {
     invariant @score.total
       == old @score.total + Who.all[..turn].sum(other => time_lost(old self, other))
@@ -186,7 +186,8 @@ pub fn World.advance(edit self) {
         or (@house.things[id].place is :hand(holder) and Int(holder) < turn)
     }
 
-    @choose_errand(who)
+    // Whoever has just heard the doorbell goes to it, whatever their timetable says.
+    if called != who { @choose_errand(who) }
     spec things = @house.things
     @act(who, blames[turn])
     prove every other: Who {
@@ -202,14 +203,23 @@ pub fn World.advance(edit self) {
   @tick += 1
 }
 
-// The nearest person who can be spared goes to the door.
-fn World.answer_door(edit self) {
-  free = Who.all.filter(who => @person(who).errand.can_be_interrupted())
+// A ring is for whoever is answering already, or else for the nearest person who can be spared.
+// Returns who hears it.
+fn World.answer_door(edit self) -> Who? {
+  free = Who.all.filter(who => {
+    @person(who).errand.can_be_interrupted() and routine.appointment(who, @tick) != :leave
+  })
+
   door = plan.Spot.front_door.cell()
-  if free.min_by(who => @house.furniture.distance(@house.body(who).cell, door)) is some(who) {
-    @begin(who, :answer)
-    @note(who, :doorbell)
-  }
+  who = try free.min_by(who => {
+    (@person(who).errand is not :answer, @house.furniture.distance(@house.body(who).cell, door))
+  })
+
+  // Someone who's still on the way carries on, and someone who has got there starts over.
+  is_on_the_way = @person(who).errand is :answer and @person(who).steps.has(:go(:doormat))
+  if not is_on_the_way { @begin(who, :answer) }
+  @note(who, :doorbell)
+  who
 }
 
 // People carry on with what they're doing, unless they have an appointment or have finished it.

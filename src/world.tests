@@ -539,7 +539,7 @@ test "someone whose tray is removed as they walk to it uses the next nearest, fo
   var world = ben_in_the_armchair()
   tray = Cell { x: 14, y: 11 }
   world.add_surface(Surface { kind: :tray, cell: tray })
-  world.answer_door()
+  expect world.answer_door() == :ben
   expect world.play_out(:ben, ticks: 1) == [Cell { x: 16, y: 11 }]
   world.remove_at(tray)
   _ = world.play_out(:ben)
@@ -572,7 +572,7 @@ test "the doorbell makes the nearest person leave what they hold, right where th
   var world = World.new(1)
   for who in [Who.cal, Who.dot] { world.begin(who, :rest) }
   _ = world.perform(:dot, [:fetch([:dots_glasses]), :fetch([:mug]), :go(:north_chair)])
-  world.answer_door()
+  expect world.answer_door() == :dot
   expect world.person(:dot).errand is :answer and world.person(:cal).errand is :rest
 
   _ = world.perform(:dot, copy world.person(:dot).steps)
@@ -583,7 +583,7 @@ test "the doorbell makes the nearest person leave what they hold, right where th
 test "nobody gets out of bed or turns back from leaving to answer the door" {
   var world = World.new(1)
   world.begin(:ada, :leave)
-  world.answer_door()
+  expect world.answer_door() is none
   expect Who.all.all(who => world.person(who).errand is not :answer)
 }
 
@@ -658,10 +658,11 @@ fn World.advance_with(edit self, edit judge: Referee) {
 
   judge.begin_tick(replay)
   blames = replay.blames()
-  if routine.doorbell_rings(replay.tick, edit replay.rng) { replay.answer_door() }
+  has_rung = routine.doorbell_rings(replay.tick, edit replay.rng)
+  called = if has_rung { replay.answer_door() } else { none }
   for who in Who.all {
     earlier = copy replay
-    replay.choose_errand(who)
+    if called != who { replay.choose_errand(who) }
     expect replay.house.things == earlier.house.things and replay.score == earlier.score
     expect replay.person(who).memory == earlier.person(who).memory
 
@@ -843,7 +844,7 @@ fn ben_in_the_armchair() -> World {
 test "two things that are left for one need share the cell where it arose, wherever they go next" {
   var world = ben_in_the_armchair()
   expect world.whereabouts(:dots_purse) == :in_hand
-  world.answer_door()
+  expect world.answer_door() == :ben
   _ = world.play_out(:ben)
   if each(false, true) {
     world.move_table(testing.coffee_table, kitchen_corner)
@@ -875,9 +876,18 @@ test "someone who's called away as they walk to a surface has a new need" {
   var world = ben_in_the_armchair()
   world.begin(:ben, :tea)
   path = world.play_out(:ben, ticks: 2)
-  world.answer_door()
+  expect world.answer_door() == :ben
   _ = world.play_out(:ben)
   expect world.whereabouts(:dots_purse) == :left(Need { cell: path[1], errand: :answer })
+}
+
+test "a second ring on the way to a surface is no new need" {
+  var world = ben_in_the_armchair()
+  expect world.answer_door() == :ben
+  _ = world.play_out(:ben, ticks: 2)
+  expect world.answer_door() == :ben
+  _ = world.play_out(:ben)
+  expect world.whereabouts(:dots_purse) == left_at(:armchair, :answer)
 }
 
 // Ben has left his glasses on his bed.
@@ -915,7 +925,7 @@ fn World.cost_of(self, item: Item) -> List<(Whereabouts, Int)> {
 
 test "a search counts for the spot where the hand was needed, even after the table is moved" {
   var world = ben_in_the_armchair()
-  world.answer_door()
+  expect world.answer_door() == :ben
   _ = world.play_out(:ben)
   if each(false, true) { world.move_table(testing.coffee_table, kitchen_corner) }
   (who, item) = each((Who.dot, Item.dots_purse), (Who.cal, Item.cals_phone))
