@@ -72,7 +72,10 @@ These follow the thirteen rules in NOTES.md. A step is 15 seconds of game time, 
     - It pays $2, $4 or $6, once, and only that piece leaves the house. A refusal leaves the game as it was.
     - Every thing stays where it was, everyone keeps their memories, and nobody's errand or search ends. A searcher still knows which other surfaces they've been through, and for how long.
 12. **Searched storage.** What people see of it is under 3. That a search only counts storage as searched if they've seen what's on it by the end of that step is only tested.
-13. **The door.** Two people are never answering it as a step ends. Who hears a ring, and that they set off, is only tested.
+13. **The door.**
+    - Two people are never answering it as a step ends.
+    - If anyone is free, a ring goes to one such person, and one who's already answering comes first. Free means not in bed or out, on the way to either, or starting to leave in that step.
+    - Only tested: that it otherwise goes to the nearest, and that they set off even as their dinner or cooking starts.
 
 ## What's only tested
 The proofs take the floor plan and the tables of sizes, owners and prices as given. These are only tested:

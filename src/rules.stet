@@ -23,6 +23,12 @@ spec fn time_lost(world: World, who: Who) -> Int {
   if is_held_up(world, who) and routine.appointment(who, world.tick) is none { 1 } else { 0 }
 }
 
+// They aren't in bed or out, or on the way to either, and don't start to leave in this tick.
+spec fn is_free_to_answer(world: World, who: Who) -> Bool {
+  world.people[Int(who)].errand is not :sleep | :leave
+    and routine.appointment(who, world.tick) != :leave
+}
+
 pub spec fn has_one_answerer_at_most(world: World) -> Bool {
   every one: Who {
     every other: Who {

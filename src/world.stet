@@ -155,6 +155,9 @@ pub fn World.advance(edit self) {
   // This comes before anyone's turn, since that may move the thing that's blamed.
   blames = @blames()
   called = if routine.doorbell_rings(@tick, edit @rng) { @answer_door() } else { none }
+
+  // So skipping their appointment doesn't prolong a search.
+  prove every who: Who { called != who or not is_held_up(old self, who) }
   for turn, who in Who.all {
     invariant @score.total
       == old @score.total + Who.all[..turn].sum(other => time_lost(old self, other))
@@ -177,6 +180,19 @@ pub fn World.advance(edit self) {
 
     invariant every other: Who {
       every id in 0..@house.things.size { is_local_news(old self, self, other, id) }
+    }
+
+    // An earlier answerer who's passed over stops as their turn comes, since they start to leave.
+    invariant every other: Who {
+      if @person(other).errand is :answer and called != other {
+        (old self).person(other).errand is :answer
+          and if called is some(hearer) {
+            (old self).person(hearer).errand is :answer
+              or (Int(other) >= turn and routine.appointment(other, @tick) == :leave)
+          } else {
+            true
+          }
+      }
     }
 
     // A thing can't be picked up and put back within one tick.
@@ -206,6 +222,24 @@ pub fn World.advance(edit self) {
 // A ring is for whoever is answering already, or else for the nearest person who can be spared.
 // Returns who hears it.
 fn World.answer_door(edit self) -> Who? {
+  // Whoever hears it was free, and is now answering. Nobody else is disturbed.
+  claim every who: Who {
+    if result == who {
+      is_free_to_answer(old self, who) and @person(who).errand is :answer
+    } else {
+      identical(@person(who), (old self).person(who))
+    }
+  }
+
+  // Someone hears it if anyone is free, and it's not taken from one who's answering.
+  claim every other: Who {
+    if is_free_to_answer(old self, other) {
+      result is some(who)
+        and ((old self).person(who).errand is :answer
+          or (old self).person(other).errand is not :answer)
+    }
+  }
+
   free = Who.all.filter(who => {
     @person(who).errand.can_be_interrupted() and routine.appointment(who, @tick) != :leave
   })
@@ -224,6 +258,11 @@ fn World.answer_door(edit self) -> Who? {
 
 // People carry on with what they're doing, unless they have an appointment or have finished it.
 fn World.choose_errand(edit self, who: Who) {
+  // Only the doorbell sends anyone to the door.
+  claim if @person(who).errand is :answer {
+    (old self).person(who).errand is :answer and routine.appointment(who, @tick) is none
+  }
+
   if routine.appointment(who, @tick) is some(errand) { @begin(who, errand) }
   if @person(who).steps.is_empty() { @begin(who, routine.pastime(who, edit @rng)) }
 }
@@ -268,6 +307,8 @@ fn World.act(edit self, who: Who, blame: Blame?) {
   claim every other: Who {
     other == who or @person(other).steps == (old self).person(other).steps
   }
+
+  claim every anyone: Who { @person(anyone).errand == (old self).person(anyone).errand }
 
   step = @person(who).steps[0]
   progress: Progress = match step {
