@@ -63,11 +63,6 @@ spec fn drops_nothing(before: House, after: House) -> Bool {
   }
 }
 
-proof fn nobody_is_robbed(who: Who, other: Who, before: [Thing], after: [Thing]) {
-  require other != who, is_handled_by(who, before, after)
-  claim lacks_something(after, other) == lacks_something(before, other)
-}
-
 spec fn last_seen(world: World, who: Who, id: ThingId) -> Sighting? {
   world.people[Int(who)].memory.sightings.get(id)
 }

@@ -210,8 +210,6 @@ pub fn World.advance(edit self) {
       if other != who {
         lacks_something(@house.things, other) == lacks_something(things, other)
       }
-    } by {
-      nobody_is_robbed(who, other, things, @house.things)
     }
   }
 
