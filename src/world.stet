@@ -156,7 +156,7 @@ pub fn World.advance(edit self) {
   blames = @blames()
   called = if routine.doorbell_rings(@tick, edit @rng) { @answer_door() } else { none }
 
-  // So skipping their appointment doesn't prolong a search.
+  // Whoever hears it isn't leaving, so the appointment that they miss wouldn't have ended a search.
   prove every who: Who { called != who or not is_held_up(old self, who) }
   for turn, who in Who.all {
     invariant @score.total
@@ -189,8 +189,6 @@ pub fn World.advance(edit self) {
           and if called is some(hearer) {
             (old self).person(hearer).errand is :answer
               or (Int(other) >= turn and routine.appointment(other, @tick) == :leave)
-          } else {
-            true
           }
       }
     }
@@ -301,7 +299,7 @@ fn World.act(edit self, who: Who, blame: Blame?) {
   // Until they put it away, they never let go of the only glasses or mug that their errand needs.
   claim (old self).person(who).steps[0] is :put_away or stays_equipped(old self, @house, who)
 
-  // Nobody else's errand changes.
+  // Nobody else's steps change, and nobody takes up another errand.
   claim every other: Who {
     other == who or @person(other).steps == (old self).person(other).steps
   }
