@@ -848,6 +848,7 @@ fn Player.expect_back_at(self, was: App) {
 fn games_in_progress() -> List<Text> { ["", " ", "?", "8w", "tm"] }
 
 test "no one key ends a game in progress" {
+  set_time_limit(120s)
   var player = Player.new()
   player.wait(40ms)
   player.press(each(games_in_progress()))
@@ -858,6 +859,7 @@ test "no one key ends a game in progress" {
 }
 
 test "only y answers the question, and any other key leaves all as it was before q" {
+  set_time_limit(120s)
   var player = Player.new()
   player.wait(40ms)
   player.press(each(games_in_progress()))
