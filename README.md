@@ -54,11 +54,10 @@ These follow the thirteen rules in NOTES.md. A step is 15 seconds of game time, 
    - Each step adds 15 seconds for each person who's searching before leaving and lacks something of their own, unless their timetable calls them away. Nothing else adds to it.
    - That search comes straight after the walk to the doormat, and someone who's leaving picks nothing up in time that isn't scored.
    - Only tested: when people give up, and which missing thing gets the blame.
-7. **Furniture and money.**
+7. **Furniture.**
    - Nothing is ever walled off from the front door. That's checked on every purchase, move and sale, and the check is proved to refuse just the layouts that would wall something off.
    - Furniture is never put on someone who's at home, and people go by the shortest walks around it.
-   - A purchase costs its price and lands on the chosen cell. A moved piece lands there with its things, and all else stays where it was.
-   - A refusal changes nothing, and you're never in debt. You can buy a spare whenever you can afford it and the surface has room.
+   - A purchase lands on the chosen cell. A moved piece lands there with its things, and all else stays where it was.
    - Only tested: the other reasons to refuse furniture, and when the allowance is paid.
 8. **Trouble spots.**
    - All of the score is on exactly one line, under its week and the thing that was blamed, and it stays there.
@@ -67,11 +66,12 @@ These follow the thirteen rules in NOTES.md. A step is 15 seconds of game time, 
    - Only tested: which cell and reason are kept when a thing is put down, and that "Not moved yet" means that nobody has picked it up. So are each line's share of the total, one thing's total for one week, the order of the spots and each spot's worst.
 9. **Looking and stopping.** Using the trouble spots, canceling with Esc, pausing and the weekly stop leave the game as it was. The clock doesn't move while the help is showing, or you're being asked whether to quit. Only tested: that asking and closing the help change nothing else, and that counting the trouble spots doesn't alter what the family does.
 10. **The end of a week.** At any speed, the clock stops at the end of a week, and doesn't move while it's stopped. That only Space ends a stop is only tested.
-11. **Selling.**
+11. **Money.**
+    - A purchase costs its price, a refusal changes nothing, and you're never in debt. You can buy a spare whenever you can afford it and the surface has room.
     - You can sell any empty hook, tray or shelf, and nothing else, and never while you're lifting something.
     - It pays $2, $4 or $6, once, and only that piece leaves the house. A refusal leaves the game as it was.
     - Every thing stays where it was, everyone keeps their memories, and nobody's errand or search ends. A searcher still knows which other surfaces they've been through, and for how long.
-12. **Searched storage.** What people see of it is under 3. That a search only counts storage as searched if they've seen what's on it by the end of that step is only tested.
+12. **Seeing storage.** What people see of it is under 3. That a search only counts storage as searched if they've seen what's on it by the end of that step is only tested.
 13. **The door.**
     - Two people are never answering it as a step ends.
     - If anyone is free, a ring goes to one such person, and one who's already answering comes first. Free means not in bed or out, on the way to either, or starting to leave in that step.
