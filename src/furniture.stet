@@ -63,27 +63,27 @@ pub type Furniture { pub readonly surfaces: List<Surface>, pub readonly routes: 
   claim @routes.are_for(@surfaces.map(surface => surface.cell))
   claim routes.walls_nothing_in(@surfaces.map(surface => surface.cell))
 
-fn surface_at(kind: SurfaceKind, x: plan.Coordinate, y: plan.Coordinate) -> Surface {
+fn new_surface(kind: SurfaceKind, x: plan.Coordinate, y: plan.Coordinate) -> Surface {
   Surface { kind, cell: Cell { x, y } }
 }
 
 const starting_surfaces: List<Surface> = [
-  surface_at(:bed, 3, 2),
-  surface_at(:bed, 3, 3),
-  surface_at(:bed, 8, 2),
-  surface_at(:bed, 16, 2),
-  surface_at(:table, 1, 4),
-  surface_at(:table, 11, 2),
-  surface_at(:table, 15, 4),
-  surface_at(:washer, 1, 6),
-  surface_at(:shelf, 7, 8),
-  surface_at(:basin, 17, 6),
-  surface_at(:counter, 1, 11),
-  surface_at(:counter, 1, 12),
-  surface_at(:counter, 1, 13),
-  surface_at(:table, 4, 15),
-  surface_at(:table, 15, 14),
-  surface_at(:sofa, 15, 17),
+  new_surface(:bed, 3, 2),
+  new_surface(:bed, 3, 3),
+  new_surface(:bed, 8, 2),
+  new_surface(:bed, 16, 2),
+  new_surface(:table, 1, 4),
+  new_surface(:table, 11, 2),
+  new_surface(:table, 15, 4),
+  new_surface(:washer, 1, 6),
+  new_surface(:shelf, 7, 8),
+  new_surface(:basin, 17, 6),
+  new_surface(:counter, 1, 11),
+  new_surface(:counter, 1, 12),
+  new_surface(:counter, 1, 13),
+  new_surface(:table, 4, 15),
+  new_surface(:table, 15, 14),
+  new_surface(:sofa, 15, 17),
 ]
 
 pub fn Furniture.new() -> Furniture {

@@ -1,6 +1,5 @@
 import random
-
-const kitchen_table = Cell { x: 4, y: 15 }
+import ./testing { kitchen_table }
 
 test "the starting furniture follows the rules for placing it" {
   for id, surface in starting_surfaces { expect obstacle(surface, starting_surfaces[..id]) is none }
@@ -8,25 +7,25 @@ test "the starting furniture follows the rules for placing it" {
 
 test "each bad place is refused, with its reason" {
   var furniture = Furniture.new()
-  expect furniture.add(surface_at(:tray, 0, 0)) fails :wall
-  expect furniture.add(surface_at(:tray, 4, 15)) fails :furniture
-  expect furniture.add(surface_at(:tray, 9, 17)) fails :spot
-  expect furniture.add(surface_at(:tray, 7, 13)) fails :doorway
-  expect furniture.add(surface_at(:tray, 8, 13)) fails :doorway
-  expect furniture.add(surface_at(:hook, 9, 15)) fails :no_wall
-  expect furniture.add(surface_at(:shelf, 9, 15)) fails :no_wall
+  expect furniture.add(new_surface(:tray, 0, 0)) fails :wall
+  expect furniture.add(new_surface(:tray, 4, 15)) fails :furniture
+  expect furniture.add(new_surface(:tray, 9, 17)) fails :spot
+  expect furniture.add(new_surface(:tray, 7, 13)) fails :doorway
+  expect furniture.add(new_surface(:tray, 8, 13)) fails :doorway
+  expect furniture.add(new_surface(:hook, 9, 15)) fails :no_wall
+  expect furniture.add(new_surface(:shelf, 9, 15)) fails :no_wall
   expect furniture.surfaces == starting_surfaces
 
-  furniture.add(surface_at(:hook, 8, 15))
-  furniture.add(surface_at(:shelf, 10, 15))
-  expect furniture.add(surface_at(:tray, 9, 15)) fails :blocks_way
+  furniture.add(new_surface(:hook, 8, 15))
+  furniture.add(new_surface(:shelf, 10, 15))
+  expect furniture.add(new_surface(:tray, 9, 15)) fails :blocks_way
 }
 
 test "a table moves, and people walk around its new place, but a sofa stays put" {
   var furniture = Furniture.new()
   hall = Cell { x: 9, y: 15 }
   table = furniture.at(kitchen_table) else panic("there's a table in the kitchen")
-  sofa = furniture.at(Cell { x: 15, y: 17 }) else panic("there's a sofa")
+  sofa = furniture.at(testing.sofa) else panic("there's a sofa")
   expect furniture.move(sofa, hall) fails :built_in
 
   furniture.move(table, kitchen_table)
@@ -37,7 +36,7 @@ test "a table moves, and people walk around its new place, but a sofa stays put"
 
 test "people walk over the cell where a tray was, and the other surfaces keep their order" {
   var furniture = Furniture.new()
-  (tray, hook) = (surface_at(:tray, 9, 15), surface_at(:hook, 8, 17))
+  (tray, hook) = (new_surface(:tray, 9, 15), new_surface(:hook, 8, 17))
   furniture.add(tray)
   furniture.add(hook)
   furniture.remove(furniture.at(tray.cell) else panic("the tray was added"))
@@ -47,14 +46,14 @@ test "people walk over the cell where a tray was, and the other surfaces keep th
 
 test "nearest means by walking, and not through a wall" {
   var furniture = Furniture.new()
-  furniture.add(surface_at(:hook, 8, 17))
+  furniture.add(new_surface(:hook, 8, 17))
   expect furniture.nearest(Cell { x: 6, y: 17 }, _ => true) == furniture.at(kitchen_table)
   expect furniture.nearest(Cell { x: 6, y: 17 }, _ => false) is none
 }
 
 test "a tray beside a seat is used before the sofa that's just as near" {
   var furniture = Furniture.new()
-  furniture.add(surface_at(:tray, 13, 17))
+  furniture.add(new_surface(:tray, 13, 17))
   expect furniture.nearest(plan.Spot.sofa_left.cell(), _ => true)
     == furniture.at(Cell { x: 13, y: 17 })
 }

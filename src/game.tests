@@ -2,7 +2,7 @@ import random
 import ./family { Who }
 import ./furniture { Obstacle }
 import ./referee { Referee }
-import ./testing { kitchen_table }
+import ./testing { kitchen_table, landing_shelf }
 
 const by_the_door = Cell { x: 8, y: 17 }
 
@@ -26,7 +26,7 @@ test "a sale pays two thirds of the price, once, and nothing else can be sold" {
   game.buy_surface(ware, by_the_door)
   expect game.sell_surface(by_the_door)
     == Sale { surface: Surface { kind: ware.kind, cell: by_the_door }, price }
-  for cell in plan.cells.filter(cell => cell != Cell { x: 7, y: 8 }) {
+  for cell in plan.cells.filter(cell => cell != landing_shelf) {
     expect game.sell_surface(cell) fails Refusal.not_for_sale
   }
 

@@ -17,7 +17,7 @@ test "a person is drawn with what's in each hand" {
 
 test "a surface shows three things, or two and a sign that there are more" {
   var house = House.new()
-  counter = testing.surface_at(house, Cell { x: 1, y: 11 })
+  counter = testing.surface_id_at(house, Cell { x: 1, y: 11 })
   expect house.add_thing(:mug, counter) and picture(house).contains("uuu")
   expect house.add_thing(:mug, counter) and picture(house).contains("uu+")
 }

@@ -1,6 +1,6 @@
 import ./furniture { Surface }
 import ./house { Presence }
-import ./testing { carry, coffee_table, grab, id_of, kitchen_table, sofa, surface_at, walk }
+import ./testing { carry, grab, id_of, kitchen_table, living_room_table, sofa, surface_id_at, walk }
 
 const seat = Cell { x: 14, y: 17 }
 const far_corner = Cell { x: 12, y: 10 }
@@ -17,7 +17,7 @@ const where_they_were = Cell { x: 1, y: 12 }
 test "a thing that's moved in another room is still believed to be where it was" {
   var house = House.new()
   walk(edit house, :ada, Cell { x: 10, y: 13 })
-  carry(edit house, :ben, :adas_keys, coffee_table)
+  carry(edit house, :ben, :adas_keys, living_room_table)
   attention = each(Attention.glancing, Attention.watching(id_of(house, :adas_keys)))
   expect belief_after(house, attention) == where_they_were
 }
@@ -36,10 +36,10 @@ test "the sofa hides a thing from anyone who isn't rummaging in it" {
   var house = House.new()
   carry(edit house, :ben, :adas_keys, sofa)
   walk(edit house, :ada, far_corner)
-  expect belief_after(house, :rummaging(surface_at(house, sofa))) == where_they_were
+  expect belief_after(house, :rummaging(surface_id_at(house, sofa))) == where_they_were
   walk(edit house, :ada, seat)
   expect belief_after(house, :glancing) == where_they_were
-  expect belief_after(house, :rummaging(surface_at(house, sofa))) == sofa
+  expect belief_after(house, :rummaging(surface_id_at(house, sofa))) == sofa
 }
 
 test "a tray can be seen from across the room, but a table has to be searched" {
@@ -49,10 +49,11 @@ test "a tray can be seen from across the room, but a table has to be searched" {
   walk(edit house, :ada, far_corner)
   carry(edit house, :ben, :adas_keys, tray)
   expect belief_after(house, :glancing) == tray
-  carry(edit house, :ben, :adas_keys, coffee_table)
-  walk(edit house, :ada, coffee_table)
+  carry(edit house, :ben, :adas_keys, living_room_table)
+  walk(edit house, :ada, living_room_table)
   expect belief_after(house, :glancing) == where_they_were
-  expect belief_after(house, :rummaging(surface_at(house, coffee_table))) == coffee_table
+  expect belief_after(house, :rummaging(surface_id_at(house, living_room_table)))
+    == living_room_table
 }
 
 test "a thing in someone's hand is seen, until they take it out of the house" {
@@ -69,7 +70,7 @@ test "a thing in someone's hand is seen, until they take it out of the house" {
 test "a table that's moved out of sight is remembered where it stood" {
   var house = House.new(), memory = Memory.new(house)
   walk(edit house, :ben, seat)
-  house.move_surface(surface_at(house, kitchen_table), Cell { x: 9, y: 15 })
+  house.move_surface(surface_id_at(house, kitchen_table), Cell { x: 9, y: 15 })
   memory.look(house, :ben, :glancing, 1)
   expect memory.sightings.get(id_of(house, :bens_keys))?.cell == kitchen_table
 }

@@ -1,10 +1,7 @@
 import ./house { House }
-import ./testing { coffee_table, id_of, sofa, walk }
+import ./testing { id_of, landing_shelf, living_room_table, sofa, walk }
 
 const doormat = Cell { x: 9, y: 17 }
-
-// The only storage in the house at the start.
-const shelf = Cell { x: 7, y: 8 }
 
 // The stops of a search that never finds anything.
 fn stops(wanted: [ThingId], memory: Memory, furniture: Furniture) -> List<Cell> {
@@ -21,7 +18,7 @@ fn stops(wanted: [ThingId], memory: Memory, furniture: Furniture) -> List<Cell> 
 test "the last known place comes first, however far, and then each other surface once" {
   house = House.new()
   visited = stops([id_of(house, :adas_phone)], Memory.new(house), house.furniture)
-  expect visited[..2] == [Cell { x: 1, y: 4 }, shelf]
+  expect visited[..2] == [Cell { x: 1, y: 4 }, landing_shelf]
   expect Set.of(visited) == Set.of(house.furniture.surfaces.map(surface => surface.cell))
   expect visited.size == house.furniture.surfaces.size
 }
@@ -35,16 +32,16 @@ test "with two things missing, both last known places come first, the nearer one
 test "a thing that was never seen is looked for in storage, and then on the nearest surface" {
   house = House.new()
   expect stops([house.things.size], Memory.new(house), house.furniture)[..2]
-    == [shelf, testing.kitchen_table]
+    == [landing_shelf, testing.kitchen_table]
 }
 
 test "seeing a thing in a place that was ruled out sends them back there" {
   var house = House.new(), memory = Memory.new(house), search = Search.new()
   wanted = [id_of(house, :bens_glasses)]
-  search.rule_out(coffee_table, memory)
-  expect search.next_stop(wanted, memory, house.furniture, doormat) == shelf
+  search.rule_out(living_room_table, memory)
+  expect search.next_stop(wanted, memory, house.furniture, doormat) == landing_shelf
 
-  walk(edit house, :ben, coffee_table)
-  memory.look(house, :ben, :rummaging(testing.surface_at(house, coffee_table)), 9)
-  expect search.next_stop(wanted, memory, house.furniture, doormat) == coffee_table
+  walk(edit house, :ben, living_room_table)
+  memory.look(house, :ben, :rummaging(testing.surface_id_at(house, living_room_table)), 9)
+  expect search.next_stop(wanted, memory, house.furniture, doormat) == living_room_table
 }

@@ -4,15 +4,17 @@ import ./furniture { SurfaceId }
 import ./house { House, ThingId }
 import ./plan { Cell }
 
+// Where some of the furniture starts, by the names that the screen gives it.
 pub const kitchen_table = Cell { x: 4, y: 15 }
-pub const coffee_table = Cell { x: 15, y: 14 }
+pub const living_room_table = Cell { x: 15, y: 14 }
 pub const sofa = Cell { x: 15, y: 17 }
+pub const landing_shelf = Cell { x: 7, y: 8 }  // the only storage
 
 pub fn id_of(house: House, item: Item) -> ThingId {
   house.things.find_where(thing => thing.item == item) else panic("there's one of each item")
 }
 
-pub fn surface_at(house: House, cell: Cell) -> SurfaceId {
+pub fn surface_id_at(house: House, cell: Cell) -> SurfaceId {
   house.furniture.at(cell) else panic("there's no surface there")
 }
 
@@ -33,5 +35,7 @@ pub fn grab(edit house: House, who: Who, item: Item) {
 pub fn carry(edit house: House, who: Who, item: Item, cell: Cell) {
   grab(edit house, who, item)
   walk(edit house, who, cell)
-  if not house.put_down(who, id_of(house, item), surface_at(house, cell)) { panic("it didn't fit") }
+  if not house.put_down(who, id_of(house, item), surface_id_at(house, cell)) {
+    panic("it didn't fit")
+  }
 }

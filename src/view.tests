@@ -1,5 +1,5 @@
 // A Session runs the view with no terminal.
-import ./testing
+import ./testing { landing_shelf }
 
 type Player { app: App, session: ui.Session, screen: Text = "" }
 
@@ -572,7 +572,6 @@ test "the help and the key lines teach the view and the stop, and fit 80 by 24" 
 
 const down = "\x1b[B"
 const to_the_shelf = up.repeat(9) + left
-const landing_shelf = plan.Cell { x: 7, y: 8 }
 const not_for_sale = "Put the cursor on a hook, tray or shelf to sell it."
 
 fn Player.paused() -> Player {
@@ -672,7 +671,7 @@ test "a sale at a stop leaves the stop and the view, and once the game is over x
 
 test "a shelf with something on it is refused until the family has emptied it" {
   var player = Player.paused()
-  shelf = house.Place.surface(testing.surface_at(player.app.game.world.house, landing_shelf))
+  shelf = house.Place.surface(testing.surface_id_at(player.app.game.world.house, landing_shelf))
   while player.app.game.world.house.count_at(shelf) == 0 { player.app.game.advance() }
   things = copy player.app.game.world.house.things
   expect player.after(to_the_shelf + "x") == ("That can't be sold until it's empty.", 30)

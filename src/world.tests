@@ -1,6 +1,8 @@
 import ./furniture { Surface }
 import ./referee { Referee }
-import ./testing { carry, grab, id_of, kitchen_table, sofa, walk }
+import ./testing {
+  carry, grab, id_of, kitchen_table, landing_shelf, living_room_table, sofa, surface_id_at, walk,
+}
 
 // From 20:00 until Dot's bedtime, nobody has an appointment and the doorbell doesn't ring.
 const evening = (13 * 60 + 15) * calendar.ticks_per_minute
@@ -137,7 +139,7 @@ test "a nearer surface that's full or too small is passed over" {
   }
 
   expect world.cell_of(:adas_keys) == hook and world.cell_of(:bens_keys) == sofa
-  expect world.house.things_at(:surface(testing.surface_at(world.house, sofa))).size == 3
+  expect world.house.things_at(:surface(surface_id_at(world.house, sofa))).size == 3
 }
 
 test "someone who didn't see a thing moved goes to its old place first" {
@@ -167,17 +169,17 @@ test "sitting on the sofa doesn't tell anyone what's down it" {
 test "a search that follows an interrupted one starts where its own thing was last seen" {
   var world = World.new(1)
   carry(edit world.house, :ada, :bens_glasses, kitchen_table)
-  carry(edit world.house, :ada, :adas_keys, testing.coffee_table)
+  carry(edit world.house, :ada, :adas_keys, living_room_table)
 
-  // Ben rules out the coffee table for his glasses, sees Ada's keys on it, and tries the sofa.
+  // Ben rules out the living room table for his glasses, sees Ada's keys on it, and tries the sofa.
   world.assign(:ben, [:fetch([:bens_glasses])])
   _ = world.play_out(:ben, ticks: 52)
-  expect world.belief(:ben, :adas_keys) == testing.coffee_table
+  expect world.belief(:ben, :adas_keys) == living_room_table
   expect world.house.body(:ben).cell.can_reach(sofa)
 
-  steps = world.house.body(:ben).cell.gap(testing.coffee_table) - 1
+  steps = world.house.body(:ben).cell.gap(living_room_table) - 1
   path = world.perform(:ben, [:fetch([:adas_keys])])
-  expect path[steps - 1..].all(cell => cell.can_reach(testing.coffee_table))
+  expect path[steps - 1..].all(cell => cell.can_reach(living_room_table))
   expect world.is_holding(:ben, :adas_keys)
 }
 
@@ -197,7 +199,7 @@ test "a thing that's put down just as they finish searching there is still follo
 
 test "a spare that nobody has seen makes no difference to a search" {
   var bare = World.new(1), stocked = World.new(1)
-  expect stocked.add_thing(:dots_glasses, testing.surface_at(stocked.house, Cell { x: 8, y: 2 }))
+  expect stocked.add_thing(:dots_glasses, surface_id_at(stocked.house, Cell { x: 8, y: 2 }))
   _ = bare.perform(:ben, [:fetch([:dots_glasses])])
   _ = stocked.perform(:ben, [:fetch([:dots_glasses])])
   walk(edit bare.house, :ada, sofa)
@@ -209,7 +211,7 @@ test "a spare that nobody has seen makes no difference to a search" {
 test "going through one surface is no head start on the one beside it" {
   var world = World.new(1)
   table = Cell { x: 13, y: 17 }
-  world.move_surface(testing.surface_at(world.house, testing.coffee_table), table)
+  world.move_surface(surface_id_at(world.house, living_room_table), table)
   _ = world.perform(:dot, [:fetch([:dots_purse]), :go(:sofa_left), :free_hands(2)])
   expect world.cell_of(:dots_purse) == table
   world.begin(:dot, :leave)
@@ -228,8 +230,8 @@ test "only its owner takes a thing out of someone's hand" {
   expect world.is_holding(:dot, :dots_glasses)
 }
 
-// Cal wants some glasses. He has just found Dot's in Ben's hand, and makes for the coffee table,
-// where he wrongly thinks that Ben's are.
+// Cal wants some glasses. He has just found Dot's in Ben's hand, and makes for the living room
+// table, where he wrongly thinks that Ben's are.
 fn glasses_in_use() -> World {
   var world = World.new(1)
   carry(edit world.house, :ada, :bens_glasses, Cell { x: 8, y: 2 })
@@ -252,7 +254,7 @@ test "a thing that was in use is followed up once they've watched it being put d
 
 test "a thing that was in use is taken if they come across it on a surface" {
   var world = glasses_in_use()
-  carry(edit world.house, :ben, :dots_glasses, testing.coffee_table)
+  carry(edit world.house, :ben, :dots_glasses, living_room_table)
   path = world.play_out(:cal)
   expect path.all(cell => cell.room() == :living_room) and world.is_holding(:cal, :dots_glasses)
 }
@@ -298,11 +300,11 @@ test "the surface where they found one thing isn't gone through again for the ot
   carry(edit world.house, :cal, :bens_glasses, Cell { x: 1, y: 13 })
 
   // With the only shelf in the hall, Ben has no reason to go up to the landing.
-  world.move_surface(testing.surface_at(world.house, Cell { x: 7, y: 8 }), Cell { x: 8, y: 17 })
+  world.move_surface(surface_id_at(world.house, landing_shelf), Cell { x: 8, y: 17 })
   world.go_out(:ben)
 
-  // In steps and rummaging: the kitchen table, which has his keys, then the coffee table, the sofa
-  // and the counter.
+  // In steps and rummaging: the kitchen table, which has his keys, then the living room table, the
+  // sofa and the counter.
   expect world.missing(:ben).is_empty()
   expect world.score.total == (10 + 14) + (12 + 12) + (3 + 29) + (16 + 12)
 }
@@ -313,7 +315,7 @@ fn ben_without_his_keys() -> World {
   var world = World.new(1)
   grab(edit world.house, :ben, :bens_glasses)
   walk(edit world.house, :ben, plan.Spot.doormat.cell())
-  world.move_surface(testing.surface_at(world.house, Cell { x: 7, y: 8 }), Cell { x: 8, y: 17 })
+  world.move_surface(surface_id_at(world.house, landing_shelf), Cell { x: 8, y: 17 })
   world.begin(:ben, :leave)
   world
 }
@@ -325,7 +327,7 @@ fn World.search_until(edit self, who: Who, score: Int) {
 
 test "a table is searched even if it's set down where they've already looked" {
   var world = ben_without_his_keys()
-  table = testing.surface_at(world.house, kitchen_table)
+  table = surface_id_at(world.house, kitchen_table)
   world.move_surface(table, Cell { x: 13, y: 11 })
 
   // It's 10 steps to where the table stood, and a tick to see that it's gone.
@@ -339,7 +341,7 @@ test "a table that they've been through isn't searched again because it's moved"
   var world = ben_without_his_keys()
   carry(edit world.house, :cal, :bens_keys, Cell { x: 1, y: 13 })
   world.search_until(:ben, 10 + 13)
-  world.move_surface(testing.surface_at(world.house, kitchen_table), Cell { x: 6, y: 15 })
+  world.move_surface(surface_id_at(world.house, kitchen_table), Cell { x: 6, y: 15 })
   _ = world.play_out(:ben)
 
   // The counter is 5 steps on, and takes 12 ticks.
@@ -348,24 +350,24 @@ test "a table that they've been through isn't searched again because it's moved"
 
 test "going through one table is no head start on another that takes its place" {
   var world = ben_without_his_keys()
-  carry(edit world.house, :cal, :bens_keys, testing.coffee_table)
+  carry(edit world.house, :cal, :bens_keys, living_room_table)
   world.search_until(:ben, 10 + 12)
-  world.move_surface(testing.surface_at(world.house, kitchen_table), Cell { x: 13, y: 11 })
-  world.move_surface(testing.surface_at(world.house, testing.coffee_table), kitchen_table)
+  world.move_surface(surface_id_at(world.house, kitchen_table), Cell { x: 13, y: 11 })
+  world.move_surface(surface_id_at(world.house, living_room_table), kitchen_table)
   _ = world.play_out(:ben)
   expect world.missing(:ben).is_empty() and world.score.total == 10 + 12 + 13
 }
 
 test "a table is gone through again if it's set down where they remember something else" {
   var world = World.new(1)
-  table = testing.surface_at(world.house, kitchen_table)
+  table = surface_id_at(world.house, kitchen_table)
   world.begin(:ben, :leave)
 
-  // He has found his keys on the kitchen table, and taken a step toward the coffee table.
+  // He has found his keys on the kitchen table, and taken a step toward the living room table.
   world.search_until(:ben, 10 + 14 + 1)
   expect world.missing(:ben) == [:bens_glasses]
-  world.move_surface(testing.surface_at(world.house, testing.coffee_table), Cell { x: 13, y: 1 })
-  world.move_surface(table, testing.coffee_table)
+  world.move_surface(surface_id_at(world.house, living_room_table), Cell { x: 13, y: 1 })
+  world.move_surface(table, living_room_table)
 
   // It's 12 steps there, and he's a tick short of finishing the table and its mug.
   world.search_until(:ben, 10 + 14 + 12 + 12)
@@ -375,7 +377,7 @@ test "a table is gone through again if it's set down where they remember somethi
 const kitchen_corner = Cell { x: 6, y: 10 }
 
 fn World.move_table(edit self, from: Cell, to: Cell) {
-  @move_surface(testing.surface_at(@house, from), to)
+  @move_surface(surface_id_at(@house, from), to)
 }
 
 fn World.question_mark(self, item: Item) -> Cell? { @false_belief(id_of(@house, item)) }
@@ -457,28 +459,24 @@ test "the time spent on a table still counts after it's moved, whether or not th
 test "the time spent on a table still counts if it's taken away and brought back" {
   var world = ben_without_his_keys()
   beside_him = Cell { x: 5, y: 16 }
-  carry(edit world.house, :cal, :bens_keys, testing.coffee_table)
-  world.move_table(testing.coffee_table, beside_him)
+  carry(edit world.house, :cal, :bens_keys, living_room_table)
+  world.move_table(living_room_table, beside_him)
   world.search_until(:ben, 10 + 13 + 6)
 
   // He takes a step toward the counters, and then a step back.
-  world.move_table(beside_him, testing.coffee_table)
+  world.move_table(beside_him, living_room_table)
   _ = world.play_out(:ben, ticks: 1)
-  world.move_table(testing.coffee_table, beside_him)
+  world.move_table(living_room_table, beside_him)
   _ = world.play_out(:ben)
   expect world.missing(:ben).is_empty() and world.score.total == 10 + 13 + 13 + 2
 }
 
-const landing_shelf = Cell { x: 7, y: 8 }
-
-fn World.remove_at(edit self, cell: Cell) {
-  expect @remove_surface(testing.surface_at(@house, cell))
-}
+fn World.remove_at(edit self, cell: Cell) { expect @remove_surface(surface_id_at(@house, cell)) }
 
 test "someone who's on the way to tidy a surface still tidies that one when a shelf is removed" {
   var world = World.new(1)
-  (cell, item) = each((testing.coffee_table, Item.bens_glasses), (sofa, Item.dots_glasses))
-  world.assign(:ada, [:clear_off(testing.surface_at(world.house, cell)), :put_away])
+  (cell, item) = each((living_room_table, Item.bens_glasses), (sofa, Item.dots_glasses))
+  world.assign(:ada, [:clear_off(surface_id_at(world.house, cell)), :put_away])
   _ = world.play_out(:ada, ticks: 3)
   world.remove_at(landing_shelf)
   _ = world.play_out(:ada)
@@ -543,7 +541,7 @@ test "someone whose tray is removed as they walk to it uses the next nearest, fo
   expect world.play_out(:ben, ticks: 1) == [Cell { x: 16, y: 11 }]
   world.remove_at(tray)
   _ = world.play_out(:ben)
-  expect world.cell_of(:dots_purse) == testing.coffee_table
+  expect world.cell_of(:dots_purse) == living_room_table
   expect world.whereabouts(:dots_purse) == left_at(:armchair, :answer)
 }
 
@@ -558,7 +556,7 @@ test "someone leaves without a thing that isn't to be found, within the hour" {
 
 test "borrowed things and duplicates stay at home" {
   var world = World.new(1)
-  expect world.house.add_thing(:bens_keys, testing.surface_at(world.house, kitchen_table))
+  expect world.house.add_thing(:bens_keys, surface_id_at(world.house, kitchen_table))
   grab(edit world.house, :ben, :bens_keys)
   expect world.house.pick_up(:ben, world.house.things.size - 1)
   grab(edit world.house, :ada, :dots_glasses)
@@ -594,7 +592,7 @@ test "tidying takes other people's things to the storage nearest the door, and t
     world.house.add_surface(Surface { kind: :tray, cell })
   }
 
-  _ = world.perform(:ada, [:clear_off(testing.surface_at(world.house, sofa)), :put_away])
+  _ = world.perform(:ada, [:clear_off(surface_id_at(world.house, sofa)), :put_away])
   expect world.cell_of(:dots_glasses) == tray
   expect world.belief(:dot, :dots_glasses) == sofa
 }
@@ -847,10 +845,10 @@ test "two things that are left for one need share the cell where it arose, where
   expect world.answer_door() == :ben
   _ = world.play_out(:ben)
   if each(false, true) {
-    world.move_table(testing.coffee_table, kitchen_corner)
+    world.move_table(living_room_table, kitchen_corner)
     expect world.cell_of(:dots_purse) == kitchen_corner
   } else {
-    expect world.cell_of(:dots_purse) == testing.coffee_table
+    expect world.cell_of(:dots_purse) == living_room_table
   }
 
   expect world.whereabouts(each(Item.dots_purse, Item.cals_phone)) == left_at(:armchair, :answer)
@@ -903,16 +901,16 @@ test "with a spare, the one that's the shortest walk from the doormat counts" {
   var world = glasses_on_the_bed()
   (cell, expected) = each(
     (kitchen_table, Whereabouts.not_moved),
-    (Cell { x: 7, y: 8 }, Whereabouts.in_sight),
+    (landing_shelf, Whereabouts.in_sight),
     (Cell { x: 1, y: 4 }, left_at(:bens_pillow, :sleep)),
   )
-  expect world.add_thing(:bens_glasses, testing.surface_at(world.house, cell))
+  expect world.add_thing(:bens_glasses, surface_id_at(world.house, cell))
   expect world.whereabouts(:bens_glasses) == expected
 }
 
 test "of two that are as near to the doormat, the older counts" {
   var world = glasses_on_the_bed()
-  expect world.add_thing(:bens_glasses, testing.surface_at(world.house, Cell { x: 3, y: 3 }))
+  expect world.add_thing(:bens_glasses, surface_id_at(world.house, Cell { x: 3, y: 3 }))
   expect world.whereabouts(:bens_glasses) == left_at(:bens_pillow, :sleep)
 }
 
@@ -927,7 +925,7 @@ test "a search counts for the spot where the hand was needed, even after the tab
   var world = ben_in_the_armchair()
   expect world.answer_door() == :ben
   _ = world.play_out(:ben)
-  if each(false, true) { world.move_table(testing.coffee_table, kitchen_corner) }
+  if each(false, true) { world.move_table(living_room_table, kitchen_corner) }
   (who, item) = each((Who.dot, Item.dots_purse), (Who.cal, Item.cals_phone))
   world.go_out(who)
   expect world.cost_of(item) == [(left_at(:armchair, :answer), world.score.spent_on(item))]
@@ -950,7 +948,7 @@ test "each step counts by where the thing was as it began, whoever moves it in t
   // 20th.
   world.begin(:dot, :leave)
   world.assign(:dot, [:gather, :stay(100)])
-  world.assign(:ada, [:stay(10), :clear_off(testing.surface_at(world.house, sofa))])
+  world.assign(:ada, [:stay(10), :clear_off(surface_id_at(world.house, sofa))])
   for _ in 0..12 { world.advance() }
   expect world.is_holding(:ada, :dots_purse)
   world.assign(:ada, [:stay(6), :free_hands(2), :stay(100)])
@@ -965,9 +963,9 @@ test "each step counts by where the thing was as it began, whoever moves it in t
 test "a search counts for the spare that's nearer the door, though it's for the one on the bed" {
   var world = glasses_on_the_bed()
   (cell, expected) =
-    each((kitchen_table, Whereabouts.not_moved), (Cell { x: 7, y: 8 }, Whereabouts.in_sight))
+    each((kitchen_table, Whereabouts.not_moved), (landing_shelf, Whereabouts.in_sight))
   grab(edit world.house, :ben, :bens_keys)
-  expect world.add_thing(:bens_glasses, testing.surface_at(world.house, cell))
+  expect world.add_thing(:bens_glasses, surface_id_at(world.house, cell))
   world.go_out(:ben)
   expect world.cost_of(:bens_glasses) == [(expected, world.score.total)]
 }
