@@ -1,12 +1,49 @@
-// A Session runs the view with no terminal.
+// Plays the game by its keys, and reads its screen. A Session runs the view with no terminal.
 import ./testing { landing_shelf }
+
+const up = "\x1b[A"
+const down = "\x1b[B"
+const right = "\x1b[C"
+const left = "\x1b[D"
+const escape = "\x1b"
+
+// The keys that take the cursor from where it starts to the kitchen table, or the landing shelf.
+const to_the_table = up.repeat(2) + left.repeat(4)
+const to_the_shelf = up.repeat(9) + left
+
+const game_ticks = game.weeks * calendar.ticks_per_week
+
+// The trouble spots of week 1, with seed 1 and nothing bought.
+const first_week: List<Text> = [
+  "Trouble spots Week 1",
+  "1 kitchen 40m",
+  "2 back bedroom 23m",
+  "3 hall 23m",
+  "4 bathroom 18m",
+  "5 kitchen 15m",
+  "Other spots 47m",
+  "In a hand 1h54m",
+  "In plain sight 1h35m",
+  "Not moved yet 39m",
+  "Total 6h57m",
+]
 
 type Player { app: App, session: ui.Session, screen: Text = "" }
 
+fn Player.of(app: App, size: (Int, Int) = (80, 24)) -> Player {
+  var player = Player { app, session: ui.Session.new(size) }
+  player.press("")
+  player
+}
+
 // A game whose opening help has been closed.
 fn Player.new(size: (Int, Int) = (80, 24), seed: Int = 1) -> Player {
-  var player = Player { app: App { ..App.new(seed), card: none }, session: ui.Session.new(size) }
-  player.press("")
+  Player.of(App { ..App.new(seed), card: none }, size)
+}
+
+fn Player.paused(seed: Int = 1) -> Player {
+  var player = Player.new(seed: seed)
+  player.press(" ")
   player
 }
 
@@ -14,6 +51,18 @@ fn Player.press(edit self, keys: Str) {
   @session.send_keys(keys)
   @screen =
     @session.render((edit provider) => with ui.View = edit provider { show(edit @app) }).text()
+}
+
+fn Player.press_at(edit self, cell: plan.Cell, keys: Str) {
+  @app.cursor = cell
+  @press(keys)
+}
+
+// Presses some keys, and returns the status line and the money.
+fn Player.after(edit self, keys: Str) -> (Text, Int) {
+  @press(keys)
+  expect @screen.lines()[0].contains("${@app.game.money} to spend")
+  (@status(), @app.game.money)
 }
 
 fn Player.wait(edit self, time: Duration) {
@@ -27,6 +76,64 @@ fn Player.wait(edit self, time: Duration) {
 fn Player.run_week(edit self) {
   while @app.is_running() { @app.run_period() }
   @press("")
+}
+
+// Goes on from a pause and from each stop, until the report.
+fn Player.finish(edit self) {
+  while not @app.game.is_over() {
+    @press(" ")
+    @run_week()
+  }
+}
+
+// Runs the game behind the interface's back, so that it doesn't stop.
+fn Player.skip_to(edit self, tick: Int) {
+  while @app.game.world.tick < tick { @app.game.advance() }
+  @press("")
+}
+
+// Runs this many steps, and returns what they add to the diary.
+fn Player.diary_of(edit self, steps: Int) -> List<Text> {
+  var lines = List<Text>()
+  for _ in 0..steps {
+    tick = @app.game.world.tick
+    @app.game.advance()
+    for entry in @app.game.world.diary.entries {
+      if entry.tick == tick { lines.push("{calendar.time_text(tick)} {entry.text()}") }
+    }
+  }
+
+  @press("")
+  lines
+}
+
+fn Player.status(self) -> Text { @screen.lines()[20].trim() }
+
+// The three columns that a cell of the house takes up.
+fn Player.shown_on(self, cell: plan.Cell) -> Text {
+  chars = @screen.lines()[1 + cell.y].char_list()
+  chars[cell.x * 3 - 1..cell.x * 3 + 2].map(char => "{char}").join("")
+}
+
+// The rows of the sidebar that aren't blank, with single spaces.
+fn Player.sidebar(self) -> List<Text> {
+  rows = @screen.lines()[1..20].map(line => {
+    var row = ""
+    for at, char in line.char_list() {
+      if at > map.columns { row.push_char(char) }
+    }
+
+    row.words().list().join(" ")
+  })
+
+  rows.filter(row => not row.is_empty())
+}
+
+// The view's title and times, or nothing if it's closed.
+fn Player.trouble(self) -> List<Text> {
+  rows = @sidebar()
+  total = rows.find_where(row => row.starts_with("Total ")) else return []
+  copy rows[..total + 1]
 }
 
 test "the first screen has the house, the clock, the money and the family" {
@@ -66,11 +173,6 @@ test "the game waits while the terminal is too small" {
   expect player.app.game.world.tick > 0 and player.screen.contains("kitchen")
 }
 
-const up = "\x1b[A"
-const right = "\x1b[C"
-const left = "\x1b[D"
-const escape = "\x1b"
-
 test "furniture is bought at the cursor, and a refusal says why until the next key" {
   var player = Player.new()
   player.press("h")
@@ -96,7 +198,7 @@ test "each key buys the furniture that it offers, at the price shown, and puts i
 test "whichever thing is followed, b buys a spare of it at the price shown" {
   var player = Player.new()
   item = each(Item.all)
-  player.press(up.repeat(2) + left.repeat(4) + "{look.item_key(item)}")
+  player.press(to_the_table + "{look.item_key(item)}")
   expect player.screen.contains("b spare {item.noun} ${game.spare_price(item)}")
   player.press("b")
   expect player.screen.contains("On the kitchen table: Ben's keys, a mug, {item.title()}.")
@@ -104,18 +206,14 @@ test "whichever thing is followed, b buys a spare of it at the price shown" {
 }
 
 test "the header and the report give the player's own score, and not the untouched house's" {
-  var player = Player.new()
+  var player = Player.paused()
 
   // Five trays save about a third, which is well clear of one game's luck.
   for keys in ["", right.repeat(5), right.repeat(4) + up.repeat(7), up.repeat(2), up.repeat(5)] {
     player.press(keys + "t")
   }
 
-  while not player.app.game.is_over() {
-    player.run_week()
-    if player.app.pace is :stopped { player.press(" ") }
-  }
-
+  player.finish()
   (mine, untouched) = (player.app.game.world.score.total, player.app.game.untouched.score.total)
   expect mine / 4 < untouched / 4
   expect player.screen.lines()[0].ends_with(" {calendar.duration_text(mine)}")
@@ -130,7 +228,6 @@ test "the header and the report give the player's own score, and not the untouch
 
 test "a table is lifted, carried with what's on it, and set down" {
   var player = Player.new()
-  to_the_table = up.repeat(2) + left.repeat(4)
   player.press(to_the_table)
   expect player.screen.contains("On the kitchen table: Ben's keys, a mug.")
   player.press("m" + right.repeat(3) + "m")
@@ -145,7 +242,7 @@ test "Esc leaves lifted furniture where it was, and the sofa can't be lifted" {
   player.press("tm" + up)
   player.press(escape)
   expect player.app.lifted is none and player.screen.contains("The hall floor.")
-  player.press("\x1b[B" + right.repeat(7) + "m")
+  player.press(down + right.repeat(7) + "m")
   expect player.screen.contains("too heavy")
 }
 
@@ -166,7 +263,7 @@ test "a spare of the followed item goes on the surface under the cursor" {
 
 test "following a thing marks where its owner wrongly believes it to be" {
   var player = Player.new()
-  player.press("3" + up.repeat(2) + left.repeat(4))
+  player.press("3" + to_the_table)
   expect not player.screen.lines()[16].contains("?")
   player.press("m" + right.repeat(4) + "m")
   expect player.screen.lines()[16].contains("□  ?  □")
@@ -175,8 +272,8 @@ test "following a thing marks where its owner wrongly believes it to be" {
 test "the family at dinner sees its table set down, but not lifted, left or refused" {
   var player = Player.new()
   while calendar.clock_text(player.app.game.world.tick) != "Mon 19:15" { player.app.game.advance() }
-  player.press(" 8" + up.repeat(2) + left.repeat(4))
-  expect player.screen.lines()[20].contains("Dot's glasses")
+  player.press(" 8" + to_the_table)
+  expect player.status().contains("Dot's glasses")
 
   at_dinner = copy player.app.game.world
   player.press("m" + right.repeat(3) + "m")
@@ -190,7 +287,7 @@ test "the family at dinner sees its table set down, but not lifted, left or refu
 }
 
 test "the game opens on its help, which stops the clock and swallows the key that closes it" {
-  var player = Player { app: App.new(1), session: ui.Session.new((80, 24)) }
+  var player = Player.of(App.new(1))
   player.wait(1s)
   expect player.screen.contains("Where the Glasses Went") and player.app.game.world.tick == 0
   player.press("t")
@@ -203,10 +300,7 @@ test "the game opens on its help, which stops the clock and swallows the key tha
 
 test "the game ends with a report, and then it can be looked over or played again" {
   var player = Player.new()
-  while player.app.game.world.tick < game.weeks * calendar.ticks_per_week - 5 {
-    player.app.game.advance()
-  }
-
+  player.skip_to(game_ticks - 5)
   player.wait(1s)
   total = calendar.duration_text(player.app.game.world.score.total)
   expect player.screen.contains("The family spent {total}")
@@ -232,49 +326,8 @@ test "no keys at any size break the screen" (choices: List<u8>, width: u8, heigh
   }
 }
 
-// The rows of the sidebar that aren't blank, with single spaces.
-fn Player.sidebar(self) -> List<Text> {
-  rows = @screen.lines()[1..20].map(line => {
-    var row = ""
-    for at, char in line.char_list() {
-      if at > map.columns { row.push_char(char) }
-    }
-
-    row.words().list().join(" ")
-  })
-
-  rows.filter(row => not row.is_empty())
-}
-
-// The view's title and times, or nothing if it's closed.
-fn Player.trouble(self) -> List<Text> {
-  rows = @sidebar()
-  total = rows.find_where(row => row.starts_with("Total ")) else return []
-  copy rows[..total + 1]
-}
-
-// Runs the game behind the interface's back, so that it doesn't stop.
-fn Player.skip_to(edit self, tick: Int) {
-  while @app.game.world.tick < tick { @app.game.advance() }
-  @press("")
-}
-
 const no_time: List<Text> = [
   "Other spots 0m", "In a hand 0m", "In plain sight 0m", "Not moved yet 0m", "Total 0m",
-]
-
-const first_week: List<Text> = [
-  "Trouble spots Week 1",
-  "1 kitchen 40m",
-  "2 back bedroom 23m",
-  "3 hall 23m",
-  "4 bathroom 18m",
-  "5 kitchen 15m",
-  "Other spots 47m",
-  "In a hand 1h54m",
-  "In plain sight 1h35m",
-  "Not moved yet 39m",
-  "Total 6h57m",
 ]
 
 test "before the first step, w shows week 1 with no time on any line, in place of the sidebar" {
@@ -306,7 +359,7 @@ test "the view lists a week's worst spots, or one thing's, and Esc undoes one th
     "Total 2h02m",
   ]
 
-  player.press("9" + up.repeat(2) + left.repeat(4) + "m")
+  player.press("9" + to_the_table + "m")
   player.press(escape)
   expect player.app.lifted is none
   expect player.trouble() == ["Trouble spots Week 1", "Only mugs"] + no_time
@@ -336,7 +389,7 @@ test "[ and ] go through the weeks in which the clock has run, and then all week
 
 test "the view hides the trails, but for the trail and the ? of a thing that's followed" {
   var player = Player.new()
-  player.press("3" + up.repeat(2) + left.repeat(4) + "m" + right.repeat(4) + "m")
+  player.press("3" + to_the_table + "m" + right.repeat(4) + "m")
   player.skip_to(200)
   followed = draw_house(player.app).text()
   expect followed.contains("□  ?  □")
@@ -346,14 +399,6 @@ test "the view hides the trails, but for the trail and the ? of a thing that's f
   expect not player.screen.contains("•") and not player.screen.contains("·")
   player.press("w")
   expect player.screen.contains("•")
-}
-
-fn Player.status(self) -> Text { @screen.lines()[20].trim() }
-
-// The three columns that a cell of the house takes up.
-fn Player.shown_on(self, cell: plan.Cell) -> Text {
-  chars = @screen.lines()[1 + cell.y].char_list()
-  chars[cell.x * 3 - 1..cell.x * 3 + 2].map(char => "{char}").join("")
 }
 
 test "each listed spot has its number on its cell, and Tab goes round them" {
@@ -388,16 +433,14 @@ test "a spot that isn't listed has its status too, and lifting and refusals keep
         is not none
   })
 
-  player.app.cursor = unlisted else panic("week 1 has other spots")
-  player.press("")
+  player.press_at(unlisted else panic("week 1 has other spots"), "")
   expect player.status().contains(" lost from here. Worst: ")
   player.press("\tt")
   expect player.status() == "People need that spot."
   player.press("9")
   expect player.status() == "In the kitchen: the mat by the kettle."
 
-  player.app.cursor = testing.kitchen_table
-  player.press("9m\t")
+  player.press_at(testing.kitchen_table, "9m\t")
   expect player.status().starts_with("Moving the kitchen table")
   expect player.shown_on(plan.Spot.kettle.cell()) == "┬1┬"
 }
@@ -501,7 +544,7 @@ test "what's lifted or followed stays so at a stop, and Space only closes the vi
   var player = Player.new()
   player.press("t")
   player.skip_to(3 * calendar.ticks_per_week - 1)
-  player.press("5" + up.repeat(2) + left.repeat(4) + "m")
+  player.press("5" + to_the_table + "m")
   player.wait(40ms)
 
   (mine, untouched) = (player.app.game.world.score, player.app.game.untouched.score)
@@ -535,8 +578,7 @@ test "looking and stopping leave the game as it would be with the same purchases
     player.wait(400ms)
     player.run_week()
     player.press("\t]w4w[")
-    player.app.cursor = cell
-    player.press("t ")
+    player.press_at(cell, "t ")
 
     for _ in 0..calendar.ticks_per_week { plain.advance() }
     plain.buy_surface(:tray, cell)
@@ -570,30 +612,7 @@ test "the help and the key lines teach the view and the stop, and fit 80 by 24" 
   }
 }
 
-const down = "\x1b[B"
-const to_the_shelf = up.repeat(9) + left
 const not_for_sale = "Put the cursor on a hook, tray or shelf to sell it."
-
-fn Player.paused() -> Player {
-  var player = Player.new()
-  player.press(" ")
-  player
-}
-
-// Presses some keys, and returns the status line and the money.
-fn Player.after(edit self, keys: Str) -> (Text, Int) {
-  @press(keys)
-  expect @screen.lines()[0].contains("${@app.game.money} to spend")
-  (@status(), @app.game.money)
-}
-
-// Goes on from a pause and from each stop, until the report.
-fn Player.finish(edit self) {
-  while not @app.game.is_over() {
-    @press(" ")
-    @run_week()
-  }
-}
 
 test "a tray is sold once, and the game then goes as if it had never been bought" {
   set_time_limit(120s)
@@ -632,7 +651,7 @@ test "the landing shelf is sold from the player's house alone, and is back in th
 
 test "a table, the sofa, a wall and the doormat can't be sold" {
   var player = Player.paused()
-  player.press(each(up.repeat(2) + left.repeat(4), right.repeat(7), left, right))
+  player.press(each(to_the_table, right.repeat(7), left, right))
   expect player.after("x") == (not_for_sale, 30)
 }
 
@@ -695,7 +714,7 @@ test "a sale's message stays as the clock runs, until the next key or a week's s
 test "the key that closes the report clears a last-minute sale's message" {
   set_time_limit(120s)
   var player = Player.new()
-  player.skip_to(game.weeks * calendar.ticks_per_week - 1)
+  player.skip_to(game_ticks - 1)
   player.press("tx")
   player.wait(40ms)
   expect player.app.card == :report and player.status() == "Sold the hall tray for $4."
@@ -713,26 +732,6 @@ test "the help and the key lines give x, and fit 80 by 24 with the longest spare
   for text in ["Time lost", "Press x to sell an empty one", "press any key"] {
     expect player.screen.contains(text)
   }
-}
-
-fn Player.press_at(edit self, cell: plan.Cell, keys: Str) {
-  @app.cursor = cell
-  @press(keys)
-}
-
-// Runs this many steps, and returns what they add to the diary.
-fn Player.diary_of(edit self, steps: Int) -> List<Text> {
-  var lines = List<Text>()
-  for _ in 0..steps {
-    tick = @app.game.world.tick
-    @app.game.advance()
-    for entry in @app.game.world.diary.entries {
-      if entry.tick == tick { lines.push("{calendar.time_text(tick)} {entry.text()}") }
-    }
-  }
-
-  @press("")
-  lines
 }
 
 test "a searcher who's walking out sees a shelf that has just been moved into the room" {
@@ -824,8 +823,7 @@ fn all_keys() -> List<tui.Event> {
 
 // What one key would lead to.
 fn Player.trying(self, event: tui.Event) -> Player {
-  var other = Player { app: @app, session: ui.Session.new((80, 24)) }
-  other.press("")
+  var other = Player.of(@app)
   other.session.send_event(event)
   other.press("")
   other
@@ -917,8 +915,8 @@ test "a key on the help or the report only closes it, unless it's q or the repor
   (tick, card) = each(
     (0, app.Card.help),
     (1, app.Card.help),
-    (game.weeks * calendar.ticks_per_week, app.Card.help),
-    (game.weeks * calendar.ticks_per_week, app.Card.report),
+    (game_ticks, app.Card.help),
+    (game_ticks, app.Card.report),
   )
   player.skip_to(tick)
   player.press("8w")
@@ -956,7 +954,7 @@ test "with no storage, the diary never says that anything is tidied away" {
 
   var again = Player.new(seed: 3)
   again.press_at(landing_shelf, "x")
-  lines = again.diary_of(game.weeks * calendar.ticks_per_week)
+  lines = again.diary_of(game_ticks)
   expect lines.all(line => not line.contains("tidies") and not line.contains("away"))
 }
 
