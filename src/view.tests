@@ -1,20 +1,21 @@
 // Plays the game by its keys, and reads its screen. A Session runs the view with no terminal.
+// The tests here are of the layout, and those in view/ have a file for each subject.
 import ./testing { landing_shelf }
 
-const up = "\x1b[A"
-const down = "\x1b[B"
-const right = "\x1b[C"
-const left = "\x1b[D"
-const escape = "\x1b"
+pub const up = "\x1b[A"
+pub const down = "\x1b[B"
+pub const right = "\x1b[C"
+pub const left = "\x1b[D"
+pub const escape = "\x1b"
 
 // The keys that take the cursor from where it starts to the kitchen table, or the landing shelf.
-const to_the_table = up.repeat(2) + left.repeat(4)
-const to_the_shelf = up.repeat(9) + left
+pub const to_the_table = up.repeat(2) + left.repeat(4)
+pub const to_the_shelf = up.repeat(9) + left
 
-const game_ticks = game.weeks * calendar.ticks_per_week
+pub const game_ticks = game.weeks * calendar.ticks_per_week
 
 // The trouble spots of week 1, with seed 1 and nothing bought.
-const first_week: List<Text> = [
+pub const first_week: List<Text> = [
   "Trouble spots Week 1",
   "1 kitchen 40m",
   "2 back bedroom 23m",
@@ -28,44 +29,44 @@ const first_week: List<Text> = [
   "Total 6h57m",
 ]
 
-type Player { app: App, session: ui.Session, screen: Text = "" }
+pub data Player { app: App, session: ui.Session, screen: Text = "" }
 
-fn Player.of(app: App, size: (Int, Int) = (80, 24)) -> Player {
+pub fn Player.of(app: App, size: (Int, Int) = (80, 24)) -> Player {
   var player = Player { app, session: ui.Session.new(size) }
   player.press("")
   player
 }
 
 // A game whose opening help has been closed.
-fn Player.new(size: (Int, Int) = (80, 24), seed: Int = 1) -> Player {
+pub fn Player.new(size: (Int, Int) = (80, 24), seed: Int = 1) -> Player {
   Player.of(App { ..App.new(seed), card: none }, size)
 }
 
-fn Player.paused(seed: Int = 1) -> Player {
+pub fn Player.paused(seed: Int = 1) -> Player {
   var player = Player.new(seed: seed)
   player.press(" ")
   player
 }
 
-fn Player.press(edit self, keys: Str) {
+pub fn Player.press(edit self, keys: Str) {
   @session.send_keys(keys)
   @screen =
     @session.render((edit provider) => with ui.View = edit provider { show(edit @app) }).text()
 }
 
-fn Player.press_at(edit self, cell: plan.Cell, keys: Str) {
+pub fn Player.press_at(edit self, cell: plan.Cell, keys: Str) {
   @app.cursor = cell
   @press(keys)
 }
 
 // Presses some keys, and returns the status line and the money.
-fn Player.after(edit self, keys: Str) -> (Text, Int) {
+pub fn Player.after(edit self, keys: Str) -> (Text, Int) {
   @press(keys)
   expect @screen.lines()[0].contains("${@app.game.money} to spend")
   (@status(), @app.game.money)
 }
 
-fn Player.wait(edit self, time: Duration) {
+pub fn Player.wait(edit self, time: Duration) {
   for _ in 0..time.ms() / 40 {
     @session.advance(40ms)
     @press("")
@@ -73,13 +74,13 @@ fn Player.wait(edit self, time: Duration) {
 }
 
 // Runs the clock until it stops, without drawing each frame on the way.
-fn Player.run_week(edit self) {
+pub fn Player.run_week(edit self) {
   while @app.is_running() { @app.run_period() }
   @press("")
 }
 
 // Goes on from a pause and from each stop, until the report.
-fn Player.finish(edit self) {
+pub fn Player.finish(edit self) {
   while not @app.game.is_over() {
     @press(" ")
     @run_week()
@@ -87,13 +88,13 @@ fn Player.finish(edit self) {
 }
 
 // Runs the game behind the interface's back, so that it doesn't stop.
-fn Player.skip_to(edit self, tick: Int) {
+pub fn Player.skip_to(edit self, tick: Int) {
   while @app.game.world.tick < tick { @app.game.advance() }
   @press("")
 }
 
 // Runs this many steps, and returns what they add to the diary.
-fn Player.diary_of(edit self, steps: Int) -> List<Text> {
+pub fn Player.diary_of(edit self, steps: Int) -> List<Text> {
   var lines = List<Text>()
   for _ in 0..steps {
     tick = @app.game.world.tick
@@ -107,16 +108,16 @@ fn Player.diary_of(edit self, steps: Int) -> List<Text> {
   lines
 }
 
-fn Player.status(self) -> Text { @screen.lines()[20].trim() }
+pub fn Player.status(self) -> Text { @screen.lines()[20].trim() }
 
 // The three columns that a cell of the house takes up.
-fn Player.shown_on(self, cell: plan.Cell) -> Text {
+pub fn Player.shown_on(self, cell: plan.Cell) -> Text {
   chars = @screen.lines()[1 + cell.y].char_list()
   chars[cell.x * 3 - 1..cell.x * 3 + 2].map(char => "{char}").join("")
 }
 
 // The rows of the sidebar that aren't blank, with single spaces.
-fn Player.sidebar(self) -> List<Text> {
+pub fn Player.sidebar(self) -> List<Text> {
   rows = @screen.lines()[1..20].map(line => {
     var row = ""
     for at, char in line.char_list() {
@@ -130,7 +131,7 @@ fn Player.sidebar(self) -> List<Text> {
 }
 
 // The view's title and times, or nothing if it's closed.
-fn Player.trouble(self) -> List<Text> {
+pub fn Player.trouble(self) -> List<Text> {
   rows = @sidebar()
   total = rows.find_where(row => row.starts_with("Total ")) else return []
   copy rows[..total + 1]
@@ -173,38 +174,6 @@ test "the game waits while the terminal is too small" {
   expect player.app.game.world.tick > 0 and player.screen.contains("kitchen")
 }
 
-test "furniture is bought at the cursor, and a refusal says why until the next key" {
-  var player = Player.new()
-  player.press("h")
-  expect player.screen.contains("$27 to spend")
-    and player.screen.contains("On the hall hook: nothing.")
-  player.press(right + "t")
-  expect player.screen.contains("$27 to spend") and player.screen.contains("People need that spot.")
-  player.press(right)
-  expect player.screen.contains("The hall floor.")
-  player.press("s" + up + "s" + up + "s" + up + "t")
-  expect player.screen.contains("$0 to spend") and player.screen.contains("can't afford")
-}
-
-test "each key buys the furniture that it offers, at the price shown, and puts it at the cursor" {
-  var player = Player.new()
-  (key, name, price) = each(("h", "hook", 3), ("t", "tray", 6), ("s", "shelf", 9))
-  expect player.screen.contains("{key} {name} ${price}")
-  player.press(key)
-  expect player.screen.contains("On the hall {name}: nothing.")
-  expect player.screen.contains("${30 - price} to spend")
-}
-
-test "whichever thing is followed, b buys a spare of it at the price shown" {
-  var player = Player.new()
-  item = each(Item.all)
-  player.press(to_the_table + "{look.item_key(item)}")
-  expect player.screen.contains("b spare {item.noun} ${game.spare_price(item)}")
-  player.press("b")
-  expect player.screen.contains("On the kitchen table: Ben's keys, a mug, {item.title()}.")
-  expect player.app.game.money == 30 - game.spare_price(item)
-}
-
 test "the header and the report give the player's own score, and not the untouched house's" {
   var player = Player.paused()
 
@@ -224,41 +193,6 @@ test "the header and the report give the player's own score, and not the untouch
   ] {
     expect player.screen.contains(text)
   }
-}
-
-test "a table is lifted, carried with what's on it, and set down" {
-  var player = Player.new()
-  player.press(to_the_table)
-  expect player.screen.contains("On the kitchen table: Ben's keys, a mug.")
-  player.press("m" + right.repeat(3) + "m")
-  expect player.screen.contains("That's a wall.") and player.app.lifted is not none
-  player.press(right + "m")
-  expect player.screen.contains("On the hall table: Ben's keys, a mug.")
-    and player.app.game.money == 30
-}
-
-test "Esc leaves lifted furniture where it was, and the sofa can't be lifted" {
-  var player = Player.new()
-  player.press("tm" + up)
-  player.press(escape)
-  expect player.app.lifted is none and player.screen.contains("The hall floor.")
-  player.press(down + right.repeat(7) + "m")
-  expect player.screen.contains("too heavy")
-}
-
-test "a spare of the followed item goes on the surface under the cursor" {
-  var player = Player.new()
-  player.press("tb")
-  expect player.screen.contains("First press a number")
-  player.press("8")
-  expect player.screen.contains("b spare glasses $20")
-  player.press("b")
-  for text in ["$4 to spend", "8 ∞ glasses ×2", "On the hall tray: Dot's glasses."] {
-    expect player.screen.contains(text)
-  }
-
-  player.press(each("8", escape))
-  expect player.app.followed is none
 }
 
 test "following a thing marks where its owner wrongly believes it to be" {
@@ -610,94 +544,6 @@ test "the help and the key lines teach the view and the stop, and fit 80 by 24" 
   ] {
     expect player.screen.contains(text)
   }
-}
-
-const not_for_sale = "Put the cursor on a hook, tray or shelf to sell it."
-
-test "a tray is sold once, and the game then goes as if it had never been bought" {
-  set_time_limit(120s)
-  var player = Player.paused()
-  expect player.after("t").1 == 24
-  expect player.after("x") == ("Sold the hall tray for $4.", 28)
-  expect player.after("x") == (not_for_sale, 28)
-  player.finish()
-  expect player.screen.contains("The family spent 66h23m ")
-  expect player.screen.contains("they would have spent 66h23m.")
-}
-
-test "a hook and a shelf are sold, and leave plain floor" {
-  var player = Player.paused()
-  expect player.after("h").1 == 27
-  expect player.after("x") == ("Sold the hall hook for $2.", 29)
-  expect player.after("s").1 == 20
-  expect player.after("x") == ("Sold the hall shelf for $6.", 26)
-  player.press(up)
-  expect player.shown_on(App.new(1).cursor) == "   "
-  expect player.after(down) == ("The hall floor.", 26)
-}
-
-test "the landing shelf is sold from the player's house alone, and is back in the next game" {
-  set_time_limit(120s)
-  var player = Player.paused()
-  expect player.after(to_the_shelf + "x") == ("Sold the landing shelf for $6.", 36)
-  player.finish()
-  expect player.screen.contains("they would have spent 66h23m.")
-  player.press(" w")
-  expect player.trouble()[0] == "Trouble spots All weeks"
-  expect player.trouble().has("In plain sight 0m")
-  player.press("r")
-  expect player.after(to_the_shelf) == ("On the landing shelf: nothing.", 30)
-}
-
-test "a table, the sofa, a wall and the doormat can't be sold" {
-  var player = Player.paused()
-  player.press(each(to_the_table, right.repeat(7), left, right))
-  expect player.after("x") == (not_for_sale, 30)
-}
-
-test "nothing is sold while lifting, and a sale names the room where the piece last stood" {
-  var player = Player.paused()
-  player.press("tm")
-  expect player.after("x") == ("Set that down first, or press Esc.", 24)
-  expect player.after(to_the_shelf + "x") == ("Set that down first, or press Esc.", 24)
-  expect player.after(right + "x") == ("Set that down first, or press Esc.", 24)
-  expect player.after("mx") == ("Sold the landing tray for $4.", 28)
-}
-
-test "selling a tray opens the way, so that another can be bought" {
-  var player = Player.paused()
-  expect player.after(up.repeat(2) + "t" + right + "t").1 == 18
-  expect player.after(right + "t") == ("That would wall off part of the house.", 18)
-  expect player.after(left.repeat(2) + "x").1 == 22
-  expect player.after(right.repeat(2) + "t") == ("On the hall tray: nothing.", 16)
-}
-
-test "a sale at a stop leaves the stop and the view, and once the game is over x does nothing" {
-  set_time_limit(120s)
-  var player = Player.new()
-  player.run_week()
-  expect player.after("tx") == ("Sold the hall tray for $4.", 48)
-  player.wait(200ms)
-  expect player.app.pace is :stopped and player.trouble() == first_week
-
-  player.finish()
-  player.press(" " + to_the_shelf)
-  screen = copy player.screen
-  expect player.status().starts_with("On the landing shelf: ")
-  player.press("x")
-  expect player.screen == screen
-}
-
-test "a shelf with something on it is refused until the family has emptied it" {
-  var player = Player.paused()
-  shelf = house.Place.surface(testing.surface_id_at(player.app.game.world.house, landing_shelf))
-  while player.app.game.world.house.count_at(shelf) == 0 { player.app.game.advance() }
-  things = copy player.app.game.world.house.things
-  expect player.after(to_the_shelf + "x") == ("That can't be sold until it's empty.", 30)
-  expect player.app.game.world.house.things == things
-
-  while player.app.game.world.house.count_at(shelf) > 0 { player.app.game.advance() }
-  expect player.after("x") == ("Sold the landing shelf for $6.", 36)
 }
 
 test "a sale's message stays as the clock runs, until the next key or a week's stop" {
