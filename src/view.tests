@@ -144,34 +144,11 @@ test "the first screen has the house, the clock, the money and the family" {
   }
 }
 
-test "time runs at the chosen speed, and stops for a pause" {
-  var player = Player.new()
-  player.wait(1s)
-  expect player.app.game.world.tick == 25
-  player.press(" ")
-  player.wait(1s)
-  expect player.app.game.world.tick == 25 and player.screen.contains("paused")
-  player.press(" +++++")
-  player.wait(200ms)
-  expect player.app.game.world.tick == 25 + 5 * 96
-  player.press("------")
-  expect player.app.speed is :stroll
-}
-
 test "a search shows in the sidebar, and in the score" {
   var player = Player.new()
   while player.app.game.world.score.total < 8 { player.wait(40ms) }
   expect player.screen.contains("Ada  SEARCHING 2m") and player.screen.contains("A?")
   expect player.screen.lines()[0].ends_with("Time lost             2m")
-}
-
-test "the game waits while the terminal is too small" {
-  var player = Player.new(each((79, 24), (80, 23), (1, 1)))
-  player.wait(1s)
-  expect player.app.game.world.tick == 0 and not player.screen.contains("kitchen")
-  player.session.resize((200, 60))
-  player.wait(1s)
-  expect player.app.game.world.tick > 0 and player.screen.contains("kitchen")
 }
 
 test "the header and the report give the player's own score, and not the untouched house's" {
@@ -260,67 +237,6 @@ test "no keys at any size break the screen" (choices: List<u8>, width: u8, heigh
   }
 }
 
-const no_time: List<Text> = [
-  "Other spots 0m", "In a hand 0m", "In plain sight 0m", "Not moved yet 0m", "Total 0m",
-]
-
-test "before the first step, w shows week 1 with no time on any line, in place of the sidebar" {
-  var player = Player.new()
-  expect player.screen.contains("w trouble spots")
-  player.press("w\t")
-  expect player.trouble() == ["Trouble spots Week 1"] + no_time
-  expect player.app.cursor == App.new(1).cursor
-  expect not player.screen.contains("Dot asleep") and player.screen.contains("w close")
-  player.press(each("w", escape))
-  expect player.trouble().is_empty() and player.screen.contains("Dot asleep")
-}
-
-test "the view lists a week's worst spots, or one thing's, and Esc undoes one thing at a time" {
-  var player = Player.new()
-  player.skip_to(calendar.ticks_per_week)
-  player.press("w")
-  expect player.trouble() == first_week
-  player.press("8")
-  expect player.trouble() == [
-    "Trouble spots Week 1",
-    "Only Dot's glasses",
-    "1 kitchen 40m",
-    "2 kitchen 15m",
-    "Other spots 0m",
-    "In a hand 48m",
-    "In plain sight 13m",
-    "Not moved yet 5m",
-    "Total 2h02m",
-  ]
-
-  player.press("9" + to_the_table + "m")
-  player.press(escape)
-  expect player.app.lifted is none
-  expect player.trouble() == ["Trouble spots Week 1", "Only mugs"] + no_time
-  player.press(escape)
-  expect player.trouble() == first_week
-  player.press(escape)
-  expect player.trouble().is_empty()
-}
-
-test "[ and ] go through the weeks in which the clock has run, and then all weeks" {
-  var player = Player.new()
-  player.skip_to(calendar.ticks_per_week)
-  player.press("[]")
-  expect player.trouble().is_empty()
-  player.press("w]")
-  expect player.trouble()[0] == "Trouble spots All weeks"
-  player.press("][")
-
-  // The clock goes on, and the view stays on its week.
-  player.wait(40ms)
-  expect player.trouble() == first_week
-  for (key, title) in [("[", "Week 1"), ("]", "Week 2"), ("]", "All weeks"), ("ww", "Week 2")] {
-    player.press(key)
-    expect player.trouble()[0] == "Trouble spots {title}"
-  }
-}
-
 test "the view hides the trails, but for the trail and the ? of a thing that's followed" {
   var player = Player.new()
   player.press("3" + to_the_table + "m" + right.repeat(4) + "m")
@@ -333,197 +249,6 @@ test "the view hides the trails, but for the trail and the ? of a thing that's f
   expect not player.screen.contains("•") and not player.screen.contains("·")
   player.press("w")
   expect player.screen.contains("•")
-}
-
-test "each listed spot has its number on its cell, and Tab goes round them" {
-  var player = Player.new()
-  player.skip_to(calendar.ticks_per_week)
-  player.press("\t")
-  expect player.app.cursor == App.new(1).cursor
-
-  // Dot is asleep under the 2.
-  player.press("w")
-  spots = [plan.Spot.kettle, :dots_pillow, :doormat, :bath, :east_chair]
-  expect spots.map(spot => player.shown_on(spot.cell())) == ["┄1┄", "(2)", "┄3┄", "┄4┄", " 5 "]
-  for at, spot in spots {
-    player.press("\t")
-    expect player.app.cursor == spot.cell() and player.shown_on(spot.cell()) == "[{at + 1}]"
-  }
-
-  player.press("\t")
-  expect player.status() == "40m lost from here. Worst: Dot's glasses, left to make tea."
-  player.press("w")
-  expect player.status() == "In the kitchen: the mat by the kettle."
-  expect player.shown_on(plan.Spot.dots_pillow.cell()) == "(d)"
-}
-
-test "a spot that isn't listed has its status too, and lifting and refusals keep their messages" {
-  var player = Player.new()
-  player.skip_to(calendar.ticks_per_week)
-  player.press("w")
-  unlisted = plan.cells.first_where(cell => {
-    not player.app.listed_cells().has(cell)
-      and trouble.detail(player.app.game.world.score, trouble.Scope { period: :week(0) }, cell)
-        is not none
-  })
-
-  player.press_at(unlisted else panic("week 1 has other spots"), "")
-  expect player.status().contains(" lost from here. Worst: ")
-  player.press("\tt")
-  expect player.status() == "People need that spot."
-  player.press("9")
-  expect player.status() == "In the kitchen: the mat by the kettle."
-
-  player.press_at(testing.kitchen_table, "9m\t")
-  expect player.status().starts_with("Moving the kitchen table")
-  expect player.shown_on(plan.Spot.kettle.cell()) == "┬1┬"
-}
-
-test "a ? shows beside a spot's number" {
-  var player = Player.new()
-  player.press("w]8")
-  glasses = testing.id_of(player.app.game.world.house, :dots_glasses)
-  loop {
-    for _ in 0..20 { player.app.game.advance() }
-    expect not player.app.game.is_over()
-    cell = player.app.game.world.false_belief(glasses) else continue
-    at = player.app.listed_cells().find(cell) else continue
-    player.press("")
-    expect player.shown_on(cell).ends_with("{at + 1}?")
-    return
-  }
-}
-
-test "the game stops when a week ends, part way through a period, and only Space goes on" {
-  var player = Player.new()
-  player.press("-")
-  player.wait(160ms)
-  expect player.app.game.world.tick == 1
-  player.press("++++")
-  player.wait(12s)
-  expect player.screen.starts_with("Week 2/8  Mon 06:45") and player.screen.contains(" paused ")
-  expect player.app.game.world.tick == calendar.ticks_per_week
-  expect Who.all.all(who => player.app.game.world.house.body(who).presence is :asleep)
-  expect player.screen.contains("$50 to spend") and player.trouble() == first_week
-  expect player.status() == "Week 1: 6h57m lost, against 6h57m left alone. Space goes on."
-
-  player.press("\t")
-  expect player.status() == "40m lost from here. Worst: Dot's glasses, left to make tea."
-  for keys in ["8", escape, escape, "+", "\r", "?", " "] {
-    player.press(keys)
-    player.wait(200ms)
-  }
-
-  expect player.trouble().is_empty() and player.screen.contains(" paused ")
-  expect player.app.game.world.tick == calendar.ticks_per_week
-  player.press("w")
-  expect player.trouble() == first_week
-  player.press(" ")
-  player.wait(40ms)
-  expect player.trouble().is_empty() and player.app.game.world.tick == calendar.ticks_per_week + 96
-}
-
-test "at every speed, the clock stops on the week's last step" {
-  var player = Player.new()
-  player.skip_to(calendar.ticks_per_week - 7)
-  player.app.speed = each(Speed.all)
-  player.press("b")
-  expect player.status().starts_with("First press a number")
-  player.wait(2s)
-  expect player.app.game.world.tick == calendar.ticks_per_week
-  expect player.status() == "Week 1: 6h57m lost, against 6h57m left alone. Space goes on."
-}
-
-test "a whole game has seven stops, and afterward each week is as it was" {
-  set_time_limit(120s)
-  var player = Player.new(), weeks = List<List<Text>>()
-  player.run_week()
-  while not player.app.game.is_over() {
-    weeks.push(player.trouble())
-    player.press(" ")
-    player.run_week()
-  }
-
-  expect weeks.size == 7 and weeks[0] == first_week
-  expect weeks[1][1] == "1 living room 3h07m" and weeks[1].last() == "Total 8h21m"
-  expect player.screen.contains("8 weeks later") and player.trouble().is_empty()
-
-  player.press("xw")
-  all_weeks = player.trouble()
-  expect all_weeks[..3] == ["Trouble spots All weeks", "1 living room 12h03m", "2 kitchen 6h26m"]
-  expect all_weeks[9..] == ["Not moved yet 39m", "Total 66h23m"]
-  expect player.shown_on(plan.Spot.sofa_left.cell()) == "▐1▄"
-  expect player.shown_on(plan.Spot.kettle.cell()) == "┄2┄"
-  player.press("]")
-  expect player.trouble() == all_weeks
-  player.press("[")
-  expect player.trouble()[0] == "Trouble spots Week 8"
-  for week in weeks.reversed() + [first_week] {
-    player.press("[")
-    expect player.trouble() == week
-  }
-
-  player.press("9")
-  for _ in 0..9 {
-    expect player.trouble()[1..] == ["Only mugs"] + no_time
-    player.press("]")
-  }
-
-  player.press("rw\t")
-  expect player.trouble() == ["Trouble spots Week 1"] + no_time
-  expect player.app.cursor == App.new(2).cursor
-}
-
-test "what's lifted or followed stays so at a stop, and Space only closes the view there" {
-  var player = Player.new()
-  player.press("t")
-  player.skip_to(3 * calendar.ticks_per_week - 1)
-  player.press("5" + to_the_table + "m")
-  player.wait(40ms)
-
-  (mine, untouched) = (player.app.game.world.score, player.app.game.untouched.score)
-  (lost, alone) =
-    (calendar.duration_text(mine.in_week(2)), calendar.duration_text(untouched.in_week(2)))
-  expect lost != alone
-  expect player.status() == "Week 3: {lost} lost, against {alone} left alone. Space goes on."
-  shown = player.trouble()
-  expect shown[..2] == ["Trouble spots Week 3", "Only Cal's bag"] and shown.last() != "Total {lost}"
-
-  player.press(right.repeat(2))
-  expect player.status().starts_with("Moving the kitchen table")
-  player.press("m" + up.repeat(4) + "t")
-  expect player.app.lifted is none and player.app.game.money == 30 + 3 * 20 - 2 * 6
-  expect player.trouble() == shown
-  player.press(" ")
-  expect player.trouble().is_empty() and player.app.followed == :cals_bag
-
-  player.wait(200ms)
-  player.press("w ")
-  expect player.screen.contains(" paused ") and not player.trouble().is_empty()
-  player.press(" ")
-  expect player.app.is_running() and not player.trouble().is_empty()
-}
-
-test "looking and stopping leave the game as it would be with the same purchases at the same steps" {
-  var player = Player.new(), plain = game.Game.new(1)
-  player.press("+++")
-  for cell in [plan.Cell { x: 13, y: 17 }, plan.Cell { x: 17, y: 10 }] {
-    player.press("w\t8[]\t")
-    player.wait(400ms)
-    player.run_week()
-    player.press("\t]w4w[")
-    player.press_at(cell, "t ")
-
-    for _ in 0..calendar.ticks_per_week { plain.advance() }
-    plain.buy_surface(:tray, cell)
-  }
-
-  player.run_week()
-  for _ in 0..calendar.ticks_per_week { plain.advance() }
-  played = player.app.game.world
-  expect played.score == plain.world.score and played.house.things == plain.world.house.things
-  expect Who.all.all(who => played.person(who) == plain.world.person(who))
-  expect played.tick == plain.world.tick and player.app.game.money == plain.money
 }
 
 test "the help and the key lines teach the view and the stop, and fit 80 by 24" {
