@@ -137,6 +137,52 @@ pub fn Player.trouble(self) -> List<Text> {
   copy rows[..total + 1]
 }
 
+// Every key, alone and with Shift, Alt or Ctrl, except for Ctrl-C.
+pub fn all_keys() -> List<tui.Event> {
+  var keys: List<tui.Key> = [
+    :enter,
+    :tab,
+    :backspace,
+    :escape,
+    :up,
+    :down,
+    :left,
+    :right,
+    :home,
+    :end,
+    :page_up,
+    :page_down,
+    :insert,
+    :delete,
+    :function(1),
+  ]
+  for code in u8(32)..127 { keys.push(:char(Char(code))) }
+
+  keys
+    .flat_map(key => [tui.Mods.plain, :shift, :alt, :ctrl].map(mods => tui.Event.key(key, mods)))
+    .filter(event => event is not :key(:char('c'), :ctrl))
+}
+
+// What one key would lead to.
+pub fn Player.trying(self, event: tui.Event) -> Player {
+  var other = Player.of(@app)
+  other.session.send_event(event)
+  other.press("")
+  other
+}
+
+// The program is still running, with nothing over the game, and all else is as it was.
+pub fn Player.expect_back_at(self, was: App) {
+  expect not @session.has_quit() and @screen == draw(App { ..was, card: none }, 24).text()
+  expect (@app.seed, @app.speed, @app.pace, @app.lifted)
+    == (was.seed, was.speed, was.pace, was.lifted)
+
+  (before, after) = (was.game.world, @app.game.world)
+  expect after.tick == before.tick and after.house.things == before.house.things
+  expect after.house.furniture.surfaces == before.house.furniture.surfaces
+  expect Who.all.all(who => after.person(who) == before.person(who))
+}
+
 test "the first screen has the house, the clock, the money and the family" {
   screen = Player.new().screen
   for text in ["kitchen", "Week 1/8  Mon 06:45", "$30 to spend", "Dot asleep", "∞ glasses"] {
@@ -149,106 +195,6 @@ test "a search shows in the sidebar, and in the score" {
   while player.app.game.world.score.total < 8 { player.wait(40ms) }
   expect player.screen.contains("Ada  SEARCHING 2m") and player.screen.contains("A?")
   expect player.screen.lines()[0].ends_with("Time lost             2m")
-}
-
-test "the header and the report give the player's own score, and not the untouched house's" {
-  var player = Player.paused()
-
-  // Five trays save about a third, which is well clear of one game's luck.
-  for keys in ["", right.repeat(5), right.repeat(4) + up.repeat(7), up.repeat(2), up.repeat(5)] {
-    player.press(keys + "t")
-  }
-
-  player.finish()
-  (mine, untouched) = (player.app.game.world.score.total, player.app.game.untouched.score.total)
-  expect mine / 4 < untouched / 4
-  expect player.screen.lines()[0].ends_with(" {calendar.duration_text(mine)}")
-  for text in [
-    "The family spent {calendar.duration_text(mine)} ",
-    "they would have spent {calendar.duration_text(untouched)}.",
-    "You saved them {calendar.duration_text((untouched / 4 - mine / 4) * 4)}.",
-  ] {
-    expect player.screen.contains(text)
-  }
-}
-
-test "following a thing marks where its owner wrongly believes it to be" {
-  var player = Player.new()
-  player.press("3" + to_the_table)
-  expect not player.screen.lines()[16].contains("?")
-  player.press("m" + right.repeat(4) + "m")
-  expect player.screen.lines()[16].contains("□  ?  □")
-}
-
-test "the family at dinner sees its table set down, but not lifted, left or refused" {
-  var player = Player.new()
-  while calendar.clock_text(player.app.game.world.tick) != "Mon 19:15" { player.app.game.advance() }
-  player.press(" 8" + to_the_table)
-  expect player.status().contains("Dot's glasses")
-
-  at_dinner = copy player.app.game.world
-  player.press("m" + right.repeat(3) + "m")
-  expect player.screen.contains("That's a wall.")
-  player.press(escape)
-  expect Who.all.all(who => player.app.game.world.person(who) == at_dinner.person(who))
-
-  player.press(left.repeat(3) + "m" + right.repeat(2) + up.repeat(5) + "m")
-  expect player.screen.contains("On the kitchen table: ")
-  expect player.screen.lines()[1..20].all(line => not line.contains("?"))
-}
-
-test "the game opens on its help, which stops the clock and swallows the key that closes it" {
-  var player = Player.of(App.new(1))
-  player.wait(1s)
-  expect player.screen.contains("Where the Glasses Went") and player.app.game.world.tick == 0
-  player.press("t")
-  expect not player.screen.contains("two hands") and player.app.game.money == 30
-  player.press("?")
-  expect player.screen.contains("two hands")
-  player.press("q")
-  expect player.session.has_quit()
-}
-
-test "the game ends with a report, and then it can be looked over or played again" {
-  var player = Player.new()
-  player.skip_to(game_ticks - 5)
-  player.wait(1s)
-  total = calendar.duration_text(player.app.game.world.score.total)
-  expect player.screen.contains("The family spent {total}")
-    and player.screen.contains("You saved them 0m.")
-  if each(false, true) {
-    player.press("xt")
-    expect not player.screen.contains("The family") and player.screen.contains("$170 to spend")
-    player.press("\r")
-    expect player.screen.contains("The family spent {total}")
-  }
-
-  player.press("r")
-  expect player.screen.contains("Week 1/8  Mon 06:45") and player.app.seed == 2
-}
-
-test "no keys at any size break the screen" (choices: List<u8>, width: u8, height: u8) {
-  var player = Player.new((80 + width / 4, 24 + height / 8))
-  for choice in choices.first_items(60) {
-    events = player.session.active_events()
-    player.session.send_event(events[choice % events.size])
-    player.wait(40ms)
-    expect player.screen.contains("Time lost")
-  }
-}
-
-test "the view hides the trails, but for the trail and the ? of a thing that's followed" {
-  var player = Player.new()
-  player.press("3" + to_the_table + "m" + right.repeat(4) + "m")
-  player.skip_to(200)
-  followed = draw_house(player.app).text()
-  expect followed.contains("□  ?  □")
-  player.press("w")
-  expect player.app.listed_cells().is_empty() and draw_house(player.app).text() == followed
-  player.press("3")
-  expect not player.screen.contains("•") and not player.screen.contains("·")
-  player.press("w")
-  expect player.screen.contains("•")
 }
 
 test "the help and the key lines teach the view and the stop, and fit 80 by 24" {
@@ -271,27 +217,6 @@ test "the help and the key lines teach the view and the stop, and fit 80 by 24" 
   }
 }
 
-test "a sale's message stays as the clock runs, until the next key or a week's stop" {
-  var player = Player.new()
-  player.skip_to(calendar.ticks_per_week - 10)
-  player.press("wtx")
-  player.wait(200ms)
-  expect player.app.is_running() and player.status() == "Sold the hall tray for $4."
-  player.wait(200ms)
-  expect player.status().starts_with("Week 1: ")
-  expect player.after("+") == ("The hall floor.", 48)
-}
-
-test "the key that closes the report clears a last-minute sale's message" {
-  set_time_limit(120s)
-  var player = Player.new()
-  player.skip_to(game_ticks - 1)
-  player.press("tx")
-  player.wait(40ms)
-  expect player.app.card == :report and player.status() == "Sold the hall tray for $4."
-  expect player.after(" ") == ("The hall floor.", 168)
-}
-
 test "the help and the key lines give x, and fit 80 by 24 with the longest spare" {
   var player = Player.new()
   expect player.screen.lines()[22].trim()
@@ -303,6 +228,55 @@ test "the help and the key lines give x, and fit 80 by 24 with the longest spare
   for text in ["Time lost", "Press x to sell an empty one", "press any key"] {
     expect player.screen.contains(text)
   }
+}
+
+test "following a thing marks where its owner wrongly believes it to be" {
+  var player = Player.new()
+  player.press("3" + to_the_table)
+  expect not player.screen.lines()[16].contains("?")
+  player.press("m" + right.repeat(4) + "m")
+  expect player.screen.lines()[16].contains("□  ?  □")
+}
+
+test "the view hides the trails, but for the trail and the ? of a thing that's followed" {
+  var player = Player.new()
+  player.press("3" + to_the_table + "m" + right.repeat(4) + "m")
+  player.skip_to(200)
+  followed = draw_house(player.app).text()
+  expect followed.contains("□  ?  □")
+  player.press("w")
+  expect player.app.listed_cells().is_empty() and draw_house(player.app).text() == followed
+  player.press("3")
+  expect not player.screen.contains("•") and not player.screen.contains("·")
+  player.press("w")
+  expect player.screen.contains("•")
+}
+
+test "no keys at any size break the screen" (choices: List<u8>, width: u8, height: u8) {
+  var player = Player.new((80 + width / 4, 24 + height / 8))
+  for choice in choices.first_items(60) {
+    events = player.session.active_events()
+    player.session.send_event(events[choice % events.size])
+    player.wait(40ms)
+    expect player.screen.contains("Time lost")
+  }
+}
+
+test "the family at dinner sees its table set down, but not lifted, left or refused" {
+  var player = Player.new()
+  while calendar.clock_text(player.app.game.world.tick) != "Mon 19:15" { player.app.game.advance() }
+  player.press(" 8" + to_the_table)
+  expect player.status().contains("Dot's glasses")
+
+  at_dinner = copy player.app.game.world
+  player.press("m" + right.repeat(3) + "m")
+  expect player.screen.contains("That's a wall.")
+  player.press(escape)
+  expect Who.all.all(who => player.app.game.world.person(who) == at_dinner.person(who))
+
+  player.press(left.repeat(3) + "m" + right.repeat(2) + up.repeat(5) + "m")
+  expect player.screen.contains("On the kitchen table: ")
+  expect player.screen.lines()[1..20].all(line => not line.contains("?"))
 }
 
 test "a searcher who's walking out sees a shelf that has just been moved into the room" {
@@ -330,173 +304,6 @@ test "a shelf that's set down and taken away within one pause shows nobody what'
   (world, untouched) = (player.app.game.world, player.app.game.untouched)
   expect world.false_belief(testing.id_of(world.house, :bens_glasses)) is not none
   expect Who.all.all(who => world.person(who) == untouched.person(who))
-}
-
-const question = "Quit this game? y quits, and any other key goes on."
-
-test "q asks at a stop, and any key but y leaves the stop, the view and the lifted table" {
-  var player = Player.new()
-  player.run_week()
-  player.press_at(testing.kitchen_table, "m")
-  for key in [" ", "q"] {
-    player.press("q")
-    expect not player.session.has_quit() and player.status() == question
-    player.press(key)
-    player.wait(200ms)
-    expect player.app.pace is :stopped and player.app.game.world.tick == calendar.ticks_per_week
-    expect player.trouble() == first_week
-      and player.status().starts_with("Moving the kitchen table")
-  }
-
-  expect not player.session.has_quit()
-  player.press("qy")
-  expect player.session.has_quit()
-}
-
-test "the clock stops while q asks, and then runs on from where it was" {
-  var player = Player.new()
-  player.press("+++")
-  player.wait(200ms)
-  player.press(each("q", "?q"))
-  player.wait(2s)
-  expect not player.session.has_quit() and player.status() == question
-  expect player.app.game.world.tick == 5 * 96 and not player.screen.contains("press any key")
-  expect player.after("t") == ("The hall floor.", 30)
-  player.wait(40ms)
-  expect player.app.game.world.tick == 6 * 96
-}
-
-// Every key, alone and with Shift, Alt or Ctrl, except for Ctrl-C.
-fn all_keys() -> List<tui.Event> {
-  var keys: List<tui.Key> = [
-    :enter,
-    :tab,
-    :backspace,
-    :escape,
-    :up,
-    :down,
-    :left,
-    :right,
-    :home,
-    :end,
-    :page_up,
-    :page_down,
-    :insert,
-    :delete,
-    :function(1),
-  ]
-  for code in u8(32)..127 { keys.push(:char(Char(code))) }
-
-  keys
-    .flat_map(key => [tui.Mods.plain, :shift, :alt, :ctrl].map(mods => tui.Event.key(key, mods)))
-    .filter(event => event is not :key(:char('c'), :ctrl))
-}
-
-// What one key would lead to.
-fn Player.trying(self, event: tui.Event) -> Player {
-  var other = Player.of(@app)
-  other.session.send_event(event)
-  other.press("")
-  other
-}
-
-// The program is still running, with nothing over the game, and all else is as it was.
-fn Player.expect_back_at(self, was: App) {
-  expect not @session.has_quit() and @screen == draw(App { ..was, card: none }, 24).text()
-  expect (@app.seed, @app.speed, @app.pace, @app.lifted)
-    == (was.seed, was.speed, was.pace, was.lifted)
-
-  (before, after) = (was.game.world, @app.game.world)
-  expect after.tick == before.tick and after.house.things == before.house.things
-  expect after.house.furniture.surfaces == before.house.furniture.surfaces
-  expect Who.all.all(who => after.person(who) == before.person(who))
-}
-
-// Running, paused, on the help, following a thing with the view open, or lifting.
-fn games_in_progress() -> List<Text> { ["", " ", "?", "8w", "tm"] }
-
-test "no one key ends a game in progress" {
-  set_time_limit(120s)
-  var player = Player.new()
-  player.wait(40ms)
-  player.press(each(games_in_progress()))
-  for event in all_keys() {
-    other = player.trying(event)
-    expect not other.session.has_quit() and (other.app.seed, other.app.game.world.tick) == (1, 1)
-  }
-}
-
-test "only y answers the question, and any other key leaves all as it was before q" {
-  set_time_limit(120s)
-  var player = Player.new()
-  player.wait(40ms)
-  player.press(each(games_in_progress()))
-  before = copy player.app
-  player.press("q")
-  for event in all_keys() {
-    other = player.trying(event)
-    if event is :key(:char('y'), :plain) {
-      expect other.session.has_quit()
-    } else {
-      other.expect_back_at(before)
-    }
-  }
-}
-
-test "q quits at once before the first step, and once the game is over" {
-  set_time_limit(120s)
-  var player = Player.paused()
-  player.press("t")
-  if each(false, true) { player.finish() }
-
-  // The first of these closes the report, if it's showing.
-  for keys in ["", "w", "?"] {
-    player.press(keys)
-    expect player.trying(:key(:char('q'), :plain)).session.has_quit()
-  }
-}
-
-test "q quits at once while the terminal is too small, even if it was asking" {
-  var player = Player.new()
-  player.wait(40ms)
-  player.press(each("", "q"))
-  player.session.resize((79, 24))
-  player.press("y")
-  expect not player.session.has_quit()
-  player.press("q")
-  expect player.session.has_quit()
-}
-
-test "r only closes the help over a finished game, and plays again on the report" {
-  set_time_limit(120s)
-  var player = Player.paused()
-  player.finish()
-  report = copy player.screen
-  player.press(" ?r")
-  expect player.screen.starts_with("Week 8/8  The end") and player.app.card is none
-  player.press("\r")
-  expect player.screen == report
-  player.press("r")
-  expect player.screen.starts_with("Week 1/8") and player.screen.contains("$30 to spend")
-}
-
-test "a key on the help or the report only closes it, unless it's q or the report's r" {
-  set_time_limit(120s)
-  var player = Player.new()
-  (tick, card) = each(
-    (0, app.Card.help),
-    (1, app.Card.help),
-    (game_ticks, app.Card.help),
-    (game_ticks, app.Card.report),
-  )
-  player.skip_to(tick)
-  player.press("8w")
-  player.app.card = card
-  for event in all_keys() {
-    :key(key, :plain) = event else continue
-    if key == :char('q') or (key == :char('r') and card is :report) { continue }
-    player.trying(event).expect_back_at(player.app)
-  }
 }
 
 // The diary's lines about Ben's glasses, from 07:16 on the first Monday until his wash at 08:14.
