@@ -51,3 +51,12 @@ test "it says so if there's no terminal" {
   Terminal.attached = false
   expect main() == 1 and Log.lines.any(line => line.contains("can't use the terminal"))
 }
+
+test "a seed that isn't a number, or is out of range, is refused" {
+  (seed, message) = each(
+    ("x", "glasses: --seed has to be an integer (see --help)"),
+    ("-1", "glasses: --seed must be from 0 to 4294967295 (see --help)"),
+  )
+  Env.arguments = ["--seed", seed]
+  expect main() == 2 and Log.lines == [message]
+}

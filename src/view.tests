@@ -190,6 +190,19 @@ test "the first screen has the house, the clock, the money and the family" {
   }
 }
 
+test "on a larger terminal the game is centered, and shows more of the diary" {
+  var player = Player.new((100, 40))
+  lines = player.screen.lines()
+  expect lines[..5].all(line => line.is_blank())
+  expect lines[5].starts_with(" ".repeat(10) + "Week 1/8")
+
+  player.run_week()
+  below = player.screen.lines()[25..34].map(line => "{line.trim()}")
+  expect below[0].starts_with("Week 1: ") and below[8].starts_with("←↑↓→ cursor")
+  expect below[1] == "19:03 Ada leaves her phone on the kitchen table to eat."
+  expect below[7] == "22:01 Cal leaves his phone on the small bedroom bed to go to bed."
+}
+
 test "a search shows in the sidebar, and in the score" {
   var player = Player.new()
   while player.app.game.world.score.total < 8 { player.wait(40ms) }
@@ -357,7 +370,7 @@ test "a ring at the door passes over someone who starts to leave in that step" {
   expect player.doings().has("Dot at the door") and player.doings().has("Ben leaving")
 }
 
-test "whoever hears a ring at the door sets off, though dinner starts in that step" {
+test "whoever hears a ring at the door sets off, and misses a dinner that starts in that step" {
   var player = Player.new(seed: 615)
   player.skip_to(2940)
   expect player.diary_of(1).filter(line => line.starts_with("19:00 Ada")) == [
@@ -365,6 +378,13 @@ test "whoever hears a ring at the door sets off, though dinner starts in that st
     "19:00 Ada leaves her phone on the sofa to answer the door.",
   ]
   expect player.doings() == ["Ada at the door", "Ben at dinner", "Cal at dinner", "Dot at dinner"]
+
+  while player.doings()[0] == "Ada at the door" { player.wait(40ms) }
+  expect player.screen.starts_with("Week 1/8  Mon 19:07") and player.doings()[0] == "Ada tidying"
+  while player.app.game.world.tick < calendar.ticks_per_day {
+    expect player.app.game.world.person(:ada).errand is not :eat
+    player.app.game.advance()
+  }
 }
 
 test "nobody hears a ring at the door as the last one at home starts to leave" {

@@ -1,7 +1,19 @@
 // The help and the report.
 import ../app { App }
 import ../calendar
+import ../cards as drawn
+import ../plan { Cell }
+import ../testing { kitchen_table, landing_shelf }
 import ../view { Player, all_keys, game_ticks, right, up }
+
+// The report's lines that aren't blank, without its border.
+fn Player.report(self) -> List<Text> {
+  lines = drawn.report(@app.game.world.score, @app.game.untouched.score).text().lines()
+  expect lines.all(line => @screen.contains(line))
+  lines[1..lines.size - 1]
+    .map(line => "{line.replace("│", "").trim()}")
+    .filter(line => not line.is_empty())
+}
 
 test "the game opens on its help, which stops the clock and swallows the key that closes it" {
   var player = Player.of(App.new(1))
@@ -52,6 +64,44 @@ test "the header and the report give the player's own score, and not the untouch
   ] {
     expect player.screen.contains(text)
   }
+}
+
+test "the report on a house with five trays" {
+  set_time_limit(120s)
+  var player = Player.new(seed: 2)
+  cells: List<(plan.Coordinate, plan.Coordinate)> = [(8, 17), (13, 17), (17, 10), (17, 8), (17, 3)]
+  for (x, y) in cells { player.press_at(Cell { x, y }, "t") }
+  player.run_week()
+  expect player.status() == "Week 1: 5h11m lost, against 8h07m left alone. Space goes on."
+
+  player.finish()
+  expect player.app.game.money == 140
+  expect player.report() == [
+    "The family spent 48h58m searching before they could go out.",
+    "Left alone, they would have spent 68h48m.",
+    "You saved them 19h50m.",
+    "Hardest to find: Ada's phone, at 13h49m.",
+    "Mornings are a little quieter than they were.",
+  ]
+}
+
+test "the report on a house that's been made worse" {
+  set_time_limit(120s)
+  var player = Player.paused(seed: 5)
+  player.press_at(landing_shelf, "x")
+  player.press_at(kitchen_table, "m")
+  player.press_at(Cell { x: 8, y: 15 }, "m3b")
+  expect player.status() == "On the hall table: Ben's keys, a mug, Ben's keys."
+
+  player.finish()
+  expect player.app.game.money == 166
+  expect player.report() == [
+    "The family spent 90h28m searching before they could go out.",
+    "Left alone, they would have spent 74h14m.",
+    "You cost them 16h14m.",
+    "Hardest to find: Ada's keys, at 17h44m.",
+    "Has anyone looked down the back of the sofa?",
+  ]
 }
 
 test "r only closes the help over a finished game, and plays again on the report" {

@@ -2,6 +2,7 @@
 import ../family { Item }
 import ../game
 import ../look
+import ../plan { Cell }
 import ../view { Player, down, escape, right, to_the_table, up }
 
 test "furniture is bought at the cursor, and a refusal says why until the next key" {
@@ -69,4 +70,22 @@ test "Esc leaves lifted furniture where it was, and the sofa can't be lifted" {
   expect player.app.lifted is none and player.screen.contains("The hall floor.")
   player.press(down + right.repeat(7) + "m")
   expect player.screen.contains("too heavy")
+}
+
+test "each refusal to furnish says why, and costs nothing" {
+  var player = Player.paused()
+  mid_hall = Cell { x: 9, y: 15 }
+  for (cell, keys, refusal) in [
+    (mid_hall, "m", "Put the cursor on a table, shelf, tray or hook to move it."),
+    (mid_hall, "h", "That has to go against a wall."),
+    (Cell { x: 8, y: 13 }, "t", "That would be in the way of a door."),
+    (mid_hall, "0b", "Put the cursor on a surface, for the spare to go on."),
+    (mid_hall, "tb", "It won't fit there."),
+    (mid_hall, "t", "There's furniture there already."),
+  ] {
+    player.press_at(cell, keys)
+    expect player.status() == refusal
+  }
+
+  expect player.app.game.money == 24
 }
