@@ -15,8 +15,15 @@ pub table Speed | period: Duration | ticks: Int {
   weeks         | 40ms             | 96
 }
 
-// What's waiting for a key. The question is whether to quit, and takes only the status line.
-pub type Card = help | report | question
+// A panel that's laid over the game, until a key closes it.
+pub type Card = help | report
+
+// What the status line says until the next key. A new message replaces the one that was showing.
+pub type Message =
+  | refusal(Text)  // why the last key didn't do its job
+  | sale(Sale)
+  | week_ended
+  | quit_question
 
 // At the end of a week, the game stops until the player lets it go on.
 pub type Pace = running | paused | stopped
@@ -24,28 +31,30 @@ pub type Pace = running | paused | stopped
 pub data App {
   seed: Int,
   game: Game,
-  card: Card? = :help,  // The clock stops while one is showing.
+  card: Card? = :help,
+  message: Message? = none,
   speed: Speed = :walk,
   pace: Pace = :running,
   cursor: Cell = Cell { x: 8, y: 17 },
   followed: Item? = none,
   lifted: SurfaceId? = none,  // It stays where it is, and in use, until it's set down.
   viewed: Period? = none,     // whose trouble spots are showing
-  complaint: Text = "",       // why the last thing that the player tried was refused
-  sale: Sale? = none,         // what the last key sold
-  has_news: Bool = false,     // A week has ended since the last key.
 }
 
 pub fn App.new(seed: Int) -> App { App { seed, game: Game.new(seed) } }
 
-pub fn App.is_running(self) -> Bool { @card is none and @pace is :running and not @game.is_over() }
+pub fn App.is_running(self) -> Bool {
+  @pace is :running and @card is none and @message != :quit_question and not @game.is_over()
+}
 
 pub fn App.run_period(edit self) {
   // The clock never passes the end of a week, and it's no longer running if it has got there.
   spec week_end = (calendar.week(old @game.world.tick) + 1) * calendar.ticks_per_week
   claim @game.world.tick <= week_end
   claim if @game.world.tick == week_end { @pace is :stopped or @game.is_over() }
-  claim if old @pace is not :running or old @card is not none { identical(self, old self) }
+  claim if old @pace is not :running or old @card is not none or old @message == :quit_question {
+    identical(self, old self)
+  }
 
   for _ in 0..@speed.ticks {
     invariant @game.world.tick < week_end or @pace is :stopped or @game.is_over()
@@ -62,7 +71,7 @@ fn App.end_week(edit self) {
   if @game.is_over() {
     (@card, @lifted) = (:report, none)
   } else {
-    (@pace, @viewed, @has_news, @complaint) = (:stopped, :week(@game.latest_week()), true, "")
+    (@pace, @viewed, @message) = (:stopped, :week(@game.latest_week()), :week_ended)
   }
 }
 
@@ -72,6 +81,17 @@ pub fn App.pause_or_go_on(edit self) {
   if @pace is :stopped { @viewed = none }
   @pace = if @pace is :running { :paused } else { :running }
 }
+
+// Only the report can have a message under it, from a key that was pressed just before the game
+// ended. A sale goes with the report, but a refusal waits for one more key.
+pub fn App.close_card(edit self) {
+  @card = none
+  if @message is some(:sale(_)) { @message = none }
+}
+
+pub fn App.ask_to_quit(edit self) { (@card, @message) = (none, :quit_question) }
+
+fn App.refuse(edit self, reason: Str) { @message = :refusal(reason) }
 
 pub fn App.play_again(edit self) { self = App { ..App.new(@seed + 1), card: none } }
 
@@ -86,9 +106,9 @@ pub fn App.move_cursor(edit self, direction: Direction) {
 
 pub fn App.buy_surface(edit self, ware: Ware) {
   @game.buy_surface(ware, @cursor) catch e {
-    @complaint = match e {
-      Obstacle(obstacle) => obstacle.message
-      Refusal(refusal) => refusal.message
+    match e {
+      Obstacle(obstacle) => @refuse(obstacle.message)
+      Refusal(refusal) => @refuse(refusal.message)
     }
   }
 }
@@ -96,17 +116,13 @@ pub fn App.buy_surface(edit self, ware: Ware) {
 // A sale renumbers the surfaces, so it mustn't happen while `lifted` holds an id.
 pub fn App.sell_surface(edit self) {
   claim if old @lifted is not none { identical(@game, old @game) }
-  claim identical(self, App { ..old self, game: @game, sale: @sale, complaint: @complaint })
+  claim identical(self, App { ..old self, game: @game, message: @message })
+  claim @message is some(:sale(_) | :refusal(_))
 
-  if @lifted is not none {
-    @complaint = "Set that down first, or press Esc."
-    return
-  }
+  if @lifted is not none { return @refuse("Set that down first, or press Esc.") }
 
-  @sale = @game.sell_surface(@cursor) catch refusal {
-    @complaint = refusal.message
-    return
-  }
+  sale = @game.sell_surface(@cursor) catch refusal { return @refuse(refusal.message) }
+  @message = :sale(sale)
 }
 
 // Choosing the same item again goes back to showing every trail.
@@ -115,12 +131,9 @@ pub fn App.follow(edit self, item: Item) {
 }
 
 pub fn App.buy_spare(edit self) {
-  item = @followed else {
-    @complaint = "First press a number, to choose what to buy a spare of."
-    return
-  }
+  item = @followed else return @refuse("First press a number, to choose what to buy a spare of.")
 
-  @game.buy_spare(item, @cursor) catch refusal { @complaint = refusal.message }
+  @game.buy_spare(item, @cursor) catch refusal { @refuse(refusal.message) }
 }
 
 // Esc undoes one thing at a time.
@@ -177,55 +190,16 @@ pub fn App.go_to_next_spot(edit self) {
 // Lifts the furniture under the cursor, or sets down what was lifted.
 pub fn App.lift_or_set_down(edit self) {
   if @lifted is some(id) {
-    @game.move_surface(id, @cursor) catch obstacle {
-      @complaint = obstacle.message
-      return
-    }
+    @game.move_surface(id, @cursor) catch obstacle { return @refuse(obstacle.message) }
 
     @lifted = none
   } else if @game.world.house.furniture.at(@cursor) is some(id) {
     if @game.world.house.furniture.surfaces[id].kind.is_movable() {
       @lifted = id
     } else {
-      @complaint = Obstacle.built_in.message
+      @refuse(Obstacle.built_in.message)
     }
   } else {
-    @complaint = "Put the cursor on a table, shelf, tray or hook to move it."
-  }
-}
-
-// How the latest week went, for the whole house.
-fn App.news(self) -> Text {
-  week = @game.latest_week()
-  lost = calendar.duration_text(@game.world.score.in_week(week))
-  left_alone = calendar.duration_text(@game.untouched.score.in_week(week))
-  "Week {week + 1}: {lost} lost, against {left_alone} left alone. Space goes on."
-}
-
-// Says what's under the cursor, unless a week has just ended or something has just been sold.
-pub fn App.status(self) -> Text {
-  if @has_news { return @news() }
-  if @sale is some(sale) { return "Sold the {sale.surface.title()} for ${sale.price}." }
-  house = @game.world.house
-  if @lifted is some(id) {
-    return "Moving the {house.furniture.surfaces[id].title()}: m sets it down, and Esc leaves it."
-  }
-
-  if @scope() is some(scope) and trouble.detail(@game.world.score, scope, @cursor) is some(spot) {
-    time = calendar.duration_text(spot.ticks)
-    return "{time} lost from here. Worst: {spot.item.title()}, left {spot.errand.purpose}."
-  }
-
-  room = @cursor.room() else return "A wall."
-  if house.furniture.at(@cursor) is some(id) {
-    contents = house.things_at(:surface(id)).map(thing => house.things[thing].item.title())
-    listed: Text = if contents.is_empty() { "nothing" } else { contents.join(", ") }
-    return "On the {house.furniture.surfaces[id].title()}: {listed}."
-  }
-
-  if @cursor.spot() is some(spot) {
-    "In the {room.title}: {spot.title}."
-  } else {
-    "The {room.title} floor."
+    @refuse("Put the cursor on a table, shelf, tray or hook to move it.")
   }
 }

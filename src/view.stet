@@ -11,6 +11,7 @@ import ./look
 import ./map
 import ./plan { Direction }
 import ./sidebar
+import ./status
 import ./trails { Trails }
 import ./trouble
 
@@ -29,10 +30,12 @@ pub fn show(edit app: App) {
       if ui.is_pressed(:char('q')) { ui.quit() }
     } else {
       ui.canvas((edit frame) => draw_centered(edit frame, app))
-      match app.card {
-        none => handle_keys(edit app)
-        some(:help | :report) => dismiss_card(edit app)
-        some(:question) => answer_question(edit app)
+      if app.card is not none {
+        dismiss_card(edit app)
+      } else if app.message == :quit_question {
+        answer_question(edit app)
+      } else {
+        handle_keys(edit app)
       }
 
       if ui.is_pressed(:char('q')) { quit_or_ask(edit app) }
@@ -59,29 +62,28 @@ fn dismiss_card(edit app: App) {
   ui.intercept_keys(event => {
     if event is not :key(_, :plain) or event is :key(:char('q'), _) { return false }
     if app.card == :report and event is :key(:char('r'), _) { app.play_again() }
-    (app.card, app.sale) = (none, none)
+    app.close_card()
     true
   })
 }
 
 fn quit_or_ask(edit app: App) {
-  if app.game.is_in_progress() { app.card = :question } else { ui.quit() }
+  if app.game.is_in_progress() { app.ask_to_quit() } else { ui.quit() }
 }
 
 // Any key but y only takes the question away, though Ctrl-C and Ctrl-Z keep their usual jobs.
 fn answer_question(edit app: App) {
   ui.intercept_keys(event => {
     if event is not :key(_, _) { return false }
-    if event is :key(:char('y'), :plain) { ui.quit() } else { app.card = none }
+    if event is :key(:char('y'), :plain) { ui.quit() } else { app.message = none }
     event is not :key(:char('c' | 'z'), :ctrl)
   })
 }
 
 fn handle_keys(edit app: App) {
-  // A complaint, a sale or the news of a week, stays until the next key.
+  // Any key takes the message away, and then goes on to do its own job.
   ui.intercept_keys(_ => {
-    app.complaint.clear()
-    (app.sale, app.has_news) = (none, false)
+    app.message = none
     false
   })
 
@@ -139,7 +141,7 @@ fn draw(app: App, rows: Int) -> Frame {
   card = match app.card {
     some(:help) => cards.help()
     some(:report) => cards.report(app.game.world.score, app.game.untouched.score)
-    some(:question) | none => return frame
+    none => return frame
   }
 
   frame.put_frame((columns - card.columns) / 2, (rows - card.rows) / 2, card)
@@ -205,16 +207,9 @@ fn draw_house(app: App) -> Frame {
 }
 
 fn draw_status(edit frame: Frame, app: App, row: Int) {
-  alert: Str = if app.card == :question {
-    "Quit this game? y quits, and any other key goes on."
-  } else {
-    app.complaint
-  }
-
-  if alert.is_empty() {
-    frame.put(0, row, tui.truncate(app.status(), columns), look.style(look.ink))
-  } else {
-    frame.put(0, row, " {alert} ", look.style(look.night, look.alarm))
+  match status.of(app) {
+    :alert(text) => frame.put(0, row, " {text} ", look.style(look.night, look.alarm))
+    :plain(text) => frame.put(0, row, tui.truncate(text, columns), look.style(look.ink))
   }
 }
 

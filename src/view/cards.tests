@@ -1,14 +1,14 @@
 // The help and the report.
 import ../app { App }
 import ../calendar
-import ../cards as drawn
+import ../cards
 import ../plan { Cell }
 import ../testing { kitchen_table, landing_shelf }
 import ../view { Player, all_keys, game_ticks, right, up }
 
 // The report's lines that aren't blank, without its border.
 fn Player.report(self) -> List<Text> {
-  lines = drawn.report(@app.game.world.score, @app.game.untouched.score).text().lines()
+  lines = cards.report(@app.game.world.score, @app.game.untouched.score).text().lines()
   expect lines.all(line => @screen.contains(line))
   lines[1..lines.size - 1]
     .map(line => "{line.replace("│", "").trim()}")
