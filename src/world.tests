@@ -4,18 +4,25 @@ import ./testing {
   carry, grab, id_of, kitchen_table, landing_shelf, living_room_table, sofa, surface_id_at, walk,
 }
 
+const kitchen_corner = Cell { x: 6, y: 10 }
+
 // From 20:00 until Dot's bedtime, nobody has an appointment and the doorbell doesn't ring.
 const evening = (13 * 60 + 15) * calendar.ticks_per_minute
 const evening_ticks = 90 * calendar.ticks_per_minute
 
-// Skips to the next evening, and has everyone else stand still. It then runs until this person has
-// finished their steps or gone out, or for at most `ticks`. Returns the cells that they pass
-// through.
-fn World.play_out(edit self, who: Who, ticks: Int = evening_ticks) -> List<Cell> {
+// Skips to the next evening, and has everyone else stand still, so that nothing interrupts this
+// person or moves their things.
+fn World.clear_the_evening_for(edit self, who: Who) {
   @tick = (@tick / calendar.ticks_per_day + 1) * calendar.ticks_per_day + evening
   for other in Who.all.filter(other => other != who) {
     @people[Int(other)].steps = [:stay(Int.max_value())]
   }
+}
+
+// Runs a clear evening until this person has finished their steps or gone out, or for at most
+// `ticks`. Returns the cells that they pass through.
+fn World.play_out(edit self, who: Who, ticks: Int = evening_ticks) -> List<Cell> {
+  @clear_the_evening_for(who)
 
   var path = List<Cell>()
   while path.size < ticks
@@ -47,12 +54,52 @@ fn World.go_out(edit self, who: Who) {
   expect @house.body(who) == house.Body { cell: plan.Spot.front_door.cell(), presence: :out }
 }
 
+// Plays on until the search has cost this many ticks.
+fn World.search_until(edit self, who: Who, score: Int) {
+  while @score.total < score { _ = @play_out(who, ticks: 1) }
+}
+
+fn World.move_from(edit self, from: Cell, to: Cell) {
+  @move_surface(surface_id_at(@house, from), to)
+}
+
+fn World.remove_at(edit self, cell: Cell) { expect @remove_surface(surface_id_at(@house, cell)) }
+
 fn World.belief(self, who: Who, item: Item) -> Cell? {
   @person(who).memory.sightings.get(id_of(@house, item))?.cell
 }
 
+fn World.question_mark(self, item: Item) -> Cell? { @false_belief(id_of(@house, item)) }
+
 fn World.cell_of(self, item: Item) -> Cell {
   @house.cell_of(@house.things[id_of(@house, item)].place)
+}
+
+fn World.held_by(self, who: Who) -> List<Item> {
+  @house.things_at(:hand(who)).map(id => @house.things[id].item)
+}
+
+fn left_at(spot: plan.Spot, errand: Errand) -> Whereabouts {
+  :left(Need { cell: spot.cell(), errand })
+}
+
+// Ben is about to leave, and lacks only his keys. The only shelf is in the hall, where he can see
+// it.
+fn ben_without_his_keys() -> World {
+  var world = World.new(1)
+  grab(edit world.house, :ben, :bens_glasses)
+  walk(edit world.house, :ben, plan.Spot.doormat.cell())
+  world.move_from(landing_shelf, Cell { x: 8, y: 17 })
+  world.begin(:ben, :leave)
+  world
+}
+
+// Ben sits in the armchair, holding Dot's purse and Cal's phone.
+fn ben_in_the_armchair() -> World {
+  var world = World.new(1)
+  world.begin(:ben, :rest)
+  _ = world.perform(:ben, [:fetch([:dots_purse]), :fetch([:cals_phone]), :go(:armchair)])
+  world
 }
 
 test "needing a hand leaves the older thing on the nearest surface" {
@@ -73,10 +120,6 @@ fn World.start_holding(edit self, who: Who, older: Item, newer: Item, errand: Er
   expect @is_holding(who, older) and @is_holding(who, newer)
   @begin(who, errand)
   while @person(who).steps[0] is not :stay(_) { _ = @play_out(who, ticks: 1) }
-}
-
-fn World.held_by(self, who: Who) -> List<Item> {
-  @house.things_at(:hand(who)).map(id => @house.things[id].item)
 }
 
 test "someone who frees a hand to read keeps the glasses, and to make tea keeps the mug" {
@@ -190,7 +233,7 @@ test "a thing that's put down just as they finish searching there is still follo
   _ = world.perform(:ben, [:fetch([:adas_keys]), :go(:sofa_right)])
 
   // Ada digs in the sofa for either set of keys, and at some tick Ben drops hers onto it.
-  _ = world.play_out(:ada, ticks: 0)
+  world.clear_the_evening_for(:ada)
   world.assign(:ada, [:fetch([:adas_keys, :bens_keys])])
   world.assign(:ben, [:stay(each(20..31)), :free_hands(2), :stay(100)])
   while not world.person(:ada).steps.is_empty() { world.advance() }
@@ -211,7 +254,7 @@ test "a spare that nobody has seen makes no difference to a search" {
 test "going through one surface is no head start on the one beside it" {
   var world = World.new(1)
   table = Cell { x: 13, y: 17 }
-  world.move_surface(surface_id_at(world.house, living_room_table), table)
+  world.move_from(living_room_table, table)
   _ = world.perform(:dot, [:fetch([:dots_purse]), :go(:sofa_left), :free_hands(2)])
   expect world.cell_of(:dots_purse) == table
   world.begin(:dot, :leave)
@@ -300,29 +343,13 @@ test "the surface where they found one thing isn't gone through again for the ot
   carry(edit world.house, :cal, :bens_glasses, Cell { x: 1, y: 13 })
 
   // With the only shelf in the hall, Ben has no reason to go up to the landing.
-  world.move_surface(surface_id_at(world.house, landing_shelf), Cell { x: 8, y: 17 })
+  world.move_from(landing_shelf, Cell { x: 8, y: 17 })
   world.go_out(:ben)
 
   // In steps and rummaging: the kitchen table, which has his keys, then the living room table, the
   // sofa and the counter.
   expect world.missing(:ben).is_empty()
   expect world.score.total == (10 + 14) + (12 + 12) + (3 + 29) + (16 + 12)
-}
-
-// Ben is about to leave, and lacks only his keys. The only shelf is in the hall, where he can see
-// it.
-fn ben_without_his_keys() -> World {
-  var world = World.new(1)
-  grab(edit world.house, :ben, :bens_glasses)
-  walk(edit world.house, :ben, plan.Spot.doormat.cell())
-  world.move_surface(surface_id_at(world.house, landing_shelf), Cell { x: 8, y: 17 })
-  world.begin(:ben, :leave)
-  world
-}
-
-// Plays on until the search has cost this many ticks.
-fn World.search_until(edit self, who: Who, score: Int) {
-  while @score.total < score { _ = @play_out(who, ticks: 1) }
 }
 
 test "a table is searched even if it's set down where they've already looked" {
@@ -341,7 +368,7 @@ test "a table that they've been through isn't searched again because it's moved"
   var world = ben_without_his_keys()
   carry(edit world.house, :cal, :bens_keys, Cell { x: 1, y: 13 })
   world.search_until(:ben, 10 + 13)
-  world.move_surface(surface_id_at(world.house, kitchen_table), Cell { x: 6, y: 15 })
+  world.move_from(kitchen_table, Cell { x: 6, y: 15 })
   _ = world.play_out(:ben)
 
   // The counter is 5 steps on, and takes 12 ticks.
@@ -352,8 +379,8 @@ test "going through one table is no head start on another that takes its place" 
   var world = ben_without_his_keys()
   carry(edit world.house, :cal, :bens_keys, living_room_table)
   world.search_until(:ben, 10 + 12)
-  world.move_surface(surface_id_at(world.house, kitchen_table), Cell { x: 13, y: 11 })
-  world.move_surface(surface_id_at(world.house, living_room_table), kitchen_table)
+  world.move_from(kitchen_table, Cell { x: 13, y: 11 })
+  world.move_from(living_room_table, kitchen_table)
   _ = world.play_out(:ben)
   expect world.missing(:ben).is_empty() and world.score.total == 10 + 12 + 13
 }
@@ -366,7 +393,7 @@ test "a table is gone through again if it's set down where they remember somethi
   // He has found his keys on the kitchen table, and taken a step toward the living room table.
   world.search_until(:ben, 10 + 14 + 1)
   expect world.missing(:ben) == [:bens_glasses]
-  world.move_surface(surface_id_at(world.house, living_room_table), Cell { x: 13, y: 1 })
+  world.move_from(living_room_table, Cell { x: 13, y: 1 })
   world.move_surface(table, living_room_table)
 
   // It's 12 steps there, and he's a tick short of finishing the table and its mug.
@@ -374,18 +401,10 @@ test "a table is gone through again if it's set down where they remember somethi
   expect world.person(:ben).hunt?.surface == table and world.person(:ben).hunt?.rummaged == 12
 }
 
-const kitchen_corner = Cell { x: 6, y: 10 }
-
-fn World.move_table(edit self, from: Cell, to: Cell) {
-  @move_surface(surface_id_at(@house, from), to)
-}
-
-fn World.question_mark(self, item: Item) -> Cell? { @false_belief(id_of(@house, item)) }
-
 test "someone who watches a table being moved goes straight to its new place" {
   var world = ben_without_his_keys()
   walk(edit world.house, :ben, plan.Spot.stove.cell())
-  world.move_table(kitchen_table, kitchen_corner)
+  world.move_from(kitchen_table, kitchen_corner)
   expect world.question_mark(:bens_keys) is none
 
   // It's 9 steps from the doormat, and the table and its two things take 14 ticks.
@@ -400,7 +419,7 @@ test "a wrong memory moves with the table, and what's hidden on it stays hidden"
   carry(edit world.house, :cal, :bens_keys, sofa)
   carry(edit world.house, :cal, :bens_glasses, kitchen_table)
   _ = world.perform(:ben, [:go(:stove)])
-  world.move_table(kitchen_table, kitchen_corner)
+  world.move_from(kitchen_table, kitchen_corner)
   expect world.question_mark(:bens_keys) == kitchen_corner
   expect world.question_mark(:bens_glasses) == bed
 }
@@ -416,7 +435,7 @@ test "only those who are at home and awake in the room where it's set down watch
   _ = world.perform(:cal, [:go(:front_door), :stay_out])
   _ = world.perform(:dot, [:go(each(plan.Spot.dots_pillow, plan.Spot.doormat)), :sleep])
   in_the_hall = Cell { x: 8, y: 15 }
-  world.move_table(kitchen_table, in_the_hall)
+  world.move_from(kitchen_table, in_the_hall)
   expect Who.all.map(who => world.belief(who, :dots_purse))
     == [in_the_hall, kitchen_table, kitchen_table, kitchen_table]
 }
@@ -424,7 +443,7 @@ test "only those who are at home and awake in the room where it's set down watch
 test "someone who slept through a move searches first where the table stood" {
   var world = World.new(1)
   (stood, stands) = (Cell { x: 15, y: 4 }, Cell { x: 13, y: 1 })
-  world.move_table(stood, stands)
+  world.move_from(stood, stands)
   expect world.question_mark(:dots_purse) == stood
 
   path = world.perform(:dot, [:fetch([:dots_purse])])
@@ -439,8 +458,8 @@ test "a memory of a thing in someone's hand doesn't move with a table" {
   walk(edit world.house, :cal, kitchen_corner)
   world.everyone_looks(:glancing)
   walk(edit world.house, :cal, sofa)
-  world.move_table(kitchen_table, kitchen_corner)
-  world.move_table(kitchen_corner, kitchen_table)
+  world.move_from(kitchen_table, kitchen_corner)
+  world.move_from(kitchen_corner, kitchen_table)
   expect world.belief(:ben, :bens_keys) == kitchen_corner
 }
 
@@ -451,7 +470,7 @@ test "the time spent on a table still counts after it's moved, whether or not th
   // If it goes to the utility room, he looks where it stood, and then tries the three counters.
   (cell, detour) =
     each((kitchen_corner, 5), (Cell { x: 3, y: 8 }, 1 + (5 + 11) + (1 + 11) + (1 + 12) + 3))
-  world.move_table(kitchen_table, cell)
+  world.move_from(kitchen_table, cell)
   _ = world.play_out(:ben)
   expect world.missing(:ben).is_empty() and world.score.total == 10 + 14 + detour
 }
@@ -460,18 +479,16 @@ test "the time spent on a table still counts if it's taken away and brought back
   var world = ben_without_his_keys()
   beside_him = Cell { x: 5, y: 16 }
   carry(edit world.house, :cal, :bens_keys, living_room_table)
-  world.move_table(living_room_table, beside_him)
+  world.move_from(living_room_table, beside_him)
   world.search_until(:ben, 10 + 13 + 6)
 
   // He takes a step toward the counters, and then a step back.
-  world.move_table(beside_him, living_room_table)
+  world.move_from(beside_him, living_room_table)
   _ = world.play_out(:ben, ticks: 1)
-  world.move_table(living_room_table, beside_him)
+  world.move_from(living_room_table, beside_him)
   _ = world.play_out(:ben)
   expect world.missing(:ben).is_empty() and world.score.total == 10 + 13 + 13 + 2
 }
-
-fn World.remove_at(edit self, cell: Cell) { expect @remove_surface(surface_id_at(@house, cell)) }
 
 test "someone who's on the way to tidy a surface still tidies that one when a shelf is removed" {
   var world = World.new(1)
@@ -503,7 +520,7 @@ test "the time spent on a table that was moved still counts after a shelf is rem
   // If it goes to the utility room, he searches the counters before he gets back to it.
   (cell, detour) =
     each((kitchen_corner, 5), (Cell { x: 3, y: 8 }, 1 + (5 + 11) + (1 + 11) + (1 + 12) + 3))
-  world.move_table(kitchen_table, cell)
+  world.move_from(kitchen_table, cell)
   world.search_until(:ben, 10 + 6 + each(0..3))
   world.remove_at(Cell { x: 8, y: 17 })
   _ = world.play_out(:ben)
@@ -827,25 +844,13 @@ test "the referee agrees when the doorbell keeps ringing, and does so at every a
   expect judge.tally.rings.has_all(Set.of(referee.Ring.all))
 }
 
-fn left_at(spot: plan.Spot, errand: Errand) -> Whereabouts {
-  :left(Need { cell: spot.cell(), errand })
-}
-
-// Ben sits in the armchair, holding Dot's purse and Cal's phone.
-fn ben_in_the_armchair() -> World {
-  var world = World.new(1)
-  world.begin(:ben, :rest)
-  _ = world.perform(:ben, [:fetch([:dots_purse]), :fetch([:cals_phone]), :go(:armchair)])
-  world
-}
-
 test "two things that are left for one need share the cell where it arose, wherever they go next" {
   var world = ben_in_the_armchair()
   expect world.whereabouts(:dots_purse) == :in_hand
   expect world.answer_door() == :ben
   _ = world.play_out(:ben)
   if each(false, true) {
-    world.move_table(living_room_table, kitchen_corner)
+    world.move_from(living_room_table, kitchen_corner)
     expect world.cell_of(:dots_purse) == kitchen_corner
   } else {
     expect world.cell_of(:dots_purse) == living_room_table
@@ -925,7 +930,7 @@ test "a search counts for the spot where the hand was needed, even after the tab
   var world = ben_in_the_armchair()
   expect world.answer_door() == :ben
   _ = world.play_out(:ben)
-  if each(false, true) { world.move_table(living_room_table, kitchen_corner) }
+  if each(false, true) { world.move_from(living_room_table, kitchen_corner) }
   (who, item) = each((Who.dot, Item.dots_purse), (Who.cal, Item.cals_phone))
   world.go_out(who)
   expect world.cost_of(item) == [(left_at(:armchair, :answer), world.score.spent_on(item))]
@@ -942,7 +947,7 @@ test "each step counts by where the thing was as it began, whoever moves it in t
 
   // Dot saw where Cal left it, and is now 23 steps from the tray's side.
   walk(edit world.house, :dot, Cell { x: 13, y: 1 })
-  _ = world.play_out(:dot, ticks: 0)
+  world.clear_the_evening_for(:dot)
 
   // Ada has her turn before Dot's. She picks the purse up in the 12th step, and leaves it in the
   // 20th.
