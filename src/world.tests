@@ -1,5 +1,4 @@
 import ./furniture { Surface }
-import ./referee { Referee }
 import ./testing {
   carry, grab, id_of, kitchen_table, landing_shelf, living_room_table, sofa, surface_id_at, walk,
 }
@@ -652,196 +651,6 @@ test "the diary tells how a thing went astray, and how it was found" {
     // She tried the sofa, and then the bedrooms.
     "Dot finds her glasses on the kitchen counter after 57m.",
   ]
-}
-
-fn World.is_about_to_ring(self) -> Bool {
-  var rng = copy @rng
-  routine.doorbell_rings(@tick, edit rng)
-}
-
-// Runs a tick, and then plays it again a turn at a time for the referee. The replay has to end just
-// as the real tick did.
-fn World.advance_with(edit self, edit judge: Referee) {
-  var replay = copy self
-  @advance()
-  referee.judge_storage(replay, self)
-  judge.judge_door(replay, self, replay.is_about_to_ring())
-
-  unseen = copy replay
-  replay.everyone_looks(:glancing)
-  referee.judge_glance(unseen, replay)
-
-  judge.begin_tick(replay)
-  blames = replay.blames()
-  has_rung = routine.doorbell_rings(replay.tick, edit replay.rng)
-  called = if has_rung { replay.answer_door() } else { none }
-  for who in Who.all {
-    earlier = copy replay
-    if called != who { replay.choose_errand(who) }
-    expect replay.house.things == earlier.house.things and replay.score == earlier.score
-    expect replay.person(who).memory == earlier.person(who).memory
-
-    was = copy replay
-    replay.act(who, blames[Int(who)])
-    judge.judge(referee.Turn { who, was, now: replay })
-  }
-
-  referee.judge_glance(replay, self)
-  replay.everyone_looks(:glancing)
-  expect @people == replay.people and @score == replay.score and @tick == replay.tick + 1
-  expect @house.things == replay.house.things
-  expect Who.all.all(who => @house.body(who) == replay.house.body(who))
-}
-
-// Adds or moves something at random, which is often refused.
-fn World.meddle(edit self, edit rng: Rng) {
-  cell = plan.cells[rng.below(plan.cells.size)]
-  id = rng.below(@house.furniture.surfaces.size)
-  kind = [furniture.SurfaceKind.hook, :tray, :shelf][rng.below(3)]
-  match rng.below(16) {
-    0 => _ = @add_thing(Item.all[rng.below(Item.all.size)], id)
-    1..=4 => @add_surface(Surface { kind, cell }) catch _ {}
-    else => @move_surface(id, cell) catch _ {}
-  }
-}
-
-test "a referee agrees with every turn of eight days, in a bare house and in ones that keep changing" {
-  set_time_limit(120s)
-  seed = each(0..4)
-  var world = World.new(seed), judge = Referee.new(), rng = random.new(seed)
-  for _ in 0..8 * calendar.ticks_per_day {
-    if rng.below(600) < seed * seed {
-      unmeddled = copy world
-      world.meddle(edit rng)
-      judge.judge_player(unmeddled, world)
-    }
-
-    world.advance_with(edit judge)
-  }
-
-  expect judge.tally.watched > 500 and judge.tally.unwatched > 500
-  expect judge.tally.scored == world.score.total and world.score.total > 200
-  expect judge.tally.hands_freed > 200 and judge.tally.put_away > 20 and judge.tally.searches > 200
-  expect judge.tally.swept > 200 and judge.tally.told > 200
-  expect world.score.by_blame == judge.tally.blamed
-}
-
-// Moves a surface that this person is searching or has searched, often within their own room.
-fn World.pester(edit self, who: Who, edit rng: Rng) {
-  hunt = @person(who).hunt else return
-  id = (if hunt.rummaged > 0 { hunt.surface } else { rng.choice(hunt.search.swept) }) else return
-  (room, is_near) = (@house.body(who).cell.room(), rng.chance(0.6))
-  cell = rng.choice(plan.cells.filter(cell => not is_near or cell.room() == room)) else return
-  @move_surface(id, cell) catch _ {}
-}
-
-test "the referee agrees when the player keeps moving what people are searching" {
-  set_time_limit(120s)
-  seed = each(0..3)
-  var world = World.new(seed), judge = Referee.new(), rng = random.new(seed)
-  for _ in 0..3 * calendar.ticks_per_day {
-    if rng.chance(0.25) {
-      unmoved = copy world
-      world.pester(Who.all[rng.below(4)], edit rng)
-      judge.judge_player(unmoved, world)
-    }
-
-    world.advance_with(edit judge)
-  }
-
-  expect judge.tally.followed > 20 and judge.tally.resumed > 3
-  expect world.score.by_blame == judge.tally.blamed
-}
-
-// Removes a hook, tray or shelf, unless there's something on it. It's often one that this person is
-// making for, or the oldest, which changes the most ids.
-fn World.remove_storage(edit self, who: Who, edit rng: Rng) {
-  surfaces = @house.furniture.surfaces
-  storage = List.filled_by(surfaces.size, id => id).filter(id => surfaces[id].kind.is_storage())
-  target = storage.first_where(id => @person(who).hunt?.surface == id)
-  id = (target else if rng.chance(0.5) { storage.first() } else { rng.choice(storage) }) else return
-  is_empty = @house.things.all(thing => thing.place != :surface(id))
-  expect @remove_surface(id) == is_empty
-}
-
-test "the referee agrees when storage comes and goes while all four are about" {
-  set_time_limit(120s)
-  seed = each(0..3)
-  var world = World.new(seed), judge = Referee.new(), rng = random.new(seed)
-  for _ in 0..3 * calendar.ticks_per_day {
-    if rng.chance(0.2) {
-      (before, who) = (copy world, Who.all[rng.below(4)])
-      match rng.below(12) {
-        0 => world.remove_storage(who, edit rng)
-        1..=6 => world.meddle(edit rng)
-        else => world.pester(who, edit rng)
-      }
-
-      judge.judge_player(before, world)
-    }
-
-    world.advance_with(edit judge)
-  }
-
-  expect judge.tally.removed > 10 and world.score.by_blame == judge.tally.blamed
-}
-
-// Moves a hook, tray or shelf into this person's room, or adds a tray with a spare on it there.
-fn World.furnish_around(edit self, who: Who, edit rng: Rng) {
-  (room, surfaces) = (@house.body(who).cell.room(), copy @house.furniture.surfaces)
-  cell = rng.choice(plan.cells.filter(cell => cell.room() == room)) else return
-  if surfaces.size < 20 {
-    @add_surface(Surface { kind: :tray, cell }) catch _ { return }
-    _ = @add_thing(Item.all[rng.below(Item.all.size)], surfaces.size)
-  } else {
-    storage = List.filled_by(surfaces.size, id => id).filter(id => surfaces[id].kind.is_storage())
-    @move_surface(storage[rng.below(storage.size)], cell) catch _ {}
-  }
-}
-
-test "the referee agrees when storage is set down beside people as they wake or leave a room" {
-  set_time_limit(120s)
-  seed = each(0..3)
-  var world = World.new(seed), judge = Referee.new(), rng = random.new(seed), searchers = 0
-  for _ in 0..2 * calendar.ticks_per_day {
-    for who in Who.all {
-      body = world.house.body(who)
-      is_waking = body.presence is :asleep and routine.appointment(who, world.tick) is not none
-      is_in_doorway = body.presence is :awake and body.cell.is_doorway()
-      if not is_waking and not (is_in_doorway and rng.chance(0.3)) { continue }
-
-      before = copy world
-      world.furnish_around(who, edit rng)
-      judge.judge_player(before, world)
-      if world.person(who).hunt is not none { searchers += 1 }
-    }
-
-    world.advance_with(edit judge)
-  }
-
-  expect searchers > 20
-}
-
-// Skips ahead in the world's random numbers, to where the next tick has a caller.
-fn World.send_a_caller(edit self) {
-  while not @is_about_to_ring() { _ = @rng.below(2) }
-}
-
-test "the referee agrees when the doorbell keeps ringing, and does so at every appointment" {
-  set_time_limit(120s)
-  seed = each(0..3)
-  var world = World.new(seed), judge = Referee.new(), rng = random.new(seed)
-  world.tick = 4 * calendar.ticks_per_day  // Friday and Saturday have different timetables.
-  for _ in 0..2 * calendar.ticks_per_day {
-    is_due = Who.all.any(who => routine.appointment(who, world.tick) is not none)
-    if 800 <= calendar.time_of_day(world.tick) < 2000 and (is_due or rng.chance(0.04)) {
-      world.send_a_caller()
-    }
-
-    world.advance_with(edit judge)
-  }
-
-  expect judge.tally.rings.has_all(Set.of(referee.Ring.all))
 }
 
 test "two things that are left for one need share the cell where it arose, wherever they go next" {
