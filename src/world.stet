@@ -1,5 +1,5 @@
 // The family going about its day, one tick at a time.
-part blame, looking, rules
+part world/blame, world/looking, world/rules
 
 import random { Rng }
 import ./calendar

@@ -1,5 +1,5 @@
 // Whole days of the family's life, with the referee judging every turn.
-import ./referee { Referee }
+import ../referee { Referee }
 
 // A house, its referee, and the random numbers for whatever the test does to it.
 type Trial { world: World, judge: Referee, rng: Rng }
