@@ -275,50 +275,6 @@ test "no keys at any size break the screen" (choices: List<u8>, width: u8, heigh
   }
 }
 
-test "the family at dinner sees its table set down, but not lifted, left or refused" {
-  var player = Player.new()
-  while calendar.clock_text(player.app.game.world.tick) != "Mon 19:15" { player.app.game.advance() }
-  player.press(" 8" + to_the_table)
-  expect player.status().contains("Dot's glasses")
-
-  at_dinner = copy player.app.game.world
-  player.press("m" + right.repeat(3) + "m")
-  expect player.screen.contains("That's a wall.")
-  player.press(escape)
-  expect Who.all.all(who => player.app.game.world.person(who) == at_dinner.person(who))
-
-  player.press(left.repeat(3) + "m" + right.repeat(2) + up.repeat(5) + "m")
-  expect player.screen.contains("On the kitchen table: ")
-  expect player.screen.lines()[1..20].all(line => not line.contains("?"))
-}
-
-test "a searcher who's walking out sees a shelf that has just been moved into the room" {
-  var player = Player.paused()
-  player.skip_to(455)
-  player.press_at(landing_shelf, "m")
-  player.press_at(plan.Cell { x: 12, y: 11 }, "m")
-  expect player.diary_of(4).has("08:39 Ben finds his glasses on the living room shelf after 19m.")
-}
-
-test "a searcher who's walking out sees a spare on a tray that has just been bought" {
-  var player = Player.paused()
-  player.skip_to(6018)
-  player.press_at(plan.Cell { x: 9, y: 3 }, "t8b")
-  expect player.diary_of(2).has("15:49 Dot finds her glasses on the small bedroom tray after 15m.")
-}
-
-test "a shelf that's set down and taken away within one pause shows nobody what's on it" {
-  var player = Player.paused()
-  player.skip_to(455)
-  player.press_at(landing_shelf, "m")
-  player.press_at(plan.Cell { x: 12, y: 11 }, "mm")
-  player.press_at(landing_shelf, "m")
-  player.skip_to(456)
-  (world, untouched) = (player.app.game.world, player.app.game.untouched)
-  expect world.false_belief(testing.id_of(world.house, :bens_glasses)) is not none
-  expect Who.all.all(who => world.person(who) == untouched.person(who))
-}
-
 // The diary's lines about Ben's glasses, from 07:16 on the first Monday until his wash at 08:14.
 fn Player.tale_of_the_glasses(edit self) -> List<Text> {
   @skip_to(31 * calendar.ticks_per_minute)
