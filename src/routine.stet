@@ -164,8 +164,6 @@ pub fn doorbell_rings(tick: Size, edit rng: Rng) -> Bool {
   800 <= calendar.time_of_day(tick) < 2000 and rng.below(12 * 60 * calendar.ticks_per_minute) < 5
 }
 
-pub fn Errand.can_be_interrupted(self) -> Bool { self is not :sleep | :leave }
-
 // Whether this is something to keep hold of, when freeing a hand for this errand.
 pub fn Errand.needs(self, item: Item) -> Bool {
   (self is :read and any_glasses.has(item)) or (self is :tea and item is :mug)

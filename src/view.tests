@@ -1,6 +1,5 @@
 // Plays the game by its keys, and reads its screen. A Session runs the view with no terminal.
 // The tests here are of the layout, and those in view/ have a file for each subject.
-import ./testing { landing_shelf }
 
 pub const up = "\x1b[A"
 pub const down = "\x1b[B"
@@ -273,79 +272,4 @@ test "no keys at any size break the screen" (choices: List<u8>, width: u8, heigh
     player.wait(40ms)
     expect player.screen.contains("Time lost")
   }
-}
-
-// The diary's lines about Ben's glasses, from 07:16 on the first Monday until his wash at 08:14.
-fn Player.tale_of_the_glasses(edit self) -> List<Text> {
-  @skip_to(31 * calendar.ticks_per_minute)
-  @diary_of(59 * calendar.ticks_per_minute)
-    .filter(line => line.contains("his glasses") or line.contains("Ben's glasses"))
-}
-
-test "the diary says that a thing is picked up, and then where it's tidied away" {
-  var player = Player.new(seed: 3)
-  expect player.tale_of_the_glasses().first_items(2) == [
-    "07:16 Ben picks up his glasses to tidy up.",
-    "07:20 Ben tidies his glasses away on the landing shelf.",
-  ]
-}
-
-test "with no storage, the diary never says that anything is tidied away" {
-  set_time_limit(120s)
-  var player = Player.new(seed: 3)
-  player.press_at(landing_shelf, "x")
-  expect player.tale_of_the_glasses() == [
-    "07:16 Ben picks up his glasses to tidy up.",
-    "08:14 Ben leaves his glasses on the basin to wash.",
-  ]
-
-  var again = Player.new(seed: 3)
-  again.press_at(landing_shelf, "x")
-  lines = again.diary_of(game_ticks)
-  expect lines.all(line => not line.contains("tidies") and not line.contains("away"))
-}
-
-// The sidebar's line for each person.
-fn Player.doings(self) -> List<Text> {
-  @sidebar().filter(row => Who.all.any(who => row.starts_with("{who.title} ")))
-}
-
-test "a second ring at the door is for whoever is already answering" {
-  var player = Player.new(seed: 8)
-  player.skip_to(2531)
-  expect player.diary_of(1) == ["17:17 Ben hears the doorbell."]
-  expect player.doings().filter(row => row.ends_with("at the door")) == ["Ben at the door"]
-  expect player.doings().has("Cal on the phone")
-}
-
-test "a ring at the door passes over someone who starts to leave in that step" {
-  var player = Player.new(seed: 2429)
-  player.skip_to(360)
-  expect player.diary_of(1).filter(line => line.contains("doorbell"))
-    == ["08:15 Dot hears the doorbell."]
-  expect player.doings().has("Dot at the door") and player.doings().has("Ben leaving")
-}
-
-test "whoever hears a ring at the door sets off, and misses a dinner that starts in that step" {
-  var player = Player.new(seed: 615)
-  player.skip_to(2940)
-  expect player.diary_of(1).filter(line => line.starts_with("19:00 Ada")) == [
-    "19:00 Ada hears the doorbell.",
-    "19:00 Ada leaves her phone on the sofa to answer the door.",
-  ]
-  expect player.doings() == ["Ada at the door", "Ben at dinner", "Cal at dinner", "Dot at dinner"]
-
-  while player.doings()[0] == "Ada at the door" { player.wait(40ms) }
-  expect player.screen.starts_with("Week 1/8  Mon 19:07") and player.doings()[0] == "Ada tidying"
-  while player.app.game.world.tick < calendar.ticks_per_day {
-    expect player.app.game.world.person(:ada).errand is not :eat
-    player.app.game.advance()
-  }
-}
-
-test "nobody hears a ring at the door as the last one at home starts to leave" {
-  var player = Player.new(seed: 1898)
-  player.skip_to(900)
-  expect player.diary_of(1).all(line => not line.contains("doorbell"))
-  expect player.doings() == ["Ada out", "Ben out", "Cal out", "Dot leaving"]
 }

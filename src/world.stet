@@ -1,5 +1,6 @@
 // The family going about its day, one tick at a time.
-part world/blame, world/changes, world/hands, world/looking, world/rules, world/tidying
+part world/blame, world/changes, world/door, world/hands
+part world/looking, world/rules, world/telling, world/tidying
 
 import random { Rng }
 import ./calendar
@@ -155,43 +156,6 @@ pub fn World.advance(edit self) {
   @tick += 1
 }
 
-// A ring is for whoever is answering already, or else for the nearest person who can be spared.
-// Returns who hears it.
-fn World.answer_door(edit self) -> Who? {
-  // Whoever hears it was free, and is now answering. Nobody else is disturbed.
-  claim every who: Who {
-    if result == who {
-      is_free_to_answer(old self, who) and @person(who).errand is :answer
-    } else {
-      identical(@person(who), (old self).person(who))
-    }
-  }
-
-  // Someone hears it if anyone is free, and it's not taken from one who's answering.
-  claim every other: Who {
-    if is_free_to_answer(old self, other) {
-      result is some(who)
-        and ((old self).person(who).errand is :answer
-          or (old self).person(other).errand is not :answer)
-    }
-  }
-
-  free = Who.all.filter(who => {
-    @person(who).errand.can_be_interrupted() and routine.appointment(who, @tick) != :leave
-  })
-
-  door = plan.Spot.front_door.cell()
-  who = try free.min_by(who => {
-    (@person(who).errand is not :answer, @house.furniture.distance(@house.body(who).cell, door))
-  })
-
-  // Someone who's still on the way carries on, and someone who has got there starts over.
-  is_on_the_way = @person(who).errand is :answer and @person(who).steps.has(:go(:doormat))
-  if not is_on_the_way { @begin(who, :answer) }
-  @note(who, :doorbell)
-  who
-}
-
 // People carry on with what they're doing, unless they have an appointment or have finished it.
 fn World.choose_errand(edit self, who: Who) {
   // Only the doorbell sends anyone to the door.
@@ -286,27 +250,6 @@ fn World.act(edit self, who: Who, blame: Blame?) {
 
 fn done_if(is_done: Bool) -> Progress {
   if is_done { :done } else { :busy }
-}
-
-fn World.story_of_leaving(self, who: Who, item: Item, surface: Surface) -> Event? {
-  person = @person(who)
-  if item.owner is none { return none }
-  if person.steps[0] is not :put_away { return :left(item, surface, person.errand) }
-  if person.errand is :tidy { :tidied(item, surface) } else { none }
-}
-
-fn World.story_of_taking(self, who: Who, thing: Thing) -> Event? {
-  person = @person(who)
-  if person.errand is :tidy { return :picked_up(thing.item) }
-  if person.errand is :leave and thing.place is :surface(id) {
-    return :found(thing.item, @house.furniture.surfaces[id], person.step_ticks + 1)
-  }
-
-  if thing.item.owner is some(owner) and owner != who { :borrowed(thing.item) } else { none }
-}
-
-fn World.note(edit self, who: Who, event: Event) {
-  @diary.write(diary.Entry { tick: @tick, who, event })
 }
 
 // Memory decides who is really in a position to see anything.

@@ -1,4 +1,4 @@
-import ./testing { grab, id_of, kitchen_table, landing_shelf, surface_id_at, walk }
+import ./testing { grab, id_of, landing_shelf, surface_id_at, walk }
 
 const kitchen_corner = Cell { x: 6, y: 10 }
 
@@ -103,25 +103,6 @@ test "every day ends with everyone asleep and empty-handed" {
   }
 }
 
-test "the doorbell makes the nearest person leave what they hold, right where they are" {
-  var world = World.new(1)
-  for who in [Who.cal, Who.dot] { world.begin(who, :rest) }
-  _ = world.perform(:dot, [:fetch([:dots_glasses]), :fetch([:mug]), :go(:north_chair)])
-  expect world.answer_door() == :dot
-  expect world.person(:dot).errand is :answer and world.person(:cal).errand is :rest
-
-  _ = world.perform(:dot, copy world.person(:dot).steps)
-  expect world.cell_of(:dots_glasses) == kitchen_table and world.house.count_at(:hand(:dot)) == 0
-  expect world.house.body(:dot).cell == plan.Spot.doormat.cell()
-}
-
-test "nobody gets out of bed or turns back from leaving to answer the door" {
-  var world = World.new(1)
-  world.begin(:ada, :leave)
-  expect world.answer_door() is none
-  expect Who.all.all(who => world.person(who).errand is not :answer)
-}
-
 test "trays by the door, seats and beds save the family a quarter of its searching" {
   var bare = World.new(7), furnished = World.new(7)
   cells: List<(plan.Coordinate, plan.Coordinate)> = [
@@ -146,18 +127,4 @@ test "trays by the door, seats and beds save the family a quarter of its searchi
   }
 
   expect furnished.score.total < bare.score.total * 3 / 4
-}
-
-test "the diary tells how a thing went astray, and how it was found" {
-  var world = World.new(1)
-  world.begin(:ben, :cook)
-  _ = world.perform(:ben, [:fetch([:dots_glasses]), :go(:stove), :free_hands(2)])
-  grab(edit world.house, :dot, :dots_purse)
-  world.go_out(:dot)
-  expect world.diary.entries.map(entry => entry.text()) == [
-    "Ben borrows Dot's glasses.",
-    "Ben leaves Dot's glasses on the kitchen counter to cook.",
-    // She tried the sofa, and then the bedrooms.
-    "Dot finds her glasses on the kitchen counter after 57m.",
-  ]
 }
