@@ -1,7 +1,9 @@
 // The family going about its day, one tick at a time.
 part world/blame, world/changes, world/door, world/hands
 part world/looking, world/rules, world/telling, world/tidying
+part proofs/tick
 
+import arrays
 import random { Rng }
 import ./calendar
 import ./diary { Diary, Event }
@@ -50,120 +52,69 @@ pub fn World.new(seed: Int) -> World {
 
 pub fn World.person(self, who: Who) -> read Person { @people[Int(who)] }
 
+// Runs one tick, in which each person has a turn.
 pub fn World.advance(edit self) {
+  claim @tick == old @tick + 1
+
   // Nothing vanishes, appears or turns into something else as time passes.
   claim has_same_things(@house, old @house)
 
   // The score goes up by one for each person who's searching before leaving, and for nothing else.
   claim @score.total == old @score.total + Who.all.sum(who => time_lost(old self, who))
-
-  // No tick ever leaves its line. A new one goes under this week, by where its thing was as the
-  // tick began.
-  claim every line: Blame { is_charged_fairly(old self, @score, line) }
+  claim is_charged_fairly(old self, @score)
 
   // Two people never answer the door at once.
   claim if has_one_answerer_at_most(old self) { has_one_answerer_at_most(self) }
 
-  // Whoever is awake as the tick begins sees what's in storage in that room, even if they leave it.
-  claim every who: Who {
-    every id in 0..@house.things.size { notices_storage(old self, self, who, id) }
-  }
+  // People see what's on show in their room, and nothing that's out of their sight.
+  claim has_noticed_storage(old self, self)
+  claim has_seen_all_on_show(self, old @tick)
+  claim stays_hidden(old self, self)
+  claim is_local_news(old self, self)
 
-  // By the end of the tick, everyone has taken in what's on show in their room.
-  claim every who: Who {
-    every id in 0..@house.things.size {
-      if memory.is_present_for(@house, who, id)
-          and memory.is_on_show(@house, @house.things[id].place) {
-        has_seen(self, who, id, old @tick)
-      }
-    }
-  }
-
-  // Nobody learns of a thing that's lying hidden, unless it's at arm's length.
-  claim every who: Who {
-    every id in 0..@house.things.size { stays_hidden(old self, self, who, id) }
-  }
-
-  // Nobody learns anything about a room that they haven't been in.
-  claim every who: Who {
-    every id in 0..@house.things.size { is_local_news(old self, self, who, id) }
-  }
-
-  // The player may have changed a room since the last tick, and a search counts the storage in its
-  // room as checked.
+  // The player may have changed a room, and a search counts the storage in its room as checked.
   @everyone_looks(:glancing)
-
-  // This comes before anyone's turn, since that may move the thing that's blamed.
-  blames = @blames()
-  called = if routine.doorbell_rings(@tick, edit @rng) { @answer_door() } else { none }
-
-  // Whoever hears it isn't leaving, so the appointment that they miss wouldn't have ended a search.
-  prove every who: Who { called != who or not is_held_up(old self, who) }
+  blames = @blames()  // This comes first, since a turn may move the thing that's blamed.
+  var appointments = @appointments()
+  @ring_doorbell(edit appointments)
   for turn, who in Who.all {
-    invariant @score.total
-      == old @score.total + Who.all[..turn].sum(other => time_lost(old self, other))
-    invariant every line: Blame { is_charged_fairly(old self, @score, line) }
-    invariant every other: Who {
-      Int(other) < turn or is_held_up(self, other) == is_held_up(old self, other)
-    }
+    invariant is_scored_so_far(old self, self, turn)
+    invariant is_seen_so_far(old self, self, turn)
+    invariant will_have_one_answerer_at_most(self, appointments, turn)
+      or not has_one_answerer_at_most(old self)
 
-    invariant every other: Who {
-      Int(other) < turn or @house.body(other).cell == (old @house).body(other).cell
-    }
-
-    invariant every other: Who {
-      every id in 0..@house.things.size { notices_storage(old self, self, other, id) }
-    }
-
-    invariant every other: Who {
-      every id in 0..@house.things.size { stays_hidden(old self, self, other, id) }
-    }
-
-    invariant every other: Who {
-      every id in 0..@house.things.size { is_local_news(old self, self, other, id) }
-    }
-
-    // An earlier answerer who's passed over stops as their turn comes, since they start to leave.
-    invariant every other: Who {
-      if @person(other).errand is :answer and called != other {
-        (old self).person(other).errand is :answer
-          and if called is some(hearer) {
-            (old self).person(hearer).errand is :answer
-              or (Int(other) >= turn and routine.appointment(other, @tick) == :leave)
-          }
-      }
-    }
-
-    // A thing can't be picked up and put back within one tick.
-    invariant every id in 0..@house.things.size {
-      (old @house).things[id].place is :hand(_)
-        or @house.things[id].place == (old @house).things[id].place
-        or (@house.things[id].place is :hand(holder) and Int(holder) < turn)
-    }
-
-    // Whoever has just heard the doorbell goes to it, whatever their timetable says.
-    if called != who { @choose_errand(who) }
-    spec things = @house.things
+    @choose_errand(who, appointments[turn])
     @act(who, blames[turn])
-    prove every other: Who {
-      if other != who {
-        lacks_something(@house.things, other) == lacks_something(things, other)
-      }
-    }
   }
 
   @everyone_looks(:glancing)
   @tick += 1
 }
 
+// What each person's timetable has them drop everything for in this tick, if anything.
+fn World.appointments(self) -> [Errand?; 4] {
+  claim every who: Who { result[Int(who)] == routine.appointment(who, @tick) }
+
+  arrays.map([Who.ada, :ben, :cal, :dot], who => routine.appointment(who, @tick))
+}
+
 // People carry on with what they're doing, unless they have an appointment or have finished it.
-fn World.choose_errand(edit self, who: Who) {
+fn World.choose_errand(edit self, who: Who, appointment: Errand?) {
   // Only the doorbell sends anyone to the door.
+  proved require appointment != :answer
   claim if @person(who).errand is :answer {
-    (old self).person(who).errand is :answer and routine.appointment(who, @tick) is none
+    (old self).person(who).errand is :answer and appointment is none
   }
 
-  if routine.appointment(who, @tick) is some(errand) { @begin(who, errand) }
+  // An appointment ends a search before leaving, and no errand starts with one.
+  claim is_held_up(self, who) == (is_held_up(old self, who) and appointment is none)
+  claim every other: Who {
+    other == who or identical(@person(other), (old self).person(other))
+  }
+
+  claim nobody_moves_or_learns(old self, self)
+
+  if appointment is some(errand) { @begin(who, errand) }
   if @person(who).steps.is_empty() { @begin(who, routine.pastime(who, edit @rng)) }
 }
 
@@ -203,9 +154,15 @@ fn World.act(edit self, who: Who, blame: Blame?) {
   // Until they put it away, they never let go of the only glasses or mug that their errand needs.
   claim (old self).person(who).steps[0] is :put_away or stays_equipped(old self, @house, who)
 
-  // Nobody else's steps change, and nobody takes up another errand.
+  // Nobody else's steps change, nor whether they lack something, and nobody takes up another
+  // errand.
   claim every other: Who {
     other == who or @person(other).steps == (old self).person(other).steps
+  }
+
+  claim every other: Who {
+    other == who
+      or lacks_something(@house.things, other) == lacks_something(old @house.things, other)
   }
 
   claim every anyone: Who { @person(anyone).errand == (old self).person(anyone).errand }

@@ -1,6 +1,27 @@
 // Who answers the doorbell.
 part of world
 
+// Rings if there's a caller in this tick. Whoever hears it misses any appointment that starts now.
+fn World.ring_doorbell(edit self, edit appointments: [Errand?; 4]) {
+  proved require every who: Who { appointments[Int(who)] == routine.appointment(who, @tick) }
+
+  claim nobody_moves_or_learns(old self, self)
+
+  // It never starts or ends a search before leaving, or keeps an appointment from ending one.
+  claim every who: Who { is_held_up(self, who) == is_held_up(old self, who) }
+  claim every who: Who {
+    appointments[Int(who)] == routine.appointment(who, @tick)
+      or (appointments[Int(who)] is none and not is_held_up(self, who))
+  }
+
+  claim if has_one_answerer_at_most(old self) {
+    will_have_one_answerer_at_most(self, appointments, 0)
+  }
+
+  if not routine.doorbell_rings(@tick, edit @rng) { return }
+  if @answer_door() is some(hearer) { appointments[Int(hearer)] = none }
+}
+
 // Nobody gets out of bed or turns back from leaving, even if they only start to leave in this tick.
 fn World.can_answer(self, who: Who) -> Bool {
   @person(who).errand is not :sleep | :leave and routine.appointment(who, @tick) != :leave

@@ -102,35 +102,68 @@ spec fn is_watched(before: World, after: World) -> Bool {
   }
 }
 
-// If a thing is on a hook, tray or shelf in their room as a tick begins, they end the tick
-// remembering it there, or wherever they've just seen it.
-spec fn notices_storage(before: World, after: World, who: Who, id: ThingId) -> Bool {
-  place = before.house.things[id].place
-  place is :hand(_)
-    or not memory.is_on_show(before.house, place)
-    or not memory.is_present_for(before.house, who, id)
-    or (last_seen(after, who, id) is some(seen)
-      and (seen.tick == before.tick
-        or (seen.cell == before.house.cell_of(place) and not seen.is_held)))
+// If a thing is on a hook, tray or shelf in someone's room as a tick begins, they end the tick
+// remembering it there, or wherever they've just seen it. That's so even if they leave the room.
+spec fn has_noticed_storage(before: World, after: World) -> Bool {
+  every who: Who {
+    every id in 0..after.house.things.size {
+      place = before.house.things[id].place
+      place is :hand(_)
+        or not memory.is_on_show(before.house, place)
+        or not memory.is_present_for(before.house, who, id)
+        or (last_seen(after, who, id) is some(seen)
+          and (seen.tick == before.tick
+            or (seen.cell == before.house.cell_of(place) and not seen.is_held)))
+    }
+  }
+}
+
+// Everyone has taken in what's on show in their room, as of `tick`.
+spec fn has_seen_all_on_show(world: World, tick: Int) -> Bool {
+  every who: Who {
+    every id in 0..world.house.things.size {
+      if memory.is_present_for(world.house, who, id)
+          and memory.is_on_show(world.house, world.house.things[id].place) {
+        has_seen(world, who, id, tick)
+      }
+    }
+  }
 }
 
 // If a thing lies out of sight all through a tick, only someone beside it can learn of it.
-spec fn stays_hidden(before: World, after: World, who: Who, id: ThingId) -> Bool {
-  place = before.house.things[id].place
-  place is :hand(_)
-    or memory.is_on_show(before.house, place)
-    or after.house.things[id].place != place
-    or before.house.body(who).cell.can_reach(before.house.cell_of(place))
-    or last_seen(after, who, id) == last_seen(before, who, id)
+spec fn stays_hidden(before: World, after: World) -> Bool {
+  every who: Who {
+    every id in 0..after.house.things.size {
+      place = before.house.things[id].place
+      place is :hand(_)
+        or memory.is_on_show(before.house, place)
+        or after.house.things[id].place != place
+        or before.house.body(who).cell.can_reach(before.house.cell_of(place))
+        or last_seen(after, who, id) == last_seen(before, who, id)
+    }
+  }
 }
 
 // A memory that's new in this tick is of a room that they were in as it began or ended.
-spec fn is_local_news(before: World, after: World, who: Who, id: ThingId) -> Bool {
-  last_seen(after, who, id) == last_seen(before, who, id)
-    or (last_seen(after, who, id) is some(seen)
-      and seen.tick == before.tick
-      and (seen.cell.room() == before.house.body(who).cell.room()
-        or seen.cell.room() == after.house.body(who).cell.room()))
+spec fn is_local_news(before: World, after: World) -> Bool {
+  every who: Who {
+    every id in 0..after.house.things.size {
+      last_seen(after, who, id) == last_seen(before, who, id)
+        or (last_seen(after, who, id) is some(seen)
+          and seen.tick == before.tick
+          and (seen.cell.room() == before.house.body(who).cell.room()
+            or seen.cell.room() == after.house.body(who).cell.room()))
+    }
+  }
+}
+
+spec fn nobody_moves_or_learns(before: World, after: World) -> Bool {
+  every who: Who {
+    after.house.body(who).cell == before.house.body(who).cell
+      and every id in 0..after.house.things.size {
+        last_seen(after, who, id) == last_seen(before, who, id)
+      }
+  }
 }
 
 // A turn moves nobody else, and shows nobody anything if it's spent walking.
@@ -362,10 +395,13 @@ spec fn is_true_of(world: World, line: Blame) -> Bool {
     and is_counted_as(world, line.item, line.whereabouts)
 }
 
-// The line is as it was, or else it has grown, and was true as the tick began.
-spec fn is_charged_fairly(before: World, after: Score, line: Blame) -> Bool {
-  after.ticks_on(line) == before.score.ticks_on(line)
-    or (after.ticks_on(line) > before.score.ticks_on(line) and is_true_of(before, line))
+// No tick ever leaves its line. A line that has grown is of this week, and was true as the tick
+// began.
+spec fn is_charged_fairly(before: World, after: Score) -> Bool {
+  every line: Blame {
+    after.ticks_on(line) == before.score.ticks_on(line)
+      or (after.ticks_on(line) > before.score.ticks_on(line) and is_true_of(before, line))
+  }
 }
 
 // No line changes but this one, which doesn't shrink.

@@ -43,11 +43,11 @@ fn World.advance_with(edit self, edit judge: Referee) {
 
   judge.begin_tick(replay)
   blames = replay.blames()
-  has_rung = routine.doorbell_rings(replay.tick, edit replay.rng)
-  called = if has_rung { replay.answer_door() } else { none }
+  var appointments = replay.appointments()
+  replay.ring_doorbell(edit appointments)
   for who in Who.all {
     earlier = copy replay
-    if called != who { replay.choose_errand(who) }
+    replay.choose_errand(who, appointments[Int(who)])
     expect replay.house.things == earlier.house.things and replay.score == earlier.score
     expect replay.person(who).memory == earlier.person(who).memory
 
