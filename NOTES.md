@@ -7,12 +7,12 @@
 5. **Freeing a hand.** Someone who needs a free hand uses the nearest surface that has room. Nobody frees one hand by giving up the only glasses or mug that their errand needs.
 6. **The score.** Your score is the time spent searching before leaving the house, and nothing else.
 7. **Furniture.** You can't wall anyone or anything in.
-8. **Trouble spots.** Every step of your score is on exactly one line of the trouble spots, under its own week and thing, and stays there.
-9. **Looking and stopping.** Looking, stopping, closing the help and asking whether to quit change nothing in the house. The same seed, purchases, sales and moves, at the same steps, give the same game.
+8. **Trouble spots.** Every tick of your score is on exactly one line of the trouble spots, under its own week and thing, and stays there.
+9. **Looking and stopping.** Looking, stopping, closing the help and asking whether to quit change nothing in the house. The same seed, purchases, sales and moves, at the same ticks, give the same game.
 10. **The end of a week.** At any speed, the clock never passes the end of a week until you let it.
 11. **Money.** You never pay for something that you didn't get, a sale pays its price once, and a refusal changes nothing.
-12. **Seeing storage.** Nobody counts a hook, tray or shelf as searched without having seen what's on it. Whoever is awake in its room as a step begins sees that before moving, and whoever wakes or walks in sees it as the step ends. So a piece that's set down and taken away again within one pause shows nobody anything.
-13. **The door.** Two people never answer it at once. A ring is for whoever is already answering, or else for the nearest person who's free, and otherwise nobody hears it. Free means that they aren't leaving, out, in bed or on the way there as the step begins, and don't start to leave in it. Whoever hears it sets off, and misses their dinner or cooking if that starts in the same step. At a second ring, someone who's still on the way carries on, and someone on the doormat starts their time there again.
+12. **Seeing storage.** Nobody counts a hook, tray or shelf as searched without having seen what's on it. Whoever is awake in its room as a tick begins sees that before moving, and whoever wakes or walks in sees it as the tick ends. So a piece that's set down and taken away again within one pause shows nobody anything.
+13. **The door.** Two people never answer it at once. A ring is for whoever is already answering, or else for the nearest person who's free, and otherwise nobody hears it. Free means that they aren't leaving, out, in bed or on the way there as the tick begins, and don't start to leave in it. Whoever hears it sets off, and misses their dinner or cooking if that starts in the same tick. At a second ring, someone who's still on the way carries on, and someone on the doormat starts their time there again.
 
 ## Other rules that a player would notice
 ### Time and money
@@ -44,7 +44,7 @@
 - The diary says that a tidier "picks up" a thing, and only that they tidy it "away" once it's on a hook, tray or shelf. What they put down first, to free their hands, is "left", even on a shelf.
 
 ### Trouble spots
-- A scored step is counted by where the thing that it's blamed on was before anyone's turn. The first that fits applies: "In a hand", "In plain sight" (on a hook, tray or shelf), "Not moved yet" (nobody has ever picked it up), or a trouble spot. With spares, it goes by the one that's the shortest walk from the doormat, or the oldest on a tie.
+- A scored tick is counted by where the thing that it's blamed on was before anyone's turn. The first that fits applies: "In a hand", "In plain sight" (on a hook, tray or shelf), "Not moved yet" (nobody has ever picked it up), or a trouble spot. With spares, it goes by the one that's the shortest walk from the doormat, or the oldest on a tie.
 - A spot is the cell where whoever last put the thing down came to need the hand, before walking to any surface. It keeps their reason, in the diary's words. Leaving things behind to go out counts as needing a hand, and two things put down for one need share a spot. Someone who's interrupted on the way to a surface has a new need. A spot stays on its cell, whatever furniture is moved, bought or sold.
 - The view opens on the latest week in which the clock has run, or on "All weeks" once the game is over. It stays on its week as the clock runs.
 - It lists the five worst spots that have any time. On a tie, the one higher on the map comes first, and then the one further left.
@@ -53,8 +53,8 @@
 
 ### The status line, stops and keys
 - The status line shows one message at a time, until the next key: why something was refused, what was sold, or the whole house's times for the week that has just ended. The week's times replace any other, and a sale names the room where the piece last stood. The key that closes the report takes away a sale, but not a refusal. With no message, the line says what's being lifted, or else what's at the cursor.
-- A week's stop comes before Monday's first step. Whatever was lifted or followed stays so. Only Space ends the stop, and it closes the view.
+- A week's stop comes before Monday's first tick. Whatever was lifted or followed stays so. Only Space ends the stop, and it closes the view.
 - The key that closes the help or the report does nothing else, even if it's `w` or Space, unless it's `q` or the report's `r`.
-- From the first step until the game is over, `q` asks in the status line, and closes the help if that's showing. Any key but `y`, even `q` or `Y`, only takes the question away, though Ctrl-Z also suspends. Before the first step, once the game is over, or while the terminal is too small, `q` quits at once. Ctrl-C always does.
+- From the first tick until the game is over, `q` asks in the status line, and closes the help if that's showing. Any key but `y`, even `q` or `Y`, only takes the question away, though Ctrl-Z also suspends. Before the first tick, once the game is over, or while the terminal is too small, `q` quits at once. Ctrl-C always does.
 - The clock stops while the terminal is too small.
 - Playing again uses the next seed.

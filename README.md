@@ -28,16 +28,16 @@ When each of weeks 1 to 7 ends, the game stops with your allowance paid, and sho
 The final report compares one game with one game, so it says that a difference may be luck when that's at least a minute, and less than a fifth of the time left alone, both in whole minutes. That limit is a rule of thumb, and a larger difference can be luck too.
 
 ## What's proved
-These follow the thirteen rules in NOTES.md. A step is 15 seconds of game time, in which each person has one turn. Storage means a hook, a tray or a shelf. The gaps that several rules share are under "What's only tested".
+These follow the thirteen rules in NOTES.md. A tick is 15 seconds of game time, in which each person has one turn. Storage means a hook, a tray or a shelf. The gaps that several rules share are under "What's only tested".
 
 1. **Things.** Every thing is in one person's hand or on one surface in the house. Passing time never adds, loses or changes a thing, and never moves furniture.
 2. **Hands.** Nobody carries more than two things, and only its owner takes a thing out of someone's hand.
 3. **What people know.**
    - What someone learns in a turn is true, and they're awake in the thing's room. It's in a hand or in storage, or is being picked up or put down, or they're searching or tidying right beside it.
    - Everyone who's awake in the room sees a thing being picked up or put down.
-   - At the end of each step, they see what's in storage or in a hand in the room that they're then in.
-   - If they were awake as the step began, they've also seen what was in storage in that room, even if they've just walked out of it.
-   - In a whole step, nobody learns about a room that they weren't in, or about a thing that lies hidden beyond arm's length.
+   - At the end of each tick, they see what's in storage or in a hand in the room that they're then in.
+   - If they were awake as the tick began, they've also seen what was in storage in that room, even if they've just walked out of it.
+   - In a whole tick, nobody learns about a room that they weren't in, or about a thing that lies hidden beyond arm's length.
    - When you move furniture, those who are awake in its new room remember there whatever they remembered lying where it stood. Nothing else that you do changes a memory.
    - Only tested: that they see the storage before they move, that merely standing beside a surface reveals nothing, and how long it takes to search one.
 4. **Searching.**
@@ -51,7 +51,7 @@ These follow the thirteen rules in NOTES.md. A step is 15 seconds of game time, 
    - A reader never puts down their only glasses, nor someone making tea their only mug, except to put it away.
    - Only tested: when a hand is needed, which thing goes otherwise, ties, where things are put away, and that a surface with space counts as having room.
 6. **The score.**
-   - Each step adds 15 seconds for each person who's searching before leaving and lacks something of their own, unless their timetable calls them away. Nothing else adds to it.
+   - Each tick adds 15 seconds for each person who's searching before leaving and lacks something of their own, unless their timetable calls them away. Nothing else adds to it.
    - That search comes straight after the walk to the doormat, and someone who's leaving picks nothing up in time that isn't scored.
    - Only tested: when people give up, and which missing thing gets the blame.
 7. **Furniture.**
@@ -61,7 +61,7 @@ These follow the thirteen rules in NOTES.md. A step is 15 seconds of game time, 
    - Only tested: the other reasons to refuse furniture, and when the allowance is paid.
 8. **Trouble spots.**
    - All of the score is on exactly one line, under its week and the thing that was blamed, and it stays there.
-   - The line goes by where that thing was as the step began. With spares, it's the one nearest the doormat, or the oldest on a tie.
+   - The line goes by where that thing was as the tick began. With spares, it's the one nearest the doormat, or the oldest on a tie.
    - The view's total is the score for that week, for all weeks, or for one thing over all weeks. Its lines add up to that before they're rounded down to minutes, so on the screen they may fall a few minutes short.
    - Only tested: which cell and reason are kept when a thing is put down, and that "Not moved yet" means that nobody has picked it up. So are each line's share of the total, one thing's total for one week, the order of the spots and each spot's worst.
 9. **Looking and stopping.** Using the trouble spots, canceling with Esc, pausing and the weekly stop leave the game as it was. The clock doesn't move while the help is showing, or you're being asked whether to quit. Only tested: that asking and closing the help change nothing else, and that counting the trouble spots doesn't alter what the family does.
@@ -71,10 +71,10 @@ These follow the thirteen rules in NOTES.md. A step is 15 seconds of game time, 
     - You can sell any empty hook, tray or shelf, and nothing else, and never while you're lifting something.
     - It pays $2, $4 or $6, once, and only that piece leaves the house. A refusal leaves the game as it was.
     - Every thing stays where it was, everyone keeps their memories, and nobody's errand or search ends. A searcher still knows which other surfaces they've been through, and for how long.
-12. **Seeing storage.** What people see of it is under 3. That a search only counts storage as searched if they've seen what's on it by the end of that step is only tested.
+12. **Seeing storage.** What people see of it is under 3. That a search only counts storage as searched if they've seen what's on it by the end of that tick is only tested.
 13. **The door.**
-    - Two people are never answering it as a step ends.
-    - If anyone is free, a ring goes to one such person, and one who's already answering comes first. Free means not in bed or out, on the way to either, or starting to leave in that step.
+    - Two people are never answering it as a tick ends.
+    - If anyone is free, a ring goes to one such person, and one who's already answering comes first. Free means not in bed or out, on the way to either, or starting to leave in that tick.
     - Only tested: that it otherwise goes to the nearest, and that they set off even as their dinner or cooking starts.
 
 ## What's only tested

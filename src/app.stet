@@ -6,13 +6,13 @@ import ./game { Game, Refusal, Sale, Ware }
 import ./plan { Cell, Direction }
 import ./trouble { Period, Scope }
 
-// Every `period`, the game runs this many ticks.
-pub table Speed | period: Duration | ticks: Int {
-  stroll        | 160ms            | 1
-  walk          | 40ms             | 1
-  hours         | 40ms             | 5
-  days          | 40ms             | 24
-  weeks         | 40ms             | 96
+// Every `interval`, the game runs this many ticks.
+pub table Speed | interval: Duration | ticks: Int {
+  stroll        | 160ms              | 1
+  walk          | 40ms               | 1
+  hours         | 40ms               | 5
+  days          | 40ms               | 24
+  weeks         | 40ms               | 96
 }
 
 // A panel that's laid over the game, until a key closes it.
@@ -47,7 +47,8 @@ pub fn App.is_running(self) -> Bool {
   @pace is :running and @card is none and @message != :quit_question and not @game.is_over()
 }
 
-pub fn App.run_period(edit self) {
+// Runs the ticks of one of the timer's intervals.
+pub fn App.run_clock(edit self) {
   // The clock never passes the end of a week, and it's no longer running if it has got there.
   spec week_end = (calendar.week(old @game.world.tick) + 1) * calendar.ticks_per_week
   claim @game.world.tick <= week_end
@@ -161,7 +162,7 @@ pub fn App.toggle_trouble(edit self) {
 
 // `change` is 1 for later and -1 for earlier. All weeks come after the latest, and there's nothing
 // past either end.
-pub fn App.change_period(edit self, change: Int) {
+pub fn App.change_viewed_week(edit self, change: Int) {
   claim identical(@game, old @game)
 
   periods = List.filled_by(@game.latest_week() + 1, week => Period.week(week)) + [Period.all_weeks]

@@ -1,4 +1,4 @@
-// Game time. It's counted in ticks, each as long as one step, and skips the night.
+// Game time. It's counted in ticks, each long enough to walk one cell, and skips the night.
 
 pub const seconds_per_tick = 15
 pub const ticks_per_minute = 60 / seconds_per_tick

@@ -7,7 +7,7 @@ import ./furniture { SurfaceId, SurfaceKind }
 import ./house { House, Place, ThingId }
 import ./memory { Sighting }
 import ./plan { Cell, Spot }
-import ./routine { Errand, Step }
+import ./routine { Errand, Stage }
 import ./score { Blame, Need, Whereabouts }
 import ./walking { Walks }
 import ./world { World }
@@ -40,7 +40,7 @@ type Notes {
   door_ticks: Int? = none,   // how long they've searched since they got to the doormat
   held: List<ThingId> = [],  // in the order that they were picked up
   search: SearchNotes = SearchNotes {},
-  needed_at: Cell? = none,  // where they stood when this step first had them free a hand
+  needed_at: Cell? = none,  // where they stood when this stage first had them free a hand
 }
 
 type SearchNotes {
@@ -135,8 +135,8 @@ pub fn Referee.judge_door(edit self, was: World, now: World, has_rung: Bool) {
   expect ranks.get(who) == ranks.values().min()
 
   // However far they'd got with an earlier caller, this one's time at the door is still to come.
-  expect now.person(who).steps is [.., :stay(_)]
-  expect now.person(who).steps.size > 1 or now.person(who).step_ticks == 0
+  expect now.person(who).stages is [.., :stay(_)]
+  expect now.person(who).stages.size > 1 or now.person(who).stage_ticks == 0
   if was.person(who).errand is :answer { @tally.rings.add(:while_answering) }
   if routine.appointment(who, was.tick) is not none { @tally.rings.add(:as_an_errand_starts) }
 }
@@ -172,8 +172,8 @@ pub fn Referee.judge_player(edit self, was: World, now: World) {
       }
 
       expect after.memory.sightings == expected
-      expect after.errand == before.errand and after.steps == before.steps
-      expect after.step_ticks == before.step_ticks
+      expect after.errand == before.errand and after.stages == before.stages
+      expect after.stage_ticks == before.stage_ticks
     } else {
       expect after == before
     }
@@ -188,12 +188,12 @@ fn places(world: World) -> List<(Item, Who?, Cell)> {
   })
 }
 
-type Plan = clear_off(Cell) | other(Step)
+type Plan = clear_off(Cell) | other(Stage)
 
 fn plans(world: World, who: Who) -> List<Plan> {
-  world.person(who).steps.map(step => match step {
+  world.person(who).stages.map(stage => match stage {
     :clear_off(id) => Plan.clear_off(position(world.house, :surface(id)))
-    else => Plan.other(step)
+    else => Plan.other(stage)
   })
 }
 
@@ -209,7 +209,7 @@ fn Referee.judge_removal(edit self, was: World, now: World) {
   for who in Who.all {
     (before, after) = (was.person(who), now.person(who))
     expect after.memory == before.memory and plans(now, who) == plans(was, who)
-    expect after.errand == before.errand and after.step_ticks == before.step_ticks
+    expect after.errand == before.errand and after.stage_ticks == before.stage_ticks
     if before.hunt is not none { @tally.removed += 1 }
 
     edit search = @notes[Int(who)].search
@@ -220,7 +220,7 @@ fn Referee.judge_removal(edit self, was: World, now: World) {
   }
 }
 
-fn Turn.step(self) -> read Step { @was.person(@who).steps[0] }
+fn Turn.stage(self) -> read Stage { @was.person(@who).stages[0] }
 
 fn Turn.from(self) -> Cell { @was.house.body(@who).cell }
 
@@ -296,7 +296,7 @@ fn judge_memories(turn: Turn, edit tally: Tally) {
     (was, now) = (turn.was.person(who).memory.sightings, turn.now.person(who).memory.sightings)
     if moved is none and now == was { continue }
 
-    is_rummaging = who == turn.who and turn.step() is :fetch(_) | :gather | :clear_off(_)
+    is_rummaging = who == turn.who and turn.stage() is :fetch(_) | :gather | :clear_off(_)
     for id, thing in house.things {
       truth = true_sighting(house, thing.place, turn.was.tick)
       if id == moved {
@@ -338,7 +338,7 @@ pub fn judge_storage(was: World, now: World) {
 
       is_marked = after.hunt is some(hunt) and hunt.search.swept.has(on)
       was_marked =
-        after.step_ticks > 1 and before.hunt is some(earlier) and earlier.search.swept.has(on)
+        after.stage_ticks > 1 and before.hunt is some(earlier) and earlier.search.swept.has(on)
       if is_in_room_with(was.house, who, thing.place) or (is_marked and not was_marked) {
         expect after.memory.sightings.get(id) is some(seen)
           and (seen.tick == was.tick or seen == true_sighting(was.house, thing.place, seen.tick))
@@ -374,7 +374,7 @@ fn judge_score(turn: Turn, edit notes: Notes, log: Log, edit tally: Tally) {
     expect charged == 0
     if is_leaving {
       expect turn.taken() is none and turn.now.person(turn.who).hunt is none
-      if turn.step() is :go(:doormat) and turn.to() == Spot.doormat.cell() { notes.door_ticks = 0 }
+      if turn.stage() is :go(:doormat) and turn.to() == Spot.doormat.cell() { notes.door_ticks = 0 }
     }
   }
 }
@@ -416,7 +416,7 @@ fn Turn.approaches(self, goal: Cell, edit walks: Walks) -> Bool {
   walks.distance(@to(), goal) < walks.distance(@from(), goal)
 }
 
-// The things that this turn's step calls on them to get rid of, of which any one will do. `held`
+// The things that this turn's stage calls on them to get rid of, of which any one will do. `held`
 // starts with what they've held longer, which goes first unless it's their only glasses for reading
 // or their only mug for tea.
 fn Turn.unwanted(self, held: [ThingId]) -> List<ThingId> {
@@ -425,7 +425,7 @@ fn Turn.unwanted(self, held: [ThingId]) -> List<ThingId> {
     (@was.person(@who).errand, item.noun) is (:read, "glasses") | (:tea, "mug")
   })
 
-  match @step() {
+  match @stage() {
     :free_hands(1) if is_needed == [true, false] => [held[1]]
     :free_hands(count) if held.size + count > 2 => [held[0]]
     :fetch(wanted) if held.size == 2 and not items.any(item => wanted.has(item)) => [held[0]]
@@ -441,13 +441,13 @@ fn judge_hands(turn: Turn, edit notes: Notes, edit log: Log, edit walks: Walks, 
   (person, place) = (turn.was.person(turn.who), Place.hand(turn.who))
   notes.held.retain(id => turn.was.house.things[id].place == place)
   expect notes.held.size <= 2
-  if person.errand is :answer | :wash | :cook | :eat and turn.step() is :stay(_) {
+  if person.errand is :answer | :wash | :cook | :eat and turn.stage() is :stay(_) {
     expect notes.held.is_empty()
   }
 
   dropped = notes.held.first_where(id => turn.now.house.things[id].place != place)
   unwanted = turn.unwanted(notes.held)
-  if person.step_ticks == 0 { notes.needed_at = none }
+  if person.stage_ticks == 0 { notes.needed_at = none }
   if not unwanted.is_empty() {
     cell = notes.needed_at else turn.from()
     notes.needed_at = cell
@@ -458,7 +458,7 @@ fn judge_hands(turn: Turn, edit notes: Notes, edit log: Log, edit walks: Walks, 
       tally.hands_freed += 1
     }
   } else if dropped is some(id) {
-    expect turn.step() is :put_away and person.errand is :tidy | :read | :call | :bins
+    expect turn.stage() is :put_away and person.errand is :tidy | :read | :call | :bins
     expect turn.delivers(id, Spot.doormat.cell(), true, edit walks)
     tally.put_away += 1
   }
@@ -473,12 +473,12 @@ fn judge_hands(turn: Turn, edit notes: Notes, edit log: Log, edit walks: Walks, 
 // The items that they're searching for in this turn.
 fn Turn.sought(self) -> List<Item> {
   held = @was.house.things.filter(thing => thing.place == :hand(@who))
-  match @step() {
+  match @stage() {
     :gather => @lacking()
     :fetch(items)
       if held.size < 2
         and not held.any(thing => items.has(thing.item))
-        and @was.person(@who).step_ticks < 80 => copy items
+        and @was.person(@who).stage_ticks < 80 => copy items
     else => []
   }
 }
@@ -488,7 +488,7 @@ fn Turn.sought(self) -> List<Item> {
 // somewhere. While there's a lead, they walk toward one or search it.
 fn judge_search(turn: Turn, edit notes: Notes, edit walks: Walks, edit tally: Tally) {
   (person, house, sought) = (turn.was.person(turn.who), turn.was.house, turn.sought())
-  if person.step_ticks == 0 { notes.search = SearchNotes {} }
+  if person.stage_ticks == 0 { notes.search = SearchNotes {} }
   if sought.is_empty() {
     // With nothing to look for, or after 20 minutes at home, they don't go on looking.
     expect turn.now.person(turn.who).hunt is none
@@ -521,7 +521,7 @@ fn judge_search(turn: Turn, edit notes: Notes, edit walks: Walks, edit tally: Ta
     }
 
     // Nobody gives up with a lead left, unless their hour is up.
-    expect turn.now.person(turn.who).step_ticks > 0 or person.step_ticks == 239
+    expect turn.now.person(turn.who).stage_ticks > 0 or person.stage_ticks == 239
     if search.still_ticks > 0 { search.check_within_reach(turn, leads) }
   }
 
@@ -561,7 +561,7 @@ fn SearchNotes.judge_sweep(self, turn: Turn, edit walks: Walks, edit tally: Tall
   }
 
   target = turn.target() else {
-    expect ranks.is_empty() or turn.was.person(turn.who).step_ticks == 239
+    expect ranks.is_empty() or turn.was.person(turn.who).stage_ticks == 239
     return
   }
 
@@ -672,7 +672,7 @@ fn Turn.story(self) -> Text? {
   name: Text = if owner == @who { "{owner.possessive} {item.noun}" } else { item.title() }
   if @now.house.things[id].place is :surface(to) {
     place = surfaces[to].title()
-    if @step() is not :put_away {
+    if @stage() is not :put_away {
       return "leaves {name} on the {place} {person.errand.purpose}"
     }
 
@@ -682,7 +682,7 @@ fn Turn.story(self) -> Text? {
 
   if person.errand is :tidy { return "picks up {name} to tidy up" }
   if person.errand is :leave and @was.house.things[id].place is :surface(from) {
-    (place, ticks) = (surfaces[from].title(), person.step_ticks + 1)
+    (place, ticks) = (surfaces[from].title(), person.stage_ticks + 1)
     if ticks < 4 { return "takes {name} straight from the {place}" }
     return "finds {name} on the {place} after {calendar.duration_text(ticks)}"
   }

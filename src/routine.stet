@@ -1,4 +1,4 @@
-// What people do all day: their timetables, their pastimes, and the steps of each errand.
+// What people do all day: their timetables, their pastimes, and the stages of each errand.
 import random { Rng }
 import ./calendar { Weekday }
 import ./family { Item, Who }
@@ -23,7 +23,8 @@ pub table Errand | doing: Str       | purpose: Str {
   answer         | "at the door"    | "to answer the door"
 }
 
-pub type Step =
+// One part of an errand, which may take many ticks.
+pub type Stage =
   | go(Spot)
   | stay(Int)             // for this many ticks
   | free_hands(Int)       // put things down until this many hands are empty
@@ -36,11 +37,11 @@ pub type Step =
   | sleep                 // until the next appointment
 
 // Only storage is ever removed, and nobody sets out to clear that off.
-pub fn Step.renumbered(self, removed: SurfaceId) -> Step {
+pub fn Stage.renumbered(self, removed: SurfaceId) -> Stage {
   if self is :clear_off(id) { :clear_off(furniture.renumber(id, removed)) } else { self }
 }
 
-fn minutes(count: Int) -> Step { :stay(count * calendar.ticks_per_minute) }
+fn minutes(count: Int) -> Stage { :stay(count * calendar.ticks_per_minute) }
 
 const any_glasses: List<Item> = [:bens_glasses, :dots_glasses]
 const any_phone: List<Item> = [:adas_phone, :cals_phone]
@@ -49,8 +50,8 @@ const seats: List<Spot> = [:sofa_left, :sofa_right, :armchair, :north_chair, :ea
 
 // Only someone who's leaving makes the search that's scored, and they make no other. Nobody puts a
 // thing away when all that they need is a free hand, or empties both hands to read or make tea.
-pub spec fn belongs_in(step: Step, errand: Errand) -> Bool {
-  match step {
+pub spec fn belongs_in(stage: Stage, errand: Errand) -> Bool {
+  match stage {
     :travel_light | :gather | :stay_out => errand is :leave
     :fetch(_) | :clear_off(_) => errand is not :leave
     :free_hands(count) => errand is not :leave and (count == 1 or errand is not :read | :tea)
@@ -61,8 +62,8 @@ pub spec fn belongs_in(step: Step, errand: Errand) -> Bool {
 
 // People sometimes put a thing away when they've finished with it. Otherwise they carry it around
 // until they need the hand.
-pub fn steps(errand: Errand, who: Who, furniture: Furniture, edit rng: Rng) -> List<Step> {
-  claim every step in result { belongs_in(step, errand) }
+pub fn stages(errand: Errand, who: Who, furniture: Furniture, edit rng: Rng) -> List<Stage> {
+  claim every stage in result { belongs_in(stage, errand) }
 
   // Everyone who leaves makes the scored search first, and it starts on the doormat.
   claim result.size > 0 and result[0] is not :gather
@@ -72,7 +73,7 @@ pub fn steps(errand: Errand, who: Who, furniture: Furniture, edit rng: Rng) -> L
 
   seat = if rng.chance(0.75) { who.favorite_seat } else { seats[rng.below(seats.size)] }
   a_while = minutes(rng.between(12, 35))
-  afterward: List<Step> = if rng.chance(0.6) { [:put_away] } else { [] }
+  afterward: List<Stage> = if rng.chance(0.6) { [:put_away] } else { [] }
   match errand {
     :sleep => [:go(who.pillow), :free_hands(2), :go(who.pillow), :sleep]
     :wash => [:go(:bath), :free_hands(2), :go(:bath), minutes(6)]

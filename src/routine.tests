@@ -15,7 +15,7 @@ test "every day, everyone gets up, eats dinner once and goes to bed" {
 
 test "someone who goes to sleep has emptied both hands first" {
   var rng = random.new(1)
-  expect steps(:sleep, each(Who.all), Furniture.new(), edit rng)
+  expect stages(:sleep, each(Who.all), Furniture.new(), edit rng)
     is [.., :free_hands(2), :go(_), :sleep]
 }
 

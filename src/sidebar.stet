@@ -74,7 +74,7 @@ fn draw_person(edit frame: Frame, row: Int, world: World, who: Who) {
     frame.put(
       4,
       row,
-      " SEARCHING {calendar.duration_text(person.step_ticks)} ",
+      " SEARCHING {calendar.duration_text(person.stage_ticks)} ",
       look.style(look.night, look.alarm, bold: true),
     )
     return
@@ -83,7 +83,7 @@ fn draw_person(edit frame: Frame, row: Int, world: World, who: Who) {
   doing: Text = match world.house.body(who).presence {
     :asleep => "asleep"
     :out => "out"
-    :awake => if person.steps.first() is some(:fetch(items)) {
+    :awake => if person.stages.first() is some(:fetch(items)) {
       "fetching {items[0].noun}"
     } else {
       person.errand.doing

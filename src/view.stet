@@ -39,7 +39,7 @@ pub fn show(edit app: App) {
       }
 
       if ui.is_pressed(:char('q')) { quit_or_ask(edit app) }
-      if app.is_running() and ui.every("clock", app.speed.period) { app.run_period() }
+      if app.is_running() and ui.every("clock", app.speed.interval) { app.run_clock() }
     }
   })
 }
@@ -96,8 +96,8 @@ fn handle_keys(edit app: App) {
   }
 
   if ui.is_pressed(:char('w')) { app.toggle_trouble() }
-  if ui.is_pressed(:char('[')) { app.change_period(-1) }
-  if ui.is_pressed(:char(']')) { app.change_period(1) }
+  if ui.is_pressed(:char('[')) { app.change_viewed_week(-1) }
+  if ui.is_pressed(:char(']')) { app.change_viewed_week(1) }
   if ui.is_pressed(:tab) { app.go_to_next_spot() }
   if ui.is_pressed(:escape) { app.cancel() }
   if ui.is_pressed(:char('?')) { app.card = :help }

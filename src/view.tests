@@ -74,7 +74,7 @@ pub fn Player.wait(edit self, time: Duration) {
 
 // Runs the clock until it stops, without drawing each frame on the way.
 pub fn Player.run_week(edit self) {
-  while @app.is_running() { @app.run_period() }
+  while @app.is_running() { @app.run_clock() }
   @press("")
 }
 
@@ -92,10 +92,10 @@ pub fn Player.skip_to(edit self, tick: Int) {
   @press("")
 }
 
-// Runs this many steps, and returns what they add to the diary.
-pub fn Player.diary_of(edit self, steps: Int) -> List<Text> {
+// Runs this many ticks, and returns what they add to the diary.
+pub fn Player.diary_of(edit self, ticks: Int) -> List<Text> {
   var lines = List<Text>()
-  for _ in 0..steps {
+  for _ in 0..ticks {
     tick = @app.game.world.tick
     @app.game.advance()
     for entry in @app.game.world.diary.entries {

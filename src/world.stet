@@ -12,20 +12,20 @@ import ./furniture { Furniture, Surface, SurfaceId }
 import ./house { House, Place, Thing, ThingId }
 import ./memory { Attention, Memory, Sighting }
 import ./plan { Cell }
-import ./routine { Errand, Step }
+import ./routine { Errand, Stage }
 import ./score { Blame, Need, Score, Whereabouts }
 import ./search { Search }
 
 pub type Person {
   pub readonly memory: Memory,
   pub readonly errand: Errand = :sleep,
-  pub readonly steps: List<Step> = [:sleep],  // what's left of the errand
-  pub readonly step_ticks: Int = 0,           // how long the first of those has taken so far
+  pub readonly stages: List<Stage> = [:sleep],  // what's left of the errand
+  pub readonly stage_ticks: Int = 0,            // how long the first of those has taken so far
   pub readonly hunt: Hunt? = none,
   newest: ThingId? = none,  // what they picked up last
-  need: Need? = none,       // set while the first step has them putting things down
+  need: Need? = none,       // set while the first stage has them putting things down
 }
-  claim every step in @steps { routine.belongs_in(step, @errand) }
+  claim every stage in @stages { routine.belongs_in(stage, @errand) }
 
 pub type World {
   pub readonly house: House,
@@ -36,11 +36,11 @@ pub type World {
   left_for: Map<ThingId, Need> = Map(),  // the last time that each thing was left to free a hand
   rng: Rng,
 }
-  // No search outlasts the step that it's for. In a whole tick, another may have begun. Removing a
-  // surface renumbers steps, and has its own claim that it ends none.
+  // No search outlasts the stage that it's for. In a whole tick, another may have begun. Removing a
+  // surface renumbers stages, and has its own claim that it ends none.
   claim every method except [advance, remove_surface] {
     every someone: Who {
-      @person(someone).steps == (old self).person(someone).steps or @person(someone).hunt is none
+      @person(someone).stages == (old self).person(someone).stages or @person(someone).hunt is none
     }
   }
 
@@ -115,7 +115,7 @@ fn World.choose_errand(edit self, who: Who, appointment: Errand?) {
   claim nobody_moves_or_learns(old self, self)
 
   if appointment is some(errand) { @begin(who, errand) }
-  if @person(who).steps.is_empty() { @begin(who, routine.pastime(who, edit @rng)) }
+  if @person(who).stages.is_empty() { @begin(who, routine.pastime(who, edit @rng)) }
 }
 
 // Drops whatever this person was doing.
@@ -123,16 +123,16 @@ fn World.begin(edit self, who: Who, errand: Errand) {
   // The next search inherits nothing from one that's interrupted.
   claim @person(who).hunt is none
 
-  steps = routine.steps(errand, who, @house.furniture, edit @rng)
+  stages = routine.stages(errand, who, @house.furniture, edit @rng)
   edit person = @people[Int(who)]
-  (person.errand, person.steps, person.step_ticks, person.hunt) = (errand, steps, 0, none)
+  (person.errand, person.stages, person.stage_ticks, person.hunt) = (errand, stages, 0, none)
   person.need = none
   @house.set_presence(who, :awake)
 }
 
 type Progress = busy | done | abandoned
 
-// Spends one tick on the first step of this person's errand.
+// Spends one tick on the first stage of this person's errand.
 fn World.act(edit self, who: Who, blame: Blame?) {
   // The score goes up by one if this is a search before leaving, and otherwise stays as it was.
   claim @score.total == old @score.total + if is_held_up(old self, who) { 1 } else { 0 }
@@ -145,19 +145,19 @@ fn World.act(edit self, who: Who, blame: Blame?) {
   }
 
   // They only move what they can, and nobody learns where a thing is but by seeing it.
-  spec is_searching = (old self).person(who).steps[0] is :fetch(_) | :gather | :clear_off(_)
+  spec is_searching = (old self).person(who).stages[0] is :fetch(_) | :gather | :clear_off(_)
   claim is_fair_turn(old self, self, who, may_rummage: is_searching)
 
   // Unless they're putting it away, whatever they put down goes on the nearest surface with room.
-  claim (old self).person(who).steps[0] is :put_away or is_left_nearest(old @house, @house, who)
+  claim (old self).person(who).stages[0] is :put_away or is_left_nearest(old @house, @house, who)
 
   // Until they put it away, they never let go of the only glasses or mug that their errand needs.
-  claim (old self).person(who).steps[0] is :put_away or stays_equipped(old self, @house, who)
+  claim (old self).person(who).stages[0] is :put_away or stays_equipped(old self, @house, who)
 
-  // Nobody else's steps change, nor whether they lack something, and nobody takes up another
+  // Nobody else's stages change, nor whether they lack something, and nobody takes up another
   // errand.
   claim every other: Who {
-    other == who or @person(other).steps == (old self).person(other).steps
+    other == who or @person(other).stages == (old self).person(other).stages
   }
 
   claim every other: Who {
@@ -167,13 +167,13 @@ fn World.act(edit self, who: Who, blame: Blame?) {
 
   claim every anyone: Who { @person(anyone).errand == (old self).person(anyone).errand }
 
-  step = @person(who).steps[0]
-  progress: Progress = match step {
+  stage = @person(who).stages[0]
+  progress: Progress = match stage {
     :go(spot) => {
       @house.step_toward(who, spot.cell())
       done_if(@house.body(who).cell == spot.cell())
     }
-    :stay(ticks) => done_if(@person(who).step_ticks >= ticks)
+    :stay(ticks) => done_if(@person(who).stage_ticks >= ticks)
     :free_hands(count) => @free_hands(who, count)
     :fetch(items) => @fetch(who, items)
     :clear_off(surface) => @clear_off(who, surface)
@@ -195,13 +195,13 @@ fn World.act(edit self, who: Who, blame: Blame?) {
 
   edit person = @people[Int(who)]
   match progress {
-    :busy => person.step_ticks += 1
-    :done => _ = person.steps.remove(0)
-    :abandoned => person.steps.clear()
+    :busy => person.stage_ticks += 1
+    :done => _ = person.stages.remove(0)
+    :abandoned => person.stages.clear()
   }
 
   if progress is not :busy {
-    (person.step_ticks, person.hunt, person.need) = (0, none, none)
+    (person.stage_ticks, person.hunt, person.need) = (0, none, none)
   }
 }
 

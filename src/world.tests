@@ -11,18 +11,18 @@ const evening_ticks = 90 * calendar.ticks_per_minute
 fn World.clear_the_evening_for(edit self, who: Who) {
   @tick = (@tick / calendar.ticks_per_day + 1) * calendar.ticks_per_day + evening
   for other in Who.all.filter(other => other != who) {
-    @people[Int(other)].steps = [:stay(Int.max_value())]
+    @people[Int(other)].stages = [:stay(Int.max_value())]
   }
 }
 
-// Runs a clear evening until this person has finished their steps or gone out, or for at most
+// Runs a clear evening until this person has finished their stages or gone out, or for at most
 // `ticks`. Returns the cells that they pass through.
 fn World.play_out(edit self, who: Who, ticks: Int = evening_ticks) -> List<Cell> {
   @clear_the_evening_for(who)
 
   var path = List<Cell>()
   while path.size < ticks
-      and not @person(who).steps.is_empty()
+      and not @person(who).stages.is_empty()
       and @house.body(who).presence is :awake {
     @advance()
     path.push(@house.body(who).cell)
@@ -32,14 +32,14 @@ fn World.play_out(edit self, who: Who, ticks: Int = evening_ticks) -> List<Cell>
   path
 }
 
-// Wakes one person, and starts them on these steps as part of the errand that they're on.
-fn World.assign(edit self, who: Who, steps: List<Step>) {
+// Wakes one person, and starts them on these stages as part of the errand that they're on.
+fn World.assign(edit self, who: Who, stages: List<Stage>) {
   @begin(who, @person(who).errand)
-  @people[Int(who)].steps = steps
+  @people[Int(who)].stages = stages
 }
 
-fn World.perform(edit self, who: Who, steps: List<Step>) -> List<Cell> {
-  @assign(who, steps)
+fn World.perform(edit self, who: Who, stages: List<Stage>) -> List<Cell> {
+  @assign(who, stages)
   @play_out(who)
 }
 

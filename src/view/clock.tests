@@ -29,7 +29,7 @@ test "the game waits while the terminal is too small" {
   expect player.app.game.world.tick > 0 and player.screen.contains("kitchen")
 }
 
-test "the game stops when a week ends, part way through a period, and only Space goes on" {
+test "the game stops when a week ends, part way through an interval, and only Space goes on" {
   var player = Player.new()
   player.press("-")
   player.wait(160ms)
@@ -58,7 +58,7 @@ test "the game stops when a week ends, part way through a period, and only Space
   expect player.trouble().is_empty() and player.app.game.world.tick == calendar.ticks_per_week + 96
 }
 
-test "at every speed, the clock stops on the week's last step" {
+test "at every speed, the clock stops on the week's last tick" {
   var player = Player.new()
   player.skip_to(calendar.ticks_per_week - 7)
   player.app.speed = each(Speed.all)
@@ -99,7 +99,7 @@ test "what's lifted or followed stays so at a stop, and Space only closes the vi
   expect player.app.is_running() and not player.trouble().is_empty()
 }
 
-test "looking and stopping leave the game as it would be with the same purchases at the same steps" {
+test "looking and stopping leave the game as it would be with the same purchases at the same ticks" {
   var player = Player.new(), plain = game.Game.new(1)
   player.press("+++")
   for cell in [plan.Cell { x: 13, y: 17 }, plan.Cell { x: 17, y: 10 }] {

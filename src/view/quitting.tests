@@ -68,7 +68,7 @@ test "only y answers the question, and any other key leaves all as it was before
   }
 }
 
-test "q quits at once before the first step, and once the game is over" {
+test "q quits at once before the first tick, and once the game is over" {
   set_time_limit(120s)
   var player = Player.paused()
   player.press("t")

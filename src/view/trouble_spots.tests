@@ -10,7 +10,7 @@ const no_time: List<Text> = [
   "Other spots 0m", "In a hand 0m", "In plain sight 0m", "Not moved yet 0m", "Total 0m",
 ]
 
-test "before the first step, w shows week 1 with no time on any line, in place of the sidebar" {
+test "before the first tick, w shows week 1 with no time on any line, in place of the sidebar" {
   var player = Player.new()
   expect player.screen.contains("w trouble spots")
   player.press("w\t")

@@ -11,7 +11,7 @@ fn World.blame(self, who: Who) -> Blame? {
 
   // Two missing things take turns to get the blame.
   missing = @missing(who)
-  item = missing[@person(who).step_ticks % missing.size]
+  item = missing[@person(who).stage_ticks % missing.size]
   Blame { week: calendar.week(@tick), item, whereabouts: @whereabouts(item) }
 }
 

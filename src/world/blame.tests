@@ -105,7 +105,7 @@ test "a search counts for the spot where the hand was needed, even after the tab
   expect world.cost_of(item) == [(left_at(:armchair, :answer), world.score.spent_on(item))]
 }
 
-test "each step counts by where the thing was as it began, whoever moves it in that step" {
+test "each tick counts by where the thing was as it began, whoever moves it in that tick" {
   var world = World.new(1)
   tray = Cell { x: 13, y: 17 }
   grab(edit world.house, :dot, :dots_glasses)
@@ -118,7 +118,7 @@ test "each step counts by where the thing was as it began, whoever moves it in t
   walk(edit world.house, :dot, Cell { x: 13, y: 1 })
   world.clear_the_evening_for(:dot)
 
-  // Ada has her turn before Dot's. She picks the purse up in the 12th step, and leaves it in the
+  // Ada has her turn before Dot's. She picks the purse up in the 12th tick, and leaves it in the
   // 20th.
   world.begin(:dot, :leave)
   world.assign(:dot, [:gather, :stay(100)])

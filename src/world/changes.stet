@@ -57,6 +57,6 @@ pub fn World.remove_surface(edit self, id: SurfaceId) -> Bool {
 fn Person.forget_surface(edit self, removed: SurfaceId) {
   claim carries_on(old self, self, removed)
 
-  @steps = @steps.map(step => step.renumbered(removed))
+  @stages = @stages.map(stage => stage.renumbered(removed))
   if edit @hunt is some(hunt) { hunt.forget_surface(removed) }
 }

@@ -55,7 +55,7 @@ fn World.answer_door(edit self) -> Who? {
   })
 
   // Someone who's still on the way carries on, and someone who has got there starts over.
-  is_on_the_way = @person(who).errand is :answer and @person(who).steps.has(:go(:doormat))
+  is_on_the_way = @person(who).errand is :answer and @person(who).stages.has(:go(:doormat))
   if not is_on_the_way { @begin(who, :answer) }
   @note(who, :doorbell)
   who

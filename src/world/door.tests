@@ -13,7 +13,7 @@ test "the doorbell makes the nearest person leave what they hold, right where th
   expect world.answer_door() == :dot
   expect world.person(:dot).errand is :answer and world.person(:cal).errand is :rest
 
-  _ = world.perform(:dot, copy world.person(:dot).steps)
+  _ = world.perform(:dot, copy world.person(:dot).stages)
   expect world.cell_of(:dots_glasses) == kitchen_table and world.house.count_at(:hand(:dot)) == 0
   expect world.house.body(:dot).cell == plan.Spot.doormat.cell()
 }
@@ -33,7 +33,7 @@ test "a second ring at the door is for whoever is already answering" {
   expect player.doings().has("Cal on the phone")
 }
 
-test "a ring at the door passes over someone who starts to leave in that step" {
+test "a ring at the door passes over someone who starts to leave in that tick" {
   var player = Player.new(seed: 2429)
   player.skip_to(360)
   expect player.diary_of(1).filter(line => line.contains("doorbell"))
@@ -41,7 +41,7 @@ test "a ring at the door passes over someone who starts to leave in that step" {
   expect player.doings().has("Dot at the door") and player.doings().has("Ben leaving")
 }
 
-test "whoever hears a ring at the door sets off, and misses a dinner that starts in that step" {
+test "whoever hears a ring at the door sets off, and misses a dinner that starts in that tick" {
   var player = Player.new(seed: 615)
   player.skip_to(2940)
   expect player.diary_of(1).filter(line => line.starts_with("19:00 Ada")) == [

@@ -7,7 +7,7 @@ fn World.start_holding(edit self, who: Who, older: Item, newer: Item, errand: Er
   _ = @perform(who, [:fetch([older]), :fetch([newer])])
   expect @is_holding(who, older) and @is_holding(who, newer)
   @begin(who, errand)
-  while @person(who).steps[0] is not :stay(_) { _ = @play_out(who, ticks: 1) }
+  while @person(who).stages[0] is not :stay(_) { _ = @play_out(who, ticks: 1) }
 }
 
 test "needing a hand leaves the older thing on the nearest surface" {
@@ -70,7 +70,7 @@ test "a mug that was held longer is left to fetch glasses, and glasses are left 
     each((Item.mug, Errand.read, Item.bens_glasses), (Item.bens_glasses, Errand.tea, Item.mug))
   _ = world.perform(:ben, [:fetch([older]), :fetch([:bens_keys]), :go(:armchair)])
   world.begin(:ben, errand)
-  while world.person(:ben).steps[0] is :fetch(_) { _ = world.play_out(:ben, ticks: 1) }
+  while world.person(:ben).stages[0] is :fetch(_) { _ = world.play_out(:ben, ticks: 1) }
   expect not world.is_holding(:ben, older) and world.is_holding(:ben, :bens_keys)
   expect world.is_holding(:ben, fetched)
 }

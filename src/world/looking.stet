@@ -62,7 +62,7 @@ fn World.fetch(edit self, who: Who, items: [Item]) -> Progress {
 
   if items.any(item => @is_holding(who, item)) { return :done }
   if @free_hands(who, 1) is :busy { return :busy }
-  if @person(who).step_ticks >= patience_at_home { return :abandoned }
+  if @person(who).stage_ticks >= patience_at_home { return :abandoned }
   @look_for(who, items)
 }
 
@@ -86,7 +86,7 @@ pub fn World.missing(self, who: Who) -> List<Item> {
 }
 
 pub fn World.is_searching_to_leave(self, who: Who) -> Bool {
-  @person(who).steps.first() == :gather and not @missing(who).is_empty()
+  @person(who).stages.first() == :gather and not @missing(who).is_empty()
 }
 
 // The search before leaving, which is the only one that's scored. Someone who runs out of patience,
@@ -104,7 +104,7 @@ fn World.gather(edit self, who: Who, blame: Blame?) -> Progress {
   claim is_fair_turn(old self, self, who, may_rummage: true)
 
   missing = @missing(who)
-  ticks = @person(who).step_ticks
+  ticks = @person(who).stage_ticks
   if missing.is_empty() { return :done }
 
   @score.charge(blame else panic("their search was under way as the tick began"))

@@ -66,7 +66,7 @@ test "a thing that's put down just as they finish searching there is still follo
   world.clear_the_evening_for(:ada)
   world.assign(:ada, [:fetch([:adas_keys, :bens_keys])])
   world.assign(:ben, [:stay(each(20..31)), :free_hands(2), :stay(100)])
-  while not world.person(:ada).steps.is_empty() { world.advance() }
+  while not world.person(:ada).stages.is_empty() { world.advance() }
   expect world.is_holding(:ada, :adas_keys)
 }
 

@@ -15,7 +15,7 @@ spec fn lacks_something(things: [Thing], who: Who) -> Bool {
 
 // They've got as far as the search before leaving, and there's something to search for.
 spec fn is_held_up(world: World, who: Who) -> Bool {
-  world.people[Int(who)].steps.first() == :gather and lacks_something(world.house.things, who)
+  world.people[Int(who)].stages.first() == :gather and lacks_something(world.house.things, who)
 }
 
 // The ticks that one person adds to the score in the next tick. An appointment cuts a search short.
@@ -257,7 +257,7 @@ spec fn follows_a_lead(before: World, after: House, who: Who, hunt: Hunt?, items
 // They have none of these items, but have a hand for one, and haven't run out of patience.
 spec fn is_ready_to_fetch(world: World, who: Who, items: [Item]) -> Bool {
   world.house.count_at(:hand(who)) < 2
-    and world.people[Int(who)].step_ticks < patience_at_home
+    and world.people[Int(who)].stage_ticks < patience_at_home
     and every thing in world.house.things { thing.place != :hand(who) or not items.has(thing.item) }
 }
 
@@ -337,15 +337,15 @@ spec fn goes_on_searching(before: Hunt, after: Hunt, removed: SurfaceId) -> Bool
 }
 
 // Apart from the numbers of surfaces, this person is just as they were. They have the same memories
-// and the same steps ahead, and any search goes on.
+// and the same stages ahead, and any search goes on.
 pub spec fn carries_on(before: Person, after: Person, removed: SurfaceId) -> Bool {
-  identical(after, Person { ..before, steps: after.steps, hunt: after.hunt })
-    and after.steps.size == before.steps.size
-    and every at, step in before.steps {
-      match step {
-        :clear_off(was) => after.steps[at] is :clear_off(now)
+  identical(after, Person { ..before, stages: after.stages, hunt: after.hunt })
+    and after.stages.size == before.stages.size
+    and every at, stage in before.stages {
+      match stage {
+        :clear_off(was) => after.stages[at] is :clear_off(now)
           and now == if was > removed { was - 1 } else { was }
-        else => after.steps[at] == step
+        else => after.stages[at] == stage
       }
     }
     and match (before.hunt, after.hunt) {
