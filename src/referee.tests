@@ -210,7 +210,7 @@ fn Referee.judge_removal(edit self, was: World, now: World) {
     (before, after) = (was.person(who), now.person(who))
     expect after.memory == before.memory and plans(now, who) == plans(was, who)
     expect after.errand == before.errand and after.stage_ticks == before.stage_ticks
-    if before.hunt is not none { @tally.removed += 1 }
+    if before.search is not none { @tally.removed += 1 }
 
     edit search = @notes[Int(who)].search
     search.searched = search.searched.filter_map(id => stands.find(stood[id]))
@@ -336,9 +336,9 @@ pub fn judge_storage(was: World, now: World) {
       :surface(on) = thing.place else continue
       if was.house.furniture.surfaces[on].kind is not :hook | :tray | :shelf { continue }
 
-      is_marked = after.hunt is some(hunt) and hunt.search.swept.has(on)
+      is_marked = after.search is some(search) and search.checklist.swept.has(on)
       was_marked =
-        after.stage_ticks > 1 and before.hunt is some(earlier) and earlier.search.swept.has(on)
+        after.stage_ticks > 1 and before.search is some(earlier) and earlier.checklist.swept.has(on)
       if is_in_room_with(was.house, who, thing.place) or (is_marked and not was_marked) {
         expect after.memory.sightings.get(id) is some(seen)
           and (seen.tick == was.tick or seen == true_sighting(was.house, thing.place, seen.tick))
@@ -373,7 +373,7 @@ fn judge_score(turn: Turn, edit notes: Notes, log: Log, edit tally: Tally) {
   } else {
     expect charged == 0
     if is_leaving {
-      expect turn.taken() is none and turn.now.person(turn.who).hunt is none
+      expect turn.taken() is none and turn.now.person(turn.who).search is none
       if turn.stage() is :go(:doormat) and turn.to() == Spot.doormat.cell() { notes.door_ticks = 0 }
     }
   }
@@ -491,7 +491,7 @@ fn judge_search(turn: Turn, edit notes: Notes, edit walks: Walks, edit tally: Ta
   if person.stage_ticks == 0 { notes.search = SearchNotes {} }
   if sought.is_empty() {
     // With nothing to look for, or after 20 minutes at home, they don't go on looking.
-    expect turn.now.person(turn.who).hunt is none
+    expect turn.now.person(turn.who).search is none
     return
   }
 
@@ -540,7 +540,7 @@ fn judge_search(turn: Turn, edit notes: Notes, edit walks: Walks, edit tally: Ta
 }
 
 // The surface that they've set about searching. The referee checks that it's the right one.
-fn Turn.target(self) -> SurfaceId? { @now.person(@who).hunt?.surface }
+fn Turn.target(self) -> SurfaceId? { @now.person(@who).search?.surface }
 
 fn SearchNotes.glance_at_storage(edit self, turn: Turn) {
   for id in 0..turn.was.house.furniture.surfaces.size {

@@ -1,11 +1,12 @@
 // The family going about its day, one tick at a time.
 part world/blame, world/changes, world/door, world/hands
-part world/looking, world/rules, world/telling, world/tidying
+part world/rules, world/searching, world/telling, world/tidying
 part proofs/tick
 
 import arrays
 import random { Rng }
 import ./calendar
+import ./checklist { Checklist }
 import ./diary { Diary, Event }
 import ./family { Item, Who }
 import ./furniture { Furniture, Surface, SurfaceId }
@@ -14,14 +15,13 @@ import ./memory { Attention, Memory, Sighting }
 import ./plan { Cell }
 import ./routine { Errand, Stage }
 import ./score { Blame, Need, Score, Whereabouts }
-import ./search { Search }
 
 pub type Person {
   pub readonly memory: Memory,
   pub readonly errand: Errand = :sleep,
   pub readonly stages: List<Stage> = [:sleep],  // what's left of the errand
   pub readonly stage_ticks: Int = 0,            // how long the first of those has taken so far
-  pub readonly hunt: Hunt? = none,
+  pub readonly search: Search? = none,
   newest: ThingId? = none,  // what they picked up last
   need: Need? = none,       // set while the first stage has them putting things down
 }
@@ -40,7 +40,8 @@ pub type World {
   // surface renumbers stages, and has its own claim that it ends none.
   claim every method except [advance, remove_surface] {
     every someone: Who {
-      @person(someone).stages == (old self).person(someone).stages or @person(someone).hunt is none
+      @person(someone).stages == (old self).person(someone).stages
+        or @person(someone).search is none
     }
   }
 
@@ -121,11 +122,11 @@ fn World.choose_errand(edit self, who: Who, appointment: Errand?) {
 // Drops whatever this person was doing.
 fn World.begin(edit self, who: Who, errand: Errand) {
   // The next search inherits nothing from one that's interrupted.
-  claim @person(who).hunt is none
+  claim @person(who).search is none
 
   stages = routine.stages(errand, who, @house.furniture, edit @rng)
   edit person = @people[Int(who)]
-  (person.errand, person.stages, person.stage_ticks, person.hunt) = (errand, stages, 0, none)
+  (person.errand, person.stages, person.stage_ticks, person.search) = (errand, stages, 0, none)
   person.need = none
   @house.set_presence(who, :awake)
 }
@@ -201,7 +202,7 @@ fn World.act(edit self, who: Who, blame: Blame?) {
   }
 
   if progress is not :busy {
-    (person.stage_ticks, person.hunt, person.need) = (0, none, none)
+    (person.stage_ticks, person.search, person.need) = (0, none, none)
   }
 }
 

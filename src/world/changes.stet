@@ -37,7 +37,7 @@ fn Person.follow_move(edit self, from: Cell, to: Cell) {
   claim follows_a_move(old self, self, from, to)
 
   @memory.follow_move(from, to)
-  if edit @hunt is some(hunt) { hunt.search.follow_move(from, to) }
+  if edit @search is some(search) { search.checklist.follow_move(from, to) }
 }
 
 // Returns false if there's anything on it.
@@ -58,5 +58,5 @@ fn Person.forget_surface(edit self, removed: SurfaceId) {
   claim carries_on(old self, self, removed)
 
   @stages = @stages.map(stage => stage.renumbered(removed))
-  if edit @hunt is some(hunt) { hunt.forget_surface(removed) }
+  if edit @search is some(search) { search.forget_surface(removed) }
 }

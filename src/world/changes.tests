@@ -173,7 +173,7 @@ test "a table is gone through again if it's set down where they remember somethi
 
   // It's 12 steps there, and he's a tick short of finishing the table and its mug.
   world.search_until(:ben, 10 + 14 + 12 + 12)
-  expect world.person(:ben).hunt?.surface == table and world.person(:ben).hunt?.rummaged == 12
+  expect world.person(:ben).search?.surface == table and world.person(:ben).search?.rummaged == 12
 }
 
 test "the time spent on a table still counts after it's moved, whether or not they saw where to" {
@@ -238,10 +238,10 @@ test "the time spent on a table that was moved still counts after a shelf is rem
 
 test "the time spent on a shelf that's removed is no head start on the surface that takes its id" {
   unfinished = Map<SurfaceId, Int>.of_pairs([(4, 5), (8, 1), (13, 6)])
-  var hunt = Hunt { search: Search.new(), surface: 8, rummaged: 1, unfinished }
-  hunt.forget_surface(8)
-  expect hunt.surface is none and hunt.rummaged == 0
-  expect hunt.unfinished.keys() == [4, 12] and hunt.unfinished.values() == [5, 6]
+  var search = Search { checklist: Checklist.new(), surface: 8, rummaged: 1, unfinished }
+  search.forget_surface(8)
+  expect search.surface is none and search.rummaged == 0
+  expect search.unfinished.keys() == [4, 12] and search.unfinished.values() == [5, 6]
 }
 
 test "someone who remembers a thing on a shelf that's gone looks first where it stood" {

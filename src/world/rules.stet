@@ -220,11 +220,11 @@ spec fn is_setting_aside(before: House, after: House, who: Who, id: ThingId) -> 
 // They remember where this thing was, and in this search they haven't yet looked for it there. One
 // that they found in use only counts if they last saw it lying somewhere. With no search under way,
 // any memory of it will do.
-spec fn lead_for(world: World, who: Who, hunt: Hunt?, id: ThingId) -> Cell? {
+spec fn lead_for(world: World, who: Who, search: Search?, id: ThingId) -> Cell? {
   seen = try last_seen(world, who, id)
-  is_spent = hunt is some(earlier)
+  is_spent = search is some(earlier)
     and ((seen.is_held and earlier.in_use.has(id))
-      or earlier.search.tried.has(search.Lead { thing: id, seen }))
+      or earlier.checklist.tried.has(checklist.Lead { thing: id, seen }))
   if is_spent { none } else { seen.cell }
 }
 
@@ -239,14 +239,20 @@ spec fn makes_for(before: House, after: House, who: Who, cell: Cell) -> Bool {
 
 // While they have a lead for one of these items, they follow such a lead, unless they can already
 // see one of the items at arm's length.
-spec fn follows_a_lead(before: World, after: House, who: Who, hunt: Hunt?, items: [Item]) -> Bool {
+spec fn follows_a_lead(
+  before: World,
+  after: House,
+  who: Who,
+  search: Search?,
+  items: [Item],
+) -> Bool {
   things = before.house.things
   every id in 0..things.size {
-    not items.has(things[id].item) or lead_for(before, who, hunt, id) is none
+    not items.has(things[id].item) or lead_for(before, who, search, id) is none
   }
     or any id in 0..things.size {
       items.has(things[id].item)
-        and ((lead_for(before, who, hunt, id) is some(cell)
+        and ((lead_for(before, who, search, id) is some(cell)
             and makes_for(before.house, after, who, cell))
           or (memory.is_on_show(before.house, things[id].place)
             and memory.is_present_for(before.house, who, id)
@@ -262,18 +268,19 @@ spec fn is_ready_to_fetch(world: World, who: Who, items: [Item]) -> Bool {
 }
 
 // Each lead that's been written off was tried earlier in this same search, or is within reach.
-spec fn is_tried_in_person(before: Hunt?, after: Hunt?, here: Cell) -> Bool {
-  after is not some(hunt) or every lead in hunt.search.tried {
-    here.can_reach(lead.seen.cell) or (before is some(earlier) and earlier.search.tried.has(lead))
+spec fn is_tried_in_person(before: Search?, after: Search?, here: Cell) -> Bool {
+  after is not some(search) or every lead in search.checklist.tried {
+    here.can_reach(lead.seen.cell)
+      or (before is some(earlier) and earlier.checklist.tried.has(lead))
   }
 }
 
 // A surface whose hidden things they've just seen has been searched, whatever they found on it.
-spec fn counts_as_searched(before: World, after: World, who: Who, hunt: Hunt) -> Bool {
+spec fn counts_as_searched(before: World, after: World, who: Who, search: Search) -> Bool {
   every id, thing in before.house.things {
     memory.is_on_show(before.house, thing.place)
       or last_seen(after, who, id) == last_seen(before, who, id)
-      or (thing.place is :surface(surface) and hunt.search.swept.has(surface))
+      or (thing.place is :surface(surface) and search.checklist.swept.has(surface))
   }
 }
 
@@ -287,7 +294,7 @@ spec fn is_carried_along(before: Sighting, after: Sighting, from: Cell, to: Cell
 // This person's memories have gone along with a surface, and so have those that they've ruled out.
 // Nothing else about them has changed. What's really on the surface doesn't come into it.
 spec fn follows_a_move(before: Person, after: Person, from: Cell, to: Cell) -> Bool {
-  identical(after, Person { ..before, memory: after.memory, hunt: after.hunt })
+  identical(after, Person { ..before, memory: after.memory, search: after.search })
     and every id: ThingId {
       match (before.memory.sightings.get(id), after.memory.sightings.get(id)) {
         (some(was), some(now)) => is_carried_along(was, now, from, to)
@@ -295,13 +302,13 @@ spec fn follows_a_move(before: Person, after: Person, from: Cell, to: Cell) -> B
         else => false
       }
     }
-    and match (before.hunt, after.hunt) {
-      (some(was), some(now)) => identical(now, Hunt { ..was, search: now.search })
-        and now.search.swept == was.search.swept
-        and now.search.tried.size == was.search.tried.size
-        and every at, lead in was.search.tried {
-          now.search.tried[at].thing == lead.thing
-            and is_carried_along(lead.seen, now.search.tried[at].seen, from, to)
+    and match (before.search, after.search) {
+      (some(was), some(now)) => identical(now, Search { ..was, checklist: now.checklist })
+        and now.checklist.swept == was.checklist.swept
+        and now.checklist.tried.size == was.checklist.tried.size
+        and every at, lead in was.checklist.tried {
+          now.checklist.tried[at].thing == lead.thing
+            and is_carried_along(lead.seen, now.checklist.tried[at].seen, from, to)
         }
       (none, none) => true
       else => false
@@ -320,8 +327,8 @@ pub spec fn is_told_fairly(before: World, after: World, who: Who, from: Cell, to
 }
 
 // A search knows what it did about each surface that's left, under that surface's new number.
-spec fn goes_on_searching(before: Hunt, after: Hunt, removed: SurfaceId) -> Bool {
-  after.search.tried == before.search.tried
+spec fn goes_on_searching(before: Search, after: Search, removed: SurfaceId) -> Bool {
+  after.checklist.tried == before.checklist.tried
     and after.in_use == before.in_use
     and after.stop == before.stop
     and after.rummaged == (if before.surface == removed { 0 } else { before.rummaged })
@@ -329,7 +336,7 @@ spec fn goes_on_searching(before: Hunt, after: Hunt, removed: SurfaceId) -> Bool
       every was: SurfaceId {
         if was == now + Int(now >= removed) {
           (after.surface == now) == (before.surface == was)
-            and after.search.swept.has(now) == before.search.swept.has(was)
+            and after.checklist.swept.has(now) == before.checklist.swept.has(was)
             and after.unfinished.get(now) == before.unfinished.get(was)
         }
       }
@@ -339,7 +346,7 @@ spec fn goes_on_searching(before: Hunt, after: Hunt, removed: SurfaceId) -> Bool
 // Apart from the numbers of surfaces, this person is just as they were. They have the same memories
 // and the same stages ahead, and any search goes on.
 pub spec fn carries_on(before: Person, after: Person, removed: SurfaceId) -> Bool {
-  identical(after, Person { ..before, stages: after.stages, hunt: after.hunt })
+  identical(after, Person { ..before, stages: after.stages, search: after.search })
     and after.stages.size == before.stages.size
     and every at, stage in before.stages {
       match stage {
@@ -348,7 +355,7 @@ pub spec fn carries_on(before: Person, after: Person, removed: SurfaceId) -> Boo
         else => after.stages[at] == stage
       }
     }
-    and match (before.hunt, after.hunt) {
+    and match (before.search, after.search) {
       (some(was), some(now)) => goes_on_searching(was, now, removed)
       (none, none) => true
       else => false
@@ -357,9 +364,9 @@ pub spec fn carries_on(before: Person, after: Person, removed: SurfaceId) -> Boo
 
 // In the search that's under way, they've looked in vain where they remember this thing.
 pub spec fn is_ruled_out(person: Person, id: ThingId) -> Bool {
-  person.hunt is some(hunt)
+  person.search is some(search)
     and person.memory.sightings.get(id) is some(seen)
-    and hunt.search.tried.has(search.Lead { thing: id, seen })
+    and search.checklist.tried.has(checklist.Lead { thing: id, seen })
 }
 
 spec fn walk_from_doormat(house: House, id: ThingId) -> Int? {

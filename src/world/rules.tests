@@ -82,8 +82,9 @@ fn World.meddle(edit self, edit rng: Rng) {
 
 // Moves a surface that this person is searching or has searched, often within their own room.
 fn World.pester(edit self, who: Who, edit rng: Rng) {
-  hunt = @person(who).hunt else return
-  id = (if hunt.rummaged > 0 { hunt.surface } else { rng.choice(hunt.search.swept) }) else return
+  search = @person(who).search else return
+  id = (if search.rummaged > 0 { search.surface } else { rng.choice(search.checklist.swept) })
+    else return
   (room, is_near) = (@house.body(who).cell.room(), rng.chance(0.6))
   cell = rng.choice(plan.cells.filter(cell => not is_near or cell.room() == room)) else return
   @move_surface(id, cell) catch _ {}
@@ -93,7 +94,7 @@ fn World.pester(edit self, who: Who, edit rng: Rng) {
 // making for, or the oldest, which changes the most ids.
 fn World.remove_storage(edit self, who: Who, edit rng: Rng) {
   storage = @storage()
-  target = storage.first_where(id => @person(who).hunt?.surface == id)
+  target = storage.first_where(id => @person(who).search?.surface == id)
   id = (target else if rng.chance(0.5) { storage.first() } else { rng.choice(storage) }) else return
   is_empty = @house.things.all(thing => thing.place != :surface(id))
   expect @remove_surface(id) == is_empty
@@ -173,7 +174,7 @@ test "the referee agrees when storage is set down beside people as they wake or 
       if not is_waking and not (is_in_doorway and now.rng.chance(0.3)) { continue }
 
       now.change((edit world, edit rng) => world.furnish_around(who, edit rng))
-      if now.world.person(who).hunt is not none { searchers += 1 }
+      if now.world.person(who).search is not none { searchers += 1 }
     }
   })
 

@@ -1,5 +1,5 @@
-// Decides where to look next. This module is given a memory and the furniture, and never the
-// House, so a search can't be steered by where things really are.
+// Where a searcher has looked, and so where to look next. This module is given a memory and the
+// furniture, and never the House, so a search can't be steered by where things really are.
 import ./furniture { Furniture, Surface, SurfaceId }
 import ./house { ThingId }
 import ./memory { Memory, Sighting }
@@ -11,24 +11,24 @@ pub data Lead { thing: ThingId, seen: Sighting }
 
 // `tried` has the leads that were followed up in vain. `swept` has the surfaces already searched,
 // wherever they've been moved to since.
-pub type Search { pub readonly tried: List<Lead>, pub readonly swept: List<SurfaceId> }
+pub type Checklist { pub readonly tried: List<Lead>, pub readonly swept: List<SurfaceId> }
 
-pub fn Search.new() -> Search {
+pub fn Checklist.new() -> Checklist {
   claim result.tried.is_empty() and result.swept.is_empty()
 
-  Search { tried: [], swept: [] }
+  Checklist { tried: [], swept: [] }
 }
 
 // They remember this thing at `cell`, and haven't looked for it there since.
-spec fn is_lead(search: Search, memory: Memory, id: ThingId, cell: Cell) -> Bool {
+spec fn is_lead(checklist: Checklist, memory: Memory, id: ThingId, cell: Cell) -> Bool {
   memory.sightings.get(id) is some(seen)
     and seen.cell == cell
-    and not search.tried.has(Lead { thing: id, seen })
+    and not checklist.tried.has(Lead { thing: id, seen })
 }
 
 // Returns the nearest place where a wanted thing was last seen, or after all of those, the nearest
 // storage and then the nearest other surface. Returns none when there's nowhere left.
-pub fn Search.next_stop(
+pub fn Checklist.next_stop(
   self,
   wanted: [ThingId],
   memory: Memory,
@@ -68,7 +68,7 @@ pub fn Search.next_stop(
 
 // Writes off their memories of a cell that they've searched. If a thing is seen there later, that's
 // a new lead.
-pub fn Search.rule_out(edit self, cell: Cell, memory: Memory) {
+pub fn Checklist.rule_out(edit self, cell: Cell, memory: Memory) {
   // Searching one place never writes off a memory of another.
   claim every lead in @tried { lead.seen.cell == cell or (old @tried).has(lead) }
 
@@ -79,13 +79,13 @@ pub fn Search.rule_out(edit self, cell: Cell, memory: Memory) {
 
 // The memories that they've ruled out go along with a surface that they watch being moved, or else
 // those would look like new leads.
-pub fn Search.follow_move(edit self, from: Cell, to: Cell) {
+pub fn Checklist.follow_move(edit self, from: Cell, to: Cell) {
   @tried = @tried.map(lead => Lead { ..lead, seen: lead.seen.after_move(from, to) })
 }
 
-pub fn Search.forget_surface(edit self, removed: SurfaceId) {
+pub fn Checklist.forget_surface(edit self, removed: SurfaceId) {
   @swept = @swept.filter(id => id != removed).map(id => furniture.renumber(id, removed))
 }
 
 // Leaves a surface out of the sweep, because they've been through it or checked it at a glance.
-pub fn Search.skip(edit self, surface: SurfaceId) { @swept.push_unique(surface) }
+pub fn Checklist.skip(edit self, surface: SurfaceId) { @swept.push_unique(surface) }

@@ -1,9 +1,9 @@
-// How people look for things: the legwork of the searches that search.stet plans.
+// How people look for things: the legwork of going where a Checklist says.
 part of world
 
 // A search that's under way.
-pub data Hunt {
-  search: Search,
+pub data Search {
+  checklist: Checklist,
   stop: Cell? = none,          // where they're making for, or searching
   surface: SurfaceId? = none,  // the one that stood there
   rummaged: Int = 0,           // the ticks spent on that surface
@@ -14,7 +14,7 @@ pub data Hunt {
 }
 
 // Someone who turns away from a surface has to start it again, unless it was moved from under them.
-fn Hunt.make_for(edit self, stop: Cell, furniture: Furniture) {
+fn Search.make_for(edit self, stop: Cell, furniture: Furniture) {
   if @surface is some(id) and furniture.surfaces[id].cell != @stop { @unfinished[id] = @rummaged }
   surface = furniture.at(stop)
   if surface != @surface {
@@ -25,12 +25,12 @@ fn Hunt.make_for(edit self, stop: Cell, furniture: Furniture) {
 }
 
 // The time spent on a surface goes with it, and all that's known of the others is kept.
-fn Hunt.forget_surface(edit self, removed: SurfaceId) {
+fn Search.forget_surface(edit self, removed: SurfaceId) {
   claim goes_on_searching(old self, self, removed)
 
   if @surface == removed { (@surface, @rummaged) = (none, 0) }
   @surface = @surface.map(id => furniture.renumber(id, removed))
-  @search.forget_surface(removed)
+  @checklist.forget_surface(removed)
 
   var unfinished = Map<SurfaceId, Int>()
   for id, ticks in @unfinished {
@@ -55,7 +55,7 @@ const patience_at_door = 60 * calendar.ticks_per_minute
 fn World.fetch(edit self, who: Who, items: [Item]) -> Progress {
   claim is_left_nearest(old @house, @house, who)
   claim if is_ready_to_fetch(old self, who, items) {
-    follows_a_lead(old self, @house, who, (old self).person(who).hunt, items)
+    follows_a_lead(old self, @house, who, (old self).person(who).search, items)
   }
 
   claim is_fair_turn(old self, self, who, may_rummage: true)
@@ -100,7 +100,13 @@ fn World.gather(edit self, who: Who, blame: Blame?) -> Progress {
 
   claim only_charges(old @score, @score, blame)
   claim drops_nothing(old @house, @house)
-  claim follows_a_lead(old self, @house, who, (old self).person(who).hunt, (old self).missing(who))
+  claim follows_a_lead(
+    old self,
+    @house,
+    who,
+    (old self).person(who).search,
+    (old self).missing(who),
+  )
   claim is_fair_turn(old self, self, who, may_rummage: true)
 
   missing = @missing(who)
@@ -118,39 +124,39 @@ fn World.gather(edit self, who: Who, blame: Blame?) -> Progress {
 // there's nowhere left to look.
 fn World.look_for(edit self, who: Who, items: [Item]) -> Progress {
   // They go first to where they last saw what they want, and only write that off by going there.
-  spec so_far = (old self).person(who).hunt
+  spec so_far = (old self).person(who).search
   claim follows_a_lead(old self, @house, who, so_far, items)
-  claim is_tried_in_person(so_far, @person(who).hunt, (old @house).body(who).cell)
+  claim is_tried_in_person(so_far, @person(who).search, (old @house).body(who).cell)
 
-  var hunt = @people[Int(who)].hunt.take() else Hunt { search: Search.new() }
-  progress = @hunt_on(who, items, edit hunt)
-  @people[Int(who)].hunt = hunt
+  var search = @people[Int(who)].search.take() else Search { checklist: Checklist.new() }
+  progress = @search_on(who, items, edit search)
+  @people[Int(who)].search = search
   progress
 }
 
-fn World.hunt_on(edit self, who: Who, items: [Item], edit hunt: Hunt) -> Progress {
+fn World.search_on(edit self, who: Who, items: [Item], edit search: Search) -> Progress {
   claim drops_nothing(old @house, @house)
-  claim follows_a_lead(old self, @house, who, old hunt, items)
-  claim is_tried_in_person(old hunt, hunt, (old @house).body(who).cell)
-  claim counts_as_searched(old self, self, who, hunt)
+  claim follows_a_lead(old self, @house, who, old search, items)
+  claim is_tried_in_person(old search, search, (old @house).body(who).cell)
+  claim counts_as_searched(old self, self, who, search)
   claim is_fair_turn(old self, self, who, may_rummage: true)
 
-  wanted = @wanted(who, items, hunt)
-  if @reach_for(who, wanted, :glancing, edit hunt) { return :busy }
+  wanted = @wanted(who, items, search)
+  if @reach_for(who, wanted, :glancing, edit search) { return :busy }
 
   // Nobody goes on looking for the sake of a spare that they've never seen.
   if not wanted.any(id => @person(who).memory.sightings.has(id)) { return :abandoned }
 
   here = @house.body(who).cell
   for id, surface in @house.furniture.surfaces {
-    if surface.is_in_view_from(here) { hunt.search.skip(id) }
+    if surface.is_in_view_from(here) { search.checklist.skip(id) }
   }
 
-  next = hunt.search.next_stop(wanted, @person(who).memory, @house.furniture, here)
+  next = search.checklist.next_stop(wanted, @person(who).memory, @house.furniture, here)
   stop = next else return :abandoned
-  hunt.make_for(stop, @house.furniture)
+  search.make_for(stop, @house.furniture)
   if here.can_reach(stop) {
-    @rummage(who, items, stop, edit hunt)
+    @rummage(who, items, stop, edit search)
   } else {
     @house.step_toward(who, stop)
   }
@@ -159,17 +165,17 @@ fn World.hunt_on(edit self, who: Who, items: [Item], edit hunt: Hunt) -> Progres
 }
 
 // The things that would do. One that was in use is left out until they see it lying somewhere.
-fn World.wanted(self, who: Who, items: [Item], hunt: Hunt) -> List<ThingId> {
+fn World.wanted(self, who: Who, items: [Item], search: Search) -> List<ThingId> {
   sightings = @person(who).memory.sightings
   @house.things_like(items)
-    .filter(id => not (hunt.in_use.has(id) and sightings.get(id)?.is_held == true))
+    .filter(id => not (search.in_use.has(id) and sightings.get(id)?.is_held == true))
 }
 
 // Each thing on a surface makes it a tick slower to go through.
-fn World.rummage(edit self, who: Who, items: [Item], stop: Cell, edit hunt: Hunt) {
-  claim counts_as_searched(old self, self, who, hunt)
-  claim every lead in hunt.search.tried {
-    lead.seen.cell == stop or (old hunt).search.tried.has(lead)
+fn World.rummage(edit self, who: Who, items: [Item], stop: Cell, edit search: Search) {
+  claim counts_as_searched(old self, self, who, search)
+  claim every lead in search.checklist.tried {
+    lead.seen.cell == stop or (old search).checklist.tried.has(lead)
   }
 
   claim drops_nothing(old @house, @house)
@@ -177,20 +183,20 @@ fn World.rummage(edit self, who: Who, items: [Item], stop: Cell, edit hunt: Hunt
 
   if @house.furniture.at(stop) is some(surface) {
     effort = @house.furniture.surfaces[surface].kind.rummage + @house.count_at(:surface(surface))
-    hunt.rummaged += 1
-    if hunt.rummaged < effort { return }
+    search.rummaged += 1
+    if search.rummaged < effort { return }
 
     @people[Int(who)].memory.look(@house, who, :rummaging(surface), @tick)
-    hunt.search.skip(surface)
-    hunt.unfinished.swap_remove(surface)
+    search.checklist.skip(surface)
+    search.unfinished.swap_remove(surface)
 
     // Stating this halfway keeps the proof quick.
     prove is_learned_fairly(old self, self, who, true)
-    if @reach_for(who, @wanted(who, items, hunt), :rummaging(surface), edit hunt) { return }
+    if @reach_for(who, @wanted(who, items, search), :rummaging(surface), edit search) { return }
   }
 
-  hunt.search.rule_out(stop, @person(who).memory)
-  hunt.rummaged = 0
+  search.checklist.rule_out(stop, @person(who).memory)
+  search.rummaged = 0
 }
 
 // Takes a wanted thing that's in sight and in reach, and returns false if there isn't one. Only its
@@ -200,7 +206,7 @@ fn World.reach_for(
   who: Who,
   wanted: [ThingId],
   attention: Attention,
-  edit hunt: Hunt,
+  edit search: Search,
 ) -> Bool {
   claim is_fair_turn(old self, self, who, may_rummage: false)
   claim drops_nothing(old @house, @house)
@@ -213,7 +219,7 @@ fn World.reach_for(
   id = found else return false
   thing = @house.things[id]
   if thing.place is :hand(_) and thing.item.owner != who {
-    hunt.in_use.push_unique(id)
+    search.in_use.push_unique(id)
   } else {
     @pick_up(who, id)
   }

@@ -5,11 +5,11 @@ const doormat = Cell { x: 9, y: 17 }
 
 // The stops of a search that never finds anything.
 fn stops(wanted: [ThingId], memory: Memory, furniture: Furniture) -> List<Cell> {
-  var search = Search.new(), visited = List<Cell>()
-  while search.next_stop(wanted, memory, furniture, doormat) is some(stop) {
+  var checklist = Checklist.new(), visited = List<Cell>()
+  while checklist.next_stop(wanted, memory, furniture, doormat) is some(stop) {
     visited.push(stop)
-    search.rule_out(stop, memory)
-    if furniture.at(stop) is some(surface) { search.skip(surface) }
+    checklist.rule_out(stop, memory)
+    if furniture.at(stop) is some(surface) { checklist.skip(surface) }
   }
 
   visited
@@ -36,12 +36,12 @@ test "a thing that was never seen is looked for in storage, and then on the near
 }
 
 test "seeing a thing in a place that was ruled out sends them back there" {
-  var house = House.new(), memory = Memory.new(house), search = Search.new()
+  var house = House.new(), memory = Memory.new(house), checklist = Checklist.new()
   wanted = [id_of(house, :bens_glasses)]
-  search.rule_out(living_room_table, memory)
-  expect search.next_stop(wanted, memory, house.furniture, doormat) == landing_shelf
+  checklist.rule_out(living_room_table, memory)
+  expect checklist.next_stop(wanted, memory, house.furniture, doormat) == landing_shelf
 
   walk(edit house, :ben, living_room_table)
   memory.look(house, :ben, :rummaging(testing.surface_id_at(house, living_room_table)), 9)
-  expect search.next_stop(wanted, memory, house.furniture, doormat) == living_room_table
+  expect checklist.next_stop(wanted, memory, house.furniture, doormat) == living_room_table
 }
