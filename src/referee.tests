@@ -12,6 +12,12 @@ import ./score { Blame, Need, Whereabouts }
 import ./walking { Walks }
 import ./world { World }
 
+// Lengths of time, in ticks. They're the referee's own, so that a slip in the game's would show.
+const a_minute = 4
+const twenty_minutes = 20 * a_minute  // how long anyone searches at home
+const an_hour = 60 * a_minute         // how long anyone searches before leaving
+const a_week = 7 * 16 * an_hour       // The night is skipped.
+
 // One person's action in one tick, and the world on either side of it.
 pub data Turn { who: Who, was: World, now: World }
 
@@ -43,11 +49,14 @@ type Notes {
   needed_at: Cell? = none,  // where they stood when this stage first had them free a hand
 }
 
+// Where someone last saw one thing.
+type Recollection { thing: ThingId, seen: Sighting }
+
 type SearchNotes {
   has_begun: Bool = false,
-  still_ticks: Int = 0,  // since their last step
-  checked: List<(ThingId, Sighting)> = [],
-  in_use: List<ThingId> = [],
+  still_ticks: Int = 0,              // since their last step
+  checked: List<Recollection> = [],  // those that they've had time to rule out
+  in_use: List<ThingId> = [],        // things that they've found in someone else's hand
   searched: List<SurfaceId> = [],
   target: SurfaceId? = none,
   effort: Int = 0,                      // the ticks spent on the target
@@ -168,7 +177,7 @@ pub fn Referee.judge_player(edit self, was: World, now: World) {
       }
 
       for edit lead in search.checked {
-        if lead.1.cell == from and not lead.1.is_held { lead.1.cell = to }
+        if lead.seen.cell == from and not lead.seen.is_held { lead.seen.cell = to }
       }
 
       expect after.memory.sightings == expected
@@ -312,7 +321,7 @@ fn judge_memories(turn: Turn, edit tally: Tally) {
   }
 }
 
-// Rule 3. As a tick begins and ends, everyone takes in what's in plain view, and nothing else.
+// Rules 3 and 12. As a tick begins and ends, everyone takes in just what's in plain view.
 pub fn judge_glance(was: World, now: World) {
   for who in Who.all {
     for id, thing in was.house.things {
@@ -355,10 +364,10 @@ fn judge_score(turn: Turn, edit notes: Notes, log: Log, edit tally: Tally) {
 
   charged = turn.now.score.total - turn.was.score.total
   if notes.door_ticks is some(ticks) {
-    expect charged == 1 and ticks < 240
+    expect charged == 1 and ticks < an_hour
 
     // It's charged to this week, and the things that they lack take turns to get the blame.
-    (was, now, week) = (turn.was.score, turn.now.score, turn.was.tick / (7 * 16 * 60 * 4))
+    (was, now, week) = (turn.was.score, turn.now.score, turn.was.tick / a_week)
     blamed = turn.lacking()[ticks % turn.lacking().size]
     expect now.in_week(week) == was.in_week(week) + 1
     expect now.spent_on(blamed) == was.spent_on(blamed) + 1
@@ -478,17 +487,30 @@ fn Turn.sought(self) -> List<Item> {
     :fetch(items)
       if held.size < 2
         and not held.any(thing => items.has(thing.item))
-        and @was.person(@who).stage_ticks < 80 => copy items
+        and @was.person(@who).stage_ticks < twenty_minutes => copy items
     else => []
   }
 }
 
-// Rule 4. A lead is where they last saw a thing that they want, if they haven't been through that
-// place since, in this search. One that they found in use is no lead until they see it lying
-// somewhere. While there's a lead, they walk toward one or search it.
+// Where they last saw each thing that's one of these items.
+fn Turn.recollections(self, items: [Item]) -> List<Recollection> {
+  @was.person(@who).memory.sightings
+    .map((thing, seen) => Recollection { thing, seen })
+    .filter(memory => items.has(@was.house.things[memory.thing].item))
+}
+
+// Whether they stand still in this turn, at arm's length from one of these remembered places.
+fn Turn.stays_beside_any(self, memories: [Recollection]) -> Bool {
+  @from() == @to() and memories.any(memory => @to().gap(memory.seen.cell) <= 1)
+}
+
+fn Turn.ends_the_hour(self) -> Bool { @was.person(@who).stage_ticks == an_hour - 1 }
+
+// Rule 4. A searcher takes what they want if it's at hand, or else finds that it's in use. Failing
+// that they follow a lead, and with no lead left they go through the other surfaces.
 fn judge_search(turn: Turn, edit notes: Notes, edit walks: Walks, edit tally: Tally) {
-  (person, house, sought) = (turn.was.person(turn.who), turn.was.house, turn.sought())
-  if person.stage_ticks == 0 { notes.search = SearchNotes {} }
+  (house, sought) = (turn.was.house, turn.sought())
+  if turn.was.person(turn.who).stage_ticks == 0 { notes.search = SearchNotes {} }
   if sought.is_empty() {
     // With nothing to look for, or after 20 minutes at home, they don't go on looking.
     expect turn.now.person(turn.who).search is none
@@ -497,46 +519,83 @@ fn judge_search(turn: Turn, edit notes: Notes, edit walks: Walks, edit tally: Ta
 
   edit search = notes.search
   search.still_ticks = if turn.from() == turn.to() { search.still_ticks + 1 } else { 0 }
-  var remembered = List<(ThingId, Sighting)>()
-  for id, seen in person.memory.sightings {
-    if sought.has(house.things[id].item) { remembered.push((id, seen)) }
-  }
 
-  passed_over = search.in_use.filter(id => remembered.any(lead => lead.0 == id and lead.1.is_held))
-  in_use =
+  // A thing that they found in use is passed over until they see it lying somewhere. Where they
+  // last saw any other is a lead, until they've checked it in this search.
+  remembered = turn.recollections(sought)
+  passed_over = remembered
+    .filter(memory => search.in_use.has(memory.thing) and memory.seen.is_held)
+    .map(memory => memory.thing)
+  still_wanted = remembered.filter(memory => not passed_over.has(memory.thing))
+  leads = still_wanted.filter(memory => not search.checked.has(memory))
+
+  found_in_use =
     house.things_like(sought).first_where(id => turn.finds_in_use(id) and not passed_over.has(id))
-  leads = remembered.filter(lead => not search.checked.has(lead) and not passed_over.has(lead.0))
-  if turn.turns_up_any(sought) { expect turn.taken() is not none or in_use is not none }
+  if turn.turns_up_any(sought) { expect turn.taken() is not none or found_in_use is not none }
   if turn.taken() is some(id) {
     expect sought.has(house.things[id].item)
-  } else if in_use is some(id) {
+  } else if found_in_use is some(id) {
     expect turn.from() == turn.to()
     search.in_use.push(id)
   } else if not leads.is_empty() {
-    if not search.has_begun { tally.searches += 1 }
-    if search.still_ticks == 0 {
-      expect leads.any(((_, seen)) => turn.approaches(seen.cell, edit walks))
-    } else {
-      expect remembered.any(((_, seen)) => turn.to().gap(seen.cell) <= 1)
-    }
-
-    // Nobody gives up with a lead left, unless their hour is up.
-    expect turn.now.person(turn.who).stage_ticks > 0 or person.stage_ticks == 239
-    if search.still_ticks > 0 { search.check_within_reach(turn, leads) }
-  }
-
-  is_glance = in_use is not none
-    or (turn.taken() is some(id) and is_in_plain_view(house, turn.who, house.things[id].place))
-  if not is_glance {
-    hopes = remembered.filter(lead => not passed_over.has(lead.0))
-    is_on_lead = not leads.is_empty()
-      or (turn.from() == turn.to() and hopes.any(((_, seen)) => turn.to().gap(seen.cell) <= 1))
-    search.glance_at_storage(turn)
-    if not hopes.is_empty() and not is_on_lead { search.judge_sweep(turn, edit walks, edit tally) }
-    search.judge_rummaging(turn, edit tally)
+    search.judge_lead(turn, leads, remembered, edit walks, edit tally)
   }
 
   search.has_begun = true
+
+  // A turn that goes on something in plain view isn't spent on any surface.
+  if found_in_use is not none { return }
+  if turn.taken() is some(id) and is_in_plain_view(house, turn.who, house.things[id].place) {
+    return
+  }
+
+  // The referee checks off a lead as early as it could be done, so they may still be busy with one.
+  is_following_a_lead = not leads.is_empty() or turn.stays_beside_any(still_wanted)
+  search.glance_at_storage(turn)
+  if not still_wanted.is_empty() and not is_following_a_lead {
+    search.judge_sweep(turn, edit walks, edit tally)
+  }
+
+  search.judge_rummaging(turn, edit tally)
+}
+
+// While there's a lead, they walk toward one, or stay to search a place that they remember.
+fn SearchNotes.judge_lead(
+  edit self,
+  turn: Turn,
+  leads: [Recollection],
+  remembered: [Recollection],
+  edit walks: Walks,
+  edit tally: Tally,
+) {
+  if not @has_begun { tally.searches += 1 }
+  if turn.from() == turn.to() {
+    expect turn.stays_beside_any(remembered)
+    @check_within_reach(turn, leads)
+  } else {
+    expect leads.any(lead => turn.approaches(lead.seen.cell, edit walks))
+  }
+
+  // Nobody gives up with a lead left, unless their hour is up.
+  expect turn.now.person(turn.who).stage_ticks > 0 or turn.ends_the_hour()
+}
+
+// A lead is spent once they've stood by it for as long as it takes to search, and the thing isn't
+// there.
+fn SearchNotes.check_within_reach(edit self, turn: Turn, leads: [Recollection]) {
+  house = turn.was.house
+  for lead in leads {
+    cell = lead.seen.cell
+    if turn.to().gap(cell) > 1 { continue }
+    if house.furniture.surfaces.find_where(surface => surface.cell == cell) is some(surface) {
+      load = house.things.count(thing => thing.place == :surface(surface))
+      effort = house.furniture.surfaces[surface].kind.rummage + load
+      spent = @still_ticks + (@credit.get(surface) else 0)
+      if spent < effort or house.things[lead.thing].place == :surface(surface) { continue }
+    }
+
+    @checked.push(lead)
+  }
 }
 
 // The surface that they've set about searching. The referee checks that it's the right one.
@@ -561,7 +620,7 @@ fn SearchNotes.judge_sweep(self, turn: Turn, edit walks: Walks, edit tally: Tall
   }
 
   target = turn.target() else {
-    expect ranks.is_empty() or turn.was.person(turn.who).stage_ticks == 239
+    expect ranks.is_empty() or turn.ends_the_hour()
     return
   }
 
@@ -607,24 +666,6 @@ fn SearchNotes.judge_rummaging(edit self, turn: Turn, edit tally: Tally) {
   @searched.push_unique(target)
   @credit.swap_remove(target)
   if turn.taken() is none { @effort = 0 }
-}
-
-// A lead is spent once they've stood by it for as long as it takes to search, and the thing isn't
-// there.
-fn SearchNotes.check_within_reach(edit self, turn: Turn, leads: [(ThingId, Sighting)]) {
-  house = turn.was.house
-  for (id, seen) in leads {
-    if turn.to().gap(seen.cell) > 1 { continue }
-    place = house.things[id].place
-    if house.furniture.surfaces.find_where(surface => surface.cell == seen.cell) is some(surface) {
-      load = house.things.count(thing => thing.place == :surface(surface))
-      effort = house.furniture.surfaces[surface].kind.rummage + load
-      spent = @still_ticks + (@credit.get(surface) else 0)
-      if spent < effort or place == :surface(surface) { continue }
-    }
-
-    @checked.push((id, seen))
-  }
 }
 
 // Whether they came across one of these items in this turn, lying at arm's length.
@@ -683,7 +724,7 @@ fn Turn.story(self) -> Text? {
   if person.errand is :tidy { return "picks up {name} to tidy up" }
   if person.errand is :leave and @was.house.things[id].place is :surface(from) {
     (place, ticks) = (surfaces[from].title(), person.stage_ticks + 1)
-    if ticks < 4 { return "takes {name} straight from the {place}" }
+    if ticks < a_minute { return "takes {name} straight from the {place}" }
     return "finds {name} on the {place} after {calendar.duration_text(ticks)}"
   }
 
