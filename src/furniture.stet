@@ -47,6 +47,10 @@ pub fn renumber(id: SurfaceId, removed: SurfaceId) -> SurfaceId {
   if id > removed { id - 1 } else { id }
 }
 
+// Undoes `renumber`: the id that a surface had, before `removed` went from the list. It doesn't
+// call `renumber`, so a claim that uses it checks that too.
+pub spec fn former_id(id: SurfaceId, removed: SurfaceId) -> Int { id + Int(id >= removed) }
+
 pub table Obstacle | message: Str {
   wall             | "That's a wall."
   doorway          | "That would be in the way of a door."

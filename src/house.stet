@@ -117,20 +117,13 @@ pub fn House.has_room(self, surface: SurfaceId, item: Item) -> Bool {
 
 // Where this person would leave a thing, if they needed the hand now.
 pub fn House.nearest_surface(self, who: Who, item: Item) -> SurfaceId {
-  // It has room, and no surface with room is a shorter walk away.
   claim is_nearest(self, who, item, result)
-  claim result < @furniture.surfaces.size and @has_room(result, item)
-  claim every other in 0..@furniture.surfaces.size {
-    if @has_room(other, item) {
-      @furniture.distance(@body(who).cell, @furniture.surfaces[result].cell)
-        <= @furniture.distance(@body(who).cell, @furniture.surfaces[other].cell)
-    }
-  }
 
   nearest = @furniture.nearest(@body(who).cell, surface => @has_room(surface, item))
   nearest else panic("a bed always has room")
 }
 
+// The chosen surface has room, and no surface with room is a shorter walk away.
 pub spec fn is_nearest(house: House, who: Who, item: Item, chosen: SurfaceId) -> Bool {
   (from, surfaces, walks) = (house.body(who).cell, house.furniture.surfaces, house.furniture.routes)
   chosen < surfaces.size and house.has_room(chosen, item) and every other in 0..surfaces.size {
@@ -257,11 +250,13 @@ pub fn House.remove_surface(edit self, id: SurfaceId) -> Bool {
   if @count_at(:surface(id)) > 0 { return false }
   @furniture.remove(id)
   @things = @things.map(thing => Thing { ..thing, place: thing.place.renumbered(id) })
+
+  // Each surface that's left holds as many things as it did, so none is over its capacity.
   prove every other in 0..@furniture.surfaces.size {
     @things.count(thing => thing.place == :surface(other))
-      == (old @things).count(thing => thing.place == :surface(other + Int(other >= id)))
+      == (old @things).count(thing => thing.place == :surface(furniture.former_id(other, id)))
   } by {
-    counts_agree(@things, old @things, :surface(other), :surface(other + Int(other >= id)))
+    counts_agree(@things, old @things, :surface(other), :surface(furniture.former_id(other, id)))
   }
 
   true

@@ -16,6 +16,9 @@ pub type Whereabouts =
 // What one tick of searching is put down to.
 pub data Blame { week: Size, item: Item, whereabouts: Whereabouts }
 
+// `by_blame` is the whole record. The other fields are running sums of its lines, of which there
+// come to be hundreds, since every frame shows the total and the time for each week and each thing.
+// The claims below keep them in agreement.
 pub type Score {
   pub readonly total: Int = 0,
   pub readonly by_blame: Map<Blame, Int> = Map(),

@@ -334,7 +334,7 @@ spec fn goes_on_searching(before: Search, after: Search, removed: SurfaceId) -> 
     and after.rummaged == (if before.surface == removed { 0 } else { before.rummaged })
     and every now: SurfaceId {
       every was: SurfaceId {
-        if was == now + Int(now >= removed) {
+        if was == furniture.former_id(now, removed) {
           (after.surface == now) == (before.surface == was)
             and after.checklist.swept.has(now) == before.checklist.swept.has(was)
             and after.unfinished.get(now) == before.unfinished.get(was)
@@ -344,14 +344,15 @@ spec fn goes_on_searching(before: Search, after: Search, removed: SurfaceId) -> 
 }
 
 // Apart from the numbers of surfaces, this person is just as they were. They have the same memories
-// and the same stages ahead, and any search goes on.
+// and the same stages ahead, and any search goes on. Nobody sets out to clear off the removed
+// surface, which is storage, but such a stage would keep its number.
 pub spec fn carries_on(before: Person, after: Person, removed: SurfaceId) -> Bool {
   identical(after, Person { ..before, stages: after.stages, search: after.search })
     and after.stages.size == before.stages.size
     and every at, stage in before.stages {
       match stage {
         :clear_off(was) => after.stages[at] is :clear_off(now)
-          and now == if was > removed { was - 1 } else { was }
+          and if was == removed { now == was } else { was == furniture.former_id(now, removed) }
         else => after.stages[at] == stage
       }
     }

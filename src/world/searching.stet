@@ -36,7 +36,7 @@ fn Search.forget_surface(edit self, removed: SurfaceId) {
   for id, ticks in @unfinished {
     invariant every now: SurfaceId {
       every was: SurfaceId {
-        if was == now + Int(now >= removed) {
+        if was == furniture.former_id(now, removed) {
           unfinished.get(now) == if _rest.has(was) { none } else { @unfinished.get(was) }
         }
       }
