@@ -255,22 +255,9 @@ pub fn House.remove_surface(edit self, id: SurfaceId) -> Bool {
   prove every other in 0..@furniture.surfaces.size {
     @things.count(thing => thing.place == :surface(other))
       == (old @things).count(thing => thing.place == :surface(furniture.former_id(other, id)))
-  } by {
-    counts_agree(@things, old @things, :surface(other), :surface(furniture.former_id(other, id)))
   }
 
   true
-}
-
-// Two places that have the same things have as many.
-proof fn counts_agree(these: [Thing], those: [Thing], here: Place, there: Place) {
-  require these.size == those.size
-  require every id in 0..these.size { (these[id].place == here) == (those[id].place == there) }
-  claim these.count(thing => thing.place == here) == those.count(thing => thing.place == there)
-
-  if these.size > 0 {
-    counts_agree(these[..these.size - 1], those[..those.size - 1], here, there)
-  }
 }
 
 // One surface has gone. Every thing is still in the same hand, or on the same one of the others.
