@@ -15,9 +15,8 @@
 13. **The door.** Two people never answer it at once. A ring is for whoever is already answering, or else for the nearest person who's free, and otherwise nobody hears it. Free means that they aren't leaving, out, in bed or on the way there as the tick begins, and don't start to leave in it. Whoever hears it sets off, and misses their dinner or cooking if that starts in the same tick. At a second ring, someone who's still on the way carries on, and someone on the doormat starts their time there again.
 
 ## Other rules that a player would notice
-### Time and money
+### Time and chance
 - A day runs from 06:45 to 22:45, and the night is skipped.
-- You start with $30, and get $20 at the start of each later week.
 - The house that's left alone has the same timetable and seed. Its chance events part from yours once you change something.
 
 ### Furniture
@@ -27,10 +26,10 @@
 ### Remembering
 - On the first morning, everyone knows where everything is. After that, coming across a thing counts as seeing it.
 - People know where the furniture is and whether it has room, but remember a thing by where it lay. So moving a table misleads those who didn't watch, and someone who remembers a thing on a piece that's been sold looks first where it stood.
-- A doorway belongs to one of its two rooms.
+- A doorway belongs to one of its two rooms, and "nearest" always means by the shortest walk.
 
 ### Searching
-- Each person needs their own two things to go out, and leaves anything else at home.
+- Someone who goes out leaves all but their own two things at home.
 - The scored search starts on the doormat, and ends when both things are in hand. The walk back isn't counted, and nor is a search for something to use at home. Two missing things share the blame evenly.
 - At home, people use whichever glasses, phone or keys they last saw nearest.
 - After the places where they last saw a thing, people check hooks, trays and shelves, and then the other surfaces, nearest first. They go through each once, even if it's moved meanwhile, unless they remember or see something that they want there. So they do go through a table again if it's set down on the cell where they remember something else.
@@ -44,10 +43,10 @@
 - The diary says that a tidier "picks up" a thing, and only that they tidy it "away" once it's on a hook, tray or shelf. What they put down first, to free their hands, is "left", even on a shelf.
 
 ### Trouble spots
-- A scored tick is counted by where the thing that it's blamed on was before anyone's turn. The first that fits applies: "In a hand", "In plain sight" (on a hook, tray or shelf), "Not moved yet" (nobody has ever picked it up), or a trouble spot. With spares, it goes by the one that's the shortest walk from the doormat, or the oldest on a tie.
+- A scored tick is counted by where the thing that it's blamed on was before anyone's turn. The first that fits applies: "In a hand", "In plain sight" (on a hook, tray or shelf), "Not moved yet" (nobody has ever picked it up), or a trouble spot.
 - A spot is the cell where whoever last put the thing down came to need the hand, before walking to any surface. It keeps their reason, in the diary's words. Leaving things behind to go out counts as needing a hand, and two things put down for one need share a spot. Someone who's interrupted on the way to a surface has a new need. A spot stays on its cell, whatever furniture is moved, bought or sold.
 - The view opens on the latest week in which the clock has run, or on "All weeks" once the game is over. It stays on its week as the clock runs.
-- It lists the five worst spots that have any time. On a tie, the one higher on the map comes first, and then the one further left.
+- A spot with no time isn't listed. On a tie, the one higher on the map comes first, and then the one further left.
 - A listed spot's number covers whatever is on its cell. A `?` on that cell moves to the number's right.
 - With the view open and the cursor on any spot that has time, listed or not, the status line names the thing and reason that together cost most. Ties go to the lower number key, and then to the reason that's first in the alphabet.
 

@@ -1,5 +1,5 @@
 // Speeds, pauses and the stop at the end of each week.
-import ../app { Speed }
+import ../app { App, Speed }
 import ../calendar
 import ../family { Who }
 import ../game
@@ -119,4 +119,18 @@ test "looking and stopping leave the game as it would be with the same purchases
   expect played.score == plain.world.score and played.house.things == plain.world.house.things
   expect Who.all.all(who => played.person(who) == plain.world.person(who))
   expect played.tick == plain.world.tick and player.app.game.money == plain.money
+}
+
+test "the first game in README.md goes as it's shown there" {
+  var player = Player.of(App.new(1))
+  player.press(" +++")
+  player.run_week()
+  expect player.status() == "Week 1: 6h57m lost, against 6h57m left alone. Space goes on."
+  expect player.after("\t").0 == "40m lost from here. Worst: Dot's glasses, left to make tea."
+  expect player.after(right + "t").0 == "On the kitchen tray: nothing."
+  player.press(" ")
+  player.run_week()
+  expect player.status() == "Week 2: 7h29m lost, against 8h21m left alone. Space goes on."
+  player.press("qy")
+  expect player.session.has_quit()
 }
