@@ -3,7 +3,6 @@ part world/blame, world/changes, world/door, world/hands
 part world/rules, world/searching, world/telling, world/tidying
 part proofs/tick
 
-import arrays
 import random { Rng }
 import ./calendar
 import ./checklist { Checklist }
@@ -96,7 +95,9 @@ pub fn World.advance(edit self) {
 fn World.appointments(self) -> [Errand?; 4] {
   claim every who: Who { result[Int(who)] == routine.appointment(who, @tick) }
 
-  arrays.map([Who.ada, :ben, :cal, :dot], who => routine.appointment(who, @tick))
+  var appointments: [Errand?; 4] = [none; 4]
+  for who in Who.all { appointments[Int(who)] = routine.appointment(who, @tick) }
+  appointments
 }
 
 // People carry on with what they're doing, unless they have an appointment or have finished it.
